@@ -1,0 +1,104 @@
+// Reads the rows of a cluster's log. Whether they agree with each other isn't checked here.
+
+import csv
+import time
+
+// How many steps have been completed since the start of a lineage.
+pub type Step = Int where it >= 0
+
+// How many GPUs, cores or nodes a job holds.
+pub type Devices = u32 where it >= 1
+
+pub type Action =
+  | start(devices: Devices)
+  | load(file: Text, step: Step?)
+  | step(Step)
+  | saving(file: Text, step: Step)
+  | saved(file: Text, step: Step)
+  | result(name: Text, step: Step)
+  | kill(step: Step?)
+  | end(step: Step?)
+
+// Where a row was written. `log` is the position of its file on the command line.
+pub data Place { log: Size, line: Size }
+
+pub data Event { place: Place, time: Moment, job: Text, action: Action }
+
+// Something to tell the user about a row. As a failure, it means that the log is refused.
+pub data Problem { place: Place, message: Text }
+
+// Returns the events of one log in the order that they're written.
+pub fn parse(text: Str, log: Size) -> List<Event> {
+  read_rows(text, log) catch csv.ParseError(e) {
+    fail Problem { place: Place { log, line: e.line }, message: "{e.kind.message()}" }
+  }
+}
+
+fn read_rows(text: Str, log: Size) -> List<Event> {
+  var events = List<Event>()
+  if text.is_blank() { return events }
+
+  var reader = csv.named_reader(text, ',')
+  reader.rename_columns(name => name.trim().lower_ascii())
+  for column in ["time", "job", "event"] {
+    if not reader.names.has(column) {
+      fail Problem { place: Place { log, line: 1 }, message: "the header has no {column} column" }
+    }
+  }
+
+  while reader.next() {
+    row = Row { reader, place: Place { log, line: reader.line } }
+    events.push(row.event())
+  }
+
+  events
+}
+
+type Row { reader: read csv.Reader, place: Place }
+
+fn Row.problem(self, message: Str) -> Problem { Problem { place: @place, message } }
+
+// Returns none for an empty cell, or a column that the log doesn't have.
+fn Row.cell(self, column: Str) -> Str? {
+  text = (try @reader.get(column)).trim()
+  if text.is_empty() { none } else { text }
+}
+
+fn Row.required(self, column: Str) -> Str {
+  @cell(column) else fail @problem("this row needs a {column}")
+}
+
+fn Row.optional_step(self) -> Step? {
+  text = @cell("step") else return none
+  if text.to_int() is some(number) and number >= 0 { return number }
+  fail @problem("the step has to be a whole number, 0 or more")
+}
+
+fn Row.step(self) -> Step { @optional_step() else fail @problem("this row needs a step") }
+
+fn Row.devices(self) -> Devices {
+  text = @cell("devices") else return 1
+  if text.to_int() is some(number) and Devices.of(number) is some(devices) { return devices }
+  fail @problem("devices has to be a whole number from 1 to 4,294,967,295")
+}
+
+fn Row.action(self) -> Action {
+  match @cell("event") else "" {
+    "start" => :start(@devices())
+    "load" => :load(@required("name"), @optional_step())
+    "step" => :step(@step())
+    "saving" => :saving(@required("name"), @step())
+    "saved" => :saved(@required("name"), @step())
+    "result" => :result(@required("name"), @step())
+    "kill" => :kill(@optional_step())
+    "end" => :end(@optional_step())
+    else =>
+      fail @problem("the event has to be start, load, step, saving, saved, result, kill or end")
+  }
+}
+
+fn Row.event(self) -> Event {
+  moment = time.parse(@required("time"))
+    else fail @problem("the time has to be like 2027-01-04T09:30:00Z or 2027-01-04T10:30:00+01:00")
+  Event { place: @place, time: moment, job: @required("job"), action: @action() }
+}
