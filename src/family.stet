@@ -1,0 +1,91 @@
+// The family tree: every run of every job, what it resumed from, and the results.
+
+import ./events { Devices, Step }
+import ./progress { Mark, Progress }
+
+// A position in `Family.runs`.
+pub type RunId = Size
+
+// A run's state at one step, as it's held by a checkpoint or a result.
+pub data Point { run: RunId, mark: Mark }
+
+pub type Origin =
+  | scratch
+  | outside(file: Text, step: Step)  // a checkpoint that no job in the log saved
+  | checkpoint(file: Text, point: Point)
+
+pub fn Origin.step(self) -> Step {
+  match self {
+    :scratch => 0
+    :outside(_, step) => step
+    :checkpoint(_, point) => point.mark.step
+  }
+}
+
+pub fn Origin.parent(self) -> Point? {
+  if self is :checkpoint(_, point) { point } else { none }
+}
+
+pub table Ending | label: Str    | is_interrupted: Bool {
+  unknown        | "no end"      | true
+  killed         | "killed"      | true
+  reloaded       | "rolled back" | true
+  ended          | "ended"       | false
+}
+
+// `number` counts a job's runs from 1. A job has another run when it's requeued or loads again.
+pub data Launch { job: Text, number: Size, devices: Devices, time: Moment }
+
+pub fn Launch.label(self) -> Text {
+  if @number == 1 { @job } else { "{@job}#{@number}" }
+}
+
+// `until` is the time of the run's latest row, and `saved_step` is the furthest step that it saved.
+pub data Run {
+  launch: Launch,
+  origin: Origin,
+  progress: Progress,
+  until: Moment,
+  ending: Ending = :unknown,
+  saved_step: Step? = none,
+}
+
+pub fn Run.first_step(self) -> Step { @progress.first.step }
+pub fn Run.last_step(self) -> Step { @progress.last().step }
+
+// Runs are in the order in which they began to work, so a parent comes before its children.
+pub type Family {
+  pub readonly runs: List<Run> = [],
+  pub readonly results: Map<Text, Point> = Map(),
+}
+
+pub fn Family.new() -> Family { Family {} }
+
+pub fn Family.begin(edit self, take launch: Launch, take origin: Origin, time: Moment) -> RunId {
+  progress = Progress.new(Mark { time, step: origin.step() })
+  @runs.push(Run { launch, origin, progress, until: time })
+  @runs.size - 1
+}
+
+// Notes that the run was still alive at `time`.
+pub fn Family.extend(edit self, id: RunId, time: Moment) { @runs[id].until = time }
+
+pub fn Family.stop(edit self, id: RunId, ending: Ending) { @runs[id].ending = ending }
+
+// Returns false if the run is already past this step.
+pub fn Family.report(edit self, id: RunId, mark: Mark) -> Bool { @runs[id].progress.report(mark) }
+
+// Returns the state that a save or a result holds, or none if the step is from before the run
+// began. A save may finish in the background, and so be of a step that the run has since passed.
+pub fn Family.capture(edit self, id: RunId, mark: Mark) -> Point? {
+  if mark.step < @runs[id].first_step() { return none }
+  if @report(id, mark) { return Point { run: id, mark } }
+  Point { run: id, mark: Mark { ..mark, time: @runs[id].progress.time_at(mark.step) } }
+}
+
+pub fn Family.note_save(edit self, point: Point) {
+  edit run = @runs[point.run]
+  run.saved_step = max(run.saved_step else 0, point.mark.step)
+}
+
+pub fn Family.set_result(edit self, name: Str, point: Point) { @results[name] = point }

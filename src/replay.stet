@@ -1,0 +1,132 @@
+// Rebuilds the family tree by going through the events in order, with what each file held then.
+
+import ./events { Devices, Event, Problem, Step }
+import ./family { Ending, Family, Launch, Origin, Point, RunId }
+import ./order
+import ./progress { Mark }
+
+// A job that's starting has no run yet, as only its next row shows whether it loads a checkpoint.
+type State = starting(Launch) | running(RunId) | stopped
+
+type Job { state: State = :stopped, launches: Size = 0 }
+
+type Replay {
+  family: Family = Family.new(),
+  jobs: Map<Text, Job> = Map(),
+  saves: Map<Text, Point> = Map(),  // the last completed save of each file
+}
+
+// Fails with the first row that contradicts the ones before it.
+pub fn rebuild(take logged: List<Event>) -> Family {
+  var replay = Replay {}
+  for event in order.chronological(logged) { replay.apply(event) }
+
+  for name in replay.jobs.keys() { replay.leave_unfinished(name) }
+
+  replay.family
+}
+
+fn problem(event: Event, message: Str) -> Problem { Problem { place: event.place, message } }
+
+fn Replay.apply(edit self, event: Event) {
+  match event.action {
+    :start(devices) => @start(event, devices)
+    :load(file, step) => @resume(event, @origin(event, file, step))
+    :step(step) => @report(event, step)
+    :saving(_, step) => _ = @capture(event, step)
+    :saved(file, step) => {
+      point = @capture(event, step)
+      @family.note_save(point)
+      @saves[file] = point
+    }
+    :result(name, step) => @family.set_result(name, @capture(event, step))
+    :kill(step) => @stop(event, step, :killed)
+    :end(step) => @stop(event, step, :ended)
+  }
+}
+
+fn Replay.state(self, job: Str) -> State { @jobs.get(job)?.state else :stopped }
+
+fn Replay.start(edit self, event: Event, devices: Devices) {
+  @leave_unfinished(event.job)
+  edit job = @jobs.get_or_insert(event.job, Job {})
+  job.launches += 1
+  job.state = :starting(Launch { job: event.job, number: job.launches, devices, time: event.time })
+}
+
+// A job with no kill or end is counted up to its last row.
+fn Replay.leave_unfinished(edit self, job: Str) {
+  if @state(job) is :starting(launch) { _ = @begin(launch, :scratch, launch.time) }
+}
+
+fn Replay.begin(edit self, launch: Launch, origin: Origin, time: Moment) -> RunId {
+  id = @family.begin(launch, origin, time)
+  @jobs[launch.job].state = :running(id)
+  id
+}
+
+// Returns the run that this row belongs to.
+fn Replay.current_run(edit self, event: Event) -> RunId {
+  id = match @state(event.job) {
+    :starting(launch) => @begin(launch, :scratch, launch.time)
+    :running(run) => run
+    :stopped => fail problem(event, "{event.job} isn't running: it needs a start before this row")
+  }
+
+  @family.extend(id, event.time)
+  id
+}
+
+// Returns what a load of `file` reads now. `stated` is the step that the load's row gives.
+fn Replay.origin(self, event: Event, file: Str, stated: Step?) -> Origin {
+  point = @saves.get(file) else {
+    step = stated else fail problem(
+      event,
+      "{file} has no completed save before this load. If it comes from outside the log, give its step",
+    )
+    return :outside(file, step)
+  }
+
+  if stated is some(step) and step != point.mark.step {
+    fail problem(
+      event,
+      "this load is of step {step}, but the last completed save of {file} is of step {point.mark.step}",
+    )
+  }
+
+  :checkpoint(file, point)
+}
+
+fn Replay.resume(edit self, event: Event, origin: Origin) {
+  // A job that loads in mid-run throws its state away, just as if it had been restarted.
+  if @state(event.job) is not :starting(_) {
+    id = @current_run(event)
+    @family.stop(id, :reloaded)
+    @start(event, @family.runs[id].launch.devices)
+  }
+
+  :starting(launch) = @state(event.job) else panic("the job has just been started")
+  _ = @begin(launch, origin, event.time)
+}
+
+fn Replay.report(edit self, event: Event, step: Step) {
+  id = @current_run(event)
+  if not @family.report(id, Mark { time: event.time, step }) {
+    reached = @family.runs[id].last_step()
+    fail problem(event, "{event.job} goes back from step {reached} to {step} without a load")
+  }
+}
+
+fn Replay.capture(edit self, event: Event, step: Step) -> Point {
+  id = @current_run(event)
+  @family.capture(id, Mark { time: event.time, step }) else {
+    first = @family.runs[id].first_step()
+    fail problem(event, "{event.job} resumed at step {first}, so it never had step {step}")
+  }
+}
+
+fn Replay.stop(edit self, event: Event, last_step: Step?, ending: Ending) {
+  if last_step is some(step) { @report(event, step) }
+  @family.stop(@current_run(event), ending)
+  @jobs[event.job].state = :stopped
+}

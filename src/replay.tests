@@ -1,0 +1,72 @@
+import ./helpers { events_of, hour }
+
+// Describes each run by where it came from, as in "b<a@100".
+fn descent(rows: [Str]) -> Text {
+  tree = rebuild(events_of(rows))
+  tree.runs
+    .map(
+      run => run.launch.label() + match run.origin {
+        :scratch => ""
+        :outside(file, step) => "<{file}@{step}"
+        :checkpoint(_, point) => "<{tree.runs[point.run].launch.label()}@{point.mark.step}"
+      }
+    )
+    .join(" ")
+}
+
+fn refusal(rows: [Str]) -> Text {
+  _ = rebuild(events_of(rows)) catch Problem(e) { return "{e.place.line}: {e.message}" }
+  "accepted"
+}
+
+test "a load reads what the file held then, whoever overwrites it before or after" {
+  expect descent([
+    "0 a start", "1 a saved 100 f", "2 a saved 200 f",
+    "3 b start", "4 b load - f", "5 b saved 250 f",
+    "6 c start", "7 c load - f", "8 a saved 900 f",
+  ]) == "a b<a@200 c<b@250"
+}
+
+test "a save that didn't finish is nobody's parent" {
+  expect descent([
+    "0 a start", "1 a saved 100 f", "2 a saving 200 f", "3 a kill", "4 b start", "5 b load - f",
+  ]) == "a b<a@100"
+}
+
+test "of two saves that overlap, the last to finish counts" {
+  expect descent([
+    "0 a start", "0 b start", "1 a saving 10 f", "2 b saving 20 f", "3 b saved 20 f",
+    "4 a saved 10 f", "5 c start", "6 c load - f",
+  ]) == "a b c<a@10"
+}
+
+test "a job can descend from one that started after it" {
+  expect descent(["0 b start", "1 a start", "2 a saved 5 f", "3 b load - f"]) == "a b<a@5"
+}
+
+test "a requeue and a load in mid-run each begin a new run" {
+  rows: [Str] = [
+    "0 a start - - 4", "1 a saved 10 f", "2 a kill",
+    "3 a start - - 8", "4 a load - f", "5 a step 30", "6 a load - f", "7 a end 20",
+  ]
+  expect descent(rows) == "a a#2<a@10 a#3<a@10"
+  expect rebuild(events_of(rows)).runs.map(run => (run.launch.devices, run.ending, run.until))
+    == [(4, :killed, hour(2)), (8, :reloaded, hour(6)), (8, :ended, hour(7))]
+}
+
+test "a checkpoint from outside the log begins a family" {
+  expect descent(["0 a start", "1 a load 70 base"]) == "a<base@70"
+}
+
+test "a log that contradicts itself is refused" {
+  expect refusal(["0 a step 1"]) == "2: a isn't running: it needs a start before this row"
+  expect refusal(["0 a start", "1 a kill", "2 a load 1 f"]).starts_with("4: a isn't running")
+  expect refusal(["0 a start", "1 a step 9", "2 a {each("step", "kill", "end")} 8"])
+    == "4: a goes back from step 9 to 8 without a load"
+  expect refusal(["0 a start", "1 a load 9 f", "2 a {each("saving", "saved", "result")} 8 g"])
+    == "4: a resumed at step 9, so it never had step 8"
+  expect refusal(["0 a start", "1 a saving 5 f", "2 b start", "3 b load - f", "4 a saved 5 f"])
+    .starts_with("5: f has no completed save before this load")
+  expect refusal(["0 a start", "1 a saved 5 f", "2 b start", "3 b load 6 f"])
+    == "5: this load is of step 6, but the last completed save of f is of step 5"
+}
