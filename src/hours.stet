@@ -1,0 +1,80 @@
+// Divides each run's time into kept work, repeated work, startup and abandoned branches.
+
+import ./events { Devices }
+import ./family { Family, Run }
+import ./progress { Mark }
+
+// Computing time, in microseconds of one device. It's only rounded when it's shown.
+pub type Cost = i128
+
+pub data Hours { kept: Cost = 0, repeated: Cost = 0, startup: Cost = 0, abandoned: Cost = 0 }
+
+pub fn Hours.total(self) -> Cost { @kept + @repeated + @startup + @abandoned }
+
+pub fn sum(parts: [Hours]) -> Hours {
+  Hours {
+    kept: parts.sum(part => part.kept),
+    repeated: parts.sum(part => part.repeated),
+    startup: parts.sum(part => part.startup),
+    abandoned: parts.sum(part => part.abandoned),
+  }
+}
+
+pub fn cost(time: Duration, devices: Devices) -> Cost { i128(time.micros()) * devices }
+
+// Startup lasts until the last row that shows the run at the step where it began.
+pub fn ready_time(run: Run) -> Moment {
+  if run.progress.reports.is_empty() { return run.until }
+  if run.ending is :ended and run.last_step() == run.first_step() { return run.until }
+  run.progress.time_at(run.first_step())
+}
+
+// Returns when the work that went into `mark` was over. The time that a job takes to shut down
+// after its last step goes with that step.
+pub fn finish_time(run: Run, mark: Mark) -> Moment {
+  if run.ending is :ended and mark.step == run.last_step() { return run.until }
+  max(mark.time, ready_time(run))
+}
+
+// Returns the work that the run did up to `mark`, without its startup.
+pub fn work_until(run: Run, mark: Mark) -> Cost {
+  cost(finish_time(run, mark) - ready_time(run), run.launch.devices)
+}
+
+// Returns the hours of each run.
+pub fn divide(tree: Family) -> List<Hours> {
+  kept = kept_until(tree)
+  var hours = List<Hours>()
+  for id, run in tree.runs {
+    ready = ready_time(run)
+    kept_end = if kept[id] is some(mark) { finish_time(run, mark) } else { ready }
+    devices = run.launch.devices
+    hours.push(Hours {
+      startup: cost(ready - run.launch.time, devices),
+      kept: cost(kept_end - ready, devices),
+      abandoned: cost(run.until - kept_end, devices),
+    })
+  }
+
+  hours
+}
+
+// Returns the furthest mark of each run that's in any result's history. Every history takes a run
+// from its beginning, so the longest one covers the others, and shared work counts once.
+fn kept_until(tree: Family) -> List<Mark?> {
+  var kept = List<Mark?>.filled(tree.runs.size, none)
+  for _, point in tree.results { keep(edit kept[point.run], point.mark) }
+
+  for id, run in reverse tree.runs {
+    if kept[id] is not none and run.origin.parent() is some(point) {
+      keep(edit kept[point.run], point.mark)
+    }
+  }
+
+  kept
+}
+
+fn keep(edit furthest: Mark?, mark: Mark) {
+  if furthest is some(other) and (other.step, other.time) >= (mark.step, mark.time) { return }
+  furthest = mark
+}
