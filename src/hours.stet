@@ -3,6 +3,7 @@
 import ./events { Devices }
 import ./family { Family, Run }
 import ./progress { Mark }
+import ./retries { Retry }
 
 // Computing time, in microseconds of one device. It's only rounded when it's shown.
 pub type Cost = i128
@@ -44,19 +45,45 @@ pub fn work_until(run: Run, mark: Mark) -> Cost {
 // Returns the hours of each run.
 pub fn divide(tree: Family) -> List<Hours> {
   kept = kept_until(tree)
+  retried = retries.find(tree)
   var hours = List<Hours>()
-  for id, run in tree.runs {
-    ready = ready_time(run)
-    kept_end = if kept[id] is some(mark) { finish_time(run, mark) } else { ready }
-    devices = run.launch.devices
-    hours.push(Hours {
-      startup: cost(ready - run.launch.time, devices),
-      kept: cost(kept_end - ready, devices),
-      abandoned: cost(run.until - kept_end, devices),
-    })
+  for id, run in tree.runs { hours.push(divide_run(run, kept[id], retried[id])) }
+  hours
+}
+
+fn divide_run(run: Run, kept: Mark?, retried: [Retry]) -> Hours {
+  ready = ready_time(run)
+  kept_end = if kept is some(mark) { finish_time(run, mark) } else { ready }
+  repeated = covered(retried.filter_map(retry => redone_span(run, retry)), kept_end)
+  devices = run.launch.devices
+  Hours {
+    startup: cost(ready - run.launch.time, devices),
+    kept: cost(kept_end - ready, devices),
+    repeated: cost(repeated, devices),
+    abandoned: cost(run.until - kept_end - repeated, devices),
+  }
+}
+
+data Span { from: Moment, to: Moment }
+
+// Returns when the run did the steps that the retry did again. The time after the run's last report
+// went on steps that nobody counted, and is repeated if the retry caught up with that report.
+fn redone_span(run: Run, retry: Retry) -> Span? {
+  if retry.reach <= retry.from.step { return none }
+  to = if retry.reach >= run.last_step() { run.until } else { run.progress.time_at(retry.reach) }
+  Span { from: retry.from.time, to }
+}
+
+// Returns how much of the time after `start` is in at least one span.
+fn covered(spans: [Span], start: Moment) -> Duration {
+  var total = 0s, reached = start
+  for span in spans.sorted_by(span => span.from) {
+    if span.to <= reached { continue }
+    total += span.to - max(span.from, reached)
+    reached = span.to
   }
 
-  hours
+  total
 }
 
 // Returns the furthest mark of each run that's in any result's history. Every history takes a run

@@ -70,3 +70,78 @@ test "a job that never gets to a step is all startup" {
   expect shares(["0 a start", "1 a step 0", "3 a end"]) == "startup 3"
   expect shares(["0 a start"]) == ""
 }
+
+// Job a saves step 20 at hour 2, and is killed at step 50 at hour 5.
+fn after_kill(rows: [Str]) -> Text {
+  var all_rows: List<Str> = ["0 a start", "2 a saved 20 f", "5 a kill 50"]
+  all_rows.extend(rows)
+  shares(all_rows)
+}
+
+test "steps lost to a kill and done again are repeated" {
+  expect after_kill(["6 b start", "7 b load - f", "15 b result 100 r"])
+    == "kept 10, repeated 3, startup 1"
+}
+
+test "lost steps that nobody got back to are abandoned" {
+  expect after_kill([]) == "abandoned 5"
+  expect after_kill(["6 b start", "6 b load - f", "7 b result 30 r"])
+    == "kept 3, repeated 1, abandoned 2"
+  expect after_kill(["6 b start", "6 b load - f", "6 b result 20 r"]) == "kept 2, abandoned 3"
+}
+
+test "a retry that's killed before it saves is repeated too" {
+  expect after_kill([
+    "6 b start", "6 b load - f", "7 b kill 30",
+    "8 c start", "8 c load - f", "9 c saved 25 f", "9 c kill",
+    "10 d start", "10 d load - f", "14 d result 65 r",
+  ]) == "kept 7, repeated 4"
+}
+
+test "two retries of the same steps don't make them count twice" {
+  expect after_kill([
+    "6 b start", "6 b load - f", "10 b result 60 one",
+    "6 c start", "6 c load - f", "10 c result 60 two",
+  ]) == "kept 10, repeated 3"
+}
+
+test "a branch that began before the kill isn't a retry" {
+  expect after_kill(["3 b start", "3 b load - f", "11 b result 100 r"]) == "kept 10, abandoned 3"
+}
+
+test "a killed branch whose saves nobody resumed is abandoned" {
+  expect after_kill([
+    "6 b start", "6 b load - f", "12 b saved 80 g", "13 b kill 90",
+    "14 c start", "14 c load - f", "22 c result 100 r",
+  ]) == "kept 10, repeated 3, abandoned 7"
+}
+
+test "work is repeated even in a lineage that has no result" {
+  expect after_kill(["6 b start", "6 b load - f", "10 b end 60"]) == "repeated 3, abandoned 6"
+}
+
+test "a later save to another file doesn't hide a repeat, but a result that uses it is kept" {
+  expect after_kill(["3 a saved 30 best", "6 b start", "6 b load - f", "10 b result 60 r"])
+    == "kept 6, repeated 3"
+  expect after_kill(["3 a result 30 early", "6 b start", "6 b load - f", "10 b result 60 r"])
+    == "kept 7, repeated 2"
+}
+
+test "an unfinished save, and the time after the last report, are repeated" {
+  expect shares([
+    "0 a start", "2 a saved 20 f", "4 a saving 40 f", "5 a kill",
+    "6 b start", "6 b load - f", "8 b result 40 r",
+  ]) == "kept 4, repeated 3"
+}
+
+test "starting from scratch repeats only the same job's work" {
+  expect shares(["0 a start", "2 a kill 20", "3 a start", "6 a result 30 r"])
+    == "kept 3, repeated 2"
+  expect shares(["0 a start", "2 a kill 20", "3 b start", "6 b result 30 r"])
+    == "kept 3, abandoned 2"
+}
+
+test "a rollback in mid-run repeats work" {
+  expect shares(["0 a start", "2 a saved 20 f", "5 a step 50", "5 a load - f", "9 a result 60 r"])
+    == "kept 6, repeated 3"
+}

@@ -1,0 +1,67 @@
+// Finds the steps that were computed again after a run was interrupted.
+
+import ./events { Step }
+import ./family { Family, Run, RunId }
+import ./progress { Mark }
+
+// After the interruption, a run resumed at `from`, and it or its descendants got as far as `reach`.
+pub data Retry { from: Mark, reach: Step }
+
+// Runs with the same source began in the same state. Nothing links two runs from scratch but their
+// job's name.
+type Source = job(Text) | outside(Text, Step) | state(RunId, Step)
+
+fn source_of(run: Run) -> Source {
+  match run.origin {
+    :scratch => :job(run.launch.job)
+    :outside(file, step) => :outside(file, step)
+    :checkpoint(_, point) => :state(point.run, point.mark.step)
+  }
+}
+
+// `reach` is the furthest that any run from one source got, of those that began at `since` or
+// later.
+data Attempts { since: Moment, reach: Step }
+
+// Returns the retries of each run. A retry loads one of the run's saves. Or, if the run saved none
+// of its work, the retry may begin where the run did.
+pub fn find(tree: Family) -> List<List<Retry>> {
+  reaches = furthest_steps(tree)
+  var retries = List.filled(tree.runs.size, List<Retry>())
+  var attempts = Map<Source, List<Attempts>>()  // Each list has the latest first.
+  for id, run in reverse tree.runs {
+    began = run.progress.first
+    if run.origin.parent() is some(point) and was_interrupted_by(tree.runs[point.run], began.time) {
+      retries[point.run].push(Retry { from: point.mark, reach: reaches[id] })
+    }
+
+    edit later = attempts.get_or_insert(source_of(run), [])
+    count = later.partition_point(other => was_interrupted_by(run, other.since))
+    if count > 0 and not has_saved_work(run) {
+      retries[id].push(Retry { from: began, reach: later[count - 1].reach })
+    }
+
+    later.push(Attempts { since: began.time, reach: max(reaches[id], later.last()?.reach else 0) })
+  }
+
+  retries
+}
+
+// A run that loads while another is still going is a branch beside it, and not a retry.
+fn was_interrupted_by(run: Run, time: Moment) -> Bool {
+  run.ending.is_interrupted and run.until <= time
+}
+
+fn has_saved_work(run: Run) -> Bool { run.saved_step is some(step) and step > run.first_step() }
+
+// Returns the furthest step that each run or any of its descendants reached.
+fn furthest_steps(tree: Family) -> List<Step> {
+  var reaches: List<Step> = tree.runs.map(run => run.last_step())
+  for id, run in reverse tree.runs {
+    if run.origin.parent() is some(point) {
+      reaches[point.run] = max(reaches[point.run], reaches[id])
+    }
+  }
+
+  reaches
+}
