@@ -57,6 +57,13 @@ test "a save in the background keeps only the steps that it holds" {
   ]) == "kept 3, abandoned 2"
 }
 
+test "a save with no step reported during it is a pause, and goes with the step that it saves" {
+  expect shares([
+    "0 a start", "2 a saving 20 f", "3 a saved 20 f", "4 a end 40",
+    "5 b start", "5 b load - f", "6 b result 30 r",
+  ]) == "kept 4, abandoned 1"
+}
+
 test "a job that hangs after its save doesn't keep that time" {
   expect shares([
     "0 a start", "1 a saved 10 f", "6 a step 10", "6 a kill",
