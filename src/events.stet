@@ -28,7 +28,14 @@ pub data Event { place: Place, time: Moment, job: Text, action: Action }
 pub data Problem { place: Place, message: Text }
 
 // Returns the events of one log in the order that they're written.
-pub fn parse(text: Str, log: Size) -> List<Event> {
+pub fn parse(bytes: [u8], log: Size) -> List<Event> {
+  text = bytes.utf8() else {
+    line = 1
+      + (bytes.split('\n').list().find_where(row => row.utf8() is none)
+        else panic("some line is at fault"))
+    fail Problem { place: Place { log, line }, message: "this line isn't UTF-8" }
+  }
+
   read_rows(text, log) catch csv.ParseError(e) {
     fail Problem { place: Place { log, line: e.line }, message: "{e.kind.message()}" }
   }

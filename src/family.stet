@@ -22,6 +22,13 @@ pub fn Origin.step(self) -> Step {
   }
 }
 
+pub fn Origin.file(self) -> Str? {
+  match self {
+    :scratch => none
+    :outside(file, _) | :checkpoint(file, _) => file
+  }
+}
+
 pub fn Origin.parent(self) -> Point? {
   if self is :checkpoint(_, point) { point } else { none }
 }

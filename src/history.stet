@@ -20,3 +20,8 @@ pub fn stitch(tree: Family, last: Point) -> List<Segment> {
   segments.reverse()
   segments
 }
+
+// Names the steps from `after` + 1 to `through`.
+pub fn show_steps(after: Step, through: Step) -> Text {
+  if after == through { "none" } else { "{(after + 1).with_commas()}-{through.with_commas()}" }
+}

@@ -23,6 +23,12 @@ pub fn sum(parts: [Hours]) -> Hours {
 
 pub fn cost(time: Duration, devices: Devices) -> Cost { i128(time.micros()) * devices }
 
+// Shows a cost in hours, to two places.
+pub fn show(amount: Cost) -> Text {
+  hundredths = amount.div_round(cost(36s, 1), :half_up) else panic("the divisor isn't zero")
+  "{hundredths / 100}.{Int(hundredths % 100).zero_pad(2)}"
+}
+
 // Startup lasts until the last row that shows the run at the step where it began.
 pub fn ready_time(run: Run) -> Moment {
   if run.progress.reports.is_empty() { return run.until }

@@ -1,0 +1,63 @@
+// These tests run the real main on a simulated machine.
+import server/scenarios { CommandResult, run_command, write_file }
+import ./helpers { log_text }
+
+const lab: [u8] = embed "../examples/lab.csv"
+const lab_report: [u8] = embed "../examples/lab.txt"
+
+fn with_tool(scene: fn()) {
+  files: [(Str, [u8])] = [("lab.csv", lab)]
+  scenarios.run(main, autostart: false, files: files, scene)
+}
+
+test "reports on the example, from a file or from standard input" with scenarios {
+  with_tool(() => {
+    expect run_command("lab.csv") == CommandResult { stdout: lab_report.utf8_lossy() }
+    expect run_command("", input: lab) == CommandResult { stdout: lab_report.utf8_lossy() }
+  })
+}
+
+test "a scheduler's log and a job's are merged, in either order" with scenarios {
+  with_tool(() => {
+    write_file("scheduler", log_text(["0 a start", "3 a kill", "4 a start", "6 a end"]))
+    write_file("job", log_text(["0 a step 0", "3 a saved 30 f", "4 a load - f", "6 a result 50 r"]))
+    merged = run_command("scheduler job")
+    expect merged.exit_code == 0 and merged.stdout.contains("RESULT r: step 50, 5.00 hours kept")
+    expect run_command("job scheduler") == merged
+  })
+}
+
+test "a log with no jobs, no time or no results still has a report" with scenarios {
+  with_tool(() => {
+    expect run_command("") == CommandResult { stdout: "The log has no jobs.\n" }
+    instant = run_command("", input: log_text(["0 a start", "0 a kill"]))
+    expect instant.exit_code == 0 and instant.stdout.contains("The log has no results")
+  })
+}
+
+test "a bad log gets its file and line, and no report" with scenarios {
+  with_tool(() => {
+    write_file("bad", log_text(["0 a start", "1 b kill"]))
+    expect run_command("lab.csv bad") == CommandResult {
+      exit_code: 1,
+      stderr: "hours-lost: bad:3: b isn't running: it needs a start before this row\n",
+    }
+
+    expect run_command("", input: concat(["time,job,event\n", [u8(255)]])) == CommandResult {
+      exit_code: 1,
+      stderr: "hours-lost: standard input:2: this line isn't UTF-8\n",
+    }
+
+    expect run_command("none")
+      == CommandResult { exit_code: 2, stderr: "hours-lost: \"none\": no such file or folder\n" }
+    expect run_command("--nope").exit_code == 2
+  })
+}
+
+test "a name can't send codes to the terminal" with scenarios {
+  with_tool(() => {
+    rows: [Str] = ["0 \u{1b}a start", "1 \u{1b}a load 5 \u{1b}f", "2 \u{1b}a result 9 \u{1b}r"]
+    printed = run_command("", input: log_text(rows))
+    expect printed.exit_code == 0 and not (printed.stdout + printed.stderr).contains("\u{1b}")
+  })
+}

@@ -1,0 +1,80 @@
+// Writes the report for people: the lab's hours, and each result's history.
+
+import printf
+import unicode
+import ./family { Family, Point }
+import ./history { Segment }
+import ./hours { Cost, Hours }
+
+pub fn text(tree: Family) -> Text {
+  if tree.runs.is_empty() { return "The log has no jobs.\n" }
+
+  run_hours = hours.divide(tree)
+  lab = hours.sum(run_hours)
+  [lab_section(lab), results_section(tree, lab)].join("\n")
+}
+
+fn lab_section(lab: Hours) -> Text {
+  total = lab.total()
+  shares: [(Str, Cost)] = [
+    ("Kept work", lab.kept),
+    ("Repeated work", lab.repeated),
+    ("Startup", lab.startup),
+    ("Abandoned branches", lab.abandoned),
+    ("Total", total),
+  ]
+  var rows: List<List<Text>> = [["COMPUTING TIME", "hours", "share"]]
+  for (name, share) in shares { rows.push([name, hours.show(share), percent(share, total)]) }
+  unicode.format_table(rows, [:left, :right, :right])
+}
+
+fn percent(part: Cost, whole: Cost) -> Text {
+  if whole == 0 { return "-" }
+  tenths = part.mul_div(1000, whole, :half_up) else panic("a share is no more than the whole")
+  "{tenths / 10}.{tenths % 10}%"
+}
+
+fn results_section(tree: Family, lab: Hours) -> Text {
+  if tree.results.is_empty() {
+    return "The log has no results, so no work counts as kept.\n"
+  }
+
+  var parts = List<Text>(), separately: Cost = 0
+  for name, point in tree.results {
+    segments = history.stitch(tree, point)
+    work = segments.sum(segment => work_in(tree, segment))
+    separately += work
+    parts.push(
+      "RESULT {printf.replace_control_chars(name)}: step {point.mark.step.with_commas()}, "
+        + "{hours.show(work)} hours kept\n{segment_table(tree, segments)}"
+    )
+  }
+
+  if separately > lab.kept {
+    parts.push(
+      "The results add up to {hours.show(separately)} hours. "
+        + "The work that they share counts once, which leaves {hours.show(lab.kept)}.\n"
+    )
+  }
+
+  parts.join("\n")
+}
+
+fn work_in(tree: Family, segment: Segment) -> Cost {
+  hours.work_until(tree.runs[segment.run], segment.through)
+}
+
+fn segment_table(tree: Family, segments: [Segment]) -> Text {
+  var rows: List<List<Text>> = [["  steps", "job", "loaded", "hours"]]
+  for segment in segments {
+    run = tree.runs[segment.run]
+    rows.push([
+      "  {history.show_steps(segment.after, segment.through.step)}",
+      run.launch.label(),
+      run.origin.file() else "-",
+      hours.show(work_in(tree, segment)),
+    ])
+  }
+
+  unicode.format_table(rows, [:left, :left, :left, :right])
+}
