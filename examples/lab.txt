@@ -5,6 +5,13 @@ Startup               8.00    6.2%
 Abandoned branches   16.00   12.3%
 Total               130.00  100.0%
 
+FAMILY TREE    parent      steps         kept  repeated  startup  abandoned  outcome
+* pretrain     -           1-3,000      32.00     16.00     2.00          -  killed
+* pretrain#2   pretrain    2,001-5,000  48.00         -     4.00          -  ended => base-model
+|-* high-rate  pretrain#2  3,001-4,000      -         -     1.00      16.00  ended
+* tune         pretrain#2  4,001-4,450   4.00      2.00     0.50          -  killed
+* tune-again   tune        4,301-4,600   4.00         -     0.50          -  ended => tuned-model
+
 RESULT base-model: step 5,000, 80.00 hours kept
   steps        job         loaded   hours
   1-2,000      pretrain    -        32.00

@@ -1,8 +1,9 @@
-// Writes the report for people: the lab's hours, and each result's history.
+// Writes the report for people: the lab's hours, the family tree and each result's history.
 
 import printf
 import unicode
-import ./family { Family, Point }
+import ./drawing
+import ./family { Family, Origin }
 import ./history { Segment }
 import ./hours { Cost, Hours }
 
@@ -11,7 +12,7 @@ pub fn text(tree: Family) -> Text {
 
   run_hours = hours.divide(tree)
   lab = hours.sum(run_hours)
-  [lab_section(lab), results_section(tree, lab)].join("\n")
+  [lab_section(lab), tree_section(tree, run_hours), results_section(tree, lab)].join("\n")
 }
 
 fn lab_section(lab: Hours) -> Text {
@@ -32,6 +33,47 @@ fn percent(part: Cost, whole: Cost) -> Text {
   if whole == 0 { return "-" }
   tenths = part.mul_div(1000, whole, :half_up) else panic("a share is no more than the whole")
   "{tenths / 10}.{tenths % 10}%"
+}
+
+fn tree_section(tree: Family, run_hours: [Hours]) -> Text {
+  var made = List.filled(tree.runs.size, List<Text>())
+  for name, point in tree.results { made[point.run].push(name) }
+
+  var rows: List<List<Text>> = [
+    ["FAMILY TREE", "parent", "steps", "kept", "repeated", "startup", "abandoned", "outcome"],
+  ]
+  for position, drawn in drawing.families(tree) {
+    if position > 0 { rows.push([]) }
+    for row in drawn {
+      run = tree.runs[row.run]
+      spent = run_hours[row.run]
+      results = if made[row.run].is_empty() { "" } else { " => {made[row.run].join(", ")}" }
+      rows.push([
+        "{row.graph} {run.launch.label()}",
+        parent_name(tree, run.origin),
+        history.show_steps(run.first_step(), run.last_step()),
+        hours_cell(spent.kept),
+        hours_cell(spent.repeated),
+        hours_cell(spent.startup),
+        hours_cell(spent.abandoned),
+        "{run.ending.label}{results}",
+      ])
+    }
+  }
+
+  unicode.format_table(rows, [:left, :left, :left, :right, :right, :right, :right])
+}
+
+fn hours_cell(amount: Cost) -> Text {
+  if amount == 0 { "-" } else { hours.show(amount) }
+}
+
+fn parent_name(tree: Family, origin: Origin) -> Text {
+  match origin {
+    :scratch => "-"
+    :outside(_, _) => "(outside)"
+    :checkpoint(_, point) => tree.runs[point.run].launch.label()
+  }
 }
 
 fn results_section(tree: Family, lab: Hours) -> Text {
