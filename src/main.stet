@@ -1,4 +1,4 @@
-// hours-lost [LOG...]
+// hours-lost [--history RESULT] [LOG...]
 //
 // Exits with 1 if a log is refused, with 2 for a wrong option or a log that can't be read, and with
 // 3 if output was lost.
@@ -6,15 +6,19 @@
 import cli
 import io
 import system
+import ./curve
 import ./events { Event, Problem }
 import ./replay
 import ./report
 
 // Shows which of a cluster's computing hours survived into a result. Each LOG is a CSV file with
 // the columns time, job, event, step, name and devices. With no LOG, it reads standard input.
-data Options { logs: List<cli.File> }
+data Options {
+  logs: List<cli.File>,
+  history: Text?,  // print this result's progress as CSV, in place of the report
+}
 
-Options is cli.Cli { logs as "LOG" }
+Options is cli.Cli { logs as "LOG", history as "--history RESULT" }
 
 fn read_logs(logs: [cli.File]) -> List<Event> {
   if logs.is_empty() { return events.parse(io.read_stdin(), 0) }
@@ -41,9 +45,14 @@ fn main() -> u8 {
     }
   }
 
-  io.write_stdout(report.text(tree)) catch e {
-    return io.report(3, "hours-lost: output was lost: {e}")
+  output = if options.history is some(name) {
+    last = tree.results.get(name) else return io.report(2, "hours-lost: no result is named {name}")
+    curve.csv_text(tree, last)
+  } else {
+    report.text(tree)
   }
+
+  io.write_stdout(output) catch e { return io.report(3, "hours-lost: output was lost: {e}") }
 
   0
 }

@@ -17,6 +17,24 @@ test "reports on the example, from a file or from standard input" with scenarios
   })
 }
 
+test "--history prints one result's progress" with scenarios {
+  with_tool(() => {
+    expected = """
+      step,job,time,kept_seconds
+      0,pretrain,2027-01-04T08:15:00.000Z,0
+      1000,pretrain,2027-01-04T10:15:00.000Z,57600
+      2000,pretrain,2027-01-04T12:15:00.000Z,115200
+      3000,pretrain#2,2027-01-04T18:30:00.000Z,172800
+      4000,pretrain#2,2027-01-04T20:30:00.000Z,230400
+      4300,tune,2027-01-04T23:00:00.000Z,244800
+      4600,tune-again,2027-01-05T08:15:00.000Z,259200
+      """
+    expect run_command("--history tuned-model lab.csv") == CommandResult { stdout: "{expected}\n" }
+    expect run_command("--history other lab.csv")
+      == CommandResult { exit_code: 2, stderr: "hours-lost: no result is named other\n" }
+  })
+}
+
 test "a scheduler's log and a job's are merged, in either order" with scenarios {
   with_tool(() => {
     write_file("scheduler", log_text(["0 a start", "3 a kill", "4 a start", "6 a end"]))
@@ -57,7 +75,7 @@ test "a bad log gets its file and line, and no report" with scenarios {
 test "a name can't send codes to the terminal" with scenarios {
   with_tool(() => {
     rows: [Str] = ["0 \u{1b}a start", "1 \u{1b}a load 5 \u{1b}f", "2 \u{1b}a result 9 \u{1b}r"]
-    printed = run_command("", input: log_text(rows))
+    printed = run_command(each("", "--history \u{1b}r"), input: log_text(rows))
     expect printed.exit_code == 0 and not (printed.stdout + printed.stderr).contains("\u{1b}")
   })
 }

@@ -2,6 +2,7 @@
 // a checkpoint is the whole list of the steps that went into it, so nothing has to be stitched.
 
 import random
+import ./curve
 import ./helpers { family_of }
 import ./history
 import ./hours { Hours }
@@ -192,6 +193,22 @@ test "each result's history is just the steps that went into it" (seed: u32) {
     }
 
     expect found == snapshot.work.map(work => (cluster.label(work.run), work.step))
+  }
+}
+
+test "each result's curve rises through its own steps, at their true cost" (seed: u32) {
+  cluster = simulate_cluster(seed)
+  tree = family_of(cluster.rows.map(row => row[..]))
+  for name, snapshot in cluster.results {
+    samples = curve.samples(tree, tree.results[name])
+    steps = samples.map(sample => sample.mark.step)
+    expect steps.first() == 0 and steps.last() == snapshot.work.size
+    expect every at in 1..steps.size { steps[at - 1] < steps[at] }
+    for sample in samples[1..] {
+      done = snapshot.work[..sample.mark.step]
+      expect tree.runs[sample.run].launch.label() == cluster.label(done[done.size - 1].run)
+      expect sample.work == i128(3_600_000_000) * done.sum(work => cluster.runs[work.run].devices)
+    }
   }
 }
 
