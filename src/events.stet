@@ -19,6 +19,8 @@ pub type Action =
   | kill(step: Step?)
   | end(step: Step?)
 
+pub fn Action.is_stop(self) -> Bool { self is :kill(_) | :end(_) }
+
 // Where a row was written. `log` is the position of its file on the command line.
 pub data Place { log: Size, line: Size }
 
@@ -26,6 +28,8 @@ pub data Event { place: Place, time: Moment, job: Text, action: Action }
 
 // Something to tell the user about a row. As a failure, it means that the log is refused.
 pub data Problem { place: Place, message: Text }
+
+pub fn Event.problem(self, message: Str) -> Problem { Problem { place: @place, message } }
 
 // Returns the events of one log in the order that they're written.
 pub fn parse(bytes: [u8], log: Size) -> List<Event> {

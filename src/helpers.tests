@@ -1,6 +1,7 @@
 import time
 import ./events { Event }
 import ./family { Family }
+import ./order
 import ./replay
 
 pub fn hour(n: Int) -> Moment { Moment.from_seconds(n * 3600) }
@@ -25,4 +26,4 @@ pub fn log_text(rows: [Str]) -> Text {
 
 pub fn events_of(rows: [Str]) -> List<Event> { events.parse(log_text(rows), 0) }
 
-pub fn family_of(rows: [Str]) -> Family { replay.rebuild(events_of(rows)) }
+pub fn family_of(rows: [Str]) -> Family { replay.rebuild(order.chronological(events_of(rows))) }

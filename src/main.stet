@@ -8,8 +8,11 @@ import io
 import system
 import ./curve
 import ./events { Event, Problem }
+import ./family { Family }
+import ./order
 import ./replay
 import ./report
+import ./warnings
 
 // Shows which of a cluster's computing hours survived into a result. Each LOG is a CSV file with
 // the columns time, job, event, step, name and devices. With no LOG, it reads standard input.
@@ -31,6 +34,16 @@ fn read_logs(logs: [cli.File]) -> List<Event> {
   logged
 }
 
+fn read_family(logs: [cli.File]) -> Family {
+  ordered = order.chronological(read_logs(logs))
+  tree = replay.rebuild(ordered)
+  for warning in warnings.find(ordered) {
+    Log.line("hours-lost: warning: {describe(warning, logs)}")
+  }
+
+  tree
+}
+
 fn describe(problem: Problem, logs: [cli.File]) -> LogLine {
   source = if logs.is_empty() { "standard input" } else { logs[problem.place.log].text() }
   system.unquoted_line("{source}:{problem.place.line}: {problem.message}")
@@ -38,7 +51,7 @@ fn describe(problem: Problem, logs: [cli.File]) -> LogLine {
 
 fn main() -> u8 {
   options = cli.read<Options>("hours-lost") catch e { return cli.report(e) }
-  tree = replay.rebuild(read_logs(options.logs)) catch e {
+  tree = read_family(options.logs) catch e {
     return match e {
       Problem(problem) => io.report(1, "hours-lost: {describe(problem, options.logs)}")
       io.Error(cause) => io.report(2, "hours-lost: {cause}")

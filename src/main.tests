@@ -5,6 +5,11 @@ import ./helpers { log_text }
 const lab: [u8] = embed "../examples/lab.csv"
 const lab_report: [u8] = embed "../examples/lab.txt"
 
+fn lab_warning(source: Str) -> Text {
+  "hours-lost: warning: {source}:10: pretrain hadn't finished saving last.pt, "
+    + "so this loads the last completed save\n"
+}
+
 fn with_tool(scene: fn()) {
   files: [(Str, [u8])] = [("lab.csv", lab)]
   scenarios.run(main, autostart: false, files: files, scene)
@@ -12,8 +17,10 @@ fn with_tool(scene: fn()) {
 
 test "reports on the example, from a file or from standard input" with scenarios {
   with_tool(() => {
-    expect run_command("lab.csv") == CommandResult { stdout: lab_report.utf8_lossy() }
-    expect run_command("", input: lab) == CommandResult { stdout: lab_report.utf8_lossy() }
+    stdout = lab_report.utf8_lossy()
+    expect run_command("lab.csv") == CommandResult { stdout, stderr: lab_warning("lab.csv") }
+    expect run_command("", input: lab)
+      == CommandResult { stdout, stderr: lab_warning("standard input") }
   })
 }
 
@@ -29,9 +36,12 @@ test "--history prints one result's progress" with scenarios {
       4300,tune,2027-01-04T23:00:00.000Z,244800
       4600,tune-again,2027-01-05T08:15:00.000Z,259200
       """
-    expect run_command("--history tuned-model lab.csv") == CommandResult { stdout: "{expected}\n" }
-    expect run_command("--history other lab.csv")
-      == CommandResult { exit_code: 2, stderr: "hours-lost: no result is named other\n" }
+    expect run_command("--history tuned-model lab.csv")
+      == CommandResult { stdout: "{expected}\n", stderr: lab_warning("lab.csv") }
+    expect run_command("--history other lab.csv") == CommandResult {
+      exit_code: 2,
+      stderr: "{lab_warning("lab.csv")}hours-lost: no result is named other\n",
+    }
   })
 }
 
@@ -50,6 +60,15 @@ test "a log with no jobs, no time or no results still has a report" with scenari
     expect run_command("") == CommandResult { stdout: "The log has no jobs.\n" }
     instant = run_command("", input: log_text(["0 a start", "0 a kill"]))
     expect instant.exit_code == 0 and instant.stdout.contains("The log has no results")
+  })
+}
+
+test "a warning goes to standard error, and the report is still printed" with scenarios {
+  with_tool(() => {
+    printed = run_command("", input: log_text(["0 a start", "2 a result 5 r"]))
+    expect printed.exit_code == 0 and printed.stdout.contains("no end => r")
+    expect printed.stderr
+      == "hours-lost: warning: standard input:3: a has no kill or end, so it's counted up to this row\n"
   })
 }
 

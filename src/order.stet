@@ -1,6 +1,6 @@
 // Puts the events of all the logs into the order in which they happened.
 
-import ./events { Action, Event }
+import ./events { Event }
 
 // Events with the same time stay as they're written, apart from starts and stops. A scheduler's log
 // and a job's own log often share a second, and neither can say which of them came first.
@@ -10,15 +10,13 @@ pub fn chronological(take logged: List<Event>) -> List<Event> {
   for tied in by_time.chunks_by(event => event.time) {
     for event in untie(tied, running) {
       if event.action is :start(_) { running.add(event.job) }
-      if is_stop(event.action) { running.swap_remove(event.job) }
+      if event.action.is_stop() { running.swap_remove(event.job) }
       ordered.push(event)
     }
   }
 
   ordered
 }
-
-fn is_stop(action: Action) -> Bool { action is :kill(_) | :end(_) }
 
 // Moves a start to the front unless its job is running, and a stop to the back unless its job
 // starts again at the same time.
@@ -37,6 +35,6 @@ fn untie(tied: [Event], running: Set<Text>) -> List<Event> {
     }
   }
 
-  others.sort_by(event => is_stop(event.action) and not restarted.has(event.job))
+  others.sort_by(event => event.action.is_stop() and not restarted.has(event.job))
   starts + others
 }

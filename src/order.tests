@@ -1,3 +1,4 @@
+import ./events { Action }
 import ./helpers { events_of }
 
 // Returns the rows' positions, in their new order.

@@ -2,7 +2,6 @@
 
 import ./events { Devices, Event, Problem, Step }
 import ./family { Ending, Family, Launch, Origin, Point, RunId }
-import ./order
 import ./progress { Mark }
 
 // A job that's starting has no run yet, as only its next row shows whether it loads a checkpoint.
@@ -16,17 +15,16 @@ type Replay {
   saves: Map<Text, Point> = Map(),  // the last completed save of each file
 }
 
-// Fails with the first row that contradicts the ones before it.
-pub fn rebuild(take logged: List<Event>) -> Family {
+// The events have to be in order of time. Fails with the first row that contradicts the ones before
+// it.
+pub fn rebuild(ordered: [Event]) -> Family {
   var replay = Replay {}
-  for event in order.chronological(logged) { replay.apply(event) }
+  for event in ordered { replay.apply(event) }
 
   for name in replay.jobs.keys() { replay.leave_unfinished(name) }
 
   replay.family
 }
-
-fn problem(event: Event, message: Str) -> Problem { Problem { place: event.place, message } }
 
 fn Replay.apply(edit self, event: Event) {
   match event.action {
@@ -70,7 +68,7 @@ fn Replay.current_run(edit self, event: Event) -> RunId {
   id = match @state(event.job) {
     :starting(launch) => @begin(launch, :scratch, launch.time)
     :running(run) => run
-    :stopped => fail problem(event, "{event.job} isn't running: it needs a start before this row")
+    :stopped => fail event.problem("{event.job} isn't running: it needs a start before this row")
   }
 
   @family.extend(id, event.time)
@@ -80,17 +78,15 @@ fn Replay.current_run(edit self, event: Event) -> RunId {
 // Returns what a load of `file` reads now. `stated` is the step that the load's row gives.
 fn Replay.origin(self, event: Event, file: Str, stated: Step?) -> Origin {
   point = @saves.get(file) else {
-    step = stated else fail problem(
-      event,
-      "{file} has no completed save before this load. If it comes from outside the log, give its step",
+    step = stated else fail event.problem(
+      "{file} has no completed save before this load. If it comes from outside the log, give its step"
     )
     return :outside(file, step)
   }
 
   if stated is some(step) and step != point.mark.step {
-    fail problem(
-      event,
-      "this load is of step {step}, but the last completed save of {file} is of step {point.mark.step}",
+    fail event.problem(
+      "this load is of step {step}, but the last completed save of {file} is of step {point.mark.step}"
     )
   }
 
@@ -113,7 +109,7 @@ fn Replay.report(edit self, event: Event, step: Step) {
   id = @current_run(event)
   if not @family.report(id, Mark { time: event.time, step }) {
     reached = @family.runs[id].last_step()
-    fail problem(event, "{event.job} goes back from step {reached} to {step} without a load")
+    fail event.problem("{event.job} goes back from step {reached} to {step} without a load")
   }
 }
 
@@ -121,7 +117,7 @@ fn Replay.capture(edit self, event: Event, step: Step) -> Point {
   id = @current_run(event)
   @family.capture(id, Mark { time: event.time, step }) else {
     first = @family.runs[id].first_step()
-    fail problem(event, "{event.job} resumed at step {first}, so it never had step {step}")
+    fail event.problem("{event.job} resumed at step {first}, so it never had step {step}")
   }
 }
 

@@ -1,8 +1,9 @@
-import ./helpers { events_of, hour }
+import ./events { Problem }
+import ./helpers { family_of, hour }
 
 // Describes each run by where it came from, as in "b<a@100".
 fn descent(rows: [Str]) -> Text {
-  tree = rebuild(events_of(rows))
+  tree = family_of(rows)
   tree.runs
     .map(
       run => run.launch.label() + match run.origin {
@@ -15,7 +16,7 @@ fn descent(rows: [Str]) -> Text {
 }
 
 fn refusal(rows: [Str]) -> Text {
-  _ = rebuild(events_of(rows)) catch Problem(e) { return "{e.place.line}: {e.message}" }
+  _ = family_of(rows) catch Problem(e) { return "{e.place.line}: {e.message}" }
   "accepted"
 }
 
@@ -50,7 +51,7 @@ test "a requeue and a load in mid-run each begin a new run" {
     "3 a start - - 8", "4 a load - f", "5 a step 30", "6 a load - f", "7 a end 20",
   ]
   expect descent(rows) == "a a#2<a@10 a#3<a@10"
-  expect rebuild(events_of(rows)).runs.map(run => (run.launch.devices, run.ending, run.until))
+  expect family_of(rows).runs.map(run => (run.launch.devices, run.ending, run.until))
     == [(4, :killed, hour(2)), (8, :reloaded, hour(6)), (8, :ended, hour(7))]
 }
 

@@ -1,0 +1,40 @@
+import ./helpers { log_text }
+import ./order
+
+fn warnings_for(rows: [Str], other_log: [Str] = []) -> List<Text> {
+  logged = events.parse(log_text(rows), 0) + events.parse(log_text(other_log), 1)
+  find(order.chronological(logged)).map(warning => "{warning.place.line}: {warning.message}")
+}
+
+test "a job with no end is named at its last row" {
+  expect warnings_for(["0 a start", "1 a step 5", "2 a start", "3 b start", "4 b kill"]) == [
+    "3: a has no kill or end, so it's counted up to this row",
+    "4: a has no kill or end, so it's counted up to this row",
+  ]
+}
+
+test "a load warns of a checkpoint from outside, and of an unfinished save" {
+  expect warnings_for([
+    "0 a start", "1 a load 5 f", "2 a saving 6 f", "2 a saved 6 f", "3 a load - f",
+    "4 a saving 7 f", "5 a load - f", "6 a end",
+  ])
+    == [
+      "3: f is from outside the log, so the work in it isn't counted",
+      "8: a hadn't finished saving f, so this loads the last completed save",
+    ]
+}
+
+test "a result's name can be used again" {
+  expect warnings_for(["0 a start", "1 a result 5 r", "2 a result 6 r", "3 a end"])
+    == ["4: this replaces the earlier result r"]
+}
+
+test "a tie over a file is only in doubt between two logs" {
+  saver: [Str] = ["0 a start", "1 a saved 5 f", "2 a saved 6 f", "3 a end"]
+  loader: [Str] = ["0 b start", "2 b load - f", "3 b end"]
+  message = "another log uses f at the same time, and this row is taken to be the later"
+  expect warnings_for(saver, loader) == ["3: {message}"]
+  expect warnings_for(loader, saver) == ["4: {message}"]
+  expect warnings_for(saver, ["0 b start", "2 b saved 9 f", "3 b end"]) == ["3: {message}"]
+  expect warnings_for(saver + loader).is_empty()
+}
