@@ -1,0 +1,54 @@
+#!/bin/sh
+# Runs the built program, $PROGRAM, on large logs of three shapes, and checks their totals.
+set -eu
+
+# Every job runs for 40 seconds: 4 of startup, 18 up to its save, and 18 more until it's stopped.
+# In a chain each job resumes from the one before, and in a fan they all resume from the first.
+write_log() {
+  awk -v shape="$1" -v jobs="$2" '
+    function row(second, rest,  t, day) {
+      t = job * 40 + second
+      day = int(t / 86400)  # The log ends in February.
+      printf "2027-%02d-%02dT%02d:%02d:%02dZ,job%d,%s\n", 1 + day / 31, 1 + day % 31,
+        t / 3600 % 24, t / 60 % 60, t % 60, job, rest
+    }
+    BEGIN {
+      print "time,job,event,step,name,devices"
+      for (job = 0; job < jobs; job++) {
+        first = shape == "chain" ? job * 18 : (job > 0 ? 18 : 0)
+        row(0, "start,,,1")
+        row(4, job == 0 ? "step,0,," : "load,,last.pt,")
+        for (done = 3; done < 18; done += 3) row(4 + done, "step," first + done ",,")
+        if (shape == "chain" || job == 0) row(22, "saved," first + 18 ",last.pt,")
+        if (shape == "results" || job == jobs - 1) row(22, "result," first + 18 ",r" job ",")
+        row(40, "kill," first + 36 ",,")
+      }
+    }' > log.csv
+}
+
+expect_hours() {
+  grep -q "^$1  *$2 " out || { echo "expected $2 hours of $1, but got:"; head -6 out; exit 1; }
+}
+
+run() {
+  write_log "$1" 100000
+  began=$(date +%s)
+  "$PROGRAM" log.csv > out
+  echo "$1: $(wc -l < log.csv) rows took $(( $(date +%s) - began )) s"
+  expect_hours Startup 111.11
+  expect_hours Total 1111.11
+}
+
+run chain
+expect_hours 'Kept work' 500.00
+expect_hours 'Repeated work' 500.00
+"$PROGRAM" --history r99999 log.csv > history.csv
+[ "$(wc -l < history.csv)" -eq 600002 ]
+tail -1 history.csv | grep -q '^1800000,job99999,.*,1800000$'
+
+run fan
+expect_hours 'Kept work' 0.01
+expect_hours 'Repeated work' 999.99
+
+run results
+expect_hours 'Kept work' 500.00
