@@ -13,6 +13,8 @@ pub data Sample { run: RunId, mark: Mark, work: Cost }
 
 // Returns the step at which the lineage began, and then each reported step that led to `last`.
 pub fn samples(tree: Family, last: Point) -> List<Sample> {
+  proved require family.was_reached(tree.runs, last)
+
   var found = List<Sample>(), earlier: Cost = 0
   for segment in history.stitch(tree, last) {
     run = tree.runs[segment.run]
@@ -35,6 +37,8 @@ pub fn samples(tree: Family, last: Point) -> List<Sample> {
 }
 
 pub fn csv_text(tree: Family, last: Point) -> Text {
+  proved require family.was_reached(tree.runs, last)
+
   var out = csv.Writer.for_people(',', line_ending: :lf)
   out.write_row(["step", "job", "time", "kept_seconds"])
   for sample in samples(tree, last) {

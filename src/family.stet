@@ -65,10 +65,23 @@ pub type Family {
   pub readonly runs: List<Run> = [],
   pub readonly results: Map<Text, Point> = Map(),
 }
+  claim every run in @runs { run.first_step() == run.origin.step() }
+  claim every id, run in @runs {
+    if run.origin.parent() is some(point) { point.run < id and was_reached(@runs, point) }
+  }
+  claim every _, point in @results { was_reached(@runs, point) }
+
+// The point's run really was at that step.
+pub spec fn was_reached(runs: [Run], point: Point) -> Bool {
+  point.run < runs.size
+    and runs[point.run].first_step() <= point.mark.step <= runs[point.run].last_step()
+}
 
 pub fn Family.new() -> Family { Family {} }
 
 pub fn Family.begin(edit self, take launch: Launch, take origin: Origin, time: Moment) -> RunId {
+  proved require if origin.parent() is some(point) { was_reached(@runs, point) }
+
   progress = Progress.new(Mark { time, step: origin.step() })
   @runs.push(Run { launch, origin, progress, until: time })
   @runs.size - 1
@@ -95,4 +108,8 @@ pub fn Family.note_save(edit self, point: Point) {
   run.saved_step = max(run.saved_step else 0, point.mark.step)
 }
 
-pub fn Family.set_result(edit self, name: Str, point: Point) { @results[name] = point }
+pub fn Family.set_result(edit self, name: Str, point: Point) {
+  proved require was_reached(@runs, point)
+
+  @results[name] = point
+}

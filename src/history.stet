@@ -8,10 +8,45 @@ import ./progress { Mark }
 // what it loaded.
 pub data Segment { run: RunId, after: Step, through: Mark }
 
+spec fn Segment.end(self) -> Point { Point { run: @run, mark: @through } }
+
 // Returns the segments that lead to `last`, oldest first.
 pub fn stitch(tree: Family, last: Point) -> List<Segment> {
+  proved require family.was_reached(tree.runs, last)
+
+  // It goes from a run with no parent to `last`, and each run loaded where the one before stops.
+  claim result.size > 0 and tree.runs[result[0].run].origin.parent() is none
+  claim result[result.size - 1].end() == last
+  claim every at in 1..result.size {
+    tree.runs[result[at].run].origin.parent() == result[at - 1].end()
+  }
+
+  claim every segment in result { segment.after == tree.runs[segment.run].first_step() }
+
+  // No step is missing or there twice.
+  claim every step: Int {
+    result.count(segment => segment.after < step <= segment.through.step)
+      == if result[0].after < step <= last.mark.step { 1 } else { 0 }
+  }
+
   var segments = List<Segment>(), point = last
   loop {
+    invariant family.was_reached(tree.runs, point) and point.mark.step <= last.mark.step
+    invariant last == if segments.is_empty() { point } else { segments[0].end() }
+    invariant every segment in segments {
+      segment.run < tree.runs.size and segment.after == tree.runs[segment.run].first_step()
+    }
+
+    invariant every at in 1..segments.size {
+      tree.runs[segments[at - 1].run].origin.parent() == segments[at].end()
+    }
+
+    invariant if segments.last() is some(child) { tree.runs[child.run].origin.parent() == point }
+    invariant every step: Int {
+      segments.count(segment => segment.after < step <= segment.through.step)
+        == if point.mark.step < step <= last.mark.step { 1 } else { 0 }
+    }
+
     run = tree.runs[point.run]
     segments.push(Segment { run: point.run, after: run.first_step(), through: point.mark })
     point = run.origin.parent() else break

@@ -7,6 +7,7 @@ pub data Mark { time: Moment, step: Step }
 
 // `first` is where the run began: at the step that it loaded, or at step 0.
 pub type Progress { pub readonly first: Mark, pub readonly reports: List<Mark> = [] }
+  claim @first.step <= @last().step
 
 pub fn Progress.new(first: Mark) -> Progress { Progress { first } }
 

@@ -14,6 +14,7 @@ type Replay {
   jobs: Map<Text, Job> = Map(),
   saves: Map<Text, Point> = Map(),  // the last completed save of each file
 }
+  claim every _, point in @saves { family.was_reached(@family.runs, point) }
 
 // The events have to be in order of time. Fails with the first row that contradicts the ones before
 // it.
@@ -58,6 +59,8 @@ fn Replay.leave_unfinished(edit self, job: Str) {
 }
 
 fn Replay.begin(edit self, launch: Launch, origin: Origin, time: Moment) -> RunId {
+  proved require if origin.parent() is some(point) { family.was_reached(@family.runs, point) }
+
   id = @family.begin(launch, origin, time)
   @jobs[launch.job].state = :running(id)
   id
@@ -94,6 +97,8 @@ fn Replay.origin(self, event: Event, file: Str, stated: Step?) -> Origin {
 }
 
 fn Replay.resume(edit self, event: Event, origin: Origin) {
+  proved require if origin.parent() is some(point) { family.was_reached(@family.runs, point) }
+
   // A job that loads in mid-run throws its state away, just as if it had been restarted.
   if @state(event.job) is not :starting(_) {
     id = @current_run(event)
