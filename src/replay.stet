@@ -15,6 +15,13 @@ type Replay {
   saves: Map<Text, Point> = Map(),  // the last completed save of each file
 }
   claim every _, point in @saves { family.was_reached(@family.runs, point) }
+  claim every name, job in @jobs {
+    match job.state {
+      :starting(launch) => launch.job == name
+      :running(id) => id < @family.runs.size and @family.runs[id].launch.job == name
+      :stopped => true
+    }
+  }
 
 // The events have to be in order of time. Fails with the first row that contradicts the ones before
 // it.
@@ -28,6 +35,29 @@ pub fn rebuild(ordered: [Event]) -> Family {
 }
 
 fn Replay.apply(edit self, event: Event) {
+  // A file changes only when a save of it completes, and then holds that job's run at that step.
+  claim every file: Text {
+    if succeeds and event.action is :saved(written, step) and written == file {
+      @saves.get(file) is some(point)
+        and point.mark.step == step
+        and @state(event.job) == :running(point.run)
+    } else {
+      @saves.get(file) == (old @saves).get(file)
+    }
+  }
+
+  // A load begins a new run, whose parent is what the file holds.
+  claim if succeeds and event.action is :load(file, _) {
+    @state(event.job) is :running(id)
+      and (old @family.runs).size <= id < @family.runs.size
+      and @family.runs[id].origin.parent() == (old @saves).get(file)
+  }
+
+  // Nothing that happens later gives a run another parent.
+  claim every id, run in old @family.runs {
+    id < @family.runs.size and @family.runs[id].origin == run.origin
+  }
+
   match event.action {
     :start(devices) => @start(event, devices)
     :load(file, step) => @resume(event, @origin(event, file, step))
