@@ -1,12 +1,12 @@
 // Divides each run's time into kept work, repeated work, startup and abandoned branches.
 
 import ./events { Devices }
-import ./family { Family, Run }
+import ./family { Family, Point, Run }
 import ./progress { Mark }
 import ./retries { Retry }
 
 // Computing time, in microseconds of one device. It's only rounded when it's shown.
-pub type Cost = i128
+pub type Cost = i128 where it >= 0
 
 pub data Hours { kept: Cost = 0, repeated: Cost = 0, startup: Cost = 0, abandoned: Cost = 0 }
 
@@ -48,8 +48,17 @@ pub fn work_until(run: Run, mark: Mark) -> Cost {
   cost(finish_time(run, mark) - ready_time(run), run.launch.devices)
 }
 
+// No time is lost or counted twice.
+spec fn adds_up(spent: Hours, run: Run) -> Bool {
+  spent.kept + spent.repeated + spent.startup + spent.abandoned
+    == (run.until.micros() - run.launch.time.micros()) * run.launch.devices
+}
+
 // Returns the hours of each run.
 pub fn divide(tree: Family) -> List<Hours> {
+  claim result.size == tree.runs.size
+  claim every id, run in tree.runs { adds_up(result[id], run) }
+
   kept = kept_until(tree)
   retried = retries.find(tree)
   var hours = List<Hours>()
@@ -58,6 +67,9 @@ pub fn divide(tree: Family) -> List<Hours> {
 }
 
 fn divide_run(run: Run, kept: Mark?, retried: [Retry]) -> Hours {
+  claim adds_up(result, run)
+  claim if kept is none { result.kept == 0 }
+
   ready = ready_time(run)
   kept_end = if kept is some(mark) { finish_time(run, mark) } else { ready }
   repeated = covered(retried.filter_map(retry => redone_span(run, retry)), kept_end)
@@ -95,6 +107,19 @@ fn covered(spans: [Span], start: Moment) -> Duration {
 // Returns the furthest mark of each run that's in any result's history. Every history takes a run
 // from its beginning, so the longest one covers the others, and shared work counts once.
 fn kept_until(tree: Family) -> List<Mark?> {
+  claim result.size == tree.runs.size
+
+  // Whatever a result needs is kept.
+  claim every _, point in tree.results { covers(result, point) }
+  claim every id, run in tree.runs {
+    if result[id] is not none and run.origin.parent() is some(point) { covers(result, point) }
+  }
+
+  // Nothing else is.
+  claim every id, furthest in result {
+    if furthest is some(mark) { is_needed(tree, result, Point { run: id, mark }) }
+  }
+
   var kept = List<Mark?>.filled(tree.runs.size, none)
   for _, point in tree.results { keep(edit kept[point.run], point.mark) }
 
@@ -105,6 +130,17 @@ fn kept_until(tree: Family) -> List<Mark?> {
   }
 
   kept
+}
+
+spec fn covers(kept: [Mark?], point: Point) -> Bool {
+  point.run < kept.size and kept[point.run] is some(mark) and mark.step >= point.mark.step
+}
+
+// The point is a result, or a run that's kept resumed from it.
+spec fn is_needed(tree: Family, kept: [Mark?], point: Point) -> Bool {
+  (any _, made in tree.results { made == point }) or any id, run in tree.runs {
+    id < kept.size and kept[id] is not none and run.origin.parent() == point
+  }
 }
 
 fn keep(edit furthest: Mark?, mark: Mark) {
