@@ -1,0 +1,69 @@
+import random
+import ./curve
+import ./events { Problem }
+import ./helpers { family_of }
+
+fn random_row(at: Int, edit rng: random.Rng) -> Text {
+  step = rng.below(at + 3)
+  name = "name{rng.below(2)}"
+  cells = match rng.below(12) {
+    0 | 1 => "start - - {1 + rng.below(3)}"
+    2 => "load - {name}"
+    3 => "load {step} {name}"
+    4 => "step {step}"
+    5 => "saving {step} {name}"
+    6 | 7 => "saved {step} {name}"
+    8 => "result {step} {name}"
+    9 => "kill"
+    10 => "kill {step}"
+    else => "end"
+  }
+
+  "{at} job{rng.below(3)} {cells}"
+}
+
+// Unlike the pretend cluster's, these logs have uneven steps, missing ends and few reports. Rows
+// are drawn blindly, and each stays unless the log would be refused.
+fn untidy_family(seed: u32) -> Family {
+  var rng = random.new(seed), rows = List<Text>(), now = 0, tree = Family.new()
+  for _ in 0..50 {
+    now += rng.below(2)
+    rows.push(random_row(now, edit rng))
+    tree = family_of(rows.map(row => row[..])) catch Problem(_) {
+      _ = rows.pop()
+      continue
+    }
+  }
+
+  tree
+}
+
+test "any log that's accepted has a report, in which shared work counts once" (seed: u32) {
+  tree = untidy_family(seed)
+  lines = text(tree).lines()
+  expect lines.count(line => line.contains("* job")) == tree.runs.size
+
+  var longest = List<Cost>.filled(tree.runs.size, 0)
+  for _, point in tree.results {
+    segments = history.stitch(tree, point)
+    for segment in segments {
+      longest[segment.run] = max(longest[segment.run], work_in(tree, segment))
+    }
+
+    work = curve.samples(tree, point).map(sample => sample.work)
+    expect work.is_sorted() and work.last() == segments.sum(segment => work_in(tree, segment))
+  }
+
+  expect hours.divide(tree).map(spent => spent.kept) == longest
+}
+
+test "the longest time on the most devices doesn't overflow" {
+  tree = family_of(["0 a start - - 4294967295", "70000000 a result 9223372036854775807 r"])
+  expect text(tree).contains("step 9,223,372,036,854,775,807, 300647710650000000.00 hours kept")
+}
+
+test "hours and shares are rounded to the nearest" {
+  expect hours.show(hours.cost(17s, 1)) == "0.00" and hours.show(hours.cost(18s, 1)) == "0.01"
+  expect hours.show(hours.cost(3599s, 1)) == "1.00"
+  expect percent(2, 3) == "66.7%" and percent(0, 0) == "-"
+}
