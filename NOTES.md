@@ -16,3 +16,27 @@ SPEC.md is a brief, so these were decided here. The owner may want them otherwis
 4. Every hour that a job ran is in exactly one of kept work, repeated work, startup and abandoned branches.
 5. Work that several results share counts once in the lab's total.
 6. A log that contradicts itself is refused, with the file and the line, and gets no report.
+
+## Other rules
+**Runs**
+- A `start` of a job that has run before begins another run, and so does a `load` in mid-run. That load counts as an interruption, which is shown as "rolled back".
+- A run with no `kill` or `end` counts as interrupted at its last row, with a warning.
+- A run from scratch is a retry only of an earlier run from scratch with the same job name.
+- A killed run that saved some of its work, but whose saves nobody loaded afterwards, has no retry. It's abandoned even if another job went over the same steps from an older checkpoint.
+- Work can be repeated in a lineage that has no result.
+
+**Files and results**
+- File names are compared as they're spelled, across all jobs, so `last.pt` and `./last.pt` are two files. Log whole paths.
+- A load during or after an unfinished save reads the save before it, with a warning.
+- A load of a file with no completed save begins a new family at the step that it gives, with a warning. It's refused if it gives none.
+- A load that gives a step is refused if the file's last completed save is of another step.
+- A save or a result may be of a step that its run has passed, but not of one from before the run began. Any other step count that goes back is refused.
+- A second result with the same name replaces the first, with a warning.
+
+**Time**
+- Rows with the same time stay in the order that they're written, and logs in the order that they're named. But a job's `start` goes before its other rows, and its `kill` or `end` after them, unless it stops and starts at that same time.
+- If two logs use one file at the same time, and either saves it, there's a warning.
+- The time between two reports is spread evenly over their steps.
+- A save goes with the step that it saves, unless a later step is reported before it completes. So a job that saves in the background should report its step just before `saved`.
+- The time between a run's last step and its `end` goes with that step. The time between its last step and a `kill` is never kept, and is repeated if a retry caught up with that step.
+- Hours are added exactly and rounded when they're shown, so a column can differ from its total in the last place.

@@ -1,3 +1,82 @@
 # Hours Lost to Restarts
 
 Stitches interrupted research jobs into lineages through their checkpoints, and shows which computing hours survived into a result.
+
+    stet build
+    tmp/main examples/lab.csv                         # the report
+    tmp/main --history tuned-model examples/lab.csv   # one result's progress, as CSV
+
+It merges any number of logs by time, or reads standard input. Warnings go to standard error. It exits with 1 if a log is refused, with 2 for a wrong option or a file that can't be read, and with 3 if output was lost.
+
+```
+COMPUTING TIME       hours   share
+Kept work            88.00   67.7%
+Repeated work        18.00   13.8%
+Startup               8.00    6.2%
+Abandoned branches   16.00   12.3%
+Total               130.00  100.0%
+
+FAMILY TREE    parent      steps         kept  repeated  startup  abandoned  outcome
+* pretrain     -           1-3,000      32.00     16.00     2.00          -  killed
+* pretrain#2   pretrain    2,001-5,000  48.00         -     4.00          -  ended => base-model
+|-* high-rate  pretrain#2  3,001-4,000      -         -     1.00      16.00  ended
+* tune         pretrain#2  4,001-4,450   4.00      2.00     0.50          -  killed
+* tune-again   tune        4,301-4,600   4.00         -     0.50          -  ended => tuned-model
+
+RESULT tuned-model: step 4,600, 72.00 hours kept
+  steps        job         loaded   hours
+  1-2,000      pretrain    -        32.00
+  2,001-4,000  pretrain#2  last.pt  32.00
+  4,001-4,300  tune        last.pt   4.00
+  4,301-4,600  tune-again  tune.pt   4.00
+
+The results add up to 152.00 hours. The work that they share counts once, which leaves 88.00.
+```
+
+That leaves out base-model's history. The whole report is in examples/lab.txt. `pretrain#2` is the second run of the job `pretrain`.
+
+## The log
+A log is CSV, with a header. Other columns are ignored, and times need a zone.
+
+```
+time,job,event,step,name,devices
+2027-01-04T16:00:00Z,pretrain,start,,,8
+2027-01-04T16:30:00Z,pretrain,load,2000,last.pt,
+2027-01-04T18:30:00Z,pretrain,saved,3000,last.pt,
+```
+
+| event | It means | Its cells |
+|-|-|-|
+| `start` | The job began to use the cluster. | `devices`, which is 1 if it's empty |
+| `load` | It read a checkpoint. | `name` is the file. `step` is needed only if the file wasn't saved in the log. |
+| `step` | This many steps are done, counted from the start of the lineage. | `step` |
+| `saving` | It began a save. This row can be left out. | `step`, `name` |
+| `saved` | The save completed, and replaced what the file held. | `step`, `name` |
+| `result` | The state at this step is a result. | `step`, and the result's `name` |
+| `kill` | It was interrupted, as by preemption, a crash or a time limit. | `step`, if it's known |
+| `end` | It finished, or was stopped on purpose. | `step`, if it's known |
+
+Have a job log its step when it's ready to compute, even if that's step 0, since that marks the end of its startup.
+
+## How the hours are divided
+An hour is one device for one hour. Time in the queue isn't counted.
+
+- **Startup** lasts until a run's last row at the step where it began. A run that never reports a step is all startup.
+- **Kept work** is the steps in any result's history. Steps that results share count once.
+- **Repeated work** is the other steps of a killed run that were computed again by a retry, or by the retry's descendants. A retry resumes after the kill, from one of that run's saves. If the run saved none of its work, a retry may also begin where the run did.
+- **Abandoned branches** are all the rest.
+
+NOTES.md has the finer rules and the open questions.
+
+## What's proved
+- As each row is applied, a file changes only when a save of it completes. A load descends from what the file holds then, and no later row changes that parent.
+- A result's history goes from a run with no parent to the result, and each part ends at the checkpoint that the next one loaded. Every step between is in exactly one part.
+- A run's four shares add up to its time multiplied by its devices.
+- A run is kept as far as the furthest step that a result, or a kept descendant, takes from it, and no further.
+
+That no share is negative is checked as the program runs.
+
+The rest is only tested: reading and ordering the rows, refusals and warnings, turning steps into hours, telling repeated work from abandoned, the lab's totals and all that's printed. Histories and hours are compared with a pretend cluster that remembers what became of every step.
+
+## Size
+A log of 100,000 jobs and 900,000 rows takes about a second and 200 MB. The report lists every result's whole history, so it's long if many results each follow many restarts: 5,000 restarts in a row, with a result in each, print 450 MB in 7 seconds.
