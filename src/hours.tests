@@ -152,3 +152,44 @@ test "a rollback in mid-run repeats work" {
   expect shares(["0 a start", "2 a saved 20 f", "5 a step 50", "5 a load - f", "9 a result 60 r"])
     == "kept 6, repeated 3"
 }
+
+test "a run with no kill or end was interrupted at its last row, and one that ended wasn't" {
+  rows: List<Str> = [
+    "0 a start", "2 a saved 20 f", "5 a step 50", "6 b start", "6 b load - f", "10 b result 60 r",
+  ]
+  expect shares(rows) == "kept 6, repeated 3"
+  expect shares(rows + ["5 a end"]) == "kept 6, abandoned 3"
+}
+
+test "runs from outside the log begin alike only if they load the same file at the same step" {
+  rows: List<Str> = ["0 a start", "0 a load 10 base", "2 a kill 30", "3 b start", "6 b result 40 r"]
+  expect shares(rows + ["3 b load 10 base"]) == "kept 3, repeated 2"
+  expect shares(rows + ["3 b load 10 other"]) == "kept 3, abandoned 2"
+  expect shares(rows + ["3 b load 5 base"]) == "kept 3, abandoned 2"
+}
+
+test "a run has saved work if any of its saves has some, even if its latest has none" {
+  rows: List<Str> = [
+    "0 a start",
+    "1 a step 10",
+    "3 a saved 0 initial",
+    "3 a kill 30",
+    "4 a start",
+    "8 a result 40 r",
+  ]
+  expect shares(rows) == "kept 4, repeated 3"
+  expect shares(rows + ["2 a saved 20 f"]) == "kept 4, abandoned 3"
+}
+
+test "if one step is needed at two times, it's kept until the later" {
+  (early, late) = each(("result 20 r", "saved 20 f"), ("saved 20 f", "result 20 r"))
+  expect shares([
+    "0 a start",
+    "2 a {early}",
+    "3 a {late}",
+    "4 a end 30",
+    "5 b start",
+    "5 b load - f",
+    "6 b result 30 other",
+  ]) == "kept 4, abandoned 1"
+}

@@ -67,3 +67,12 @@ test "hours and shares are rounded to the nearest" {
   expect hours.show(hours.cost(3599s, 1)) == "1.00"
   expect percent(2, 3) == "66.7%" and percent(0, 0) == "-"
 }
+
+test "shared work is mentioned only if there is some" {
+  rows: List<Str> = ["0 a start", "2 a result 20 one"]
+  expect not text(family_of(rows)).contains("add up to")
+  expect not text(family_of(rows + ["0 b start", "3 b result 30 two"])).contains("add up to")
+  expect text(family_of(rows + ["3 a result 30 two"])).ends_with(
+    "The results add up to 5.00 hours. The work that they share counts once, which leaves 3.00.\n"
+  )
+}
