@@ -1,174 +1,247 @@
-// A pretend cluster that writes a log, and knows the truth behind it. Every step takes an hour, and
-// a checkpoint is the whole list of the steps that went into it, so nothing has to be stitched.
+// A pretend cluster that writes a log, and knows the truth behind it. A checkpoint is the whole
+// list of the steps that went into it, so nothing has to be stitched, and each step has its own
+// time, so nothing has to be spread between reports.
 
 import random
 import ./curve
 import ./helpers { family_of }
 import ./history
 import ./hours { Hours }
+import ./family
 
 // One step, as it was computed by one run.
 data Work { run: Int, step: Int }
 
-// `saver` and `ancestors` are runs.
-data Snapshot { saver: Int, ancestors: List<Int>, work: List<Work> }
+// `saver` and `ancestors` are runs. `outside` is the file that the lineage began with, at `base`.
+data Snapshot {
+  saver: Int? = none,
+  ancestors: List<Int> = [],
+  outside: Text? = none,
+  base: Int = 0,
+  work: List<Work> = [],
+}
 
+fn Snapshot.step(self) -> Int { @base + @work.size }
+
+// Times are in hours, and lengths of time in minutes.
 data Process {
   job: Text,
   devices: Int,
   began: Int,
-  loaded: Snapshot? = none,
-  work: List<Work> = [],
+  last_row: Int,
+  loaded: Snapshot = Snapshot {},
   is_ready: Bool = false,
+  has_reported: Bool = false,
   startup: Int = 0,
+  steps: List<Int> = [],  // how long each reported step took
+  unreported: Int = 0,    // how long it has worked since then
   writing: (Text, Snapshot)? = none,
   has_saved_work: Bool = false,
-  killed_at: Int? = none,
+  interrupted_at: Int? = none,
 }
 
-fn Process.first(self) -> Int { @loaded?.work.size else 0 }
-fn Process.ancestors(self) -> List<Int> { @loaded?.ancestors else [] }
+fn Process.first(self) -> Int { @loaded.step() }
+fn Process.last(self) -> Int { @first() + @steps.size }
 
+// file0 and file1 come from outside the log, and file1 may be overwritten.
 data Cluster {
+  rng: random.Rng,
   now: Int = 0,
   rows: List<Text> = [],
   runs: List<Process> = [],
   live: Map<Text, Int> = Map(),
-  files: Map<Text, Snapshot> = Map(),
+  files: Map<Text, Snapshot> = Map.of_pairs([
+    ("file0", Snapshot { outside: "file0", base: 5 }),
+    ("file1", Snapshot { outside: "file1", base: 5 }),
+  ]),
   results: Map<Text, Snapshot> = Map(),
 }
 
-fn Cluster.log(edit self, job: Str, cells: Str) { @rows.push("{@now} {job} {cells}") }
+fn Cluster.one_in(edit self, n: Int) -> Bool { @rng.below(n) == 0 }
+
+fn Cluster.log(edit self, id: Int, cells: Str) {
+  @runs[id].last_row = @now
+  @rows.push("{@now} {@runs[id].job} {cells}")
+}
 
 fn Cluster.pass_an_hour(edit self) {
   @now += 1
   for _, id in @live {
     edit run = @runs[id]
-    if run.is_ready {
-      run.work.push(Work { run: id, step: run.work.size + 1 })
-    } else {
-      run.startup += 1
-    }
+    if run.is_ready { run.unreported += 60 } else { run.startup += 60 }
   }
 }
 
-fn Cluster.launch(edit self, job: Str, devices: Int) {
+// Decides how many steps the run has done since its last report, and returns the step that it's at.
+// The caller has to log that.
+fn Cluster.count_steps(edit self, id: Int) -> Int {
+  count = 1 + @rng.below(5)
+  edit run = @runs[id]
+  if run.unreported > 0 { run.steps.grow_by(count, run.unreported / count) }
+  run.unreported = 0
+  run.has_reported = true
+  run.last()
+}
+
+fn Cluster.report(edit self, id: Int) {
+  step = @count_steps(id)
+  @log(id, "step {step}")
+}
+
+fn Cluster.launch(edit self, job: Str, devices: Int) -> Int {
   @live[job] = @runs.size
-  @runs.push(Process { job, devices, began: @now })
+  @runs.push(Process { job, devices, began: @now, last_row: @now })
+  @runs.size - 1
 }
 
 // Loads the file if there is one, and otherwise starts from scratch.
-fn Cluster.get_ready(edit self, job: Str, file: Str) {
-  id = @live[job]
-  if @files.get(file) is some(snapshot) {
-    @runs[id] = Process { ..@runs[id], loaded: snapshot, work: snapshot.work, began: @now }
-    @log(job, "load - {file}")
+fn Cluster.get_ready(edit self, id: Int, file: Str) {
+  @runs[id].is_ready = true
+  snapshot = copy @files.get(file) else return @report(id)
+  @runs[id] = Process { ..@runs[id], loaded: snapshot, began: @now }
+  step = if snapshot.saver is none or @one_in(2) { "{snapshot.step()}" } else { "-" }
+  @log(id, "load {step} {file}")
+  if @one_in(2) { @report(id) }
+}
+
+// Settles the run's time after its last row has been logged.
+fn Cluster.close(edit self, id: Int, is_interrupted: Bool) {
+  edit run = @runs[id]
+  @live.swap_remove(run.job)
+  unseen = 60 * (@now - run.last_row)
+  if run.is_ready { run.unreported -= unseen } else { run.startup -= unseen }
+
+  if is_interrupted { run.interrupted_at = run.last_row }
+  if is_interrupted and run.has_reported { return }
+  tail = replace(edit run.unreported, 0)
+  if run.steps.is_empty() { run.startup += tail } else { run.steps[run.steps.size - 1] += tail }
+}
+
+fn Cluster.stop(edit self, id: Int, event: Str) {
+  step = if @runs[id].is_ready and @one_in(2) { "{@count_steps(id)}" } else { "-" }
+  @log(id, "{event} {step}")
+  @close(id, event == "kill")
+}
+
+fn Cluster.roll_back(edit self, id: Int, file: Str) {
+  run = copy @runs[id]
+  @runs[id].last_row = @now
+  @close(id, true)
+  @get_ready(@launch(run.job, run.devices), file)
+}
+
+// Returns the run's state now or, at times, at a step that it has passed.
+fn Cluster.take_snapshot(edit self, id: Int) -> Snapshot {
+  var step = @count_steps(id)
+  run = copy @runs[id]
+  if @one_in(4) {
+    @report(id)
+    step = @rng.between(run.first(), step)
   }
 
-  @runs[id].is_ready = true
-  @log(job, "step {@runs[id].work.size}")
+  var snapshot = Snapshot { ..run.loaded, saver: id, ancestors: run.loaded.ancestors + [id] }
+  for done in run.first()..step { snapshot.work.push(Work { run: id, step: done + 1 }) }
+  snapshot
 }
 
-fn Cluster.stop(edit self, job: Str, event: Str) {
-  id = @live.swap_remove(job) else return
-  @log(job, if @runs[id].is_ready { "{event} {@runs[id].work.size}" } else { "{event}" })
-  if event == "kill" { @runs[id].killed_at = @now }
-}
-
-fn Cluster.finish_save(edit self, job: Str) {
-  id = @live[job]
+fn Cluster.finish_save(edit self, id: Int) {
   (file, snapshot) = @runs[id].writing.take() else return
-  if snapshot.work.size > @runs[id].first() { @runs[id].has_saved_work = true }
+  if snapshot.step() > @runs[id].first() { @runs[id].has_saved_work = true }
 
   // Without this report, no reader could tell a save in the background from a pause to save.
-  if @runs[id].work.size > snapshot.work.size { @log(job, "step {@runs[id].work.size}") }
-  @log(job, "saved {snapshot.work.size} {file}")
+  if @runs[id].unreported > 0 { @report(id) }
+  @log(id, "saved {snapshot.step()} {file}")
   @files[file] = snapshot
 }
 
-fn Cluster.act(edit self, edit rng: random.Rng) {
-  job = "job{rng.below(3)}"
-  file = "file{rng.below(3)}"
-  id = @live.get(job) else {
-    devices = 1 + rng.below(3)
-    @launch(job, devices)
-    return @log(job, "start - - {devices}")
+fn Cluster.act(edit self) {
+  job = "job{@rng.below(3)}"
+  id = copy @live.get(job) else {
+    devices = 1 + @rng.below(3)
+    return @log(@launch(job, devices), "start - - {devices}")
   }
 
-  run = copy @runs[id]
-  choice = rng.below(16)
-  if choice < 3 {
-    return @stop(job, if choice == 0 { "end" } else { "kill" })
-  }
-
-  if not run.is_ready { return @get_ready(job, file) }
-
-  step = run.work.size
-  snapshot = Snapshot { saver: id, ancestors: run.ancestors() + [id], work: run.work }
+  choice = @rng.below(18)
+  to_load = "file{@rng.below(5)}"
   match choice {
-    3..=7 => {
-      @log(job, "saving {step} {file}")
+    0 => @stop(id, "end")
+    1 | 2 => @stop(id, "kill")
+    3 => @close(id, true)  // It dies with no row to say so.
+    _ if not @runs[id].is_ready => @get_ready(id, to_load)
+    4..=8 => {
+      (file, snapshot) = ("file{1 + @rng.below(3)}", @take_snapshot(id))
+      @log(id, "saving {snapshot.step()} {file}")
       @runs[id].writing = (file, snapshot)
-      if choice > 4 { @finish_save(job) }
+      if choice > 5 { @finish_save(id) }
     }
-    8..=10 => @finish_save(job)
-    11 => {
-      name = "result{rng.below(4)}"
-      @log(job, "result {step} {name}")
+    9..=11 => @finish_save(id)
+    12 => {
+      (name, snapshot) = ("result{@rng.below(4)}", @take_snapshot(id))
+      @log(id, "result {snapshot.step()} {name}")
       @results[name] = snapshot
     }
-    12 if @files.has(file) => {
-      @log(job, "step {step}")
-      @runs[id].killed_at = @now
-      @launch(job, run.devices)
-      @get_ready(job, file)
-    }
-    else => @log(job, "step {step}")
+    13 if @files.has(to_load) => @roll_back(id, to_load)
+    else => @report(id)
   }
 }
 
 fn simulate_cluster(seed: u32) -> Cluster {
-  var rng = random.new(seed), cluster = Cluster {}
-  for _ in 0..120 {
-    if rng.below(3) == 0 { cluster.pass_an_hour() } else { cluster.act(edit rng) }
+  var cluster = Cluster { rng: random.new(seed) }
+  for _ in 0..200 {
+    if cluster.one_in(3) { cluster.pass_an_hour() } else { cluster.act() }
   }
 
-  for job in cluster.live.keys() { cluster.stop(job, "kill") }
+  for id in cluster.live.values() { cluster.close(id, true) }
   cluster
 }
 
 fn began_alike(a: Process, b: Process) -> Bool {
-  if a.loaded is none and b.loaded is none { return a.job == b.job }
-  a.loaded?.saver == b.loaded?.saver and a.first() == b.first()
+  a.loaded == b.loaded and (a.loaded != Snapshot {} or a.job == b.job)
 }
 
-fn Cluster.was_done_again(self, work: Work) -> Bool {
-  lost = @runs[work.run]
-  killed_at = lost.killed_at else return false
+// Returns true if a retry of the run began at or before `from`, and went on to `to` or beyond.
+fn Cluster.was_done_again(self, lost_id: Int, from: Int, to: Int) -> Bool {
+  lost = @runs[lost_id]
+  interrupted_at = lost.interrupted_at else return false
   for id, retry in @runs {
-    if retry.began < killed_at or retry.first() >= work.step { continue }
-    if retry.loaded?.saver != work.run and (lost.has_saved_work or not began_alike(lost, retry)) {
+    if retry.began < interrupted_at or retry.first() > from { continue }
+    if retry.loaded.saver != lost_id and (lost.has_saved_work or not began_alike(lost, retry)) {
       continue
     }
 
-    if retry.work.size >= work.step { return true }
-    if @runs.any(heir => heir.ancestors().has(id) and heir.work.size >= work.step) { return true }
+    goal = max(to, retry.first() + 1)
+    if retry.last() >= goal { return true }
+    if @runs.any(heir => heir.loaded.ancestors.has(id) and heir.last() >= goal) { return true }
   }
 
   false
 }
 
-fn Cluster.hours_of(self, run: Process) -> Hours {
-  one_hour = i128(3_600_000_000) * run.devices
-  var counted = Hours { startup: one_hour * run.startup }
-  for work in run.work[run.first()..] {
+fn Process.cost(self, minutes: Int) -> i128 { i128(60_000_000) * minutes * @devices }
+
+fn Cluster.cost(self, work: Work) -> i128 {
+  run = @runs[work.run]
+  run.cost(run.steps[work.step - run.first() - 1])
+}
+
+fn Cluster.hours_of(self, id: Int) -> Hours {
+  run = @runs[id]
+  var counted = Hours { startup: run.cost(run.startup) }
+  for done in run.first()..run.last() {
+    work = Work { run: id, step: done + 1 }
     if @results.any((_, snapshot) => snapshot.work.has(work)) {
-      counted.kept += one_hour
-    } else if @was_done_again(work) {
-      counted.repeated += one_hour
+      counted.kept += @cost(work)
+    } else if @was_done_again(id, done, done + 1) {
+      counted.repeated += @cost(work)
     } else {
-      counted.abandoned += one_hour
+      counted.abandoned += @cost(work)
     }
+  }
+
+  if @was_done_again(id, run.last(), run.last()) {
+    counted.repeated += run.cost(run.unreported)
+  } else {
+    counted.abandoned += run.cost(run.unreported)
   }
 
   counted
@@ -202,12 +275,12 @@ test "each result's curve rises through its own steps, at their true cost" (seed
   for name, snapshot in cluster.results {
     samples = curve.samples(tree, tree.results[name])
     steps = samples.map(sample => sample.mark.step)
-    expect steps.first() == 0 and steps.last() == snapshot.work.size
+    expect steps.first() == snapshot.base and steps.last() == snapshot.step()
     expect every at in 1..steps.size { steps[at - 1] < steps[at] }
     for sample in samples[1..] {
-      done = snapshot.work[..sample.mark.step]
+      done = snapshot.work[..sample.mark.step - snapshot.base]
       expect tree.runs[sample.run].launch.label() == cluster.label(done[done.size - 1].run)
-      expect sample.work == i128(3_600_000_000) * done.sum(work => cluster.runs[work.run].devices)
+      expect sample.work == done.sum(work => cluster.cost(work))
     }
   }
 }
@@ -217,12 +290,18 @@ test "each run's hours are what became of its steps" (seed: u32) {
   tree = family_of(cluster.rows.map(row => row[..]))
   var found = Map<Text, Hours>(), expected = Map<Text, Hours>()
   for id, counted in hours.divide(tree) { found[tree.runs[id].launch.label()] = counted }
-  for id, run in cluster.runs { expected[cluster.label(id)] = cluster.hours_of(run) }
+  for id in 0..cluster.runs.size { expected[cluster.label(id)] = cluster.hours_of(id) }
   expect found == expected
 }
 
-test "the pretend cluster has all four kinds of hours" {
+test "the pretend cluster has all four kinds of hours, and is untidy" {
   cluster = simulate_cluster(1)
-  lab = hours.sum(cluster.runs.map(run => cluster.hours_of(run)))
+  lab = hours.sum(List.filled_by(cluster.runs.size, id => cluster.hours_of(id)))
   expect lab.kept > 0 and lab.repeated > 0 and lab.startup > 0 and lab.abandoned > 0
+
+  runs = family_of(cluster.rows.map(row => row[..])).runs
+  expect every ending in family.Ending.all { runs.any(run => run.ending == ending) }
+  expect runs.any(run => run.origin is :outside(_, _))
+  expect cluster.runs.any(run => run.unreported > 0)
+  expect cluster.runs.any(run => run.steps.min() != run.steps.max())
 }
