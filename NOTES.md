@@ -35,6 +35,7 @@ SPEC.md is a brief, so these were decided here. The owner may want them otherwis
 
 **Time**
 - Rows with the same time stay in the order that they're written, and logs in the order that they're named. But a job's `start` goes before its other rows, and its `kill` or `end` after them, unless it stops and starts at that same time.
+- If a job stops and starts at one time, and that's logged apart from its own rows, the new run begins at the job's first `load` or `step` 0 of that time. Its rows before that belong to the old run, and so do all of them if it has neither.
 - If two logs use one file at the same time, and either saves it, there's a warning.
 - The time between two reports is spread evenly over their steps.
 - A save goes with the step that it saves, unless a later step is reported before it completes. So a job that saves in the background should report its step just before `saved`.

@@ -26,4 +26,13 @@ pub fn log_text(rows: [Str]) -> Text {
 
 pub fn events_of(rows: [Str]) -> List<Event> { events.parse(log_text(rows), 0) }
 
+pub fn events_of_logs(logs: [List<Text>]) -> List<Event> {
+  var logged = List<Event>()
+  for position, rows in logs {
+    logged.append(events.parse(log_text(rows.map(row => row[..])), position))
+  }
+
+  logged
+}
+
 pub fn family_of(rows: [Str]) -> Family { replay.rebuild(order.chronological(events_of(rows))) }

@@ -55,6 +55,16 @@ test "a scheduler's log and a job's are merged, in either order" with scenarios 
   })
 }
 
+test "a requeue within one second keeps its lineage, in either order" with scenarios {
+  with_tool(() => {
+    write_file("scheduler", log_text(["0 a start", "3 a kill", "3 a start", "5 a end"]))
+    write_file("job", log_text(["0 a step 0", "3 a saved 30 f", "3 a load - f", "5 a result 50 r"]))
+    merged = run_command("scheduler job")
+    expect merged.exit_code == 0 and merged.stdout.contains("RESULT r: step 50, 5.00 hours kept")
+    expect run_command("job scheduler") == merged
+  })
+}
+
 test "a log with no jobs, no time or no results still has a report" with scenarios {
   with_tool(() => {
     expect run_command("") == CommandResult { stdout: "The log has no jobs.\n" }

@@ -1,13 +1,15 @@
-// A pretend cluster that writes a log, and knows the truth behind it. A checkpoint is the whole
+// A pretend cluster that writes logs, and knows the truth behind them. A checkpoint is the whole
 // list of the steps that went into it, so nothing has to be stitched, and each step has its own
 // time, so nothing has to be spread between reports.
 
 import random
 import ./curve
-import ./helpers { family_of }
+import ./helpers { events_of_logs }
 import ./history
 import ./hours { Hours }
-import ./family
+import ./order
+import ./replay
+import ./family { Family }
 
 // One step, as it was computed by one run.
 data Work { run: Int, step: Int }
@@ -30,7 +32,7 @@ data Process {
   began: Int,
   last_row: Int,
   loaded: Snapshot = Snapshot {},
-  is_ready: Bool = false,
+  ready_at: Int? = none,
   has_reported: Bool = false,
   startup: Int = 0,
   steps: List<Int> = [],  // how long each reported step took
@@ -40,14 +42,20 @@ data Process {
   interrupted_at: Int? = none,
 }
 
+fn Process.is_ready(self) -> Bool { @ready_at is not none }
 fn Process.first(self) -> Int { @loaded.step() }
 fn Process.last(self) -> Int { @first() + @steps.size }
+
+// Unless there's one log, the scheduler has a log of its own for starts, kills and ends.
+type Layout = one_log | jobs_together | jobs_apart
 
 // file0 and file1 come from outside the log, and file1 may be overwritten.
 data Cluster {
   rng: random.Rng,
+  layout: Layout,
   now: Int = 0,
-  rows: List<Text> = [],
+  logs: Map<Text, List<Text>> = Map(),
+  name_users: Set<Text> = Set(),  // the jobs that have named a file or a result this hour
   runs: List<Process> = [],
   live: Map<Text, Int> = Map(),
   files: Map<Text, Snapshot> = Map.of_pairs([
@@ -61,14 +69,34 @@ fn Cluster.one_in(edit self, n: Int) -> Bool { @rng.below(n) == 0 }
 
 fn Cluster.log(edit self, id: Int, cells: Str) {
   @runs[id].last_row = @now
-  @rows.push("{@now} {@runs[id].job} {cells}")
+  job = copy @runs[id].job
+  event = cells.cut(' ').0
+  if event is "load" | "saved" | "result" { @name_users.add(job) }
+  writer = match @layout {
+    :one_log => "all"
+    _ if event is "start" | "kill" | "end" => "scheduler"
+    :jobs_together => "jobs"
+    :jobs_apart => "{job}"
+  }
+
+  @logs.get_or_insert(writer, []).push("{@now} {job} {cells}")
+}
+
+// Nothing could order two logs' uses of one name at one time. Nor could it tell which run a load is
+// from, if a job loads, stops and starts again all at once. So then the job waits an hour.
+fn Cluster.has_to_wait(self, job: Str) -> Bool {
+  if @layout is :jobs_apart and @name_users.any(user => user != job) { return true }
+  @layout is not :one_log
+    and not @live.has(job)
+    and @runs.any(run => run.job == job and run.ready_at == @now)
 }
 
 fn Cluster.pass_an_hour(edit self) {
   @now += 1
+  @name_users.clear()
   for _, id in @live {
     edit run = @runs[id]
-    if run.is_ready { run.unreported += 60 } else { run.startup += 60 }
+    if run.is_ready() { run.unreported += 60 } else { run.startup += 60 }
   }
 }
 
@@ -96,7 +124,7 @@ fn Cluster.launch(edit self, job: Str, devices: Int) -> Int {
 
 // Loads the file if there is one, and otherwise starts from scratch.
 fn Cluster.get_ready(edit self, id: Int, file: Str) {
-  @runs[id].is_ready = true
+  @runs[id].ready_at = @now
   snapshot = copy @files.get(file) else return @report(id)
   @runs[id] = Process { ..@runs[id], loaded: snapshot, began: @now }
   step = if snapshot.saver is none or @one_in(2) { "{snapshot.step()}" } else { "-" }
@@ -109,7 +137,7 @@ fn Cluster.close(edit self, id: Int, is_interrupted: Bool) {
   edit run = @runs[id]
   @live.swap_remove(run.job)
   unseen = 60 * (@now - run.last_row)
-  if run.is_ready { run.unreported -= unseen } else { run.startup -= unseen }
+  if run.is_ready() { run.unreported -= unseen } else { run.startup -= unseen }
 
   if is_interrupted { run.interrupted_at = run.last_row }
   if is_interrupted and run.has_reported { return }
@@ -118,7 +146,7 @@ fn Cluster.close(edit self, id: Int, is_interrupted: Bool) {
 }
 
 fn Cluster.stop(edit self, id: Int, event: Str) {
-  step = if @runs[id].is_ready and @one_in(2) { "{@count_steps(id)}" } else { "-" }
+  step = if @runs[id].is_ready() and @one_in(2) { "{@count_steps(id)}" } else { "-" }
   @log(id, "{event} {step}")
   @close(id, event == "kill")
 }
@@ -156,6 +184,7 @@ fn Cluster.finish_save(edit self, id: Int) {
 
 fn Cluster.act(edit self) {
   job = "job{@rng.below(3)}"
+  if @has_to_wait(job) { return @pass_an_hour() }
   id = copy @live.get(job) else {
     devices = 1 + @rng.below(3)
     return @log(@launch(job, devices), "start - - {devices}")
@@ -167,7 +196,7 @@ fn Cluster.act(edit self) {
     0 => @stop(id, "end")
     1 | 2 => @stop(id, "kill")
     3 => @close(id, true)  // It dies with no row to say so.
-    _ if not @runs[id].is_ready => @get_ready(id, to_load)
+    _ if not @runs[id].is_ready() => @get_ready(id, to_load)
     4..=8 => {
       (file, snapshot) = ("file{1 + @rng.below(3)}", @take_snapshot(id))
       @log(id, "saving {snapshot.step()} {file}")
@@ -185,8 +214,15 @@ fn Cluster.act(edit self) {
   }
 }
 
-fn simulate_cluster(seed: u32) -> Cluster {
-  var cluster = Cluster { rng: random.new(seed) }
+// Returns the tree that the program makes of the logs, which are named in any order.
+fn Cluster.rebuild(edit self) -> Family {
+  var logs = @logs.values()
+  @rng.shuffle(edit logs)
+  replay.rebuild(order.chronological(events_of_logs(logs)))
+}
+
+fn simulate_cluster(seed: u32, layout: Layout) -> Cluster {
+  var cluster = Cluster { rng: random.new(seed), layout }
   for _ in 0..200 {
     if cluster.one_in(3) { cluster.pass_an_hour() } else { cluster.act() }
   }
@@ -253,9 +289,9 @@ fn Cluster.label(self, id: Int) -> Text {
   if number == 1 { job } else { "{job}#{number}" }
 }
 
-test "each result's history is just the steps that went into it" (seed: u32) {
-  cluster = simulate_cluster(seed)
-  tree = family_of(cluster.rows.map(row => row[..]))
+test "each result's history is just the steps that went into it" (seed: u32, layout: Layout) {
+  var cluster = simulate_cluster(seed, layout)
+  tree = cluster.rebuild()
   expect tree.results.size == cluster.results.size
   for name, snapshot in cluster.results {
     var found = List<(Text, Int)>()
@@ -269,9 +305,12 @@ test "each result's history is just the steps that went into it" (seed: u32) {
   }
 }
 
-test "each result's curve rises through its own steps, at their true cost" (seed: u32) {
-  cluster = simulate_cluster(seed)
-  tree = family_of(cluster.rows.map(row => row[..]))
+test "each result's curve rises through its own steps, at their true cost" (
+  seed: u32,
+  layout: Layout,
+) {
+  var cluster = simulate_cluster(seed, layout)
+  tree = cluster.rebuild()
   for name, snapshot in cluster.results {
     samples = curve.samples(tree, tree.results[name])
     steps = samples.map(sample => sample.mark.step)
@@ -285,9 +324,9 @@ test "each result's curve rises through its own steps, at their true cost" (seed
   }
 }
 
-test "each run's hours are what became of its steps" (seed: u32) {
-  cluster = simulate_cluster(seed)
-  tree = family_of(cluster.rows.map(row => row[..]))
+test "each run's hours are what became of its steps" (seed: u32, layout: Layout) {
+  var cluster = simulate_cluster(seed, layout)
+  tree = cluster.rebuild()
   var found = Map<Text, Hours>(), expected = Map<Text, Hours>()
   for id, counted in hours.divide(tree) { found[tree.runs[id].launch.label()] = counted }
   for id in 0..cluster.runs.size { expected[cluster.label(id)] = cluster.hours_of(id) }
@@ -295,11 +334,11 @@ test "each run's hours are what became of its steps" (seed: u32) {
 }
 
 test "the pretend cluster has all four kinds of hours, and is untidy" {
-  cluster = simulate_cluster(1)
+  var cluster = simulate_cluster(1, :one_log)
   lab = hours.sum(List.filled_by(cluster.runs.size, id => cluster.hours_of(id)))
   expect lab.kept > 0 and lab.repeated > 0 and lab.startup > 0 and lab.abandoned > 0
 
-  runs = family_of(cluster.rows.map(row => row[..])).runs
+  runs = cluster.rebuild().runs
   expect every ending in family.Ending.all { runs.any(run => run.ending == ending) }
   expect runs.any(run => run.origin is :outside(_, _))
   expect cluster.runs.any(run => run.unreported > 0)

@@ -36,5 +36,46 @@ fn untie(tied: [Event], running: Set<Text>) -> List<Event> {
   }
 
   others.sort_by(event => event.action.is_stop() and not restarted.has(event.job))
+  if not restarted.is_empty() { others = place_restarts(others, restarted) }
   starts + others
 }
+
+// A job may be requeued within the second of its last save and its next load. If the scheduler logs
+// that apart from the job's own rows, it goes just before the row with which the new run begins, or
+// after them all if there's none. Only starts and stops move, so no load passes a save.
+fn place_restarts(tied: [Event], restarted: Set<Text>) -> List<Event> {
+  var own_logs = Set<(Text, Size)>(), last_starts = Map<(Text, Size), Size>()
+  for at, event in tied {
+    if event.action is :start(_) {
+      last_starts[writer(event)] = at
+    } else if not event.action.is_stop() {
+      own_logs.add(writer(event))
+    }
+  }
+
+  var beginnings = Map<Text, Size>()
+  for at, event in reverse tied {
+    if own_logs.has(writer(event)) and event.action is :start(_) | :load(_, _) | :step(0) {
+      beginnings[event.job] = at
+    }
+  }
+
+  var placed = List<(Size, Turn, Event)>()
+  for at, event in tied {
+    beginning = beginnings.get(event.job) else tied.size
+    placed.push(match last_starts.get(writer(event)) {
+      _ if not restarted.has(event.job) or own_logs.has(writer(event)) => (at, :unmoved, event)
+      none => (beginning, :stop_alone, event)
+      some(last_start) if at <= last_start => (beginning, :restart, event)
+      some(_) => (tied.size, :last_stop, event)
+    })
+  }
+
+  placed.sort_by(((at, turn, _)) => (at, Int(turn)))
+  placed.map(((_, _, event)) => event)
+}
+
+// The order of rows that are sent to the same position.
+type Turn = stop_alone | restart | last_stop | unmoved
+
+fn writer(event: Event) -> (Text, Size) { (event.job, event.place.log) }

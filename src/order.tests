@@ -1,5 +1,5 @@
 import ./events { Action }
-import ./helpers { events_of }
+import ./helpers { events_of, events_of_logs }
 
 // Returns the rows' positions, in their new order.
 fn order_of(rows: [Str]) -> List<Int> {
@@ -23,11 +23,44 @@ test "a job that's requeued at once stops before it starts again" {
   expect order_of(["1 a start", "2 a step 5", "2 a start"]) == [0, 1, 2]
 }
 
-test "no event is lost, and time never goes back" (drawn: List<(Bool, Bool, Action)>) {
+// Merges two logs' rows for a job that's running, in either order, and returns their events.
+fn merged(scheduler: [Str], own: [Str]) -> Text {
+  var logs: List<List<Text>> = [scheduler.map(row => "1 a {row}"), own.map(row => "1 a {row}")]
+  logs[0].insert(0, "0 a start")
+  if each(false, true) { logs.reverse() }
+  chronological(events_of_logs(logs))[1..]
+    .map(event => logs[event.place.log][event.place.line - 2].words().list()[2])
+    .join(" ")
+}
+
+test "a requeue in another log goes between the old run's rows and the new run's" {
+  expect merged(["kill", "start"], ["saved 30 f", "load - f", "step 30"])
+    == "saved kill start load step"
+}
+
+test "the new run begins with a load or with step 0, and otherwise has no rows yet" {
+  expect merged(["kill", "start"], ["saved 30 f", "step 0"]) == "saved kill start step"
+  expect merged(["kill", "start"], ["step 30", "saved 30 f"]) == "step saved kill start"
+}
+
+test "a requeue is placed even if its stop is missing, or the job logs half of it" {
+  expect merged(["start"], ["step 30", "load - f"]) == "step start load"
+  expect merged(["start"], ["end"]) == "end start"
+  expect merged(["kill"], ["saved 30 f", "start", "load - f"]) == "saved kill start load"
+}
+
+test "a new run that stops at once does so after its rows" {
+  expect merged(["kill", "start", "end"], ["load - f", "result 30 r"])
+    == "kill start load result end"
+}
+
+test "no event is lost, time never goes back, and only starts and stops move" (
+  drawn: List<(Bool, Bool, Bool, Action)>,
+) {
   var logged = List<Event>()
-  for line, (is_late, is_first_job, action) in drawn {
+  for line, (is_late, is_first_job, is_first_log, action) in drawn {
     logged.push(Event {
-      place: events.Place { log: 0, line },
+      place: events.Place { log: if is_first_log { 0 } else { 1 }, line },
       time: helpers.hour(if is_late { 1 } else { 0 }),
       job: if is_first_job { "a" } else { "b" },
       action,
@@ -37,4 +70,7 @@ test "no event is lost, and time never goes back" (drawn: List<(Bool, Bool, Acti
   ordered = chronological(logged)
   expect ordered.map(event => event.time).is_sorted()
   expect ordered.sorted_by(event => event.place.line) == logged
+  expect ordered.filter(is_own_row) == logged.filter(is_own_row).sorted_by(event => event.time)
 }
+
+fn is_own_row(event: Event) -> Bool { event.action is not (:start(_) | :kill(_) | :end(_)) }

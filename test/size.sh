@@ -1,5 +1,5 @@
 #!/bin/sh
-# Runs the built program, $PROGRAM, on large logs of three shapes, and checks their totals.
+# Runs the built program, $PROGRAM, on large logs of four shapes, and checks their totals.
 set -eu
 
 # Every job runs for 40 seconds: 4 of startup, 18 up to its save, and 18 more until it's stopped.
@@ -52,3 +52,18 @@ expect_hours 'Repeated work' 999.99
 
 run results
 expect_hours 'Kept work' 500.00
+
+# Every job is requeued in the one second in which it saves and loads, and that's logged apart.
+awk 'BEGIN {
+  print "time,job,event" > "scheduler.csv"
+  print "time,job,event,step,name" > "log.csv"
+  for (job = 0; job < 100000; job++) {
+    a = "2027-01-01T00:00:00Z,job" job; b = "2027-01-01T01:00:00Z,job" job
+    c = "2027-01-01T02:00:00Z,job" job
+    print a ",start\n" b ",kill\n" b ",start\n" c ",end" > "scheduler.csv"
+    print b ",saved,10,f" job "\n" b ",load,,f" job "\n" c ",result,20,r" job > "log.csv"
+  }
+}'
+"$PROGRAM" scheduler.csv log.csv > out
+expect_hours 'Kept work' 200000.00
+expect_hours Total 200000.00
