@@ -1,12 +1,14 @@
 // Finds the rows at which the log leaves room for doubt, and says how each was read.
 
-import ./events { Action, Event, Problem }
+import ./events { Action, Event, Problem, Step }
 
 // `first_saves` and `first_loads` have each file's first row at the latest time that it has one.
 type Watch {
   found: List<Problem> = [],
   running: Map<Text, Event> = Map(),  // each job's latest row
-  saving: Map<Text, Event> = Map(),   // a save that began after the file's last completed one
+  saving: Map<Text, Event> = Map(),  // a save that began after the file's last completed one
+  writers: Map<Text, Map<Text, Step>> = Map(),  // each file's saves that are going on now, by job
+  written: Map<Text, Set<Text>> = Map(),  // the files that each job's run has begun to save
   first_saves: Map<Text, Event> = Map(),
   first_loads: Map<Text, Event> = Map(),
   results: Set<Text> = Set(),
@@ -30,12 +32,24 @@ fn Watch.see(edit self, event: Event) {
   previous = @running.swap_remove(event.job)
   if not event.action.is_stop() { @running[event.job] = event }
 
+  if event.action.is_stop() or event.action is :start(_) | :load(_, _) { @drop_saves(event.job) }
+
   match event.action {
     :start(_) => if previous is some(last) { @found.push(no_end(last)) }
     :load(file, _) => @see_load(event, file)
-    :saving(file, _) => @saving[file] = event
-    :saved(file, _) => {
+    :saving(file, step) => {
+      @saving[file] = event
+      @writers.get_or_insert(file, Map())[event.job] = step
+      @written.get_or_insert(event.job, Set()).add(file)
+    }
+    :saved(file, step) => {
       @saving.swap_remove(file)
+      if edit @writers.get(file) is some(jobs)
+          and jobs.get(event.job) is some(begun)
+          and begun <= step {
+        jobs.swap_remove(event.job)
+      }
+
       if is_tied(@first_saves.get(file), event) or is_tied(@first_loads.get(file), event) {
         @found.push(tie(event, file))
       }
@@ -56,16 +70,27 @@ fn Watch.see(edit self, event: Event) {
 fn Watch.see_load(edit self, event: Event, file: Str) {
   if not @first_saves.has(file) {
     @found.push(event.problem("{file} is from outside the log, so the work in it isn't counted"))
-  } else if @saving.get(file) is some(save) {
+  } else if @unfinished_saver(file) is some(job) {
     @found.push(
-      event.problem(
-        "{save.job} hadn't finished saving {file}, so this loads the last completed save"
-      )
+      event.problem("{job} hadn't finished saving {file}, so this loads the last completed save")
     )
   }
 
   if is_tied(@first_saves.get(file), event) { @found.push(tie(event, file)) }
   keep_first(edit @first_loads, file, event)
+}
+
+// A run's saves can't complete once it's over.
+fn Watch.drop_saves(edit self, job: Str) {
+  files = @written.swap_remove(job) else return
+  for file in files { @writers[file].swap_remove(job) }
+}
+
+// Returns a job that has begun to save the file since its last completed save, or is saving it now.
+fn Watch.unfinished_saver(self, file: Str) -> Text? {
+  if @saving.get(file) is some(save) { return save.job }
+  for job, _ in try @writers.get(file) { return job }
+  none
 }
 
 // Within one log, the order of the rows settles a tie. Between two logs, nothing does.

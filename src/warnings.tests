@@ -38,3 +38,17 @@ test "a tie over a file is only in doubt between two logs" {
   expect warnings_for(saver, ["0 b start", "2 b saved 9 f", "3 b end"]) == ["3: {message}"]
   expect warnings_for(saver + loader).is_empty()
 }
+
+test "a load warns of a save that's still going on, even if another has completed meanwhile" {
+  rows: List<Str> = [
+    "0 a start", "0 b start", "0 c start", "1 a saving 10 f", "3 b saved 20 f", "5 c load - f",
+    "9 b end", "9 c end",
+  ]
+  warning = "7: a hadn't finished saving f, so this loads the last completed save"
+  expect warnings_for(rows + ["9 a end"]) == [warning]
+  expect warnings_for(rows + ["2 a saving 15 f", "4 a saved 10 f", "9 a end"]) == [warning]
+  expect warnings_for(rows + ["4 a saved 10 f", "9 a end"]).is_empty()
+  expect warnings_for(rows + ["2 a kill"]).is_empty()
+  expect warnings_for(rows + ["2 a kill", "2 a start", "9 a end"]).is_empty()
+  expect warnings_for(rows + ["4 a load - f", "9 a end"]).is_empty()
+}
