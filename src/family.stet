@@ -60,6 +60,11 @@ pub data Run {
 pub fn Run.first_step(self) -> Step { @progress.first.step }
 pub fn Run.last_step(self) -> Step { @progress.last().step }
 
+// All that the run did is between its launch and its latest row.
+pub spec fn Run.is_in_order(self) -> Bool {
+  @launch.time <= @progress.first.time and @progress.last().time <= @until
+}
+
 // Runs are in the order in which they began to work, so a parent comes before its children.
 pub type Family {
   pub readonly runs: List<Run> = [],
@@ -69,18 +74,21 @@ pub type Family {
   claim every id, run in @runs {
     if run.origin.parent() is some(point) { point.run < id and was_reached(@runs, point) }
   }
+  claim every run in @runs { run.is_in_order() }
   claim every _, point in @results { was_reached(@runs, point) }
 
-// The point's run really was at that step.
+// The point's run really was at that step, at that time.
 pub spec fn was_reached(runs: [Run], point: Point) -> Bool {
   point.run < runs.size
     and runs[point.run].first_step() <= point.mark.step <= runs[point.run].last_step()
+    and runs[point.run].progress.passes_through(point.mark)
 }
 
 pub fn Family.new() -> Family { Family {} }
 
 pub fn Family.begin(edit self, take launch: Launch, take origin: Origin, time: Moment) -> RunId {
   proved require if origin.parent() is some(point) { was_reached(@runs, point) }
+  proved require launch.time <= time
 
   progress = Progress.new(Mark { time, step: origin.step() })
   @runs.push(Run { launch, origin, progress, until: time })
@@ -88,16 +96,27 @@ pub fn Family.begin(edit self, take launch: Launch, take origin: Origin, time: M
 }
 
 // Notes that the run was still alive at `time`.
-pub fn Family.extend(edit self, id: RunId, time: Moment) { @runs[id].until = time }
+pub fn Family.extend(edit self, id: RunId, time: Moment) {
+  proved require id < @runs.size and @runs[id].until <= time
+
+  @runs[id].until = time
+}
 
 pub fn Family.stop(edit self, id: RunId, ending: Ending) { @runs[id].ending = ending }
 
 // Returns false if the run is already past this step.
-pub fn Family.report(edit self, id: RunId, mark: Mark) -> Bool { @runs[id].progress.report(mark) }
+pub fn Family.report(edit self, id: RunId, mark: Mark) -> Bool {
+  proved require id < @runs.size and mark.time == @runs[id].until
+
+  @runs[id].progress.report(mark)
+}
 
 // Returns the state that a save or a result holds, or none if the step is from before the run
 // began. A save may finish in the background, and so be of a step that the run has since passed.
 pub fn Family.capture(edit self, id: RunId, mark: Mark) -> Point? {
+  proved require id < @runs.size and mark.time == @runs[id].until
+  claim if result is some(point) { was_reached(@runs, point) }
+
   if mark.step < @runs[id].first_step() { return none }
   if @report(id, mark) { return Point { run: id, mark } }
   Point { run: id, mark: Mark { ..mark, time: @runs[id].progress.time_at(mark.step) } }

@@ -10,14 +10,16 @@ type State = starting(Launch) | running(RunId) | stopped
 type Job { state: State = :stopped, launches: Size = 0 }
 
 type Replay {
+  now: Moment,  // the time of the latest row
   family: Family = Family.new(),
   jobs: Map<Text, Job> = Map(),
   saves: Map<Text, Point> = Map(),  // the last completed save of each file
 }
   claim every _, point in @saves { family.was_reached(@family.runs, point) }
+  claim every run in @family.runs { run.until <= @now }
   claim every name, job in @jobs {
     match job.state {
-      :starting(launch) => launch.job == name
+      :starting(launch) => launch.job == name and launch.time <= @now
       :running(id) => id < @family.runs.size and @family.runs[id].launch.job == name
       :stopped => true
     }
@@ -26,7 +28,8 @@ type Replay {
 // The events have to be in order of time. Fails with the first row that contradicts the ones before
 // it.
 pub fn rebuild(ordered: [Event]) -> Family {
-  var replay = Replay {}
+  first = ordered.first() else return Family.new()
+  var replay = Replay { now: first.time }
   for event in ordered { replay.apply(event) }
 
   for name in replay.jobs.keys() { replay.leave_unfinished(name) }
@@ -35,6 +38,8 @@ pub fn rebuild(ordered: [Event]) -> Family {
 }
 
 fn Replay.apply(edit self, event: Event) {
+  require event.time >= @now
+
   // A file changes only when a save of it completes, and then holds that job's run at that step.
   claim every file: Text {
     if succeeds and event.action is :saved(written, step) and written == file {
@@ -58,6 +63,7 @@ fn Replay.apply(edit self, event: Event) {
     id < @family.runs.size and @family.runs[id].origin == run.origin
   }
 
+  @now = event.time
   match event.action {
     :start(devices) => @start(event, devices)
     :load(file, step) => @resume(event, @origin(event, file, step))
@@ -80,7 +86,7 @@ fn Replay.start(edit self, event: Event, devices: Devices) {
   @leave_unfinished(event.job)
   edit job = @jobs.get_or_insert(event.job, Job {})
   job.launches += 1
-  job.state = :starting(Launch { job: event.job, number: job.launches, devices, time: event.time })
+  job.state = :starting(Launch { job: event.job, number: job.launches, devices, time: @now })
 }
 
 // A job with no kill or end is counted up to its last row.
@@ -90,6 +96,7 @@ fn Replay.leave_unfinished(edit self, job: Str) {
 
 fn Replay.begin(edit self, launch: Launch, origin: Origin, time: Moment) -> RunId {
   proved require if origin.parent() is some(point) { family.was_reached(@family.runs, point) }
+  proved require launch.time <= time <= @now
 
   id = @family.begin(launch, origin, time)
   @jobs[launch.job].state = :running(id)
@@ -104,7 +111,7 @@ fn Replay.current_run(edit self, event: Event) -> RunId {
     :stopped => fail event.problem("{event.job} isn't running: it needs a start before this row")
   }
 
-  @family.extend(id, event.time)
+  @family.extend(id, @now)
   id
 }
 
@@ -137,12 +144,12 @@ fn Replay.resume(edit self, event: Event, origin: Origin) {
   }
 
   :starting(launch) = @state(event.job) else panic("the job has just been started")
-  _ = @begin(launch, origin, event.time)
+  _ = @begin(launch, origin, @now)
 }
 
 fn Replay.report(edit self, event: Event, step: Step) {
   id = @current_run(event)
-  if not @family.report(id, Mark { time: event.time, step }) {
+  if not @family.report(id, Mark { time: @now, step }) {
     reached = @family.runs[id].last_step()
     fail event.problem("{event.job} goes back from step {reached} to {step} without a load")
   }
@@ -150,7 +157,7 @@ fn Replay.report(edit self, event: Event, step: Step) {
 
 fn Replay.capture(edit self, event: Event, step: Step) -> Point {
   id = @current_run(event)
-  @family.capture(id, Mark { time: event.time, step }) else {
+  @family.capture(id, Mark { time: @now, step }) else {
     first = @family.runs[id].first_step()
     fail event.problem("{event.job} resumed at step {first}, so it never had step {step}")
   }
