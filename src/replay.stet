@@ -1,7 +1,9 @@
 // Rebuilds the family tree by going through the events in order, with what each file held then.
 
+part replay_rules
+
 import ./events { Devices, Event, Problem, Step }
-import ./family { Ending, Family, Launch, Origin, Point, RunId }
+import ./family { Ending, Family, Launch, Origin, Point, Run, RunId }
 import ./progress { Mark }
 
 // A job that's starting has no run yet, as only its next row shows whether it loads a checkpoint.
@@ -28,11 +30,33 @@ type Replay {
 // The events have to be in order of time. Fails with the first row that contradicts the ones before
 // it.
 pub fn rebuild(ordered: [Event]) -> Family {
+  // The results are just those that the log names, each as its last row gives it.
+  claim if succeeds { has_results(result, ordered) }
+
+  // Every start has its run, even if no row follows it.
+  claim if succeeds {
+    every event in ordered { is_launched(result.runs, event) }
+  }
+
   first = ordered.first() else return Family.new()
   var replay = Replay { now: first.time }
-  for event in ordered { replay.apply(event) }
+  for at, event in ordered {
+    invariant has_results(replay.family, ordered[..at])
+    invariant every row in ordered[..at] { replay.is_launching(row) }
 
-  for name in replay.jobs.keys() { replay.leave_unfinished(name) }
+    replay.apply(event)
+  }
+
+  names = replay.jobs.keys()
+  for at, name in names {
+    invariant has_results(replay.family, ordered)
+    invariant every row in ordered { replay.is_launching(row) }
+    invariant every job, _ in replay.jobs {
+      replay.state(job) is not :starting(_) or names[at..].has(job)
+    }
+
+    replay.leave_unfinished(name)
+  }
 
   replay.family
 }
@@ -62,6 +86,22 @@ fn Replay.apply(edit self, event: Event) {
   claim every id, run in old @family.runs {
     id < @family.runs.size and @family.runs[id].origin == run.origin
   }
+
+  // A result is the state of the job that names it, at the step that it gives. Nothing else changes
+  // one.
+  claim every name: Text {
+    if succeeds and event.action is :result(named, step) and named == name {
+      @family.results.get(name) is some(point)
+        and point.mark.step == step
+        and @state(event.job) == :running(point.run)
+    } else {
+      @family.results.get(name) == (old @family.results).get(name)
+    }
+  }
+
+  // A run's time goes from its start to its last row, and no other job's row touches it.
+  claim if succeeds { is_timed(old self, event, self) }
+  claim leaves_others_alone(old self, event, self)
 
   @now = event.time
   match event.action {
