@@ -64,12 +64,14 @@ pub fn rebuild(ordered: [Event]) -> Family {
 fn Replay.apply(edit self, event: Event) {
   require event.time >= @now
 
+  // A row is refused if it contradicts the ones before it, and for no other reason.
+  claim fails == contradicts(old self, event)
+  claim if fails Problem(problem) { problem.place == event.place }
+
   // A file changes only when a save of it completes, and then holds that job's run at that step.
   claim every file: Text {
     if succeeds and event.action is :saved(written, step) and written == file {
-      @saves.get(file) is some(point)
-        and point.mark.step == step
-        and @state(event.job) == :running(point.run)
+      @saves.get(file) is some(point) and @is_state_of(event.job, step, point)
     } else {
       @saves.get(file) == (old @saves).get(file)
     }
@@ -91,9 +93,7 @@ fn Replay.apply(edit self, event: Event) {
   // one.
   claim every name: Text {
     if succeeds and event.action is :result(named, step) and named == name {
-      @family.results.get(name) is some(point)
-        and point.mark.step == step
-        and @state(event.job) == :running(point.run)
+      @family.results.get(name) is some(point) and @is_state_of(event.job, step, point)
     } else {
       @family.results.get(name) == (old @family.results).get(name)
     }
@@ -102,6 +102,9 @@ fn Replay.apply(edit self, event: Event) {
   // A run's time goes from its start to its last row, and no other job's row touches it.
   claim if succeeds { is_timed(old self, event, self) }
   claim leaves_others_alone(old self, event, self)
+
+  // The run gets the row's step, save and ending, and no others.
+  claim if succeeds { is_recorded(old self, event, self) }
 
   @now = event.time
   match event.action {

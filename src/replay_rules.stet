@@ -1,6 +1,14 @@
 // The terms of replay's claims. None of this is built.
 part of replay
 
+// The point is of the job's current run, at the last time that it was known to be at `step`.
+spec fn Replay.is_state_of(self, job: Text, step: Step, point: Point) -> Bool {
+  @state(job) == :running(point.run)
+    and family.was_reached(@family.runs, point)
+    and point.mark.step == step
+    and point.mark.time == @family.runs[point.run].progress.time_at(step)
+}
+
 // Says which run a row adds, if any, and how far it takes its job's time.
 spec fn is_timed(before: Replay, event: Event, after: Replay) -> Bool {
   (runs, new) = (after.family.runs, before.family.runs.size)
@@ -91,4 +99,90 @@ spec fn is_launched(runs: [Run], row: Event) -> Bool {
 spec fn Replay.is_launching(self, row: Event) -> Bool {
   is_launched(@family.runs, row)
     or @state(row.job) is :starting(launch) and is_launch_of(launch, row)
+}
+
+// Returns the step that a row gives for its job's run. A load's is of the file, and isn't one.
+spec fn step_of(event: Event) -> Step? {
+  match event.action {
+    :start(_) | :load(_, _) => none
+    :step(step) | :saving(_, step) | :saved(_, step) | :result(_, step) => step
+    :kill(step) | :end(step) => step
+  }
+}
+
+spec fn contradicts(before: Replay, event: Event) -> Bool {
+  if event.action is :start(_) { return false }
+  (first, last) = match before.state(event.job) {
+    :stopped => return true
+    :starting(_) => (0, 0)
+    :running(id) => (before.family.runs[id].first_step(), before.family.runs[id].last_step())
+  }
+
+  match event.action {
+    :load(file, none) => not before.saves.has(file)
+    :load(file, some(step)) => before.saves.get(file) is some(point) and point.mark.step != step
+    :saving(_, step) | :saved(_, step) | :result(_, step) => step < first
+    else => step_of(event) is some(step) and step < last
+  }
+}
+
+spec fn is_recorded(before: Replay, event: Event, after: Replay) -> Bool {
+  (runs, new) = (after.family.runs, before.family.runs.size)
+  match before.state(event.job) {
+    :starting(_) if event.action is :start(_) =>
+      new < runs.size and is_from_scratch(runs[new]) and is_blank(runs[new])
+    _ if event.action is :start(_) => true
+    :starting(_) if event.action is :load(_, _) => new < runs.size and is_loaded(runs[new], event)
+    :running(id) if event.action is :load(_, _) => new < runs.size
+      and is_loaded(runs[new], event)
+      and runs[id] == Run { ..before.family.runs[id], until: event.time, ending: :reloaded }
+    :starting(_) => new < runs.size
+      and is_from_scratch(runs[new])
+      and adds_row(runs[new], event, [], none, :unknown)
+    :running(id) => {
+      was = before.family.runs[id]
+      id < runs.size
+        and runs[id].progress.first == was.progress.first
+        and adds_row(runs[id], event, was.progress.reports, was.saved_step, was.ending)
+    }
+    :stopped => false
+  }
+}
+
+spec fn is_blank(run: Run) -> Bool {
+  run.progress.reports.is_empty() and run.saved_step is none and run.ending is :unknown
+}
+
+spec fn is_from_scratch(run: Run) -> Bool {
+  run.origin is :scratch and run.progress.first == Mark { time: run.launch.time, step: 0 }
+}
+
+spec fn is_loaded(run: Run, event: Event) -> Bool {
+  event.action is :load(file, step)
+    and run.origin.file() == file
+    and (step is none or step == run.first_step())
+    and run.progress.first.time == event.time
+    and is_blank(run)
+}
+
+// `reports`, `saved` and `ending` are what the run had before the row.
+spec fn adds_row(run: Run, event: Event, reports: [Mark], saved: Step?, ending: Ending) -> Bool {
+  last = reports.last() else run.progress.first
+  has_step = if step_of(event) is some(step) and step >= last.step {
+    run.progress.reports == reports + [Mark { time: event.time, step }]
+  } else {
+    run.progress.reports == reports
+  }
+
+  has_save = if event.action is :saved(_, step) {
+    run.saved_step is some(furthest) and furthest == max(step, saved else step)
+  } else {
+    run.saved_step == saved
+  }
+
+  has_step and has_save and match event.action {
+    :kill(_) => run.ending is :killed
+    :end(_) => run.ending is :ended
+    else => run.ending == ending
+  }
 }
