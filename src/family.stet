@@ -75,7 +75,24 @@ pub type Family {
     if run.origin.parent() is some(point) { point.run < id and was_reached(@runs, point) }
   }
   claim every run in @runs { run.is_in_order() }
+  claim every id, run in @runs {
+    every earlier in 0..id {
+      may_follow(@runs[earlier], run.launch, run.origin, run.progress.first.time)
+    }
+  }
   claim every _, point in @results { was_reached(@runs, point) }
+
+// Two runs of one job never overlap, so no hour is charged to both. And runs are in the order of
+// their loads.
+pub spec fn may_follow(earlier: Run, launch: Launch, origin: Origin, began: Moment) -> Bool {
+  (earlier.launch.job != launch.job or earlier.until <= launch.time)
+    and (origin is :scratch or earlier.progress.first.time <= began)
+}
+
+pub spec fn is_latest(runs: [Run], id: Int) -> Bool {
+  0 <= id < runs.size
+    and every later in id + 1..runs.size { runs[later].launch.job != runs[id].launch.job }
+}
 
 // The point's run really was at that step, at that time.
 pub spec fn was_reached(runs: [Run], point: Point) -> Bool {
@@ -89,6 +106,7 @@ pub fn Family.new() -> Family { Family {} }
 pub fn Family.begin(edit self, take launch: Launch, take origin: Origin, time: Moment) -> RunId {
   proved require if origin.parent() is some(point) { was_reached(@runs, point) }
   proved require launch.time <= time
+  proved require every run in @runs { may_follow(run, launch, origin, time) }
 
   progress = Progress.new(Mark { time, step: origin.step() })
   @runs.push(Run { launch, origin, progress, until: time })
@@ -97,7 +115,7 @@ pub fn Family.begin(edit self, take launch: Launch, take origin: Origin, time: M
 
 // Notes that the run was still alive at `time`.
 pub fn Family.extend(edit self, id: RunId, time: Moment) {
-  proved require id < @runs.size and @runs[id].until <= time
+  proved require is_latest(@runs, id) and @runs[id].until <= time
 
   @runs[id].until = time
 }

@@ -21,8 +21,9 @@ type Replay {
   claim every run in @family.runs { run.until <= @now }
   claim every name, job in @jobs {
     match job.state {
-      :starting(launch) => launch.job == name and launch.time <= @now
-      :running(id) => id < @family.runs.size and @family.runs[id].launch.job == name
+      :starting(launch) =>
+        launch.job == name and launch.time <= @now and is_after_its_runs(@family.runs, launch)
+      :running(id) => family.is_latest(@family.runs, id) and @family.runs[id].launch.job == name
       :stopped => true
     }
   }
@@ -139,7 +140,8 @@ fn Replay.leave_unfinished(edit self, job: Str) {
 
 fn Replay.begin(edit self, launch: Launch, origin: Origin, time: Moment) -> RunId {
   proved require if origin.parent() is some(point) { family.was_reached(@family.runs, point) }
-  proved require launch.time <= time <= @now
+  proved require launch.time <= time <= @now and (origin is :scratch or time == @now)
+  proved require is_after_its_runs(@family.runs, launch)
 
   id = @family.begin(launch, origin, time)
   @jobs[launch.job].state = :running(id)

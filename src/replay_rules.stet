@@ -1,6 +1,10 @@
 // The terms of replay's claims. None of this is built.
 part of replay
 
+spec fn is_after_its_runs(runs: [Run], launch: Launch) -> Bool {
+  every run in runs { run.launch.job != launch.job or run.until <= launch.time }
+}
+
 // The point is of the job's current run, at the last time that it was known to be at `step`.
 spec fn Replay.is_state_of(self, job: Text, step: Step, point: Point) -> Bool {
   @state(job) == :running(point.run)
