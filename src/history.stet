@@ -1,14 +1,23 @@
 // Stitches together the parts of runs that led to a result.
 
 import ./events { Step }
-import ./family { Family, Point, RunId }
+import ./family { Family, Point, Run, RunId }
 import ./progress { Mark }
 
 // The steps of one run from `after` + 1 to `through.step`. It has none if the run passed on just
 // what it loaded.
 pub data Segment { run: RunId, after: Step, through: Mark }
 
-spec fn Segment.end(self) -> Point { Point { run: @run, mark: @through } }
+pub spec fn Segment.end(self) -> Point { Point { run: @run, mark: @through } }
+
+// The point is `last`, or a checkpoint that `last` descends from.
+pub spec fn is_in_history(runs: [Run], last: Point, point: Point) -> Bool {
+  decreases last.run
+
+  if point == last { return true }
+  parent = runs.get(last.run)?.origin.parent() else return false
+  parent.run < last.run and is_in_history(runs, parent, point)
+}
 
 // Returns the segments that lead to `last`, oldest first.
 pub fn stitch(tree: Family, last: Point) -> List<Segment> {
@@ -22,6 +31,11 @@ pub fn stitch(tree: Family, last: Point) -> List<Segment> {
   }
 
   claim every segment in result { segment.after == tree.runs[segment.run].first_step() }
+  claim every segment in result { family.was_reached(tree.runs, segment.end()) }
+
+  claim every point: Point {
+    result.any(segment => segment.end() == point) == is_in_history(tree.runs, last, point)
+  }
 
   // No step is missing or there twice.
   claim every step: Int {
@@ -34,7 +48,8 @@ pub fn stitch(tree: Family, last: Point) -> List<Segment> {
     invariant family.was_reached(tree.runs, point) and point.mark.step <= last.mark.step
     invariant last == if segments.is_empty() { point } else { segments[0].end() }
     invariant every segment in segments {
-      segment.run < tree.runs.size and segment.after == tree.runs[segment.run].first_step()
+      family.was_reached(tree.runs, segment.end())
+        and segment.after == tree.runs[segment.run].first_step()
     }
 
     invariant every at in 1..segments.size {
@@ -45,6 +60,12 @@ pub fn stitch(tree: Family, last: Point) -> List<Segment> {
     invariant every step: Int {
       segments.count(segment => segment.after < step <= segment.through.step)
         == if point.mark.step < step <= last.mark.step { 1 } else { 0 }
+    }
+
+    invariant every other: Point {
+      is_in_history(tree.runs, last, other)
+        == (segments.any(segment => segment.end() == other)
+          or is_in_history(tree.runs, point, other))
     }
 
     run = tree.runs[point.run]

@@ -1,7 +1,10 @@
 // Divides each run's time into kept work, repeated work, startup and abandoned branches.
 
+part hours_rules, proofs/hours
+
 import ./events { Devices }
-import ./family { Family, Point, Run }
+import ./family { Family, Point, Run, RunId }
+import ./history
 import ./progress { Mark }
 import ./retries { Retry }
 
@@ -31,6 +34,10 @@ pub fn show(amount: Cost) -> Text {
 
 // Startup lasts until the last row that shows the run at the step where it began.
 pub fn ready_time(run: Run) -> Moment {
+  proved require run.is_in_order()
+  claim run.progress.first.time <= result <= run.until
+  claim every time in lifetime(run) { is_startup(run, time) == (time < result.micros()) }
+
   if run.progress.reports.is_empty() { return run.until }
   if run.ending is :ended and run.last_step() == run.first_step() { return run.until }
   run.progress.time_at(run.first_step())
@@ -39,12 +46,27 @@ pub fn ready_time(run: Run) -> Moment {
 // Returns when the work that went into `mark` was over. The time that a job takes to shut down
 // after its last step goes with that step.
 pub fn finish_time(run: Run, mark: Mark) -> Moment {
+  proved require run.is_in_order() and run.progress.passes_through(mark)
+  claim ready_time(run) <= result <= run.until
+  claim every time in lifetime(run) {
+    went_into(run, mark, time) == (ready_time(run).micros() <= time < result.micros())
+  }
+
   if run.ending is :ended and mark.step == run.last_step() { return run.until }
   max(mark.time, ready_time(run))
 }
 
 // Returns the work that the run did up to `mark`, without its startup.
 pub fn work_until(run: Run, mark: Mark) -> Cost {
+  proved require run.is_in_order() and run.progress.passes_through(mark)
+  claim result == cost_where(run, time => went_into(run, mark, time))
+
+  proof count_between(
+    run,
+    ready_time(run),
+    finish_time(run, mark),
+    time => went_into(run, mark, time),
+  )
   cost(finish_time(run, mark) - ready_time(run), run.launch.devices)
 }
 
@@ -58,20 +80,42 @@ spec fn adds_up(spent: Hours, run: Run) -> Bool {
 pub fn divide(tree: Family) -> List<Hours> {
   claim result.size == tree.runs.size
   claim every id, run in tree.runs { adds_up(result[id], run) }
+  claim every id, run in tree.runs {
+    result[id].startup == cost_where(run, time => is_startup(run, time))
+      and result[id].kept == cost_where(run, time => is_kept(tree, id, time))
+  }
 
   kept = kept_until(tree)
   retried = retries.find(tree)
   var hours = List<Hours>()
-  for id, run in tree.runs { hours.push(divide_run(run, kept[id], retried[id])) }
+  for id, run in tree.runs {
+    invariant hours.size == id
+    invariant every done in 0..id {
+      adds_up(hours[done], tree.runs[done])
+        and hours[done].startup
+          == cost_where(tree.runs[done], time => is_startup(tree.runs[done], time))
+        and hours[done].kept == cost_where(tree.runs[done], time => is_kept(tree, done, time))
+    }
+
+    proof furthest_decides(tree, id, kept[id])
+    hours.push(divide_run(run, kept[id], retried[id]))
+  }
+
   hours
 }
 
 fn divide_run(run: Run, kept: Mark?, retried: [Retry]) -> Hours {
+  proved require run.is_in_order()
+  proved require if kept is some(mark) { run.progress.passes_through(mark) }
   claim adds_up(result, run)
+  claim result.startup == cost_where(run, time => is_startup(run, time))
+  claim result.kept == cost_where(run, time => is_within(run, kept, time))
   claim if kept is none { result.kept == 0 }
 
   ready = ready_time(run)
   kept_end = if kept is some(mark) { finish_time(run, mark) } else { ready }
+  proof count_between(run, run.launch.time, ready, time => is_startup(run, time))
+  proof count_between(run, ready, kept_end, time => is_within(run, kept, time))
   repeated = covered(retried.filter_map(retry => redone_span(run, retry)), kept_end)
   devices = run.launch.devices
   Hours {
@@ -120,6 +164,8 @@ fn kept_until(tree: Family) -> List<Mark?> {
     if furthest is some(mark) { is_needed(tree, result, Point { run: id, mark }) }
   }
 
+  claim every id, furthest in result { is_furthest(tree, id, furthest) }
+
   var kept = List<Mark?>.filled(tree.runs.size, none)
   for _, point in tree.results { keep(edit kept[point.run], point.mark) }
 
@@ -129,11 +175,14 @@ fn kept_until(tree: Family) -> List<Mark?> {
     }
   }
 
+  proof kept_is_furthest(tree, kept)
   kept
 }
 
 spec fn covers(kept: [Mark?], point: Point) -> Bool {
-  point.run < kept.size and kept[point.run] is some(mark) and mark.step >= point.mark.step
+  point.run < kept.size
+    and kept[point.run] is some(mark)
+    and (mark.step, mark.time) >= (point.mark.step, point.mark.time)
 }
 
 // The point is a result, or a run that's kept resumed from it.

@@ -103,10 +103,14 @@ fn results_section(tree: Family, lab: Hours) -> Text {
 }
 
 fn work_in(tree: Family, segment: Segment) -> Cost {
+  proved require family.was_reached(tree.runs, segment.end())
+
   hours.work_until(tree.runs[segment.run], segment.through)
 }
 
 fn segment_table(tree: Family, segments: [Segment]) -> Text {
+  proved require every segment in segments { family.was_reached(tree.runs, segment.end()) }
+
   var rows: List<List<Text>> = [["  steps", "job", "loaded", "hours"]]
   for segment in segments {
     run = tree.runs[segment.run]
