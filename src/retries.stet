@@ -1,7 +1,9 @@
 // Finds the steps that were computed again after a run was interrupted.
 
+part retries_rules, proofs/retries
+
 import ./events { Step }
-import ./family { Family, Run, RunId }
+import ./family { Family, Point, Run, RunId }
 import ./progress { Mark }
 
 // After the interruption, a run resumed at `from`, and it or its descendants got as far as `reach`.
@@ -26,10 +28,28 @@ data Attempts { since: Moment, reach: Step }
 // Returns the retries of each run. A retry loads one of the run's saves. Or, if the run saved none
 // of its work, the retry may begin where the run did.
 pub fn find(tree: Family) -> List<List<Retry>> {
+  claim result.size == tree.runs.size
+  claim every id, found in result { stands_for_retries(tree.runs, id, found) }
+
   reaches = furthest_steps(tree)
   var retries = List.filled(tree.runs.size, List<Retry>())
   var attempts = Map<Source, List<Attempts>>()  // Each list has the latest first.
   for id, run in reverse tree.runs {
+    invariant retries.size == tree.runs.size
+    invariant every lost, found in retries { is_sound(tree.runs, lost, found) }
+    invariant every lost in 0..tree.runs.size {
+      every retry in id..tree.runs.size {
+        if resumed_at(tree.runs, lost, retry) is some(from)
+            and (lost >= id or tree.runs[retry].origin.parent()?.run == lost) {
+          has_retry(retries[lost], from, reaches[retry])
+        }
+      }
+    }
+
+    invariant every source: Source {
+      lists_attempts(tree.runs, reaches, id, source, attempts.get(source) else [])
+    }
+
     began = run.progress.first
     if run.origin.parent() is some(point) and was_interrupted_by(tree.runs[point.run], began.time) {
       retries[point.run].push(Retry { from: point.mark, reach: reaches[id] })
@@ -56,11 +76,32 @@ fn has_saved_work(run: Run) -> Bool { run.saved_step is some(step) and step > ru
 
 // Returns the furthest step that each run or any of its descendants reached.
 fn furthest_steps(tree: Family) -> List<Step> {
+  claim result.size == tree.runs.size
+  claim every id, reach in result { is_furthest(tree.runs, id, reach) }
+
   var reaches: List<Step> = tree.runs.map(run => run.last_step())
   for id, run in reverse tree.runs {
+    invariant reaches.size == tree.runs.size
+    invariant every at, reach in reaches {
+      reach >= tree.runs[at].last_step() and got_to(tree.runs, at, reach)
+    }
+
+    invariant every child in id..tree.runs.size {
+      if tree.runs[child].origin.parent() is some(point) { reaches[point.run] >= reaches[child] }
+    }
+
     if run.origin.parent() is some(point) {
+      proof parent_got_there(tree, id, point, reaches[id])
       reaches[point.run] = max(reaches[point.run], reaches[id])
     }
+  }
+
+  prove every id, reach in reaches {
+    every heir in 0..tree.runs.size {
+      if descends(tree.runs, heir, id) { reaches[heir] <= reach }
+    }
+  } by {
+    no_heir_is_further(tree, reaches, heir, id)
   }
 
   reaches
