@@ -80,10 +80,9 @@ spec fn adds_up(spent: Hours, run: Run) -> Bool {
 pub fn divide(tree: Family) -> List<Hours> {
   claim result.size == tree.runs.size
   claim every id, run in tree.runs { adds_up(result[id], run) }
-  claim every id, run in tree.runs {
-    result[id].startup == cost_where(run, time => is_startup(run, time))
-      and result[id].kept == cost_where(run, time => is_kept(tree, id, time))
-  }
+
+  // Each microsecond of each run is in the share that `fate` gives it.
+  claim every id, run in tree.runs { has_shares(result[id], run, time => fate(tree, id, time)) }
 
   kept = kept_until(tree)
   retried = retries.find(tree)
@@ -92,13 +91,13 @@ pub fn divide(tree: Family) -> List<Hours> {
     invariant hours.size == id
     invariant every done in 0..id {
       adds_up(hours[done], tree.runs[done])
-        and hours[done].startup
-          == cost_where(tree.runs[done], time => is_startup(tree.runs[done], time))
-        and hours[done].kept == cost_where(tree.runs[done], time => is_kept(tree, done, time))
+        and has_shares(hours[done], tree.runs[done], time => fate(tree, done, time))
     }
 
-    proof furthest_decides(tree, id, kept[id])
-    hours.push(divide_run(run, kept[id], retried[id]))
+    proof retries_are_on_its_way(tree, id, retried[id])
+    spent = divide_run(run, kept[id], retried[id])
+    proof fates_agree(tree, id, kept[id], retried[id], spent)
+    hours.push(spent)
   }
 
   hours
@@ -107,16 +106,18 @@ pub fn divide(tree: Family) -> List<Hours> {
 fn divide_run(run: Run, kept: Mark?, retried: [Retry]) -> Hours {
   proved require run.is_in_order()
   proved require if kept is some(mark) { run.progress.passes_through(mark) }
+  proved require every retry in retried { run.progress.passes_through(retry.from) }
   claim adds_up(result, run)
-  claim result.startup == cost_where(run, time => is_startup(run, time))
-  claim result.kept == cost_where(run, time => is_within(run, kept, time))
+  claim has_shares(result, run, time => fate_in_run(run, kept, retried, time))
   claim if kept is none { result.kept == 0 }
 
   ready = ready_time(run)
   kept_end = if kept is some(mark) { finish_time(run, mark) } else { ready }
-  proof count_between(run, run.launch.time, ready, time => is_startup(run, time))
-  proof count_between(run, ready, kept_end, time => is_within(run, kept, time))
-  repeated = covered(retried.filter_map(retry => redone_span(run, retry)), kept_end)
+  spans = retried.filter_map(retry => redone_span(run, retry))
+  repeated = covered(spans, kept_end)
+  prove spans.all(span => span.to <= run.until)
+  prove repeated.micros() == time_in(spans, kept_end, run.until)
+  proof count_fates(run, ready, kept_end, spans, time => fate_in_run(run, kept, retried, time))
   devices = run.launch.devices
   Hours {
     startup: cost(ready - run.launch.time, devices),
@@ -131,18 +132,46 @@ data Span { from: Moment, to: Moment }
 // Returns when the run did the steps that the retry did again. The time after the run's last report
 // went on steps that nobody counted, and is repeated if the retry caught up with that report.
 fn redone_span(run: Run, retry: Retry) -> Span? {
+  proved require run.is_in_order() and run.progress.passes_through(retry.from)
+  claim if result is some(span) { span.from <= span.to <= run.until }
+  claim every time in lifetime(run) {
+    redoes(run, retry, time) == (result is some(span) and span.has(time))
+  }
+
   if retry.reach <= retry.from.step { return none }
   to = if retry.reach >= run.last_step() { run.until } else { run.progress.time_at(retry.reach) }
+  proof passed_by(run.progress, Mark { time: to, step: retry.reach })
   Span { from: retry.from.time, to }
 }
 
 // Returns how much of the time after `start` is in at least one span.
 fn covered(spans: [Span], start: Moment) -> Duration {
+  proved require every span in spans { span.from <= span.to }
+  claim every end: Moment {
+    if start <= end and spans.all(span => span.to <= end) {
+      result.micros() == time_in(spans, start, end)
+    }
+  }
+
   var total = 0s, reached = start
-  for span in spans.sorted_by(span => span.from) {
+  ordered = spans.sorted_by(span => span.from)
+  for at, span in ordered {
+    invariant start <= reached and total.micros() == time_in(spans, start, reached)
+    invariant every done in ordered[..at] { done.to <= reached }
+    invariant reached == start or any done in spans { done.to == reached }
+
     if span.to <= reached { continue }
+    prove every other in spans { other.to <= reached or span.from <= other.from }
+    proof time_in_grows(spans, start, reached, max(span.from, reached), span.to)
     total += span.to - max(span.from, reached)
     reached = span.to
+  }
+
+  prove every span in spans { span.to <= reached }
+  prove every end: Moment {
+    if reached <= end { time_in(spans, start, end) == time_in(spans, start, reached) }
+  } by {
+    time_in_grows(spans, start, reached, end, end)
   }
 
   total

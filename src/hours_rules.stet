@@ -1,6 +1,21 @@
 // What each share means, one microsecond at a time. The claims use these, and none of it is built.
 part of hours
 
+spec type Share = startup | kept | repeated | abandoned
+
+spec fn fate(tree: Family, id: Int, time: Int) -> Share {
+  if tree.runs.get(id) is some(run) and is_startup(run, time) { return :startup }
+  if is_kept(tree, id, time) { return :kept }
+  if is_redone(tree, id, time) { :repeated } else { :abandoned }
+}
+
+spec fn has_shares(spent: Hours, run: Run, share_at: fn(Int) -> Share) -> Bool {
+  spent.startup == cost_where(run, time => share_at(time) is :startup)
+    and spent.kept == cost_where(run, time => share_at(time) is :kept)
+    and spent.repeated == cost_where(run, time => share_at(time) is :repeated)
+    and spent.abandoned == cost_where(run, time => share_at(time) is :abandoned)
+}
+
 // Every microsecond of the run, by the time at which it begins.
 spec fn lifetime(run: Run) -> [Int] { range_list(run.launch.time.micros(), run.until.micros()) }
 
@@ -34,19 +49,18 @@ spec fn is_kept(tree: Family, id: Int, time: Int) -> Bool {
   }
 }
 
-spec fn is_within(run: Run, kept: Mark?, time: Int) -> Bool {
-  kept is some(mark) and went_into(run, mark, time)
+// The time went on a step that the retry did again, or came after a last step that it caught up
+// with.
+spec fn redoes(run: Run, retry: Retry, time: Int) -> Bool {
+  retry.reach > retry.from.step
+    and time >= retry.from.time.micros()
+    and (retry.reach >= run.last_step() or any mark: Mark {
+      run.progress.passes_through(mark) and mark.step <= retry.reach and time < mark.time.micros()
+    })
 }
 
-// `furthest` is the run's last mark that's in any result's history.
-spec fn is_furthest(tree: Family, id: RunId, furthest: Mark?) -> Bool {
-  (if furthest is some(mark) {
-    is_in_a_history(tree, Point { run: id, mark })
-      and family.was_reached(tree.runs, Point { run: id, mark })
-  })
-    and every point: Point {
-      if point.run == id and is_in_a_history(tree, point) {
-        furthest is some(mark) and progress.leads_to(point.mark, mark)
-      }
-    }
+spec fn is_redone(tree: Family, id: Int, time: Int) -> Bool {
+  0 <= id < tree.runs.size and any retry: Retry {
+    retries.was_retried(tree.runs, id, retry) and redoes(tree.runs[id], retry, time)
+  }
 }
