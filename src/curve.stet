@@ -6,17 +6,44 @@ import time
 import ./family { Family, Point, RunId }
 import ./history
 import ./hours { Cost }
-import ./progress { Mark }
+import ./progress { Mark, Progress }
+import ./events
 
 // `work` is all the kept work that it took to get to `mark`.
 pub data Sample { run: RunId, mark: Mark, work: Cost }
+
+spec fn is_rising(found: [Sample]) -> Bool {
+  every at in 1..found.size { found[at - 1].mark.step < found[at].mark.step }
+}
+
+spec fn is_from_history(tree: Family, last: Point, sample: Sample) -> Bool {
+  sample.run < tree.runs.size and any point: Point {
+    history.is_in_history(tree.runs, last, point)
+      and point.run == sample.run
+      and tree.runs[sample.run].first_step() <= sample.mark.step <= point.mark.step
+  }
+}
 
 // Returns the step at which the lineage began, and then each reported step that led to `last`.
 pub fn samples(tree: Family, last: Point) -> List<Sample> {
   proved require family.was_reached(tree.runs, last)
 
+  // The steps rise to the result's, and each is from the part of a run that's in its history.
+  claim is_rising(result)
+  claim result.size > 0 and result[result.size - 1].mark.step == last.mark.step
+  claim every sample in result { is_from_history(tree, last, sample) }
+
   var found = List<Sample>(), earlier: Cost = 0
-  for segment in history.stitch(tree, last) {
+  segments = history.stitch(tree, last)
+  for at, segment in segments {
+    invariant found.is_empty() == (at == 0)
+    invariant if at > 0 {
+      found[found.size - 1].mark.step == segments[at - 1].through.step
+    }
+
+    invariant is_rising(found) and every sample in found { is_from_history(tree, last, sample) }
+
+    prove history.is_in_history(tree.runs, last, segment.end())
     run = tree.runs[segment.run]
     if found.is_empty() {
       mark = Mark { time: hours.ready_time(run), step: segment.after }
@@ -24,9 +51,13 @@ pub fn samples(tree: Family, last: Point) -> List<Sample> {
     }
 
     if segment.through.step == segment.after { continue }
-    between = run.progress.reports.filter(mark => segment.after < mark.step < segment.through.step)
-    marks = between.chunks_by(mark => mark.step).map(same => same[same.size - 1])
-    for mark in marks + [segment.through] {
+    marks = reports_between(run.progress, segment.after, segment.through.step) + [segment.through]
+    for position, mark in marks {
+      invariant not found.is_empty()
+        and found[found.size - 1].mark.step
+          == if position == 0 { segment.after } else { marks[position - 1].step }
+      invariant is_rising(found) and every sample in found { is_from_history(tree, last, sample) }
+
       found.push(Sample { run: segment.run, mark, work: earlier + hours.work_until(run, mark) })
     }
 
@@ -34,6 +65,27 @@ pub fn samples(tree: Family, last: Point) -> List<Sample> {
   }
 
   found
+}
+
+// Returns the last report of each step that's after `after` and before `before`.
+fn reports_between(way: Progress, after: events.Step, before: events.Step) -> List<Mark> {
+  claim every mark in result { after < mark.step < before and way.passes_through(mark) }
+  claim every at in 1..result.size { result[at - 1].step < result[at].step }
+
+  var marks = List<Mark>()
+  for at, mark in way.reports {
+    invariant every found in marks { after < found.step < before and way.passes_through(found) }
+    invariant every position in 1..marks.size { marks[position - 1].step < marks[position].step }
+    invariant if marks.last() is some(found) and at < way.reports.size {
+      found.step < way.reports[at].step
+    }
+
+    if after < mark.step < before and way.reports.get(at + 1)?.step != mark.step {
+      marks.push(mark)
+    }
+  }
+
+  marks
 }
 
 pub fn csv_text(tree: Family, last: Point) -> Text {

@@ -16,6 +16,11 @@ pub data Hours { kept: Cost = 0, repeated: Cost = 0, startup: Cost = 0, abandone
 pub fn Hours.total(self) -> Cost { @kept + @repeated + @startup + @abandoned }
 
 pub fn sum(parts: [Hours]) -> Hours {
+  claim result.kept == parts.sum(part => part.kept)
+  claim result.repeated == parts.sum(part => part.repeated)
+  claim result.startup == parts.sum(part => part.startup)
+  claim result.abandoned == parts.sum(part => part.abandoned)
+
   Hours {
     kept: parts.sum(part => part.kept),
     repeated: parts.sum(part => part.repeated),
@@ -110,6 +115,7 @@ fn divide_run(run: Run, kept: Mark?, retried: [Retry]) -> Hours {
   claim adds_up(result, run)
   claim has_shares(result, run, time => fate_in_run(run, kept, retried, time))
   claim if kept is none { result.kept == 0 }
+  claim never panics
 
   ready = ready_time(run)
   kept_end = if kept is some(mark) { finish_time(run, mark) } else { ready }

@@ -64,3 +64,43 @@ spec fn is_redone(tree: Family, id: Int, time: Int) -> Bool {
     retries.was_retried(tree.runs, id, retry) and redoes(tree.runs[id], retry, time)
   }
 }
+
+// The rest are the harms that `fate` must never do, in terms of steps.
+
+// No step that a result takes is written off: nothing before a step that it has passed is lost.
+pub proof fn no_needed_step_is_lost(tree: Family, taken: Point, mark: Mark, time: Int) {
+  require is_in_a_history(tree, taken), family.was_reached(tree.runs, taken)
+  require tree.runs[taken.run].progress.passes_through(mark), mark.step < taken.mark.step
+  claim if time < mark.time.micros() { fate(tree, taken.run, time) is :startup | :kept }
+
+  progress.later_step_is_no_earlier(tree.runs[taken.run].progress, mark, taken.mark)
+}
+
+// Once a run has gone past every step that a result takes from it, nothing more is kept.
+pub proof fn no_discarded_step_is_kept(tree: Family, id: RunId, mark: Mark, time: Int) {
+  require id < tree.runs.size, tree.runs[id].progress.passes_through(mark)
+  require every taken: Point {
+    if taken.run == id and is_in_a_history(tree, taken) { taken.mark.step < mark.step }
+  }
+
+  claim if time >= mark.time.micros() { fate(tree, id, time) is not :kept }
+
+  prove every taken: Point {
+    if taken.run == id and is_in_a_history(tree, taken) { taken.mark.time <= mark.time }
+  } by {
+    history_was_reached(tree, taken)
+    progress.later_step_is_no_earlier(tree.runs[id].progress, taken.mark, mark)
+  }
+
+  progress.passes_within(tree.runs[id].progress, mark)
+}
+
+// Work isn't blamed on a restart unless its run was cut short, and another began after that.
+pub proof fn no_repeat_without_a_restart(tree: Family, id: RunId, time: Int) {
+  require id < tree.runs.size
+  claim if fate(tree, id, time) is :repeated {
+    tree.runs[id].ending is not :ended and any other, run in tree.runs {
+      other != id and run.progress.first.time >= tree.runs[id].until
+    }
+  }
+}

@@ -5,10 +5,32 @@ import ./events { Event }
 // Events with the same time stay as they're written, apart from starts and stops. A scheduler's log
 // and a job's own log often share a second, and neither can say which of them came first.
 pub fn chronological(take logged: List<Event>) -> List<Event> {
+  // No row is lost or repeated, and time never goes back.
+  claim is_permutation(result, logged)
+  claim every later in 0..result.size {
+    every earlier in 0..later { result[earlier].time <= result[later].time }
+  }
+
   var by_time = logged, ordered = List<Event>(), running = Set<Text>()
   by_time.sort_by(event => event.time)
-  for tied in by_time.chunks_by(event => event.time) {
-    for event in untie(tied, running) {
+  ties = by_time.chunks_by(event => event.time)
+  for at, tied in ties {
+    invariant ordered.size <= by_time.size and is_permutation(ordered, by_time[..ordered.size])
+    invariant ties[at..] == by_time[ordered.size..].chunks_by(event => event.time)
+    invariant every position, event in ordered { event.time == by_time[position].time }
+
+    spec done = ordered
+    untied = untie(tied, running)
+    prove done.size + tied.size <= by_time.size
+      and tied == by_time[done.size..done.size + tied.size]
+    prove every event in tied { event.time == tied[0].time }
+    prove every event in untied { event.time == tied[0].time }
+    prove untied.size == tied.size
+    prove by_time[..done.size + tied.size] == by_time[..done.size] + tied
+    prove ties[at + 1..] == by_time[done.size + tied.size..].chunks_by(event => event.time)
+    for position, event in untied {
+      invariant ordered == done + untied[..position]
+
       if event.action is :start(_) { running.add(event.job) }
       if event.action.is_stop() { running.swap_remove(event.job) }
       ordered.push(event)
@@ -21,6 +43,8 @@ pub fn chronological(take logged: List<Event>) -> List<Event> {
 // Moves a start to the front unless its job is running, and a stop to the back unless its job
 // starts again at the same time.
 fn untie(tied: [Event], running: Set<Text>) -> List<Event> {
+  claim is_permutation(result, tied)
+
   var starts = List<Event>(), others = List<Event>()
   var started = Set<Text>(), restarted = Set<Text>()
   for event in tied {
@@ -44,6 +68,8 @@ fn untie(tied: [Event], running: Set<Text>) -> List<Event> {
 // that apart from the job's own rows, it goes just before the row with which the new run begins, or
 // after them all if there's none. Only starts and stops move, so no load passes a save.
 fn place_restarts(tied: [Event], restarted: Set<Text>) -> List<Event> {
+  claim is_permutation(result, tied)
+
   var own_logs = Set<(Text, Size)>(), last_starts = Map<(Text, Size), Size>()
   for at, event in tied {
     if event.action is :start(_) {

@@ -245,3 +245,24 @@ proof fn fates_agree(tree: Family, id: RunId, kept: Mark?, retried: [Retry], spe
     fate(tree, id, time) == fate_in_run(run, kept, retried, time)
   }
 }
+
+proof fn history_was_reached(tree: Family, point: Point) {
+  require is_in_a_history(tree, point)
+  claim family.was_reached(tree.runs, point)
+
+  prove every _, last in tree.results {
+    if history.is_in_history(tree.runs, last, point) { family.was_reached(tree.runs, point) }
+  } by {
+    ancestor_was_reached(tree, last, point)
+  }
+}
+
+proof fn ancestor_was_reached(tree: Family, last: Point, point: Point) {
+  require family.was_reached(tree.runs, last), history.is_in_history(tree.runs, last, point)
+  claim family.was_reached(tree.runs, point)
+  decreases last.run
+
+  if point != last and tree.runs[last.run].origin.parent() is some(parent) {
+    ancestor_was_reached(tree, parent, point)
+  }
+}
