@@ -31,6 +31,11 @@ type Replay {
 // The events have to be in order of time. Fails with the first row that contradicts the ones before
 // it.
 pub fn rebuild(ordered: [Event]) -> Family {
+  // Each load begins a run that descends from the last completed save of its file before it.
+  claim if succeeds {
+    every at in 0..ordered.size { is_resumed(result.runs, ordered[..at], ordered[at]) }
+  }
+
   // The results are just those that the log names, each as its last row gives it.
   claim if succeeds { has_results(result, ordered) }
 
@@ -43,6 +48,11 @@ pub fn rebuild(ordered: [Event]) -> Family {
   var replay = Replay { now: first.time }
   for at, event in ordered {
     invariant has_results(replay.family, ordered[..at])
+    invariant has_saves(replay, ordered[..at])
+    invariant every done in 0..at {
+      is_resumed(replay.family.runs, ordered[..done], ordered[done])
+    }
+
     invariant every row in ordered[..at] { replay.is_launching(row) }
 
     replay.apply(event)
@@ -51,6 +61,10 @@ pub fn rebuild(ordered: [Event]) -> Family {
   names = replay.jobs.keys()
   for at, name in names {
     invariant has_results(replay.family, ordered)
+    invariant every done in 0..ordered.size {
+      is_resumed(replay.family.runs, ordered[..done], ordered[done])
+    }
+
     invariant every row in ordered { replay.is_launching(row) }
     invariant every job, _ in replay.jobs {
       replay.state(job) is not :starting(_) or names[at..].has(job)

@@ -80,10 +80,36 @@ spec fn has_results(tree: Family, rows: [Event]) -> Bool {
   }
 }
 
+spec fn last_save(rows: [Event], file: Text) -> Event? {
+  rows.last_where(row => row.action is :saved(written, _) and written == file)
+}
+
+// The point is what the last completed save of the file put there, or none if there's no such save.
+spec fn is_last_save(runs: [Run], rows: [Event], file: Text, point: Point?) -> Bool {
+  match last_save(rows, file) {
+    none => point is none
+    some(row) => point is some(saved) and is_state_at(runs, saved, row)
+  }
+}
+
+spec fn has_saves(replay: Replay, rows: [Event]) -> Bool {
+  every file: Text {
+    is_last_save(replay.family.runs, rows, file, replay.saves.get(file))
+  }
+}
+
+spec fn is_resumed(runs: [Run], earlier: [Event], row: Event) -> Bool {
+  :load(file, _) = row.action else return true
+  any run in runs {
+    run.launch.job == row.job
+      and run.progress.first.time == row.time
+      and is_last_save(runs, earlier, file, run.origin.parent())
+  }
+}
+
 // The point is at the row's step, in a run of the row's job that was going at the row's time.
 spec fn is_state_at(runs: [Run], point: Point, row: Event) -> Bool {
-  row.action is :result(_, step)
-    and point.mark.step == step
+  step_of(row) == point.mark.step
     and point.run < runs.size
     and runs[point.run].launch.job == row.job
     and runs[point.run].launch.time <= row.time <= runs[point.run].until
