@@ -7,7 +7,7 @@ import ./family { Family, Point, RunId }
 import ./history
 import ./hours { Cost }
 import ./progress { Mark, Progress }
-import ./events
+import ./events { Step }
 
 // `work` is all the kept work that it took to get to `mark`.
 pub data Sample { run: RunId, mark: Mark, work: Cost }
@@ -56,7 +56,6 @@ pub fn samples(tree: Family, last: Point) -> List<Sample> {
       invariant not found.is_empty()
         and found[found.size - 1].mark.step
           == if position == 0 { segment.after } else { marks[position - 1].step }
-      invariant is_rising(found) and every sample in found { is_from_history(tree, last, sample) }
 
       found.push(Sample { run: segment.run, mark, work: earlier + hours.work_until(run, mark) })
     }
@@ -68,18 +67,12 @@ pub fn samples(tree: Family, last: Point) -> List<Sample> {
 }
 
 // Returns the last report of each step that's after `after` and before `before`.
-fn reports_between(way: Progress, after: events.Step, before: events.Step) -> List<Mark> {
+fn reports_between(way: Progress, after: Step, before: Step) -> List<Mark> {
   claim every mark in result { after < mark.step < before and way.passes_through(mark) }
   claim every at in 1..result.size { result[at - 1].step < result[at].step }
 
   var marks = List<Mark>()
   for at, mark in way.reports {
-    invariant every found in marks { after < found.step < before and way.passes_through(found) }
-    invariant every position in 1..marks.size { marks[position - 1].step < marks[position].step }
-    invariant if marks.last() is some(found) and at < way.reports.size {
-      found.step < way.reports[at].step
-    }
-
     if after < mark.step < before and way.reports.get(at + 1)?.step != mark.step {
       marks.push(mark)
     }

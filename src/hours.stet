@@ -122,7 +122,6 @@ fn divide_run(run: Run, kept: Mark?, retried: [Retry]) -> Hours {
   spans = retried.filter_map(retry => redone_span(run, retry))
   repeated = covered(spans, kept_end)
   prove spans.all(span => span.to <= run.until)
-  prove repeated.micros() == time_in(spans, kept_end, run.until)
   proof count_fates(run, ready, kept_end, spans, time => fate_in_run(run, kept, retried, time))
   devices = run.launch.devices
   Hours {
@@ -167,13 +166,14 @@ fn covered(spans: [Span], start: Moment) -> Duration {
     invariant reached == start or any done in spans { done.to == reached }
 
     if span.to <= reached { continue }
+
+    // No span covers the gap before this one, as each is either over or begins later.
     prove every other in spans { other.to <= reached or span.from <= other.from }
     proof time_in_grows(spans, start, reached, max(span.from, reached), span.to)
     total += span.to - max(span.from, reached)
     reached = span.to
   }
 
-  prove every span in spans { span.to <= reached }
   prove every end: Moment {
     if reached <= end { time_in(spans, start, end) == time_in(spans, start, reached) }
   } by {

@@ -89,10 +89,7 @@ pub proof fn no_discarded_step_is_kept(tree: Family, id: RunId, mark: Mark, time
     if taken.run == id and is_in_a_history(tree, taken) { taken.mark.time <= mark.time }
   } by {
     history_was_reached(tree, taken)
-    progress.later_step_is_no_earlier(tree.runs[id].progress, taken.mark, mark)
   }
-
-  progress.passes_within(tree.runs[id].progress, mark)
 }
 
 // Work isn't blamed on a restart unless its run was cut short, and another began after that.

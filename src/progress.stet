@@ -42,6 +42,7 @@ pub proof fn later_step_is_no_earlier(progress: Progress, a: Mark, b: Mark) {
   claim a.time <= b.time
 }
 
+// A run passes through nothing before its first mark or after its last.
 pub proof fn passes_within(progress: Progress, mark: Mark) {
   require progress.passes_through(mark)
   claim leads_to(progress.first, mark) and leads_to(mark, progress.last())

@@ -81,11 +81,11 @@ fn furthest_steps(tree: Family) -> List<Step> {
 
   var reaches: List<Step> = tree.runs.map(run => run.last_step())
   for id, run in reverse tree.runs {
-    invariant reaches.size == tree.runs.size
     invariant every at, reach in reaches {
       reach >= tree.runs[at].last_step() and got_to(tree.runs, at, reach)
     }
 
+    // Children come after their parent, so a run's reach is final by the time that it's passed up.
     invariant every child in id..tree.runs.size {
       if tree.runs[child].origin.parent() is some(point) { reaches[point.run] >= reaches[child] }
     }

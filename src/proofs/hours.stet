@@ -160,7 +160,6 @@ proof fn time_in_grows(spans: [Span], start: Moment, reached: Moment, from: Mome
     to.micros(),
     time => is_in(spans, time),
   )
-  range_list_join(start.micros(), reached.micros(), to.micros())
 }
 
 proof fn passed_by(way: progress.Progress, last: Mark) {
@@ -168,8 +167,6 @@ proof fn passed_by(way: progress.Progress, last: Mark) {
     if way.passes_through(last) and way.passes_through(mark) and mark.step < last.step {
       mark.time <= last.time
     }
-  } by {
-    progress.later_step_is_no_earlier(way, mark, last)
   }
 }
 
@@ -207,20 +204,6 @@ proof fn count_fates(
   count_between(run, ready, kept_end, time => share_at(time) is :kept)
   range_list_join(from, middle, to)
   count_range(range_list(from, middle), time => share_at(time) is :repeated)
-  count_same(
-    range_list(middle, to),
-    time => share_at(time) is :repeated,
-    time => is_in(spans, time),
-  )
-  four_counts(lifetime(run), share_at)
-}
-
-proof fn four_counts(times: [Int], share_at: fn(Int) -> Share) {
-  claim times.count(time => share_at(time) is :startup)
-      + times.count(time => share_at(time) is :kept)
-      + times.count(time => share_at(time) is :repeated)
-      + times.count(time => share_at(time) is :abandoned)
-    == times.size
 }
 
 proof fn retries_are_on_its_way(tree: Family, id: RunId, retried: [Retry]) {

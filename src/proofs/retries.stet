@@ -1,25 +1,11 @@
 part of retries
 
-proof fn descends_from_parent(tree: Family, heir: RunId, id: RunId, parent: Point) {
-  require id < tree.runs.size,
-    tree.runs[id].origin.parent() == parent,
-    descends(tree.runs, heir, id)
-  claim descends(tree.runs, heir, parent.run)
-  decreases heir
-
-  if heir != id and tree.runs.get(heir)?.origin.parent() is some(point) {
-    descends_from_parent(tree, point.run, id, parent)
-  }
-}
-
 proof fn parent_got_there(tree: Family, id: RunId, parent: Point, step: Step) {
   require id < tree.runs.size, tree.runs[id].origin.parent() == parent, got_to(tree.runs, id, step)
   claim got_to(tree.runs, parent.run, step)
 
   prove every heir in 0..tree.runs.size {
     if descends(tree.runs, heir, id) { descends(tree.runs, heir, parent.run) }
-  } by {
-    descends_from_parent(tree, heir, id, parent)
   }
 }
 
