@@ -1,5 +1,5 @@
 // These tests run the real main on a simulated machine.
-import server/scenarios { CommandResult, run_command, write_file }
+import server/scenarios { CommandResult, run_command, start_command, write_file }
 import ./helpers { log_text }
 
 const lab: [u8] = embed "../examples/lab.csv"
@@ -98,6 +98,15 @@ test "a bad log gets its file and line, and no report" with scenarios {
     expect run_command("none")
       == CommandResult { exit_code: 2, stderr: "hours-lost: \"none\": no such file or folder\n" }
     expect run_command("--nope").exit_code == 2
+  })
+}
+
+test "a report that can't be written exits with 3" with scenarios {
+  with_tool(() => {
+    tool = start_command("lab.csv", has_piped_output: true)
+    tool.close_output()
+    expect tool.wait_for_exit(1s) == 3
+    expect tool.stderr().contains("hours-lost: output was lost: ")
   })
 }
 

@@ -9,6 +9,7 @@ import ./history
 import ./hours { Hours }
 import ./order
 import ./replay
+import ./report
 import ./family { Family }
 
 // One step, as it was computed by one run.
@@ -331,6 +332,33 @@ test "each run's hours are what became of its steps" (seed: u32, layout: Layout)
   for id, counted in hours.divide(tree) { found[tree.runs[id].launch.label()] = counted }
   for id in 0..cluster.runs.size { expected[cluster.label(id)] = cluster.hours_of(id) }
   expect found == expected
+}
+
+// Every time here is in whole minutes, so none is halfway between two hundredths of an hour.
+fn in_hours(cost: i128) -> Text { (F64(Int(cost / 60_000_000)) / 60.0).to_fixed(2) }
+
+test "the report prints the lab's true hours, and each result's" (seed: u32, layout: Layout) {
+  var cluster = simulate_cluster(seed, layout)
+  lines = report.text(cluster.rebuild()).lines().map(line => line.words().list().join(" "))
+  spent = List.filled_by(cluster.runs.size, id => cluster.hours_of(id))
+  shares: [(Str, i128)] = [
+    ("Kept work", spent.sum(run => run.kept)),
+    ("Repeated work", spent.sum(run => run.repeated)),
+    ("Startup", spent.sum(run => run.startup)),
+    ("Abandoned branches", spent.sum(run => run.abandoned)),
+  ]
+  for at, (name, cost) in shares { expect lines[at + 1].starts_with("{name} {in_hours(cost)} ") }
+  expect lines[5].starts_with("Total {in_hours(shares.sum(((_, cost)) => cost))} ")
+
+  var separately = i128(0)
+  for name, snapshot in cluster.results {
+    work = snapshot.work.sum(done => cluster.cost(done))
+    separately += work
+    expect lines.has("RESULT {name}: step {snapshot.step()}, {in_hours(work)} hours kept")
+  }
+
+  expect lines.any(line => line.starts_with("The results add up to {in_hours(separately)} hours."))
+    == (separately > shares[0].1)
 }
 
 test "the pretend cluster has all four kinds of hours, and is untidy" {

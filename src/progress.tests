@@ -20,6 +20,10 @@ test "steps between two reports share their time evenly" {
   expect progress.time_at(200) == hour(6)
 }
 
+test "a share of a time is rounded down to the microsecond" {
+  expect progress_of(0, [(1, 7)]).time_at(3) == hour(0) + 1_542_857_142us
+}
+
 test "the largest step over thousands of years doesn't overflow" {
   progress = progress_of(0, [(70_000_000, Int.max_value() - 1)])
   expect progress.time_at(Int.max_value() / 2) == hour(35_000_000)

@@ -66,6 +66,8 @@ test "a log that contradicts itself is refused" {
     == "4: a goes back from step 9 to 8 without a load"
   expect refusal(["0 a start", "1 a load 9 f", "2 a {each("saving", "saved", "result")} 8 g"])
     == "4: a resumed at step 9, so it never had step 8"
+  expect refusal(["0 a start", "1 a load 9 f", "2 a step 20", "3 a saved 8 g"])
+    == "5: a resumed at step 9, so it never had step 8"
   expect refusal(["0 a start", "1 a saving 5 f", "2 b start", "3 b load - f", "4 a saved 5 f"])
     .starts_with("5: f has no completed save before this load")
   expect refusal(["0 a start", "1 a saved 5 f", "2 b start", "3 b load 6 f"])

@@ -76,3 +76,18 @@ test "shared work is mentioned only if there is some" {
     "The results add up to 5.00 hours. The work that they share counts once, which leaves 3.00.\n"
   )
 }
+
+test "families are set apart, and a run shows where it came from and how it stopped" {
+  tree = family_of([
+    "0 a start", "1 a load 10 base", "2 a saved 20 f", "3 a step 30", "3 a load - f",
+    "5 a result 40 r", "4 b start", "6 b end",
+  ])
+  expected = """
+    FAMILY TREE  parent     steps  kept  repeated  startup  abandoned  outcome
+    * a          (outside)  11-30  1.00      1.00     1.00          -  rolled back
+    * a#2        a          21-40  2.00         -        -          -  no end => r
+
+    * b          -          none      -         -     2.00          -  ended
+    """
+  expect tree_section(tree, hours.divide(tree)) == "{expected}\n"
+}
