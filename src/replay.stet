@@ -1,6 +1,6 @@
 // Rebuilds the family tree by going through the events in order, with what each file held then.
 
-part replay_rules
+part replay_rules, proofs/replay
 
 import ./events { Devices, Event, Problem, Step }
 import ./family { Ending, Family, Launch, Origin, Point, Run, RunId }
@@ -44,6 +44,11 @@ pub fn rebuild(ordered: [Event]) -> Family {
     every event in ordered { is_launched(result.runs, event) }
   }
 
+  // No run is counted past its job's rows, even if it has no kill or end.
+  claim if succeeds {
+    every run in result.runs { has_row_at(ordered, run.launch.job, run.until) }
+  }
+
   first = ordered.first() else return Family.new()
   var replay = Replay { now: first.time }
   for at, event in ordered {
@@ -54,8 +59,11 @@ pub fn rebuild(ordered: [Event]) -> Family {
     }
 
     invariant every row in ordered[..at] { replay.is_launching(row) }
+    invariant replay.has_times_of(ordered)
 
+    spec before = replay
     replay.apply(event)
+    proof times_stay_logged(before, event, replay, ordered)
   }
 
   names = replay.jobs.keys()
@@ -66,6 +74,7 @@ pub fn rebuild(ordered: [Event]) -> Family {
     }
 
     invariant every row in ordered { replay.is_launching(row) }
+    invariant replay.has_times_of(ordered)
     invariant every job, _ in replay.jobs {
       replay.state(job) is not :starting(_) or names[at..].has(job)
     }

@@ -128,7 +128,17 @@ spec fn is_launched(runs: [Run], row: Event) -> Bool {
 
 spec fn Replay.is_launching(self, row: Event) -> Bool {
   is_launched(@family.runs, row)
-    or @state(row.job) is :starting(launch) and is_launch_of(launch, row)
+    or (@state(row.job) is :starting(launch) and is_launch_of(launch, row))
+}
+
+spec fn has_row_at(rows: [Event], job: Text, time: Moment) -> Bool {
+  rows.any(row => row.job == job and row.time == time)
+}
+
+spec fn Replay.has_times_of(self, rows: [Event]) -> Bool {
+  @family.runs.all(run => has_row_at(rows, run.launch.job, run.until)) and every job: Text {
+    if @state(job) is :starting(launch) { has_row_at(rows, job, launch.time) }
+  }
 }
 
 // Returns the step that a row gives for its job's run. A load's is of the file, and isn't one.
