@@ -8,6 +8,7 @@ SPEC.md is a brief, so these were decided here. The owner may want them otherwis
 - **What tells repeated work from an abandoned branch?** A log doesn't say what a job was meant for. Steps count as repeated if their job was killed, and a job that resumed after that computed them again. So a branch that's stopped on purpose should be logged with `end`, and not `kill`.
 - **Should work that's still going on have a share of its own?** The spec names four, so until it reaches a result it counts as abandoned, with a warning.
 - **May a job count its steps from zero after a load,** as fine-tuning often does? No. A lineage has one count of steps.
+- **Which run does a row belong to, if its job was requeued in that same second and the scheduler has its own log?** The new run is taken to begin at the job's first `load` or `step` 0, with no warning. That's wrong if the old run loaded in the very second that it was stopped. Finer times in the logs would settle it.
 
 ## Rules that must always hold
 1. A resumed job descends from the last completed save of the file that it loaded. An unfinished save, an overwritten one or a later one is never its parent.

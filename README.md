@@ -69,14 +69,32 @@ An hour is one device for one hour. Time in the queue isn't counted.
 NOTES.md has the finer rules and the open questions.
 
 ## What's proved
-- As each row is applied, a file changes only when a save of it completes. A load descends from what the file holds then, and no later row changes that parent.
+The proofs begin with the rows that were read, and end with the tree, the histories and the hours, before any of them is printed.
+
+**Rows**
+- Merging the logs loses no row and repeats none, and leaves them in order of time. The order of rows with the same time is only tested, and all that follows takes it as given.
+- A row is refused if its job isn't running, its step goes back, it saves or names a step from before its run, or it loads a step that the file doesn't hold, or an unknown file with no step. No other row that could be read is refused, and the refusal has that row's place.
+
+**The family tree**
+- A load begins a run that descends from the last completed save of its file, and no later row changes that parent.
+- The results are just those that the log names. Each is the state of the job that last named it, at the step that it gave.
+- Every start has a run. A run's time goes from its start, or its load in mid-run, to its last row, on the devices that it started with. It gets the steps, saves and ending that its own rows give, and two runs of one job never overlap.
+
+**Histories**
 - A result's history goes from a run with no parent to the result, and each part ends at the checkpoint that the next one loaded. Every step between is in exactly one part.
-- A run's four shares add up to its time multiplied by its devices.
-- A run is kept as far as the furthest step that a result, or a kept descendant, takes from it, and no further.
+- The steps for `--history` rise to the result's, and each is within a part of that history. That it lists every reported step, and its times and seconds, are only tested.
 
-That no share is negative is checked as the program runs.
+**Hours**
+- Each microsecond of a run is in exactly one share, which is the one that "How the hours are divided" and NOTES.md give it. Those rules are stated apart from the code, in src/hours_rules.stet and src/retries_rules.stet. No share is negative, and the lab's shares are the sums of the runs'.
+- Time is kept just if it went into some result's history, and then counts once, however many results need it. The hours of one part of a history are the time that went into that part. Adding those up for a result is only tested.
+- Work before a step that a result takes is never repeated or abandoned, and work after its run has passed all such steps is never kept. Nothing is repeated unless its run was interrupted and another began after that.
 
-The rest is only tested: reading and ordering the rows, refusals and warnings, turning steps into hours, telling repeated work from abandoned, the lab's totals and all that's printed. Histories and hours are compared with a pretend cluster that remembers what became of every step.
+The claims share a few one-line helpers with the code, such as a run's first and last step and its parent, which are only tested. They're about calls that return, so they don't rule out a panic, except in dividing one run's hours.
+
+## What's only tested
+Reading the CSV, the order of rows with the same time, the warnings, the wording of refusals, the exit codes, the drawing of the tree, rounding and all that's printed.
+
+Histories, hours and the printed totals are compared with a pretend cluster that remembers what became of every step. Its jobs work at an uneven pace, die with no row, stop with no step and load checkpoints from outside. It writes one log, or splits its rows between a scheduler's and the jobs'. It avoids the two ties that no reader could settle: two logs using one name at once, and a job that begins its work, stops and starts again all at once.
 
 ## Size
 A log of 100,000 jobs and 900,000 rows takes about a second and 200 MB. The report lists every result's whole history, so it's long if many results each follow many restarts: 5,000 restarts in a row, with a result in each, print 450 MB in 7 seconds.
