@@ -41,6 +41,7 @@ pub fn samples(tree: Family, last: Point) -> List<Sample> {
       found[found.size - 1].mark.step == segments[at - 1].through.step
     }
 
+    // Each segment begins at the step where the last sample is, so the steps go on rising.
     invariant is_rising(found) and every sample in found { is_from_history(tree, last, sample) }
 
     prove history.is_in_history(tree.runs, last, segment.end())

@@ -162,6 +162,8 @@ fn covered(spans: [Span], start: Moment) -> Duration {
   ordered = spans.sorted_by(span => span.from)
   for at, span in ordered {
     invariant start <= reached and total.micros() == time_in(spans, start, reached)
+
+    // The spans so far are all counted, as none goes past `reached`.
     invariant every done in ordered[..at] { done.to <= reached }
     invariant reached == start or any done in spans { done.to == reached }
 

@@ -79,7 +79,11 @@ pub fn rebuild(ordered: [Event]) -> Family {
       replay.state(job) is not :starting(_) or names[at..].has(job)
     }
 
+    spec before = replay.family
     replay.leave_unfinished(name)
+
+    // Without this step, the proof needs a long search.
+    proof results_stay(before, replay.family, ordered)
   }
 
   replay.family

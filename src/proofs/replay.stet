@@ -5,3 +5,9 @@ proof fn times_stay_logged(before: Replay, event: Event, after: Replay, rows: [E
   require is_timed(before, event, after), leaves_others_alone(before, event, after)
   claim after.has_times_of(rows)
 }
+
+proof fn results_stay(before: Family, after: Family, rows: [Event]) {
+  require has_results(before, rows), identical(after.results, before.results)
+  require before.runs.is_prefix_of(after.runs)
+  claim has_results(after, rows)
+}
