@@ -41,3 +41,22 @@ test "a job that only evaluates adds no step" {
   rows: [Str] = ["0 a start", "1 a saved 9 f", "2 b start", "2 b load - f", "3 b result 9 r"]
   expect history_of(rows, "r") == "a:0-9 b:9-9"
 }
+
+test "a save that completes after a rollback holds the steps from before it" {
+  rows: List<Str> = [
+    "0 a start", "1 a saved 10 f", "3 a saving 30 g", "4 a load - f", "5 a saved 30 g",
+    "7 b start", "7 b load - g", "8 b result 40 r",
+  ]
+  expect history_of(rows + ["6 a end {each(20, 60)}"], "r") == "a:0-30 b:30-40"
+  expect history_of(rows + ["4 a saving 30 g"], "r") == "a:0-10 a#2:10-30 b:30-40"
+}
+
+test "a save that was cut short by a restart isn't completed by the next run's" {
+  expect history_of(
+    [
+      "0 a start", "1 a saved 10 f", "3 a saving 30 g", "4 a start", "4 a load - f",
+      "5 a saved 30 g", "7 b start", "7 b load - g", "8 b result 40 r",
+    ],
+    "r",
+  ) == "a:0-10 a#2:10-30 b:30-40"
+}
