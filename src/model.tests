@@ -152,11 +152,14 @@ fn Cluster.stop(edit self, id: Int, event: Str) {
   @close(id, event == "kill")
 }
 
+// A save in the background may go on, since it's still the same process.
 fn Cluster.roll_back(edit self, id: Int, file: Str) {
   run = copy @runs[id]
   @runs[id].last_row = @now
   @close(id, true)
-  @get_ready(@launch(run.job, run.devices), file)
+  next = @launch(run.job, run.devices)
+  if not @one_in(4) { @runs[next].writing = run.writing }
+  @get_ready(next, file)
 }
 
 // Returns the run's state now or, at times, at a step that it has passed.
@@ -175,10 +178,11 @@ fn Cluster.take_snapshot(edit self, id: Int) -> Snapshot {
 
 fn Cluster.finish_save(edit self, id: Int) {
   (file, snapshot) = @runs[id].writing.take() else return
-  if snapshot.step() > @runs[id].first() { @runs[id].has_saved_work = true }
+  saver = snapshot.saver else panic("a run took this snapshot")
+  if snapshot.step() > @runs[saver].first() { @runs[saver].has_saved_work = true }
 
   // Without this report, no reader could tell a save in the background from a pause to save.
-  if @runs[id].unreported > 0 { @report(id) }
+  if saver == id and @runs[id].unreported > 0 { @report(id) }
   @log(id, "saved {snapshot.step()} {file}")
   @files[file] = snapshot
 }
@@ -202,7 +206,8 @@ fn Cluster.act(edit self) {
       (file, snapshot) = ("file{1 + @rng.below(3)}", @take_snapshot(id))
       @log(id, "saving {snapshot.step()} {file}")
       @runs[id].writing = (file, snapshot)
-      if choice > 5 { @finish_save(id) }
+      if choice > 5 { return @finish_save(id) }
+      if @files.has(to_load) and @one_in(3) { @roll_back(id, to_load) }
     }
     9..=11 => @finish_save(id)
     12 => {
