@@ -50,7 +50,7 @@ time,job,event,step,name,devices
 | `start` | The job began to use the cluster. | `devices`, which is 1 if it's empty |
 | `load` | It read a checkpoint. | `name` is the file. `step` is needed only if the file wasn't saved in the log. |
 | `step` | This many steps are done, counted from the start of the lineage. | `step` |
-| `saving` | It began a save. This row can be left out. | `step`, `name` |
+| `saving` | It began a save. This row can be left out, unless the job may load before the save completes. | `step`, `name` |
 | `saved` | The save completed, and replaced what the file held. | `step`, `name` |
 | `result` | The state at this step is a result. | `step`, and the result's `name` |
 | `kill` | It was interrupted, as by preemption, a crash or a time limit. | `step`, if it's known |
@@ -73,10 +73,10 @@ The proofs begin with the rows that were read, and end with the tree, the histor
 
 **Rows**
 - Merging the logs loses no row and repeats none, and leaves them in order of time. The order of rows with the same time is only tested, and all that follows takes it as given.
-- A row is refused if its job isn't running, its step goes back, it saves or names a step from before its run, or it loads a step that the file doesn't hold, or an unknown file with no step. No other row that could be read is refused, and the refusal has that row's place.
+- A row is refused if its job isn't running, its step goes back, it begins to save or names a step from before its run, or it loads a step that the file doesn't hold, or an unknown file with no step. No other row that could be read is refused, and the refusal has that row's place.
 
 **The family tree**
-- A load begins a run that descends from the last completed save of its file, and no later row changes that parent.
+- A load begins a run that descends from the last completed save of its file, and no later row changes that parent. A save holds the steps of the run that began it.
 - The results are just those that the log names. Each is the state of the job that last named it, at the step that it gave.
 - Every start has a run. A run's time goes from its start, or its load in mid-run, to its last row, on the devices that it started with. It gets the steps, saves and ending that its own rows give, and two runs of one job never overlap.
 

@@ -15,9 +15,15 @@ type Replay {
   now: Moment,  // the time of the latest row
   family: Family = Family.new(),
   jobs: Map<Text, Job> = Map(),
-  saves: Map<Text, Point> = Map(),  // the last completed save of each file
+  saves: Map<Text, Point> = Map(),                      // the last completed save of each file
+  saving: Map<Text, Map<(Text, Step), Point>> = Map(),  // each job's open saves since its start
 }
   claim every _, point in @saves { family.was_reached(@family.runs, point) }
+  claim every _, begun in @saving {
+    every (_, step), point in begun {
+      point.mark.step == step and family.was_reached(@family.runs, point)
+    }
+  }
   claim every run in @family.runs { run.until <= @now }
   claim every name, job in @jobs {
     match job.state {
@@ -54,6 +60,7 @@ pub fn rebuild(ordered: [Event]) -> Family {
   for at, event in ordered {
     invariant has_results(replay.family, ordered[..at])
     invariant has_saves(replay, ordered[..at])
+    invariant has_open_saves(replay, ordered[..at])
     invariant every done in 0..at {
       is_resumed(replay.family.runs, ordered[..done], ordered[done])
     }
@@ -96,10 +103,27 @@ fn Replay.apply(edit self, event: Event) {
   claim fails == contradicts(old self, event)
   claim if fails Problem(problem) { problem.place == event.place }
 
-  // A file changes only when a save of it completes, and then holds that job's run at that step.
+  // A save is open from its `saving` until its `saved`, or its job's next start.
+  claim if succeeds {
+    every job: Text, file: Text, step: Step {
+      if not is_about_save(event, job, file, step) {
+        @open_save(job, file, step) == (old self).open_save(job, file, step)
+      } else if event.action is :saving(_, _) {
+        @open_save(job, file, step) is some(point) and @is_state_of(job, step, point)
+      } else {
+        @open_save(job, file, step) is none
+      }
+    }
+  }
+
+  // A file changes only when a save of it completes, and then holds the run that began the save, at
+  // that step.
   claim every file: Text {
     if succeeds and event.action is :saved(written, step) and written == file {
-      @saves.get(file) is some(point) and @is_state_of(event.job, step, point)
+      @saves.get(file) is some(point) and match late_save(old self, event) {
+        some(begun) => point == begun
+        none => @is_state_of(event.job, step, point)
+      }
     } else {
       @saves.get(file) == (old @saves).get(file)
     }
@@ -136,12 +160,18 @@ fn Replay.apply(edit self, event: Event) {
 
   @now = event.time
   match event.action {
-    :start(devices) => @start(event, devices)
+    :start(devices) => {
+      @saving.swap_remove(event.job)
+      @start(event, devices)
+    }
     :load(file, step) => @resume(event, @origin(event, file, step))
     :step(step) => @report(event, step)
-    :saving(_, step) => _ = @capture(event, step)
-    :saved(file, step) => {
+    :saving(file, step) => {
       point = @capture(event, step)
+      @saving.get_or_insert(event.job, Map())[(file, step)] = point
+    }
+    :saved(file, step) => {
+      point = @finish_save(event, file, step)
       @family.note_save(point)
       @saves[file] = point
     }
@@ -233,6 +263,18 @@ fn Replay.capture(edit self, event: Event, step: Step) -> Point {
     first = @family.runs[id].first_step()
     fail event.problem("{event.job} resumed at step {first}, so it never had step {step}")
   }
+}
+
+// A save in the background can outlast a load in mid-run, and still holds the run that began it.
+fn Replay.finish_save(edit self, event: Event, file: Text, step: Step) -> Point {
+  id = @current_run(event)
+  if edit @saving.get(event.job) is some(begun)
+      and begun.swap_remove((file, step)) is some(point)
+      and point.run != id {
+    return point
+  }
+
+  @capture(event, step)
 }
 
 fn Replay.stop(edit self, event: Event, last_step: Step?, ending: Ending) {

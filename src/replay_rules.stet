@@ -13,6 +13,30 @@ spec fn Replay.is_state_of(self, job: Text, step: Step, point: Point) -> Bool {
     and point.mark.time == @family.runs[point.run].progress.time_at(step)
 }
 
+spec fn Replay.open_save(self, job: Text, file: Text, step: Step) -> Point? {
+  (try @saving.get(job)).get((file, step))
+}
+
+// The row begins this save, completes it, or cuts it short by starting its job again.
+spec fn is_about_save(row: Event, job: Text, file: Text, step: Step) -> Bool {
+  row.job == job and match row.action {
+    :start(_) => true
+    :saving(written, at) | :saved(written, at) => written == file and at == step
+    else => false
+  }
+}
+
+// Returns what a save holds, if the row completes it and its job has loaded since it began.
+spec fn late_save(before: Replay, event: Event) -> Point? {
+  :saved(file, step) = event.action else return none
+  point = try before.open_save(event.job, file, step)
+  match before.state(event.job) {
+    :stopped => none
+    :running(id) if id == point.run => none
+    else => point
+  }
+}
+
 // Says which run a row adds, if any, and how far it takes its job's time.
 spec fn is_timed(before: Replay, event: Event, after: Replay) -> Bool {
   (runs, new) = (after.family.runs, before.family.runs.size)
@@ -54,13 +78,16 @@ spec fn is_latest_row(after: Replay, event: Event, id: Int) -> Bool {
     }
 }
 
-// A row changes no other job, no run that's over, and no run's start.
+// A row changes no other job and no run's start. A run that's over only gets its late saves.
 spec fn leaves_others_alone(before: Replay, event: Event, after: Replay) -> Bool {
   (every job: Text { job == event.job or after.state(job) == before.state(job) })
     and before.family.runs.size <= after.family.runs.size
     and every id, run in before.family.runs {
       if before.state(event.job) is :running(own) and own == id and event.action is not :start(_) {
         after.family.runs[id].launch == run.launch
+      } else if late_save(before, event) is some(point) and point.run == id {
+        after.family.runs[id]
+          == Run { ..run, saved_step: max(run.saved_step else 0, point.mark.step) }
       } else {
         after.family.runs[id] == run
       }
@@ -80,8 +107,25 @@ spec fn has_results(tree: Family, rows: [Event]) -> Bool {
   }
 }
 
+// Returns the `saving` row of this save, if it's still open.
+spec fn saving_row(rows: [Event], job: Text, file: Text, step: Step) -> Event? {
+  row = rows.last() else return none
+  if not is_about_save(row, job, file, step) {
+    return saving_row(rows[..rows.size - 1], job, file, step)
+  }
+
+  if row.action is :saving(_, _) { row } else { none }
+}
+
+// Returns the row with which the file's last completed save began.
 spec fn last_save(rows: [Event], file: Text) -> Event? {
-  rows.last_where(row => row.action is :saved(written, _) and written == file)
+  row = rows.last() else return none
+  earlier = rows[..rows.size - 1]
+  if row.action is :saved(written, step) and written == file {
+    saving_row(earlier, row.job, file, step) else row
+  } else {
+    last_save(earlier, file)
+  }
 }
 
 // The point is what the last completed save of the file put there, or none if there's no such save.
@@ -95,6 +139,18 @@ spec fn is_last_save(runs: [Run], rows: [Event], file: Text, point: Point?) -> B
 spec fn has_saves(replay: Replay, rows: [Event]) -> Bool {
   every file: Text {
     is_last_save(replay.family.runs, rows, file, replay.saves.get(file))
+  }
+}
+
+spec fn has_open_saves(replay: Replay, rows: [Event]) -> Bool {
+  every job: Text, file: Text, step: Step {
+    match saving_row(rows, job, file, step) {
+      none => replay.open_save(job, file, step) is none
+      some(row) => row.job == job
+        and step_of(row) == step
+        and replay.open_save(job, file, step) is some(point)
+        and is_state_at(replay.family.runs, point, row)
+    }
   }
 }
 
@@ -159,6 +215,7 @@ spec fn contradicts(before: Replay, event: Event) -> Bool {
   }
 
   match event.action {
+    _ if late_save(before, event) is not none => false
     :load(file, none) => not before.saves.has(file)
     :load(file, some(step)) => before.saves.get(file) is some(point) and point.mark.step != step
     :saving(_, step) | :saved(_, step) | :result(_, step) => step < first
@@ -169,13 +226,15 @@ spec fn contradicts(before: Replay, event: Event) -> Bool {
 spec fn is_recorded(before: Replay, event: Event, after: Replay) -> Bool {
   (runs, new) = (after.family.runs, before.family.runs.size)
   match before.state(event.job) {
-    :starting(_) if event.action is :start(_) =>
+    :starting(_) if event.action is :start(_) or late_save(before, event) is not none =>
       new < runs.size and is_from_scratch(runs[new]) and is_blank(runs[new])
     _ if event.action is :start(_) => true
     :starting(_) if event.action is :load(_, _) => new < runs.size and is_loaded(runs[new], event)
     :running(id) if event.action is :load(_, _) => new < runs.size
       and is_loaded(runs[new], event)
       and runs[id] == Run { ..before.family.runs[id], until: event.time, ending: :reloaded }
+    :running(id) if late_save(before, event) is not none => id < runs.size
+      and runs[id] == Run { ..before.family.runs[id], until: event.time }
     :starting(_) => new < runs.size
       and is_from_scratch(runs[new])
       and adds_row(runs[new], event, [], none, :unknown)

@@ -8,11 +8,14 @@ type Watch {
   running: Map<Text, Event> = Map(),  // each job's latest row
   saving: Map<Text, Event> = Map(),  // a save that began after the file's last completed one
   writers: Map<Text, Map<Text, Step>> = Map(),  // each file's saves that are going on now, by job
-  written: Map<Text, Set<Text>> = Map(),  // the files that each job's run has begun to save
+  open_saves: Map<Text, OpenSaves> = Map(),  // by job
   first_saves: Map<Text, Event> = Map(),
   first_loads: Map<Text, Event> = Map(),
   results: Set<Text> = Set(),
 }
+
+// The file and step of each save that a job hasn't completed, by when it began.
+type OpenSaves { before_load: Set<(Text, Step)> = Set(), since_load: Set<(Text, Step)> = Set() }
 
 // The events have to be in order of time. The warnings are in the order of their rows.
 pub fn find(ordered: [Event]) -> List<Problem> {
@@ -32,7 +35,7 @@ fn Watch.see(edit self, event: Event) {
   previous = @running.swap_remove(event.job)
   if not event.action.is_stop() { @running[event.job] = event }
 
-  if event.action.is_stop() or event.action is :start(_) | :load(_, _) { @drop_saves(event.job) }
+  if event.action.is_stop() or event.action is :start(_) { @drop_saves(event.job) }
 
   match event.action {
     :start(_) => if previous is some(last) { @found.push(no_end(last)) }
@@ -40,22 +43,11 @@ fn Watch.see(edit self, event: Event) {
     :saving(file, step) => {
       @saving[file] = event
       @writers.get_or_insert(file, Map())[event.job] = step
-      @written.get_or_insert(event.job, Set()).add(file)
+      edit open = @open_saves.get_or_insert(event.job, OpenSaves {})
+      open.before_load.swap_remove((file, step))
+      open.since_load.add((file, step))
     }
-    :saved(file, step) => {
-      @saving.swap_remove(file)
-      if edit @writers.get(file) is some(jobs)
-          and jobs.get(event.job) is some(begun)
-          and begun <= step {
-        jobs.swap_remove(event.job)
-      }
-
-      if is_tied(@first_saves.get(file), event) or is_tied(@first_loads.get(file), event) {
-        @found.push(tie(event, file))
-      }
-
-      keep_first(edit @first_saves, file, event)
-    }
+    :saved(file, step) => @see_saved(event, file, step)
     :result(name, _) => {
       if @results.has(name) {
         @found.push(event.problem("this replaces the earlier result {name}"))
@@ -67,7 +59,37 @@ fn Watch.see(edit self, event: Event) {
   }
 }
 
+fn Watch.see_saved(edit self, event: Event, file: Text, step: Step) {
+  @saving.swap_remove(file)
+  if edit @writers.get(file) is some(jobs)
+      and jobs.get(event.job) is some(begun)
+      and begun <= step {
+    jobs.swap_remove(event.job)
+  }
+
+  if edit @open_saves.get(event.job) is some(open) {
+    open.since_load.swap_remove((file, step))
+    if open.before_load.swap_remove((file, step)) {
+      @found.push(
+        event.problem(
+          "{event.job} began this save before a load, so it holds the earlier run's steps"
+        )
+      )
+    }
+  }
+
+  if is_tied(@first_saves.get(file), event) or is_tied(@first_loads.get(file), event) {
+    @found.push(tie(event, file))
+  }
+
+  keep_first(edit @first_saves, file, event)
+}
+
 fn Watch.see_load(edit self, event: Event, file: Str) {
+  if edit @open_saves.get(event.job) is some(open) {
+    open.before_load.add_all(replace(edit open.since_load, Set()))
+  }
+
   if not @first_saves.has(file) {
     @found.push(event.problem("{file} is from outside the log, so the work in it isn't counted"))
   } else if @unfinished_saver(file) is some(job) {
@@ -80,10 +102,10 @@ fn Watch.see_load(edit self, event: Event, file: Str) {
   keep_first(edit @first_loads, file, event)
 }
 
-// A run's saves can't complete once it's over.
+// A job's saves can't complete once it has stopped.
 fn Watch.drop_saves(edit self, job: Str) {
-  files = @written.swap_remove(job) else return
-  for file in files { @writers[file].swap_remove(job) }
+  open = @open_saves.swap_remove(job) else return
+  for (file, _) in open.before_load.union(open.since_load) { @writers[file].swap_remove(job) }
 }
 
 // Returns a job that has begun to save the file since its last completed save, or is saving it now.

@@ -50,5 +50,17 @@ test "a load warns of a save that's still going on, even if another has complete
   expect warnings_for(rows + ["4 a saved 10 f", "9 a end"]).is_empty()
   expect warnings_for(rows + ["2 a kill"]).is_empty()
   expect warnings_for(rows + ["2 a kill", "2 a start", "9 a end"]).is_empty()
-  expect warnings_for(rows + ["4 a load - f", "9 a end"]).is_empty()
+  expect warnings_for(rows + ["4 a load - f", "9 a end"])
+    == [warning, "10: a hadn't finished saving f, so this loads the last completed save"]
+}
+
+test "a save that outlasts its job's load is named when it completes" {
+  rows: List<Str> = [
+    "0 a start", "1 a saved 10 f", "2 a saving 20 g", "4 a load - f", "6 a saved 20 g", "9 a end",
+  ]
+  expect warnings_for(rows)
+    == ["6: a began this save before a load, so it holds the earlier run's steps"]
+  expect warnings_for(rows + ["7 a saved 20 g"]) == warnings_for(rows)
+  expect warnings_for(rows + [each("3 a saved 20 g", "5 a saving 20 g")]).is_empty()
+  expect warnings_for(rows + ["3 a kill", "3 a start"]).is_empty()
 }
