@@ -64,3 +64,15 @@ test "a save that outlasts its job's load is named when it completes" {
   expect warnings_for(rows + [each("3 a saved 20 g", "5 a saving 20 g")]).is_empty()
   expect warnings_for(rows + ["3 a kill", "3 a start"]).is_empty()
 }
+
+test "a load warns of a save that was cut short after the last completed one" {
+  warning = "a hadn't finished saving f, so this loads the last completed save"
+  expect warnings_for([
+    "0 a start", "1 a saving 10 f", "2 a saving 20 f", "3 a saved 10 f", "4 a kill",
+    "5 a start", "5 a load - f", "6 a end",
+  ]) == ["8: {warning}"]
+  expect warnings_for([
+    "0 a start", "0 b start", "1 a saving 10 f", "3 b saved 20 f", "4 a kill",
+    "5 b load - f", "6 b end",
+  ]) == ["7: {warning}"]
+}
