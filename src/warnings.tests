@@ -76,3 +76,40 @@ test "a load warns of a save that was cut short after the last completed one" {
     "5 b load - f", "6 b end",
   ]) == ["7: {warning}"]
 }
+
+type Use = saving | saved | load | kill | start
+type Small = Int where 0 <= it <= 2
+
+// Returns true if the save that `rows` begin with was neither completed, nor cut short before
+// another save of its file was.
+fn is_unfinished(rows: [Event]) -> Bool {
+  :saving(file, step) = rows[0].action else return false
+  var is_cut_short = false
+  for row in rows {
+    is_own = row.job == rows[0].job
+    if is_own and row.action is :kill(_) | :start(_) { is_cut_short = true }
+    if row.action is :saved(written, done) and written == file {
+      if is_cut_short or (is_own and done >= step) { return false }
+    }
+  }
+
+  true
+}
+
+test "a load is warned of just if a save of its file is unfinished" (
+  drawn: List<(Bool, Use, Small)>,
+) {
+  var rows: List<Text> = ["0 a saved 0 f"]
+  for (is_a, use, step) in drawn { rows.push("0 {if is_a { "a" } else { "b" }} {use} {step} f") }
+
+  logged = helpers.events_of_logs([rows])
+  var expected = List<Size>()
+  for at, row in logged {
+    if row.action is :load(_, _) and any begun in 0..at { is_unfinished(logged[begun..at]) } {
+      expected.push(row.place.line)
+    }
+  }
+
+  warned = find(logged).filter(warning => warning.message.contains("hadn't finished"))
+  expect warned.map(warning => warning.place.line) == expected
+}
