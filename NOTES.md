@@ -28,7 +28,7 @@ SPEC.md is a brief, so these were decided here. The owner may want them otherwis
 
 **Files and results**
 - File names are compared as they're spelled, across all jobs, so `last.pt` and `./last.pt` are two files. Log whole paths.
-- A load during or after an unfinished save reads the save before it, with a warning.
+- A load during or after an unfinished save reads the last completed one, with a warning. A save is in doubt until its job completes one of that file at that step or later, or until it's cut short and the file is then saved again.
 - A `saved` completes the job's open `saving` of that file and step. If the job has loaded since, the file holds the steps of the run that began the save, with a warning. A `start` cuts short all of the job's open saves.
 - A load of a file with no completed save begins a new family at the step that it gives, with a warning. It's refused if it gives none.
 - A load that gives a step is refused if the file's last completed save is of another step.

@@ -6,8 +6,8 @@ import ./events { Action, Event, Problem, Step }
 type Watch {
   found: List<Problem> = [],
   running: Map<Text, Event> = Map(),  // each job's latest row
-  saving: Map<Text, Event> = Map(),  // a save that began after the file's last completed one
-  writers: Map<Text, Map<Text, Step>> = Map(),  // each file's saves that are going on now, by job
+  writers: Map<Text, Map<Text, Step>> = Map(),  // each file's furthest open save, by job
+  cut_short: Map<Text, Text> = Map(),  // a job that stopped in mid-save since the file's last save
   open_saves: Map<Text, OpenSaves> = Map(),  // by job
   first_saves: Map<Text, Event> = Map(),
   first_loads: Map<Text, Event> = Map(),
@@ -41,8 +41,8 @@ fn Watch.see(edit self, event: Event) {
     :start(_) => if previous is some(last) { @found.push(no_end(last)) }
     :load(file, _) => @see_load(event, file)
     :saving(file, step) => {
-      @saving[file] = event
-      @writers.get_or_insert(file, Map())[event.job] = step
+      edit furthest = @writers.get_or_insert(file, Map()).get_or_insert(event.job, step)
+      furthest = max(furthest, step)
       edit open = @open_saves.get_or_insert(event.job, OpenSaves {})
       open.before_load.swap_remove((file, step))
       open.since_load.add((file, step))
@@ -60,7 +60,7 @@ fn Watch.see(edit self, event: Event) {
 }
 
 fn Watch.see_saved(edit self, event: Event, file: Text, step: Step) {
-  @saving.swap_remove(file)
+  @cut_short.swap_remove(file)
   if edit @writers.get(file) is some(jobs)
       and jobs.get(event.job) is some(begun)
       and begun <= step {
@@ -105,12 +105,14 @@ fn Watch.see_load(edit self, event: Event, file: Str) {
 // A job's saves can't complete once it has stopped.
 fn Watch.drop_saves(edit self, job: Str) {
   open = @open_saves.swap_remove(job) else return
-  for (file, _) in open.before_load.union(open.since_load) { @writers[file].swap_remove(job) }
+  for (file, _) in open.before_load.union(open.since_load) {
+    if @writers[file].swap_remove(job) is not none { @cut_short[file] = job }
+  }
 }
 
-// Returns a job that has begun to save the file since its last completed save, or is saving it now.
+// Returns a job that's saving the file now, or was cut short in that since its last completed save.
 fn Watch.unfinished_saver(self, file: Str) -> Text? {
-  if @saving.get(file) is some(save) { return save.job }
+  if @cut_short.get(file) is some(job) { return job }
   for job, _ in try @writers.get(file) { return job }
   none
 }
