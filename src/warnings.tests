@@ -113,3 +113,45 @@ test "a load is warned of just if a save of its file is unfinished" (
   warned = find(logged).filter(warning => warning.message.contains("hadn't finished"))
   expect warned.map(warning => warning.place.line) == expected
 }
+
+test "a restart that goes on with no load is named at its first step" {
+  rows: List<Str> = ["0 a start", "3 a saved 30 f", "3 a kill", "4 a start", "9 a end"]
+  expect warnings_for(rows + ["5 a {each("step 40", "saving 40 f", "saved 40 f", "result 40 r")}"])
+    == ["7: a restarted with no load or step 0, so its steps count from scratch"]
+  expect warnings_for(rows + [each("4 a load - f", "4 a step 0"), "5 a step 40"]).is_empty()
+}
+
+fn restart_warning(line: Int, run: Str) -> Text {
+  "{line}: another log restarts a in this second, and this row is taken to be from the {run} run"
+}
+
+test "a row in the second of a restart in another log says which run it went to" {
+  scheduler: List<Str> = ["0 a start", "3 a kill", "3 a start", "6 a end"]
+  own: List<Str> = ["1 a step 10", "3 a saved 30 f", "3 a load - f", "5 a step 50"]
+  expect warnings_for(scheduler, own) == [restart_warning(3, "old"), restart_warning(4, "new")]
+  expect warnings_for(own[..2] + scheduler + own[2..]).is_empty()
+  expect warnings_for(
+    ["0 a start", "3 a kill", "4 a start", "6 a end"],
+    ["3 a saved 30 f", "4 a load - f"],
+  ).is_empty()
+}
+
+// Job a is requeued at `restart` after hour 3, and its own log has a load 900 ms after that hour.
+fn warnings_with_fractions(restart: Duration) -> List<Text> {
+  var logged = helpers.events_of_logs([
+    ["0 a start", "3 a kill", "3 a start", "6 a end"],
+    ["1 a saved 10 f", "3 a load - f"],
+  ])
+  for edit row in logged {
+    if row.time == helpers.hour(3) {
+      row.time += if row.place.log == 0 { restart } else { 900ms }
+    }
+  }
+
+  find(order.chronological(logged)).map(warning => "{warning.place.line}: {warning.message}")
+}
+
+test "a restart with no fraction of a second could have been anywhere in that second" {
+  expect warnings_with_fractions(each(0ms, 900ms)) == [restart_warning(3, "new")]
+  expect warnings_with_fractions(500ms).is_empty()
+}
