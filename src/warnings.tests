@@ -1,5 +1,6 @@
 import ./helpers { log_text }
 import ./order
+import ./replay
 
 fn warnings_for(rows: [Str], other_log: [Str] = []) -> List<Text> {
   logged = events.parse(log_text(rows), 0) + events.parse(log_text(other_log), 1)
@@ -154,4 +155,42 @@ fn warnings_with_fractions(restart: Duration) -> List<Text> {
 test "a restart with no fraction of a second could have been anywhere in that second" {
   expect warnings_with_fractions(each(0ms, 900ms)) == [restart_warning(3, "new")]
   expect warnings_with_fractions(500ms).is_empty()
+}
+
+// Describes all of a tree but its times.
+fn shape(logged: List<Event>) -> Text {
+  tree = replay.rebuild(order.chronological(logged))
+  runs = tree.runs.map(run => (run.origin.parent()?.run else -1, run.first_step(), run.last_step()))
+  "{runs} {tree.results.map((_, point) => point.run)}"
+}
+
+test "however a requeue is logged, it's read rightly, refused or warned of" {
+  old_run: List<Text> = [
+    "0 a step 0",
+    "1 a saved 10 f",
+    each("2 a step 20", "3 a step 30", "3 a saved 30 f", "3 a result 30 early", "3 a load - f"),
+  ]
+  beginning: Text = each("3 a load - f", "4 a load - f", "3 a step 0", "4 a step 0")
+  ending: List<Text> = ["5 a result 50 r"]
+  truth = shape(helpers.events_of_logs([
+    ["0 a start"] + old_run + ["3 a kill", "3 a start", beginning] + ending + ["6 a end"],
+  ]))
+
+  new_run = if each(false, true) { ending } else { [beginning] + ending }
+  var logs: List<List<Text>> = match each(0..3) {
+    0 => [old_run + new_run]
+    1 => [old_run, new_run]
+    else => [new_run, old_run]
+  }
+
+  scheduler = each(0, logs.size)
+  logs.insert(scheduler, ["0 a start", "3 a kill", "3 a start", "6 a end"])
+  var logged = helpers.events_of_logs(logs)
+  fraction = each(0ms, 500ms)
+  for edit row in logged {
+    if row.place.log != scheduler { row.time += fraction }
+  }
+
+  found = shape(logged) catch Problem(_) { return }
+  expect found == truth or not find(order.chronological(logged)).is_empty()
 }
