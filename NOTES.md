@@ -8,7 +8,7 @@ SPEC.md is a brief, so these were decided here. The owner may want them otherwis
 - **What tells repeated work from an abandoned branch?** A log doesn't say what a job was meant for. Steps count as repeated if their job was killed, and a job that resumed after that computed them again. So a branch that's stopped on purpose should be logged with `end`, and not `kill`.
 - **Should work that's still going on have a share of its own?** The spec names four, so until it reaches a result it counts as abandoned, with a warning.
 - **May a job count its steps from zero after a load,** as fine-tuning often does? No. A lineage has one count of steps.
-- **Which run does a row belong to, if its job was requeued in that same second and the scheduler has its own log?** The new run is taken to begin at the job's first `load` or `step` 0, with no warning. That's wrong if the old run loaded in the very second that it was stopped. Finer times in the logs would settle it.
+- **Which run does a row belong to, if its job was requeued in that same second and the scheduler has its own log?** The new run is taken to begin at the job's first `load` or `step` 0, and each row in doubt gets a warning. That's wrong if the old run loaded in the very second that it was stopped, if the runs' own logs aren't named oldest first, or if only the job logs fractions of a second. Finer times in all the logs would settle it.
 
 ## Rules that must always hold
 1. A resumed job descends from the last completed save of the file that it loaded. An unfinished save, an overwritten one or a later one is never its parent.
@@ -22,6 +22,7 @@ SPEC.md is a brief, so these were decided here. The owner may want them otherwis
 **Runs**
 - A `start` of a job that has run before begins another run, and so does a `load` in mid-run. That load counts as an interruption, which is shown as "rolled back".
 - A run with no `kill` or `end` counts as interrupted at its last row, with a warning.
+- A restarted job that reports work before any `load` or step 0 is taken to have begun from scratch, with a warning.
 - A run from scratch is a retry only of an earlier run from scratch with the same job name.
 - A killed run that saved some of its work, but whose saves nobody loaded afterwards, has no retry. It's abandoned even if another job went over the same steps from an older checkpoint.
 - Work can be repeated in a lineage that has no result.
@@ -36,8 +37,9 @@ SPEC.md is a brief, so these were decided here. The owner may want them otherwis
 - A second result with the same name replaces the first, with a warning.
 
 **Time**
-- Rows with the same time stay in the order that they're written, and logs in the order that they're named. But a job's `start` goes before its other rows, and its `kill` or `end` after them, unless it stops and starts at that same time.
+- Rows with the same time stay in the order that they're written, and logs in the order that they're named. But a job's `start` goes before its other rows, and its `kill` or `end` after them, unless it starts again at that time, with or without a stop.
 - If a job stops and starts at one time, and that's logged apart from its own rows, the new run begins at the job's first `load` or `step` 0 of that time. Its rows before that belong to the old run, and so do all of them if it has neither.
+- A row in the second of its job's restart in another log gets a warning, unless the restart's time has a fraction of a second and differs from the row's.
 - If two logs use one file at the same time, and either saves it, there's a warning.
 - The time between two reports is spread evenly over their steps.
 - A save goes with the step that it saves, unless a later step is reported before it completes. So a job that saves in the background should report its step just before `saved`.

@@ -6,6 +6,7 @@ import ./events { Action, Event, Problem, Step }
 type Watch {
   found: List<Problem> = [],
   running: Map<Text, Event> = Map(),  // each job's latest row
+  starts: Map<Text, Int> = Map(),  // how many times each job has started
   writers: Map<Text, Map<Text, Step>> = Map(),  // each file's furthest open save, by job
   cut_short: Map<Text, Text> = Map(),  // a job that stopped in mid-save since the file's last save
   open_saves: Map<Text, OpenSaves> = Map(),  // by job
@@ -20,7 +21,10 @@ type OpenSaves { before_load: Set<(Text, Step)> = Set(), since_load: Set<(Text, 
 // The events have to be in order of time. The warnings are in the order of their rows.
 pub fn find(ordered: [Event]) -> List<Problem> {
   var watch = Watch {}
-  for event in ordered { watch.see(event) }
+  for second in ordered.chunks_by(event => event.time.seconds()) {
+    watch.see_restarts(second)
+    for event in second { watch.see(event) }
+  }
 
   for _, event in watch.running { watch.found.push(no_end(event)) }
 
@@ -31,14 +35,52 @@ fn no_end(last: Event) -> Problem {
   last.problem("{last.job} has no kill or end, so it's counted up to this row")
 }
 
+// If a job restarts in one log, only the time says which run its rows in another are from. That
+// leaves doubt at the time of the restart or, if it has no fraction, all through its second.
+fn Watch.see_restarts(edit self, second: [Event]) {
+  var stopped = Set<Text>(), restarts = Map<Text, Size>()
+  for at, event in second {
+    if event.action.is_stop() { stopped.add(event.job) }
+    if event.action is :start(_) and (stopped.has(event.job) or @running.has(event.job)) {
+      restarts[event.job] = at
+    }
+  }
+
+  for at, event in second {
+    restart = restarts.get(event.job) else continue
+    start = second[restart]
+    if event.action.is_stop() or event.action is :start(_) or event.place.log == start.place.log {
+      continue
+    }
+
+    if event.time == start.time or start.time == Moment.from_seconds(start.time.seconds()) {
+      run = if at < restart { "old" } else { "new" }
+      @found.push(
+        event.problem(
+          "another log restarts {event.job} in this second, and this row is taken to be from the {run} run"
+        )
+      )
+    }
+  }
+}
+
 fn Watch.see(edit self, event: Event) {
   previous = @running.swap_remove(event.job)
   if not event.action.is_stop() { @running[event.job] = event }
 
   if event.action.is_stop() or event.action is :start(_) { @drop_saves(event.job) }
 
+  if previous?.action is :start(_) and @starts[event.job] > 1 and shows_work(event.action) {
+    @found.push(
+      event.problem("{event.job} restarted with no load or step 0, so its steps count from scratch")
+    )
+  }
+
   match event.action {
-    :start(_) => if previous is some(last) { @found.push(no_end(last)) }
+    :start(_) => {
+      @starts.increment(event.job)
+      if previous is some(last) { @found.push(no_end(last)) }
+    }
     :load(file, _) => @see_load(event, file)
     :saving(file, step) => {
       edit furthest = @writers.get_or_insert(file, Map()).get_or_insert(event.job, step)
@@ -56,6 +98,14 @@ fn Watch.see(edit self, event: Event) {
       @results.add(name)
     }
     :step(_) | :kill(_) | :end(_) => {}
+  }
+}
+
+fn shows_work(action: Action) -> Bool {
+  match action {
+    :start(_) | :load(_, _) => false
+    :step(step) | :saving(_, step) | :saved(_, step) | :result(_, step) => step > 0
+    :kill(step) | :end(step) => step is some(last) and last > 0
   }
 }
 

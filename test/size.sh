@@ -64,6 +64,7 @@ awk 'BEGIN {
     print b ",saved,10,f" job "\n" b ",load,,f" job "\n" c ",result,20,r" job > "log.csv"
   }
 }'
-"$PROGRAM" scheduler.csv log.csv > out
+"$PROGRAM" scheduler.csv log.csv > out 2> warnings
+[ "$(grep -c 'another log restarts' warnings)" -eq 200000 ]
 expect_hours 'Kept work' 200000.00
 expect_hours Total 200000.00
