@@ -91,3 +91,12 @@ test "families are set apart, and a run shows where it came from and how it stop
     """
   expect tree_section(tree, hours.divide(tree)) == "{expected}\n"
 }
+
+test "a job named a#2 isn't shown as the second run of a" {
+  tree = family_of([
+    "0 a start", "1 a start", "2 a end", "0 a#2 start", "3 a#2 saved 20 g",
+    "4 c start", "4 c load - g",
+  ])
+  expect tree.runs.map(run => run.launch.label()) == ["a", "a#2", "a#2#1", "c"]
+  expect parent_name(tree, tree.runs[3].origin) == "a#2#1"
+}
