@@ -21,6 +21,7 @@ SPEC.md is a brief, so these were decided here. The owner may want them otherwis
 ## Other rules
 **Runs**
 - A `start` of a job that has run before begins another run, and so does a `load` in mid-run. That load counts as an interruption, which is shown as "rolled back".
+- If a job's name has a `#`, even its first run is numbered. So the job `a#2` is shown as `a#2#1`.
 - A run with no `kill` or `end` counts as interrupted at its last row, with a warning.
 - A restarted job that reports work before any `load` or step 0 is taken to have begun from scratch, with a warning.
 - A run from scratch is a retry only of an earlier run from scratch with the same job name.

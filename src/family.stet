@@ -43,8 +43,9 @@ pub table Ending | label: Str    | is_interrupted: Bool {
 // `number` counts a job's runs from 1. A job has another run when it's requeued or loads again.
 pub data Launch { job: Text, number: Size, devices: Devices, time: Moment }
 
+// A name with a # always gets its number, so that the job a#2 isn't taken for a's second run.
 pub fn Launch.label(self) -> Text {
-  if @number == 1 { @job } else { "{@job}#{@number}" }
+  if @number == 1 and not @job.has('#') { @job } else { "{@job}#{@number}" }
 }
 
 // `until` is the time of the run's latest row, and `saved_step` is the furthest step that it saved.
