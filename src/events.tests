@@ -56,3 +56,14 @@ test "any text is read or refused" (text: Text) {
   _ = refusal(text)
   _ = row_refusal(text)
 }
+
+test "other columns are ignored even if their names are the same" {
+  text = "time,job,event,{each("t,T", "loss,loss")}\n1970-01-01T00:00:00Z,a,start,1,2\n"
+  expect refusal(text) == "accepted"
+}
+
+test "a bad header is refused with its own line" {
+  expect refusal("\n\ntime,job\n") == "3: the header has no event column"
+  expect refusal("\ntime,job,event,step,{each("step", " Step")}\n")
+    == "2: two columns have the same name"
+}
