@@ -67,3 +67,21 @@ test "a bad header is refused with its own line" {
   expect refusal("\ntime,job,event,step,{each("step", " Step")}\n")
     == "2: two columns have the same name"
 }
+
+type Other = loss | t | blank
+
+test "other columns change nothing, whatever their names and places" (
+  drawn: List<(Other, Bool, u8)>,
+) {
+  var names: List<Text> = ["time", "job", "event", "step", "name", "devices"]
+  var cells: List<Text> = ["1970-01-01T00:00:00Z", "a", "saved", "5", "f", ""]
+  plain = parse("{names.join(",")}\n{cells.join(",")}", 0)
+  for (other, is_upper, position) in drawn {
+    name = if other is :blank { "" } else { other.name }
+    at = Int(position) % (names.size + 1)
+    names.insert(at, if is_upper { name.upper_ascii() } else { name })
+    cells.insert(at, "7")
+  }
+
+  expect parse("{names.join(",")}\n{cells.join(",")}", 0) == plain
+}
