@@ -49,38 +49,57 @@ fn read_rows(text: Str, log: Size) -> List<Event> {
   var events = List<Event>()
   if text.is_blank() { return events }
 
-  var reader = csv.named_reader(text, ',')
-  reader.rename_columns(name => name.trim().lower_ascii())
-  for column in ["time", "job", "event"] {
-    if not reader.names.has(column) {
-      fail Problem { place: Place { log, line: 1 }, message: "the header has no {column} column" }
-    }
-  }
+  var reader = csv.reader(text, ',')
+  if not reader.next() { return events }
 
+  header = read_header(reader.row, Place { log, line: reader.line })
   while reader.next() {
-    row = Row { reader, place: Place { log, line: reader.line } }
+    row = Row { header, cells: reader.row, place: Place { log, line: reader.line } }
+    if row.cells.size != header.size {
+      fail row.problem("a row has a different number of cells than the header")
+    }
+
     events.push(row.event())
   }
 
   events
 }
 
-type Row { reader: read csv.Reader, place: Place }
+type Column = time | job | event | step | name | devices
+
+// Returns what each position holds, which is none for a column that's ignored.
+fn read_header(names: [Text], place: Place) -> List<Column?> {
+  header = names.map(name => Column.from_name(name.trim().lower_ascii()))
+  for column in Column.all {
+    count = header.count(other => other == column)
+    if count > 1 {
+      fail Problem { place, message: "two columns have the same name" }
+    }
+
+    if count == 0 and column is :time | :job | :event {
+      fail Problem { place, message: "the header has no {column.name} column" }
+    }
+  }
+
+  header
+}
+
+type Row { header: [Column?], cells: [Text], place: Place }
 
 fn Row.problem(self, message: Str) -> Problem { Problem { place: @place, message } }
 
 // Returns none for an empty cell, or a column that the log doesn't have.
-fn Row.cell(self, column: Str) -> Str? {
-  text = (try @reader.get(column)).trim()
+fn Row.cell(self, column: Column) -> Str? {
+  text = @cells[try @header.find(column)].trim()
   if text.is_empty() { none } else { text }
 }
 
-fn Row.required(self, column: Str) -> Str {
-  @cell(column) else fail @problem("this row needs a {column}")
+fn Row.required(self, column: Column) -> Str {
+  @cell(column) else fail @problem("this row needs a {column.name}")
 }
 
 fn Row.optional_step(self) -> Step? {
-  text = @cell("step") else return none
+  text = @cell(:step) else return none
   if text.to_int() is some(number) and number >= 0 { return number }
   fail @problem("the step has to be a whole number, 0 or more")
 }
@@ -88,19 +107,19 @@ fn Row.optional_step(self) -> Step? {
 fn Row.step(self) -> Step { @optional_step() else fail @problem("this row needs a step") }
 
 fn Row.devices(self) -> Devices {
-  text = @cell("devices") else return 1
+  text = @cell(:devices) else return 1
   if text.to_int() is some(number) and Devices.of(number) is some(devices) { return devices }
   fail @problem("devices has to be a whole number from 1 to 4,294,967,295")
 }
 
 fn Row.action(self) -> Action {
-  match @cell("event") else "" {
+  match @cell(:event) else "" {
     "start" => :start(@devices())
-    "load" => :load(@required("name"), @optional_step())
+    "load" => :load(@required(:name), @optional_step())
     "step" => :step(@step())
-    "saving" => :saving(@required("name"), @step())
-    "saved" => :saved(@required("name"), @step())
-    "result" => :result(@required("name"), @step())
+    "saving" => :saving(@required(:name), @step())
+    "saved" => :saved(@required(:name), @step())
+    "result" => :result(@required(:name), @step())
     "kill" => :kill(@optional_step())
     "end" => :end(@optional_step())
     else =>
@@ -109,7 +128,7 @@ fn Row.action(self) -> Action {
 }
 
 fn Row.event(self) -> Event {
-  moment = time.parse(@required("time"))
+  moment = time.parse(@required(:time))
     else fail @problem("the time has to be like 2027-01-04T09:30:00Z or 2027-01-04T10:30:00+01:00")
-  Event { place: @place, time: moment, job: @required("job"), action: @action() }
+  Event { place: @place, time: moment, job: @required(:job), action: @action() }
 }
