@@ -55,9 +55,15 @@ pub fn rebuild(ordered: [Event]) -> Family {
     every run in result.runs { has_row_at(ordered, run.launch.job, run.until) }
   }
 
+  // Every row is applied, in order, and the log is refused just if one of them is.
+  claim before Replay.apply(_, event) { ordered.get(Replay.apply.calls.size) == event }
+  claim if succeeds { Replay.apply.calls.size == ordered.size }
+  claim fails == (Replay.apply failed)
+
   first = ordered.first() else return Family.new()
   var replay = Replay { now: first.time }
   for at, event in ordered {
+    invariant Replay.apply.calls.size == at
     invariant has_results(replay.family, ordered[..at])
     invariant has_saves(replay, ordered[..at])
     invariant has_open_saves(replay, ordered[..at])
