@@ -36,7 +36,7 @@ The results add up to 152.00 hours. The work that they share counts once, which 
 That leaves out base-model's history. The whole report is in examples/lab.txt. `pretrain#2` is the second run of the job `pretrain`.
 
 ## The log
-A log is CSV, with a header. Other columns are ignored, and times need a zone.
+A log is CSV, with a header. Other columns are ignored, and times need a zone. Logs that are merged should share a clock, and give times to the same precision. If each run of a job has its own log, name them oldest first.
 
 ```
 time,job,event,step,name,devices
@@ -94,7 +94,7 @@ The claims share a few one-line helpers with the code, such as a run's first and
 ## What's only tested
 Reading the CSV, the order of rows with the same time, the warnings, the wording of refusals, the exit codes, the drawing of the tree, rounding and all that's printed.
 
-Histories, hours and the printed totals are compared with a pretend cluster that remembers what became of every step. Its jobs work at an uneven pace, die with no row, stop with no step and load checkpoints from outside. It writes one log, or splits its rows between a scheduler's and the jobs'. It avoids the two ties that no reader could settle: two logs using one name at once, and a job that begins its work, stops and starts again all at once.
+Histories, hours and the printed totals are compared with a pretend cluster that remembers what became of every step. Its jobs work at an uneven pace, die with no row, stop with no step, roll back in mid-save and load checkpoints from outside. It writes one log, or splits its rows between a scheduler's and the jobs'. It avoids the two ties that no reader could settle: two logs using one name at once, and a job that begins its work, stops and starts again all at once. Both get a warning.
 
 ## Size
-A log of 100,000 jobs and 900,000 rows takes about a second and 200 MB. The report lists every result's whole history, so it's long if many results each follow many restarts: 5,000 restarts in a row, with a result in each, print 450 MB in 7 seconds.
+A log of 100,000 jobs and 900,000 rows takes about a second and 200 MB. The report lists every result's whole history, so it's long if many results each follow many restarts: 5,000 restarts in a row, with a result in each, print 450 MB in 7 seconds, and take 1 GB of memory.
