@@ -117,3 +117,101 @@ test "a name can't send codes to the terminal" with scenarios {
     expect printed.exit_code == 0 and not (printed.stdout + printed.stderr).contains("\u{1b}")
   })
 }
+
+test "a result may come a fraction of a second after the scheduler's end" with scenarios {
+  with_tool(() => {
+    scheduler = """
+      time,job,event,step,name,devices
+      2027-01-04T20:00:00Z,a,start,,,8
+      2027-01-04T22:30:00Z,a,end,,,
+      """
+    job = """
+      time,job,event,step,name,devices
+      2027-01-04T20:30:00Z,a,step,0,,
+      2027-01-04T22:30:00.4Z,a,result,1000,model,
+      """
+    expected = """
+      COMPUTING TIME      hours   share
+      Kept work           16.00   80.0%
+      Repeated work        0.00    0.0%
+      Startup              4.00   20.0%
+      Abandoned branches   0.00    0.0%
+      Total               20.00  100.0%
+
+      FAMILY TREE  parent  steps     kept  repeated  startup  abandoned  outcome
+      * a          -       1-1,000  16.00         -     4.00          -  ended => model
+
+      RESULT model: step 1,000, 16.00 hours kept
+        steps    job  loaded  hours
+        1-1,000  a    -       16.00
+      """
+    write_file("scheduler.csv", scheduler)
+    write_file("job.csv", job)
+    expect run_command(each("scheduler.csv job.csv", "job.csv scheduler.csv"))
+      == CommandResult { stdout: "{expected}\n" }
+  })
+}
+
+test "a job may save as it's preempted" with scenarios {
+  with_tool(() => {
+    scheduler = """
+      time,job,event,step,name,devices
+      2027-01-04T00:00:00Z,a,start,,,60
+      2027-01-04T02:00:00Z,a,kill,,,
+      2027-01-04T03:00:00Z,a,start,,,60
+      2027-01-04T05:00:00Z,a,end,,,
+      """
+    job = """
+      time,job,event,step,name,devices
+      2027-01-04T00:30:00Z,a,step,0,,
+      2027-01-04T01:30:00Z,a,saved,600,last.pt,
+      2027-01-04T02:00:20Z,a,saving,900,last.pt,
+      2027-01-04T02:01:00Z,a,saved,900,last.pt,
+      2027-01-04T03:30:00Z,a,load,,last.pt,
+      2027-01-04T03:30:00Z,a,step,900,,
+      2027-01-04T05:00:00Z,a,result,1800,model,
+      """
+    expected = """
+      COMPUTING TIME       hours   share
+      Kept work           181.00   75.1%
+      Repeated work         0.00    0.0%
+      Startup              60.00   24.9%
+      Abandoned branches    0.00    0.0%
+      Total               241.00  100.0%
+
+      FAMILY TREE  parent  steps       kept  repeated  startup  abandoned  outcome
+      * a          -       1-900      91.00         -    30.00          -  killed
+      * a#2        a       901-1,800  90.00         -    30.00          -  ended => model
+
+      RESULT model: step 1,800, 181.00 hours kept
+        steps      job  loaded   hours
+        1-900      a    -        91.00
+        901-1,800  a#2  last.pt  90.00
+      """
+    write_file("scheduler.csv", scheduler)
+    write_file("job.csv", job)
+    expect run_command(each("scheduler.csv job.csv", "job.csv scheduler.csv")) == CommandResult {
+      stdout: "{expected}\n",
+      stderr: "hours-lost: warning: scheduler.csv:3: a has rows after this kill, "
+        + "so it's taken to have stopped 60 seconds later\n",
+    }
+  })
+}
+
+test "a row that's over a minute after the logged stop is refused" with scenarios {
+  with_tool(() => {
+    log = """
+      time,job,event,step,name,devices
+      2027-01-04T00:00:00Z,a,start,,,
+      2027-01-04T00:30:00Z,a,step,0,,
+      2027-01-04T02:00:00Z,a,kill,,,
+      2027-01-04T02:00:40Z,a,saving,900,last.pt,
+      2027-01-04T02:01:01Z,a,saved,900,last.pt,
+      """
+    write_file("log.csv", log)
+    expect run_command("log.csv") == CommandResult {
+      exit_code: 1,
+      stderr: "hours-lost: log.csv:6: a isn't running: it needs a start before this row\n",
+    }
+  })
+}
