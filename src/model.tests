@@ -366,6 +366,25 @@ test "the report prints the lab's true hours, and each result's" (seed: u32, lay
     == (separately > shares[0].1)
 }
 
+test "a stop that's logged up to a minute before its job's last row changes nothing" (
+  seed: u32,
+  layout: Layout,
+) {
+  var cluster = simulate_cluster(seed, layout)
+  logged = events_of_logs(cluster.logs.values())
+  var early = copy logged
+  for edit row in early {
+    if not row.action.is_stop() { continue }
+    tied = logged.filter(other => other.job == row.job and other.time == row.time)
+    if tied.size > 1 and not tied.any(other => other.action is :start(_) | :load(_, _)) {
+      row.time -= [1us, 400ms, 20s, 60s][cluster.rng.below(4)]
+    }
+  }
+
+  expect report.text(replay.rebuild(order.chronological(early)))
+    == report.text(replay.rebuild(order.chronological(logged)))
+}
+
 test "the pretend cluster has all four kinds of hours, and is untidy" {
   var cluster = simulate_cluster(1, :one_log)
   lab = hours.sum(List.filled_by(cluster.runs.size, id => cluster.hours_of(id)))

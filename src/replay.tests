@@ -1,5 +1,7 @@
-import ./events { Problem }
+import random
+import ./events { Action, Place, Problem }
 import ./helpers { family_of, hour }
+import ./order
 
 // Describes each run by where it came from, as in "b<a@100".
 fn descent(rows: [Str]) -> Text {
@@ -72,4 +74,60 @@ test "a log that contradicts itself is refused" {
     .starts_with("5: f has no completed save before this load")
   expect refusal(["0 a start", "1 a saved 5 f", "2 b start", "3 b load 6 f"])
     == "5: this load is of step 6, but the last completed save of f is of step 5"
+}
+
+// Returns true if a job that has had these rows may have this one next.
+fn may_come_next(own: [Event], row: Event) -> Bool {
+  if row.action is :start(_) { return true }
+  last = own.last_where(other => other.action is :start(_) | :kill(_) | :end(_)) else return false
+  if last.action is :start(_) { return true }
+  row.action is :step(_) | :saving(_, _) | :saved(_, _) | :result(_, _)
+    and row.time - last.time <= 60s
+}
+
+// Every row is at step 0, so only its kind and its time can get it refused.
+test "a stopped run takes its job's steps, saves and results for a minute, and no more" (
+  seed: u32,
+) {
+  actions: [Action] = [
+    :start(1),
+    :load("base", 0),
+    :step(0),
+    :saving("f", 0),
+    :saved("f", 0),
+    :result("r", 0),
+    :kill(none),
+    :end(0),
+  ]
+  var rng = random.new(seed), accepted = List<Event>(), refused = List<Event>(), time = hour(0)
+  for line in 0..60 {
+    time += [1us, 10s, 20s, 30s][rng.below(4)]
+    (job, action) = ("job{rng.below(2)}", copy actions[rng.below(actions.size)])
+    row = Event { place: Place { log: rng.below(2), line }, time, job, action }
+    own = accepted.filter(other => other.job == job)
+    if may_come_next(own, row) { accepted.push(row) } else { refused.push(row) }
+  }
+
+  runs = rebuild(order.chronological(accepted)).runs
+  for job in ["job0", "job1"] {
+    own = accepted.filter(row => row.job == job)
+    var last_times = List<Moment>()
+    for at, row in own {
+      next = own.get(at + 1)?.action
+      if next is none or next is :start(_) { last_times.push(row.time) }
+    }
+
+    stopped = runs.filter(run => run.launch.job == job and run.ending is not :reloaded)
+    expect stopped.map(run => run.until) == last_times
+  }
+
+  // The rows that follow a bad one don't excuse it.
+  for row in refused {
+    _ = rebuild(order.chronological(accepted + [row])) catch Problem(e) {
+      expect e.place == row.place
+      continue
+    }
+
+    expect false
+  }
 }
