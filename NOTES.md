@@ -9,7 +9,6 @@ SPEC.md is a brief, so these were decided here. The owner may want them otherwis
 - **Should work that's still going on have a share of its own?** The spec names four, so until it reaches a result it counts as abandoned, with a warning.
 - **May a job count its steps from zero after a load,** as fine-tuning often does? No. A lineage has one count of steps.
 - **Which run does a row belong to, if its job was requeued in that same second and the scheduler has its own log?** The new run is taken to begin at the job's first `load` or `step` 0, and each row in doubt gets a warning. That's wrong if the old run loaded in the very second that it was stopped, if the runs' own logs aren't named oldest first, or if only the job logs fractions of a second. Finer times in all the logs would settle it.
-- **Should the logs' clocks be allowed to disagree?** Times are taken exactly. So a `result` at 22:30:00.4 is refused if a scheduler that logs whole seconds has the job's `end` at 22:30:00. A stop could instead wait for its job's rows, for a second or more.
 - **What was a job doing between its last step and an `end` with no step?** It's taken to be shutting down, with no warning however long that took. So a job that saves, trains for 19 more hours and is stopped keeps those hours if the save leads to a result. If it reported no work at all, they're startup. They could instead count as abandoned past some limit.
 - **Is `last.pt` one file if two jobs both save it?** Yes, with no warning, as the spec has files being overwritten. If each job has its own folder and logs only the short name, one can be shown as resuming from the other.
 - **Is a restart from an older run's checkpoint a retry?** Not if the killed run had saved work of its own, which is then all abandoned, even if the same job does those steps again. It could instead count as repeated.
@@ -44,6 +43,8 @@ SPEC.md is a brief, so these were decided here. The owner may want them otherwis
 **Time**
 - Rows with the same time stay in the order that they're written, and logs in the order that they're named. But a job's `start` goes before its other rows, and its `kill` or `end` after them, unless it starts again at that time, with or without a stop.
 - If a job stops and starts at one time, and that's logged apart from its own rows, the new run begins at the job's first `load` or `step` 0 of that time. Its rows before that belong to the old run, and so do all of them if it has neither.
+- A stop that moves to its last late row is read as if it had been logged there. So it's refused if it gives a step that a late row has passed, and a job that loaded before its new time isn't a retry.
+- A row with the same time as its job's next `start` isn't late if that `start` goes before it, as above. It belongs to the new run.
 - A row in the second of its job's restart in another log gets a warning, unless the restart's time has a fraction of a second and differs from the row's.
 - If two logs use one file at the same time, and either saves it, there's a warning.
 - The time between two reports is spread evenly over their steps.

@@ -58,6 +58,8 @@ time,job,event,step,name,devices
 
 Have a job log its step when it's ready to compute, even if that's step 0, since that marks the end of its startup.
 
+A `step`, `saving`, `saved` or `result` may come up to 60 seconds after its job's logged `kill` or `end`, in any log, and before the job's next `start`. The stop is then taken to come just after the last such row, with a warning if it moves by a second or more. A later row is refused, and so are a late `load` and a second stop.
+
 ## How the hours are divided
 An hour is one device for one hour. Time in the queue isn't counted.
 
@@ -72,8 +74,8 @@ NOTES.md has the finer rules and the open questions.
 The proofs begin with the rows that were read, and end with the tree, the histories and the hours, before any of them is printed.
 
 **Rows**
-- Merging the logs loses no row and repeats none, and leaves them in order of time. The order of rows with the same time is only tested, and all that follows takes it as given.
-- A row is refused if its job isn't running, its step goes back, it begins to save or names a step from before its run, or it loads a step that the file doesn't hold, or an unknown file with no step. No other row that could be read is refused, and the refusal has that row's place.
+- Merging the logs loses no row and repeats none, and leaves them in order of time. A stop gets the time of its last late row, and no other row changes. If no row is late, nothing moves. The order of rows with the same time is only tested, and all that follows takes it as given.
+- Once the stops have moved, a row is refused if its job isn't running, its step goes back, it begins to save or names a step from before its run, or it loads a step that the file doesn't hold, or an unknown file with no step. No other row that could be read is refused, and the refusal has that row's place.
 
 **The family tree**
 - A load begins a run that descends from the last completed save of its file, and no later row changes that parent. A save holds the steps of the run that began it.

@@ -24,7 +24,8 @@ pub fn Action.is_stop(self) -> Bool { self is :kill(_) | :end(_) }
 // Where a row was written. `log` is the position of its file on the command line.
 pub data Place { log: Size, line: Size }
 
-pub data Event { place: Place, time: Moment, job: Text, action: Action }
+// `delay` is how much later `time` is than the log has it. Only a stop is ever delayed.
+pub data Event { place: Place, time: Moment, job: Text, action: Action, delay: Duration = 0s }
 
 // Something to tell the user about a row. As a failure, it means that the log is refused.
 pub data Problem { place: Place, message: Text }

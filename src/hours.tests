@@ -193,3 +193,12 @@ test "if one step is needed at two times, it's kept until the later" {
     "6 b result 30 other",
   ]) == "kept 4, abandoned 1"
 }
+
+test "a job that loads before the last late row of a killed run is a branch, and not a retry" {
+  rows: List<Str> = [
+    "0 a start", "2 a saved 20 f", "04:59:30 a kill", "5 a step 50", "4 b start",
+    "9 b result 60 r",
+  ]
+  expect shares(rows + ["5 b load - f"]) == "kept 6, repeated 3, startup 1"
+  expect shares(rows + ["04:59:40 b load - f", "5 b step 20"]) == "kept 6, startup 1, abandoned 3"
+}

@@ -1,10 +1,13 @@
 // Puts the events of all the logs into the order in which they happened.
 
 import ./events { Event }
+import ./late
+
+pub fn chronological(take logged: List<Event>) -> List<Event> { late.move_stops(merge(logged)) }
 
 // Events with the same time stay as they're written, apart from starts and stops. A scheduler's log
 // and a job's own log often share a second, and neither can say which of them came first.
-pub fn chronological(take logged: List<Event>) -> List<Event> {
+fn merge(take logged: List<Event>) -> List<Event> {
   // No row is lost or repeated, and time never goes back.
   claim is_permutation(result, logged)
   claim every later in 0..result.size {

@@ -131,3 +131,35 @@ test "a stopped run takes its job's steps, saves and results for a minute, and n
     expect false
   }
 }
+
+// Job a starts at hour 0 and is killed at hour 2, on line 3.
+fn after_kill(rows: List<Str>) -> Text { refusal(["0 a start", "2 a kill"] + rows) }
+
+test "the minute after a stop counts from its logged time" {
+  expect after_kill(["02:00:40 a step 5", "02:01:00 a step 6"]) == "accepted"
+  expect after_kill(["02:00:40 a step 5", "02:01:00.000001 a step 6"])
+    .starts_with("5: a isn't running")
+}
+
+test "a late load and a second stop are refused, even among late rows of the same time" {
+  bad = each("02:00:10 a load 5 f", "02:00:10 a kill", "02:00:10 a end")
+  expect after_kill([bad, "02:00:10 a step 5"]).starts_with("4: a isn't running")
+  expect after_kill(["02:00:10 a step 5", bad, "02:00:20 a step 6"])
+    .starts_with("5: a isn't running")
+}
+
+test "a stop that moves is held to its step as if it had been logged there" {
+  expect refusal(["0 a start", "2 a kill 9", "02:00:10 a saved 9 f"]) == "accepted"
+  expect refusal(["0 a start", "2 a kill 8", "02:00:10 a saved 9 f"])
+    == "3: a goes back from step 9 to 8 without a load"
+}
+
+test "a row between a stop and a start of the same time belongs to the stopped run" {
+  expect descent(["0 a start", "2 a kill", "2 a saved 9 f", "2 a start", "2 a load - f"])
+    == "a a#2<a@9"
+}
+
+test "a row from the time of its job's next start belongs to the new run" {
+  tree = family_of(["0 a start", "2 a kill", "02:00:10 a step 5", "02:00:10 a start"])
+  expect tree.runs.map(run => (run.last_step(), run.until)) == [(0, hour(2)), (5, hour(2) + 10s)]
+}

@@ -97,8 +97,20 @@ fn Watch.see(edit self, event: Event) {
 
       @results.add(name)
     }
-    :step(_) | :kill(_) | :end(_) => {}
+    :kill(_) => @see_stop(event, "kill")
+    :end(_) => @see_stop(event, "end")
+    :step(_) => {}
   }
+}
+
+fn Watch.see_stop(edit self, event: Event, word: Str) {
+  if event.delay < 1s { return }
+  later = event.delay.seconds().with_noun("second", "seconds")
+  @found.push(
+    event.problem(
+      "{event.job} has rows after this {word}, so it's taken to have stopped {later} later"
+    )
+  )
 }
 
 fn shows_work(action: Action) -> Bool {

@@ -194,3 +194,25 @@ test "however a requeue is logged, it's read rightly, refused or warned of" {
   found = shape(logged) catch Problem(_) { return }
   expect found == truth or not find(order.chronological(logged)).is_empty()
 }
+
+test "a stop is named once if it moves by a second or more, whichever log has its late rows" {
+  stop = each("kill", "end")
+  scheduler: List<Str> = ["0 a start", "2 a {stop}"]
+  expect warnings_for(scheduler, ["02:00:00.999999 a step 5"]).is_empty()
+  own: List<Str> = ["02:00:00.5 a step 5", "02:00:01 a saving 5 f", "02:00:01 a saved 5 f"]
+  expected = "3: a has rows after this {stop}, so it's taken to have stopped 1 second later"
+  expect warnings_for(scheduler, own) == [expected]
+  expect warnings_for(scheduler + own) == [expected]
+}
+
+test "a save that completes just after its job's kill wasn't cut short" {
+  expect warnings_for([
+    "0 a start",
+    "1 a saving 5 f",
+    "2 a kill",
+    "02:00:00.5 a saved 5 f",
+    "3 b start",
+    "3 b load - f",
+    "4 b end",
+  ]).is_empty()
+}

@@ -1,0 +1,99 @@
+// A scheduler often logs a stop just before its job's last rows, as when the job saves on being
+// preempted. This moves each such stop to where it really came.
+
+part late_rules, proofs/late
+
+import ./events { Event }
+
+// How long after its logged stop a run may still have rows.
+const grace: Duration = 60s
+
+pub fn move_stops(take ordered: List<Event>) -> List<Event> {
+  proved require is_by_time(ordered)
+
+  // No row is lost or repeated, and only a stop with late rows changes, to the last one's time.
+  claim is_permutation(result, range_list(0, ordered.size).map(at => as_moved(ordered, at)))
+  claim is_by_time(result)
+
+  // If every row comes while its job is running, as any report once needed, nothing moves.
+  claim if every at, row in ordered { not is_work(row) or is_running(ordered[..at], row.job) } {
+    result == ordered
+  }
+
+  last_rows = last_late_rows(ordered)
+  if last_rows.is_empty() {
+    prove every at, row in ordered { as_moved(ordered, at) == row } by {
+      prove last_rows.get(at) is none
+    }
+
+    prove range_list(0, ordered.size).map(at => as_moved(ordered, at)) == ordered
+    return ordered
+  }
+
+  prove every stop, last in last_rows {
+    last < ordered.size
+      and is_work(ordered[last])
+      and not is_running(ordered[..last], ordered[last].job)
+  } by {
+    stays_stopped(ordered, stop, last)
+  }
+
+  var placed = List<(Size, Bool, Event)>()
+  for at, event in ordered {
+    invariant placed.map(((_, _, row)) => row)
+      == range_list(0, at).map(done => as_moved(ordered, done))
+    invariant every entry in placed {
+      entry.0 < ordered.size and entry.2.time == ordered[entry.0].time
+    }
+
+    if last_rows.get(at) is some(last) {
+      time = ordered[last].time
+      placed.push((last, true, Event { ..event, time, delay: time - event.time }))
+    } else {
+      placed.push((at, false, event))
+    }
+  }
+
+  placed.sort_by(((at, is_moved, _)) => (at, is_moved))
+  placed.map(((_, _, event)) => event)
+}
+
+// Returns the position of each stop that has late rows, with that of the last of them.
+fn last_late_rows(ordered: [Event]) -> Map<Size, Size> {
+  claim every stop: Size { result.get(stop) == last_late(ordered, stop, ordered.size) }
+
+  var last_rows = Map<Size, Size>(), running = Set<Text>(), stops = Map<Text, Size>()
+  for at, event in ordered {
+    invariant every job: Text { running.has(job) == is_running(ordered[..at], job) }
+    invariant every job, stop in stops {
+      is_waiting(ordered, stop, at) and ordered[stop].job == job
+    }
+
+    invariant every stop in 0..at {
+      if is_waiting(ordered, stop, at) { stops.get(ordered[stop].job) == stop }
+    }
+
+    invariant every stop: Size { last_rows.get(stop) == last_late(ordered, stop, at) }
+
+    match event.action {
+      :start(_) => {
+        running.add(event.job)
+        stops.swap_remove(event.job)
+      }
+
+      // A stop never moves past a load or a second stop, so that those are still refused.
+      :load(_, _) => stops.swap_remove(event.job)
+      :kill(_) | :end(_) => {
+        stops.swap_remove(event.job)
+        if running.swap_remove(event.job) { stops[event.job] = at }
+      }
+      :step(_) | :saving(_, _) | :saved(_, _) | :result(_, _) => {
+        if stops.get(event.job) is some(stop) and event.time - ordered[stop].time <= grace {
+          last_rows[stop] = at
+        }
+      }
+    }
+  }
+
+  last_rows
+}
