@@ -215,3 +215,103 @@ test "a row that's over a minute after the logged stop is refused" with scenario
     }
   })
 }
+
+test "the hours between a save and an end with no step aren't kept" with scenarios {
+  with_tool(() => {
+    log = """
+      time,job,event,step,name,devices
+      2027-01-04T00:00:00Z,a,start,,,
+      2027-01-04T00:00:00Z,a,step,0,,
+      2027-01-04T01:00:00Z,a,saved,100,best.pt,
+      2027-01-04T20:00:00Z,a,end,,,
+      2027-01-04T21:00:00Z,b,start,,,
+      2027-01-04T21:00:00Z,b,load,,best.pt,
+      2027-01-04T21:00:00Z,b,step,100,,
+      2027-01-04T22:00:00Z,b,result,200,model,
+      2027-01-04T22:00:00Z,b,end,,,
+      """
+    expected = """
+      COMPUTING TIME      hours   share
+      Kept work            2.00    9.5%
+      Repeated work        0.00    0.0%
+      Startup              0.00    0.0%
+      Abandoned branches  19.00   90.5%
+      Total               21.00  100.0%
+
+      FAMILY TREE  parent  steps    kept  repeated  startup  abandoned  outcome
+      * a          -       1-100    1.00         -        -      19.00  ended
+      * b          a       101-200  1.00         -        -          -  ended => model
+
+      RESULT model: step 200, 2.00 hours kept
+        steps    job  loaded   hours
+        1-100    a    -         1.00
+        101-200  b    best.pt   1.00
+      """
+    write_file("log.csv", log)
+    expect run_command("log.csv") == CommandResult {
+      stdout: "{expected}\n",
+      stderr: "hours-lost: warning: log.csv:5: a ends with no step, over 15 minutes after its last one, "
+        + "so the time between is abandoned\n",
+    }
+  })
+}
+
+test "a job has 15 minutes to end with no step, and any time to end with one" with scenarios {
+  with_tool(() => {
+    log = """
+      time,job,event,step,name,devices
+      2027-01-04T00:00:00Z,a,start,,,4
+      2027-01-04T00:00:00Z,b,start,,,4
+      2027-01-04T00:00:00Z,c,start,,,4
+      2027-01-04T00:00:00Z,d,start,,,4
+      2027-01-04T00:30:00Z,a,step,0,,
+      2027-01-04T00:30:00Z,b,step,0,,
+      2027-01-04T00:30:00Z,c,step,0,,
+      2027-01-04T00:30:00Z,d,step,0,,
+      2027-01-04T01:30:00Z,a,result,100,ra,
+      2027-01-04T01:30:00Z,b,result,100,rb,
+      2027-01-04T01:30:00Z,c,result,100,rc,
+      2027-01-04T01:45:00Z,a,end,,,
+      2027-01-04T01:45:01Z,b,end,,,
+      2027-01-04T03:30:00Z,c,end,100,,
+      2027-01-04T03:30:00Z,d,end,,,
+      """
+    expected = """
+      COMPUTING TIME      hours   share
+      Kept work           21.00   50.0%
+      Repeated work        0.00    0.0%
+      Startup              8.00   19.0%
+      Abandoned branches  13.00   31.0%
+      Total               42.00  100.0%
+
+      FAMILY TREE  parent  steps   kept  repeated  startup  abandoned  outcome
+      * a          -       1-100   5.00         -     2.00          -  ended => ra
+
+      * b          -       1-100   4.00         -     2.00       1.00  ended => rb
+
+      * c          -       1-100  12.00         -     2.00          -  ended => rc
+
+      * d          -       none       -         -     2.00      12.00  ended
+
+      RESULT ra: step 100, 5.00 hours kept
+        steps  job  loaded  hours
+        1-100  a    -        5.00
+
+      RESULT rb: step 100, 4.00 hours kept
+        steps  job  loaded  hours
+        1-100  b    -        4.00
+
+      RESULT rc: step 100, 12.00 hours kept
+        steps  job  loaded  hours
+        1-100  c    -       12.00
+      """
+    write_file("log.csv", log)
+    expect run_command("log.csv") == CommandResult {
+      stdout: "{expected}\n",
+      stderr: "hours-lost: warning: log.csv:14: b ends with no step, over 15 minutes after its last one, "
+        + "so the time between is abandoned\n"
+        + "hours-lost: warning: log.csv:16: d ends with no step, over 15 minutes after its last one, "
+        + "so the time between is abandoned\n",
+    }
+  })
+}
