@@ -6,6 +6,12 @@ import ./replay
 
 pub fn hour(n: Int) -> Moment { Moment.from_seconds(n * 3600) }
 
+fn time_text(word: Str) -> Text {
+  (hours, rest) = word.cut(':')
+  whole = time.format(hour(hours.to_int() else panic("a row begins with its hour")))
+  if rest is some(finer) { "{whole.cut(':').0}:{finer}Z" } else { whole }
+}
+
 // Writes a log from short rows, which count time in hours: "HOUR JOB EVENT STEP NAME DEVICES".
 // A dash is an empty cell, and those at the end can be left out. The first row is on line 2. A
 // finer time is written as in 02:00:30.5.
@@ -13,9 +19,7 @@ pub fn log_text(rows: [Str]) -> Text {
   var text = "time,job,event,step,name,devices\n"
   for row in rows {
     words = row.words().list()
-    text.add(
-      if words[0].to_int() is some(n) { time.format(hour(n)) } else { "1970-01-01T{words[0]}Z" }
-    )
+    text.add(time_text(words[0]))
     for column in 1..6 {
       word = words.get(column) else "-"
       text.add(if word == "-" { "," } else { ",{word}" })

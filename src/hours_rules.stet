@@ -92,6 +92,24 @@ pub proof fn no_discarded_step_is_kept(tree: Family, id: RunId, mark: Mark, time
   }
 }
 
+// If a run gave any step, its time only counts as kept or as startup for 15 minutes after the last
+// one. Nothing says that later hours were of any use.
+pub proof fn no_long_silence_is_credited(tree: Family, id: RunId, time: Int) {
+  require id < tree.runs.size, time < tree.runs[id].until.micros()
+  claim if tree.runs[id].progress.reports.last() is some(last)
+      and time >= last.time.micros() + 15m.micros() {
+    fate(tree, id, time) is :repeated | :abandoned
+  }
+
+  prove every taken: Point {
+    if taken.run == id and is_in_a_history(tree, taken) {
+      taken.mark.time <= tree.runs[id].progress.last().time
+    }
+  } by {
+    history_was_reached(tree, taken)
+  }
+}
+
 // Work isn't blamed on a restart unless its run was cut short, and another began after that.
 pub proof fn no_repeat_without_a_restart(tree: Family, id: RunId, time: Int) {
   require id < tree.runs.size

@@ -47,6 +47,10 @@ fn Process.is_ready(self) -> Bool { @ready_at is not none }
 fn Process.first(self) -> Int { @loaded.step() }
 fn Process.last(self) -> Int { @first() + @steps.size }
 
+fn Process.spend(edit self, minutes: Int) {
+  if @is_ready() { @unreported += minutes } else { @startup += minutes }
+}
+
 // Unless there's one log, the scheduler has a log of its own for starts, kills and ends.
 type Layout = one_log | jobs_together | jobs_apart
 
@@ -56,7 +60,8 @@ data Cluster {
   layout: Layout,
   now: Int = 0,
   logs: Map<Text, List<Text>> = Map(),
-  name_users: Set<Text> = Set(),  // the jobs that have named a file or a result this hour
+  name_users: Set<Text> = Set(),     // the jobs that have named a file or a result this hour
+  shutting_down: Set<Text> = Set(),  // the jobs whose end is later in this hour
   runs: List<Process> = [],
   live: Map<Text, Int> = Map(),
   files: Map<Text, Snapshot> = Map.of_pairs([
@@ -68,7 +73,7 @@ data Cluster {
 
 fn Cluster.one_in(edit self, n: Int) -> Bool { @rng.below(n) == 0 }
 
-fn Cluster.log(edit self, id: Int, cells: Str) {
+fn Cluster.log(edit self, id: Int, cells: Str, minute: Int = 0) {
   @runs[id].last_row = @now
   job = copy @runs[id].job
   event = cells.cut(' ').0
@@ -80,12 +85,13 @@ fn Cluster.log(edit self, id: Int, cells: Str) {
     :jobs_apart => "{job}"
   }
 
-  @logs.get_or_insert(writer, []).push("{@now} {job} {cells}")
+  @logs.get_or_insert(writer, []).push("{@now}:{minute.zero_pad(2)}:00 {job} {cells}")
 }
 
 // Nothing could order two logs' uses of one name at one time. Nor could it tell which run a load is
 // from, if a job loads, stops and starts again all at once. So then the job waits an hour.
 fn Cluster.has_to_wait(self, job: Str) -> Bool {
+  if @shutting_down.has(job) { return true }
   if @layout is :jobs_apart and @name_users.any(user => user != job) { return true }
   @layout is not :one_log
     and not @live.has(job)
@@ -95,10 +101,8 @@ fn Cluster.has_to_wait(self, job: Str) -> Bool {
 fn Cluster.pass_an_hour(edit self) {
   @now += 1
   @name_users.clear()
-  for _, id in @live {
-    edit run = @runs[id]
-    if run.is_ready() { run.unreported += 60 } else { run.startup += 60 }
-  }
+  @shutting_down.clear()
+  for _, id in @live { @runs[id].spend(60) }
 }
 
 // Decides how many steps the run has done since its last report, and returns the step that it's at.
@@ -141,14 +145,17 @@ fn Cluster.close(edit self, id: Int, is_interrupted: Bool) {
   if run.is_ready() { run.unreported -= unseen } else { run.startup -= unseen }
 
   if is_interrupted { run.interrupted_at = run.last_row }
-  if is_interrupted and run.has_reported { return }
+  if run.has_reported and (is_interrupted or run.unreported > 15) { return }
   tail = replace(edit run.unreported, 0)
   if run.steps.is_empty() { run.startup += tail } else { run.steps[run.steps.size - 1] += tail }
 }
 
 fn Cluster.stop(edit self, id: Int, event: Str) {
   step = if @runs[id].is_ready() and @one_in(2) { "{@count_steps(id)}" } else { "-" }
-  @log(id, "{event} {step}")
+  minutes = if event == "end" and step == "-" { [0, 1, 15, 16][@rng.below(4)] } else { 0 }
+  if minutes > 0 { @shutting_down.add(@runs[id].job) }
+  @runs[id].spend(minutes)
+  @log(id, "{event} {step}", minutes)
   @close(id, event == "kill")
 }
 
