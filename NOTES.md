@@ -9,7 +9,6 @@ SPEC.md is a brief, so these were decided here. The owner may want them otherwis
 - **Should work that's still going on have a share of its own?** The spec names four, so until it reaches a result it counts as abandoned, with a warning.
 - **May a job count its steps from zero after a load,** as fine-tuning often does? No. A lineage has one count of steps.
 - **Which run does a row belong to, if its job was requeued in that same second and the scheduler has its own log?** The new run is taken to begin at the job's first `load` or `step` 0, and each row in doubt gets a warning. That's wrong if the old run loaded in the very second that it was stopped, if the runs' own logs aren't named oldest first, or if only the job logs fractions of a second. Finer times in all the logs would settle it.
-- **What was a job doing between its last step and an `end` with no step?** It's taken to be shutting down, with no warning however long that took. So a job that saves, trains for 19 more hours and is stopped keeps those hours if the save leads to a result. If it reported no work at all, they're startup. They could instead count as abandoned past some limit.
 - **Is `last.pt` one file if two jobs both save it?** Yes, with no warning, as the spec has files being overwritten. If each job has its own folder and logs only the short name, one can be shown as resuming from the other.
 - **Is a restart from an older run's checkpoint a retry?** Not if the killed run had saved work of its own, which is then all abandoned, even if the same job does those steps again. It could instead count as repeated.
 
@@ -49,5 +48,6 @@ SPEC.md is a brief, so these were decided here. The owner may want them otherwis
 - If two logs use one file at the same time, and either saves it, there's a warning.
 - The time between two reports is spread evenly over their steps.
 - A save goes with the step that it saves, unless a later step is reported before it completes. So a job that saves in the background should report its step just before `saved`.
-- The time between a run's last step and its `end` goes with that step. The time between its last step and a `kill` is never kept, and is repeated if a retry caught up with that step.
+- A save or a result of a step that its run has passed doesn't show the run at its latest step, so the 15 minutes before an `end` don't begin again there. A `load` doesn't count as reporting a step.
+- The time between its last step and a `kill` is never kept, and is repeated if a retry caught up with that step.
 - Hours are added exactly and rounded when they're shown, so a column can differ from its total in the last place.

@@ -68,6 +68,8 @@ An hour is one device for one hour. Time in the queue isn't counted.
 - **Repeated work** is the other steps of a killed run that were computed again by a retry, or by the retry's descendants. A retry resumes after the kill, from one of that run's saves. If the run saved none of its work, a retry may also begin where the run did.
 - **Abandoned branches** are all the rest.
 
+The time between a run's last step and its `end` goes with that step. But if an `end` with no step comes more than 15 minutes after the last row that shows the run at its latest step, all the time between them is abandoned, with a warning. The run's earlier time is divided as if it had ended at that row.
+
 NOTES.md has the finer rules and the open questions.
 
 ## What's proved
@@ -89,7 +91,7 @@ The proofs begin with the rows that were read, and end with the tree, the histor
 **Hours**
 - Each microsecond of a run is in exactly one share, which is the one that "How the hours are divided" and NOTES.md give it. Those rules are stated apart from the code, in src/hours_rules.stet and src/retries_rules.stet. No share is negative, and the lab's shares are the sums of the runs'.
 - Time is kept just if it went into some result's history, and then counts once, however many results need it. The hours of one part of a history are the time that went into that part. Adding those up for a result is only tested.
-- Work before a step that a result takes is never repeated or abandoned, and work after its run has passed all such steps is never kept. Nothing is repeated unless its run was interrupted and another began after that.
+- Work before a step that a result takes is never repeated or abandoned, and work after its run has passed all such steps is never kept. If a run gave any step, no time that's over 15 minutes after its last one is kept or startup. Nothing is repeated unless its run was interrupted and another began after that.
 
 The claims share a few one-line helpers with the code, such as a run's first and last step and its parent, which are only tested. They're about calls that return, so they don't rule out a panic, except in dividing one run's hours.
 

@@ -19,3 +19,9 @@ test "a step is there once, however often it was reported or computed" {
 test "a result with no steps of its own is one sample" {
   expect curve_of(["0 a start", "1 a load 70 base", "2 a result 70 r"]) == "70:0"
 }
+
+test "a long silence before an end isn't in the curve" {
+  expect curve_of([
+    "0 a start", "1 a saved 10 f", "20 a end", "21 b start", "21 b load - f", "22 b result 20 r",
+  ]) == "0:0 10:1 20:2"
+}

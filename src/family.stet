@@ -61,6 +61,14 @@ pub data Run {
 pub fn Run.first_step(self) -> Step { @progress.first.step }
 pub fn Run.last_step(self) -> Step { @progress.last().step }
 
+// How long a run may take to end after the last row at its latest step.
+const max_shutdown: Duration = 15m
+
+// An end that gives its step is itself such a row, so it's never silent.
+pub fn Run.ends_in_silence(self) -> Bool {
+  @ending is :ended and @progress.reports.last() is some(last) and @until - last.time > max_shutdown
+}
+
 // All that the run did is between its launch and its latest row.
 pub spec fn Run.is_in_order(self) -> Bool {
   @launch.time <= @progress.first.time and @progress.last().time <= @until

@@ -37,6 +37,11 @@ pub fn show(amount: Cost) -> Text {
   "{hundredths / 100}.{Int(hundredths % 100).zero_pad(2)}"
 }
 
+// Returns when a run that ended had shut down. Any time after that is abandoned.
+fn shutdown_time(run: Run) -> Moment {
+  if run.ends_in_silence() { run.progress.last().time } else { run.until }
+}
+
 // Startup lasts until the last row that shows the run at the step where it began.
 pub fn ready_time(run: Run) -> Moment {
   proved require run.is_in_order()
@@ -44,7 +49,7 @@ pub fn ready_time(run: Run) -> Moment {
   claim every time in lifetime(run) { is_startup(run, time) == (time < result.micros()) }
 
   if run.progress.reports.is_empty() { return run.until }
-  if run.ending is :ended and run.last_step() == run.first_step() { return run.until }
+  if run.ending is :ended and run.last_step() == run.first_step() { return shutdown_time(run) }
   run.progress.time_at(run.first_step())
 }
 
@@ -57,7 +62,7 @@ pub fn finish_time(run: Run, mark: Mark) -> Moment {
     went_into(run, mark, time) == (ready_time(run).micros() <= time < result.micros())
   }
 
-  if run.ending is :ended and mark.step == run.last_step() { return run.until }
+  if run.ending is :ended and mark.step == run.last_step() { return shutdown_time(run) }
   max(mark.time, ready_time(run))
 }
 

@@ -18,7 +18,7 @@ fn shares(rows: [Str]) -> Text {
 }
 
 test "an uninterrupted job is startup and kept work, on each of its devices" {
-  expect shares(["0 a start - - 8", "1 a step 0", "5 a result 100 r", "6 a end"])
+  expect shares(["0 a start - - 8", "1 a step 0", "5 a result 100 r", "6 a end 100"])
     == "kept 40, startup 8"
 }
 
@@ -74,7 +74,8 @@ test "a job that hangs after its save doesn't keep that time" {
 test "a job that never gets to a step is all startup" {
   expect shares(["0 a start", "2 a kill"]) == "startup 2"
   expect shares(["0 a start", "1 a load 5 base", "3 a kill"]) == "startup 3"
-  expect shares(["0 a start", "1 a step 0", "3 a end"]) == "startup 3"
+  expect shares(["0 a start", "1 a step 0", "3 a end 0"]) == "startup 3"
+  expect shares(["0 a start", "1 a load 5 base", "3 a end"]) == "startup 3"
   expect shares(["0 a start"]) == ""
 }
 
@@ -201,4 +202,21 @@ test "a job that loads before the last late row of a killed run is a branch, and
   ]
   expect shares(rows + ["5 b load - f"]) == "kept 6, repeated 3, startup 1"
   expect shares(rows + ["04:59:40 b load - f", "5 b step 20"]) == "kept 6, startup 1, abandoned 3"
+}
+
+test "the time before an end with no step is abandoned if it's over 15 minutes" {
+  expect shares(["0 a start - - 8", "1 a step 0", "5 a result 100 r", "6 a end"])
+    == "kept 32, startup 8, abandoned 8"
+  expect shares(["0 a start - - 4", "5 a result 100 r", "5:15:00 a end"]) == "kept 21"
+  expect shares(["0 a start", "1 a step 0", "3 a end"]) == "startup 1, abandoned 2"
+}
+
+test "only a row at a run's latest step breaks its silence" {
+  rows: List<Str> = ["0 a start", "2 a result 20 r", "9 a end"]
+  expect shares(rows + ["9 a {each("step 20", "saving 20 f", "saved 20 f")}"]) == "kept 9"
+  expect shares(rows + ["9 a saved 10 f"]) == "kept 2, abandoned 7"
+}
+
+test "a run that ends in silence is divided as if it had ended at its last step's last row" {
+  expect shares(["0 a start", "2 a result 20 r", "5 a step 20", "9 a end"]) == "kept 5, abandoned 4"
 }

@@ -37,7 +37,7 @@ fn read_logs(logs: [cli.File]) -> List<Event> {
 fn read_family(logs: [cli.File]) -> Family {
   ordered = order.chronological(read_logs(logs))
   tree = replay.rebuild(ordered)
-  for warning in warnings.find(ordered) {
+  for warning in warnings.find(ordered, tree) {
     Log.line("hours-lost: warning: {describe(warning, logs)}")
   }
 

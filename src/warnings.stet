@@ -1,6 +1,7 @@
 // Finds the rows at which the log leaves room for doubt, and says how each was read.
 
 import ./events { Action, Event, Problem, Step }
+import ./family { Family }
 
 // `first_saves` and `first_loads` have each file's first row at the latest time that it has one.
 type Watch {
@@ -13,14 +14,20 @@ type Watch {
   first_saves: Map<Text, Event> = Map(),
   first_loads: Map<Text, Event> = Map(),
   results: Set<Text> = Set(),
+  silent_ends: Set<(Text, Moment)> = Set(),  // by job and time, until they're warned of
 }
 
 // The file and step of each save that a job hasn't completed, by when it began.
 type OpenSaves { before_load: Set<(Text, Step)> = Set(), since_load: Set<(Text, Step)> = Set() }
 
-// The events have to be in order of time. The warnings are in the order of their rows.
-pub fn find(ordered: [Event]) -> List<Problem> {
+// The events have to be in order of time, and `tree` is what they were rebuilt into. The warnings
+// are in the order of their rows.
+pub fn find(ordered: [Event], tree: Family) -> List<Problem> {
   var watch = Watch {}
+  for run in tree.runs {
+    if run.ends_in_silence() { watch.silent_ends.add((run.launch.job, run.until)) }
+  }
+
   for second in ordered.chunks_by(event => event.time.seconds()) {
     watch.see_restarts(second)
     for event in second { watch.see(event) }
@@ -104,6 +111,14 @@ fn Watch.see(edit self, event: Event) {
 }
 
 fn Watch.see_stop(edit self, event: Event, word: Str) {
+  if @silent_ends.swap_remove((event.job, event.time)) {
+    @found.push(
+      event.problem(
+        "{event.job} ends with no step, over 15 minutes after its last one, so the time between is abandoned"
+      )
+    )
+  }
+
   if event.delay < 1s { return }
   later = event.delay.seconds().with_noun("second", "seconds")
   @found.push(

@@ -2,9 +2,13 @@ import ./helpers { log_text }
 import ./order
 import ./replay
 
+// These warnings need no tree, so the rows may be ones that would be refused.
+fn row_warnings(ordered: [Event]) -> List<Problem> { find(ordered, Family.new()) }
+
 fn warnings_for(rows: [Str], other_log: [Str] = []) -> List<Text> {
   logged = events.parse(log_text(rows), 0) + events.parse(log_text(other_log), 1)
-  find(order.chronological(logged)).map(warning => "{warning.place.line}: {warning.message}")
+  row_warnings(order.chronological(logged))
+    .map(warning => "{warning.place.line}: {warning.message}")
 }
 
 test "a job with no end is named at its last row" {
@@ -111,7 +115,7 @@ test "a load is warned of just if a save of its file is unfinished" (
     }
   }
 
-  warned = find(logged).filter(warning => warning.message.contains("hadn't finished"))
+  warned = row_warnings(logged).filter(warning => warning.message.contains("hadn't finished"))
   expect warned.map(warning => warning.place.line) == expected
 }
 
@@ -149,7 +153,8 @@ fn warnings_with_fractions(restart: Duration) -> List<Text> {
     }
   }
 
-  find(order.chronological(logged)).map(warning => "{warning.place.line}: {warning.message}")
+  row_warnings(order.chronological(logged))
+    .map(warning => "{warning.place.line}: {warning.message}")
 }
 
 test "a restart with no fraction of a second could have been anywhere in that second" {
@@ -192,7 +197,7 @@ test "however a requeue is logged, it's read rightly, refused or warned of" {
   }
 
   found = shape(logged) catch Problem(_) { return }
-  expect found == truth or not find(order.chronological(logged)).is_empty()
+  expect found == truth or not row_warnings(order.chronological(logged)).is_empty()
 }
 
 test "a stop is named once if it moves by a second or more, whichever log has its late rows" {
@@ -215,4 +220,22 @@ test "a save that completes just after its job's kill wasn't cut short" {
     "3 b load - f",
     "4 b end",
   ]).is_empty()
+}
+
+// Returns the lines that are warned of for an end that comes after a long silence.
+fn silent_ends(rows: [Str]) -> List<Size> {
+  ordered = order.chronological(helpers.events_of(rows))
+  find(ordered, replay.rebuild(ordered))
+    .filter(warning => warning.message.contains("ends with no step"))
+    .map(warning => warning.place.line)
+}
+
+test "an end is named just if its run's last hours are abandoned for want of a step" {
+  rows: List<Str> = ["0 a start", "1 a step 10"]
+  expect silent_ends(rows + ["1:15:00.000001 a end"]) == [4]
+  expect silent_ends(rows + [each("1:15:00 a end", "9 a end 10", "9 a kill")]).is_empty()
+  expect silent_ends(["0 a start", "1 a load 5 base", "9 a end"]).is_empty()
+  expect silent_ends(rows + ["9 a end", "9 a start", "9 a end"]) == [4]
+  expect silent_ends(rows + ["9 a end", "9:00:30 a result 10 r"]).is_empty()
+  expect silent_ends(rows + ["1:15:00 a end", "1:15:30 a result 5 r"]) == [4]
 }
