@@ -248,17 +248,33 @@ fn began_alike(a: Process, b: Process) -> Bool {
   a.loaded == b.loaded and (a.loaded != Snapshot {} or a.job == b.job)
 }
 
+// Returns true if a later run of the same job began with just a part of what the lost run began
+// with.
+fn Cluster.fell_back(self, lost_id: Int, id: Int) -> Bool {
+  (lost, retry) = (@runs[lost_id], @runs[id])
+  if id <= lost_id or retry.job != lost.job { return false }
+  if retry.loaded.saver is some(saver) {
+    return lost.loaded.ancestors.has(saver)
+      and retry.loaded.work.all(work => lost.loaded.work.has(work))
+  }
+
+  founder = @runs[lost.loaded.ancestors.first() else lost_id]
+  retry.loaded.outside == lost.loaded.outside
+    and (retry.loaded.outside is not none or founder.job == lost.job)
+}
+
 // Returns true if a retry of the run began at or before `from`, and went on to `to` or beyond.
 fn Cluster.was_done_again(self, lost_id: Int, from: Int, to: Int) -> Bool {
   lost = @runs[lost_id]
   interrupted_at = lost.interrupted_at else return false
   for id, retry in @runs {
     if retry.began < interrupted_at or retry.first() > from { continue }
-    if retry.loaded.saver != lost_id and (lost.has_saved_work or not began_alike(lost, retry)) {
-      continue
-    }
+    is_retry = retry.loaded.saver == lost_id
+      or (not lost.has_saved_work and began_alike(lost, retry))
+      or @fell_back(lost_id, id)
+    if not is_retry { continue }
 
-    goal = max(to, retry.first() + 1)
+    goal = max(to, max(retry.first(), lost.first()) + 1)
     if retry.last() >= goal { return true }
     if @runs.any(heir => heir.loaded.ancestors.has(id) and heir.last() >= goal) { return true }
   }

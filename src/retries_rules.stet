@@ -24,12 +24,26 @@ spec fn began_alike(a: Run, b: Run) -> Bool {
   }
 }
 
+// `other` loaded a checkpoint of the history that the run `id` began with, or began as that did.
+pub spec fn goes_back(runs: [Run], id: RunId, other: Run) -> Bool {
+  decreases id
+
+  run = runs.get(id) else return false
+  parent = run.origin.parent() else return began_alike(run, other)
+  if other.origin.parent() is some(point) and point.run == parent.run and point.mark.step <= parent.mark.step {
+    return true
+  }
+
+  parent.run < id and goes_back(runs, parent.run, other)
+}
+
 // Returns the mark of the run `lost` from which `retry` took over, or none if it isn't a retry.
 spec fn resumed_at(runs: [Run], lost: Int, retry: Int) -> Mark? {
   if not (0 <= lost < retry < runs.size) { return none }
   (earlier, later) = (runs[lost], runs[retry])
   if earlier.ending is :ended or later.progress.first.time < earlier.until { return none }
   if later.origin.parent() is some(point) and point.run == lost { return point.mark }
+  if later.launch.job == earlier.launch.job and goes_back(runs, lost, later) { return earlier.progress.first }
   if (earlier.saved_step else 0) > earlier.first_step() { return none }
   if began_alike(earlier, later) { earlier.progress.first } else { none }
 }
