@@ -10,7 +10,6 @@ SPEC.md is a brief, so these were decided here. The owner may want them otherwis
 - **May a job count its steps from zero after a load,** as fine-tuning often does? No. A lineage has one count of steps.
 - **Which run does a row belong to, if its job was requeued in that same second and the scheduler has its own log?** The new run is taken to begin at the job's first `load` or `step` 0, and each row in doubt gets a warning. That's wrong if the old run loaded in the very second that it was stopped, if the runs' own logs aren't named oldest first, or if only the job logs fractions of a second. Finer times in all the logs would settle it.
 - **Is `last.pt` one file if two jobs both save it?** Yes, with no warning, as the spec has files being overwritten. If each job has its own folder and logs only the short name, one can be shown as resuming from the other.
-- **Is a restart from an older run's checkpoint a retry?** Not if the killed run had saved work of its own, which is then all abandoned, even if the same job does those steps again. It could instead count as repeated.
 
 ## Rules that must always hold
 1. A resumed job descends from the last completed save of the file that it loaded. An unfinished save, an overwritten one or a later one is never its parent.
@@ -26,8 +25,9 @@ SPEC.md is a brief, so these were decided here. The owner may want them otherwis
 - If a job's name has a `#`, even its first run is numbered. So the job `a#2` is shown as `a#2#1`.
 - A run with no `kill` or `end` counts as interrupted at its last row, with a warning.
 - A restarted job that reports work before any `load` or step 0 is taken to have begun from scratch, with a warning.
-- A run from scratch is a retry only of an earlier run from scratch with the same job name.
-- A killed run that saved some of its work, but whose saves nobody loaded afterwards, has no retry. It's abandoned even if another job went over the same steps from an older checkpoint.
+- A run from scratch is a retry only of an earlier run with the same job name, whose history that job began from scratch.
+- A run's own history has the checkpoints of its ancestors, whichever job saved them, up to the step at which it left each one. A copy that a run outside that history saved isn't in it, even if it's of the same step.
+- A killed run that saved some of its work, but whose saves nobody loaded afterwards, can only be retried by its own job. It's abandoned even if another job went over the same steps from an older checkpoint.
 - Work can be repeated in a lineage that has no result.
 
 **Files and results**

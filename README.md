@@ -65,10 +65,12 @@ An hour is one device for one hour. Time in the queue isn't counted.
 
 - **Startup** lasts until a run's last row at the step where it began. A run that never reports a step is all startup.
 - **Kept work** is the steps in any result's history. Steps that results share count once.
-- **Repeated work** is the other steps of a killed run that were computed again by a retry, or by the retry's descendants. A retry resumes after the kill, from one of that run's saves. If the run saved none of its work, a retry may also begin where the run did.
+- **Repeated work** is the other steps of a killed run that were computed again by a retry, or by the retry's descendants. A retry resumes after the kill, from one of that run's saves. If the run saved none of its work, a retry may also begin where the run did. And whether or not it saved, any later run of the same job is a retry if it loads a checkpoint from the run's own history, at or before the point where the run began, or if it begins as that history began: from the same outside file and step, or from scratch if this job began it from scratch. A retry that doesn't get past the step where the run began repeats none of its time.
 - **Abandoned branches** are all the rest.
 
 The time between a run's last step and its `end` goes with that step. But if an `end` with no step comes more than 15 minutes after the last row that shows the run at its latest step, all the time between them is abandoned, with a warning. The run's earlier time is divided as if it had ended at that row.
+
+So **a new experiment needs a new job name.** Under the old name, it counts as a retry of that job's interrupted runs.
 
 NOTES.md has the finer rules and the open questions.
 

@@ -172,11 +172,13 @@ test "runs from outside the log begin alike only if they load the same file at t
 test "a run has saved work if any of its saves has some, even if its latest has none" {
   rows: List<Str> = [
     "0 a start",
+    "0 a load 0 base",
     "1 a step 10",
     "3 a saved 0 initial",
     "3 a kill 30",
-    "4 a start",
-    "8 a result 40 r",
+    "4 b start",
+    "4 b load 0 base",
+    "8 b result 40 r",
   ]
   expect shares(rows) == "kept 4, repeated 3"
   expect shares(rows + ["2 a saved 20 f"]) == "kept 4, abandoned 3"
@@ -219,4 +221,69 @@ test "only a row at a run's latest step breaks its silence" {
 
 test "a run that ends in silence is divided as if it had ended at its last step's last row" {
   expect shares(["0 a start", "2 a result 20 r", "5 a step 20", "9 a end"]) == "kept 5, abandoned 4"
+}
+
+test "a job that starts over repeats its work, whether or not it had saved" {
+  rows: List<Str> = [
+    "0 a start",
+    "1 a step 10",
+    "3 a saved 0 initial",
+    "3 a kill 30",
+    "4 a start",
+    "8 a result 40 r",
+  ]
+  expect shares(rows) == "kept 4, repeated 3"
+  expect shares(rows + ["2 a saved 20 f"]) == "kept 4, repeated 3"
+}
+
+// Job p saves steps 10, 20 and 30, and ends. Job a goes on from step 20, saves, and is killed at
+// step 60. Then it starts again at hour 8. Every 10 steps take an hour.
+fn after_restart(rows: List<Str>) -> Text {
+  shares(
+    [
+      "0 p start",
+      "1 p saved 10 ten",
+      "2 p saved 20 twenty",
+      "3 p saved 30 thirty",
+      "3 p end",
+      "3 a start",
+      "3 a load - twenty",
+      "6 a saved 50 last",
+      "7 a kill 60",
+      "8 a start",
+    ] + rows
+  )
+}
+
+test "a job's retry may load any checkpoint of its history, whichever job saved it" {
+  expect after_restart(["8 a load - twenty", "12 a result 60 r"])
+    == "kept 6, repeated 4, abandoned 1"
+  expect after_restart(["8 a load - ten", "13 a result 60 r"]) == "kept 6, repeated 4, abandoned 2"
+}
+
+test "a checkpoint past where a run branched off isn't in its history" {
+  expect after_restart(["8 a load - thirty", "11 a result 60 r"]) == "kept 6, abandoned 4"
+}
+
+test "starting from scratch isn't a retry if another job began the history" {
+  expect after_restart(["14 a result 60 r"]) == "kept 6, abandoned 7"
+}
+
+test "a retry from further back repeats only as far as it or its descendants got" {
+  expect after_restart(["8 a load - ten", "9 a result 20 r"]) == "kept 2, abandoned 6"
+  expect after_restart(["8 a load - ten", "10 a result 30 r"]) == "kept 3, repeated 1, abandoned 5"
+  expect after_restart([
+    "8 a load - ten", "9 a saved 20 f", "9 a end", "9 b start", "9 b load - f", "12 b result 50 r",
+  ]) == "kept 5, repeated 3, abandoned 3"
+}
+
+test "a job's retry may load the outside file that its history began with, at the same step" {
+  rows: List<Str> = [
+    "0 p start", "0 p load 10 base", "1 p saved 20 f", "1 p end",
+    "1 a start", "1 a load - f", "2 a saved 30 g", "4 a start", "8 a result 50 r",
+  ]
+  expect shares(rows + ["3 a kill 40", "4 a load 10 base"]) == "kept 4, repeated 2, abandoned 1"
+  expect shares(rows + ["3 a end 40", "4 a load 10 base"]) == "kept 4, abandoned 3"
+  expect shares(rows + ["3 a kill 40", each("4 a load 5 base", "4 a load 10 other", "4 a step 0")])
+    == "kept 4, abandoned 3"
 }

@@ -1,10 +1,11 @@
 // Finds the steps that were computed again after a run was interrupted.
 
-part retries_rules, proofs/retries
+part fallbacks, retries_rules, proofs/fallbacks, proofs/retries
 
 import ./events { Step }
 import ./family { Family, Point, Run, RunId }
 import ./progress { Mark }
+import ./slots { Slots }
 
 // After the interruption, a run resumed at `from`, and it or its descendants got as far as `reach`.
 pub data Retry { from: Mark, reach: Step }
@@ -26,12 +27,14 @@ fn source_of(run: Run) -> Source {
 data Attempts { since: Moment, reach: Step }
 
 // Returns the retries of each run. A retry loads one of the run's saves. Or, if the run saved none
-// of its work, the retry may begin where the run did.
+// of its work, the retry may begin where the run did. A later run of the same job may always begin
+// there, or further back in the run's history.
 pub fn find(tree: Family) -> List<List<Retry>> {
   claim result.size == tree.runs.size
   claim every id, found in result { stands_for_retries(tree.runs, id, found) }
 
   reaches = furthest_steps(tree)
+  fallbacks = fallback_reaches(tree, reaches)
   var retries = List.filled(tree.runs.size, List<Retry>())
   var attempts = Map<Source, List<Attempts>>()  // Each list has the latest first.
   for id, run in reverse tree.runs {
@@ -59,6 +62,11 @@ pub fn find(tree: Family) -> List<List<Retry>> {
     count = later.partition_point(other => was_interrupted_by(run, other.since))
     if count > 0 and not has_saved_work(run) {
       retries[id].push(Retry { from: began, reach: later[count - 1].reach })
+    }
+
+    proof fallback_is_a_retry(tree, reaches, id, fallbacks[id])
+    if run.ending.is_interrupted and fallbacks[id] > began.step {
+      retries[id].push(Retry { from: began, reach: fallbacks[id] })
     }
 
     later.push(Attempts { since: began.time, reach: max(reaches[id], later.last()?.reach else 0) })

@@ -25,16 +25,20 @@ spec fn began_alike(a: Run, b: Run) -> Bool {
 }
 
 // `other` loaded a checkpoint of the history that the run `id` began with, or began as that did.
-pub spec fn goes_back(runs: [Run], id: RunId, other: Run) -> Bool {
+spec fn goes_back(runs: [Run], id: RunId, other: Run) -> Bool {
   decreases id
+  claim if result and other.origin.parent() is some(point) { point.run < id }
 
   run = runs.get(id) else return false
   parent = run.origin.parent() else return began_alike(run, other)
-  if other.origin.parent() is some(point) and point.run == parent.run and point.mark.step <= parent.mark.step {
+  if parent.run >= id { return false }
+  if other.origin.parent() is some(point)
+      and point.run == parent.run
+      and point.mark.step <= parent.mark.step {
     return true
   }
 
-  parent.run < id and goes_back(runs, parent.run, other)
+  goes_back(runs, parent.run, other)
 }
 
 // Returns the mark of the run `lost` from which `retry` took over, or none if it isn't a retry.
@@ -43,7 +47,10 @@ spec fn resumed_at(runs: [Run], lost: Int, retry: Int) -> Mark? {
   (earlier, later) = (runs[lost], runs[retry])
   if earlier.ending is :ended or later.progress.first.time < earlier.until { return none }
   if later.origin.parent() is some(point) and point.run == lost { return point.mark }
-  if later.launch.job == earlier.launch.job and goes_back(runs, lost, later) { return earlier.progress.first }
+  if later.launch.job == earlier.launch.job and goes_back(runs, lost, later) {
+    return earlier.progress.first
+  }
+
   if (earlier.saved_step else 0) > earlier.first_step() { return none }
   if began_alike(earlier, later) { earlier.progress.first } else { none }
 }
@@ -55,7 +62,8 @@ pub spec fn was_retried(runs: [Run], lost: Int, retry: Retry) -> Bool {
   }
 }
 
-// Each of `found` happened, and any retry that's left out got no further than one that's there.
+// Each of `found` happened, and any retry that's left out got no further than one that's there, or
+// than where it took over.
 pub spec fn stands_for_retries(runs: [Run], lost: Int, found: [Retry]) -> Bool {
   is_sound(runs, lost, found) and every retry: Retry {
     if was_retried(runs, lost, retry) { has_retry(found, retry.from, retry.reach) }
@@ -67,7 +75,7 @@ spec fn is_sound(runs: [Run], lost: Int, found: [Retry]) -> Bool {
 }
 
 spec fn has_retry(found: [Retry], from: Mark, reach: Step) -> Bool {
-  any retry in found { retry.from == from and retry.reach >= reach }
+  reach <= from.step or any retry in found { retry.from == from and retry.reach >= reach }
 }
 
 spec fn is_furthest(runs: [Run], id: RunId, reach: Step) -> Bool {

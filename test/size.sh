@@ -1,5 +1,5 @@
 #!/bin/sh
-# Runs the built program, $PROGRAM, on large logs of four shapes, and checks their totals.
+# Runs the built program, $PROGRAM, on large logs of five shapes, and checks their totals.
 set -eu
 
 # Every job runs for 40 seconds: 4 of startup, 18 up to its save, and 18 more until it's stopped.
@@ -68,3 +68,29 @@ awk 'BEGIN {
 [ "$(grep -c 'another log restarts' warnings)" -eq 200000 ]
 expect_hours 'Kept work' 200000.00
 expect_hours Total 200000.00
+
+# One job runs 100,000 times, for 36 seconds each. Half of the runs make a chain. The others fall
+# back to ever older checkpoints, and each repeats one link, until the last starts from scratch.
+awk '
+  function row(second, rest,  t, day) {
+    t = run * 40 + second
+    day = int(t / 86400)
+    printf "2027-%02d-%02dT%02d:%02d:%02dZ,job,%s\n", 1 + day / 31, 1 + day % 31,
+      t / 3600 % 24, t / 60 % 60, t % 60, rest
+  }
+  BEGIN {
+    print "time,job,event,step,name"
+    for (run = 0; run < 100000; run++) {
+      link = run < 50000 ? run : 99999 - run
+      row(0, "start,,")
+      row(0, link == 0 ? "step,0," : "load,,f" link - 1)
+      row(36, (run < 99999 ? "saved," : "result,") (link + 1) * 10 ",f" run)
+      row(36, "kill,,")
+    }
+  }' > log.csv
+began=$(date +%s)
+"$PROGRAM" log.csv > out
+echo "one job: $(wc -l < log.csv) rows took $(( $(date +%s) - began )) s"
+expect_hours 'Kept work' 0.01
+expect_hours 'Repeated work' 500.00
+expect_hours 'Abandoned branches' 499.99
