@@ -1,5 +1,5 @@
 #!/bin/sh
-# Runs the built program, $PROGRAM, on large logs of five shapes, and checks their totals.
+# Runs the built program, $PROGRAM, on large logs of six shapes, and checks their totals.
 set -eu
 
 # Every job runs for 40 seconds: 4 of startup, 18 up to its save, and 18 more until it's stopped.
@@ -94,3 +94,16 @@ echo "one job: $(wc -l < log.csv) rows took $(( $(date +%s) - began )) s"
 expect_hours 'Kept work' 0.01
 expect_hours 'Repeated work' 500.00
 expect_hours 'Abandoned branches' 499.99
+
+# Every job is killed in the same second, and has its result 36 seconds later.
+awk 'BEGIN {
+  print "time,job,event,step,name"
+  for (job = 0; job < 100000; job++) {
+    print "2027-01-01T00:00:00Z,job" job ",start,,\n2027-01-01T01:00:00Z,job" job ",kill,,"
+    print "2027-01-01T01:00:36Z,job" job ",result,10,r" job
+  }
+}' > log.csv
+"$PROGRAM" log.csv > out 2> warnings
+[ "$(grep -c 'stopped 36 seconds later' warnings)" -eq 100000 ]
+expect_hours 'Kept work' 101000.00
+expect_hours Total 101000.00
