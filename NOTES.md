@@ -1,15 +1,7 @@
 # Notes
 
 ## Open questions
-SPEC.md is a brief, so these were decided here. The owner may want them otherwise.
-
-- **What does the input look like?** It's a CSV log with a row for each event. There's no importer for a scheduler's own records.
-- **What is a result?** Whatever a `result` row names. A job that merely ends hasn't made one.
-- **What tells repeated work from an abandoned branch?** A log doesn't say what a job was meant for. Steps count as repeated if their job was killed, and a job that resumed after that computed them again. So a branch that's stopped on purpose should be logged with `end`, and not `kill`.
 - **Should work that's still going on have a share of its own?** The spec names four, so until it reaches a result it counts as abandoned, with a warning.
-- **May a job count its steps from zero after a load,** as fine-tuning often does? No. A lineage has one count of steps.
-- **Which run does a row belong to, if its job was requeued in that same second and the scheduler has its own log?** The new run is taken to begin at the job's first `load` or `step` 0, and each row in doubt gets a warning. That's wrong if the old run loaded in the very second that it was stopped, if the runs' own logs aren't named oldest first, or if only the job logs fractions of a second. Finer times in all the logs would settle it.
-- **Is `last.pt` one file if two jobs both save it?** Yes, with no warning, as the spec has files being overwritten. If each job has its own folder and logs only the short name, one can be shown as resuming from the other.
 
 ## Rules that must always hold
 1. A resumed job descends from the last completed save of the file that it loaded. An unfinished save, an overwritten one or a later one is never its parent.
@@ -18,6 +10,7 @@ SPEC.md is a brief, so these were decided here. The owner may want them otherwis
 4. Every hour that a job ran is in exactly one of kept work, repeated work, startup and abandoned branches.
 5. Work that several results share counts once in the lab's total.
 6. A log that contradicts itself is refused, with the file and the line, and gets no report.
+7. Calling work repeated never changes what's kept.
 
 ## Other rules
 **Runs**
@@ -28,20 +21,22 @@ SPEC.md is a brief, so these were decided here. The owner may want them otherwis
 - A run from scratch is a retry only of an earlier run with the same job name, whose history that job began from scratch.
 - A run's own history has the checkpoints of its ancestors, whichever job saved them, up to the step at which it left each one. A copy that a run outside that history saved isn't in it, even if it's of the same step.
 - A killed run that saved some of its work, but whose saves nobody loaded afterwards, can only be retried by its own job. It's abandoned even if another job went over the same steps from an older checkpoint.
+- A log doesn't say what a job was meant for, so a branch that's stopped on purpose should be logged with `end`, and not `kill`. A run that ended has no retry.
 - Work can be repeated in a lineage that has no result.
 
 **Files and results**
-- File names are compared as they're spelled, across all jobs, so `last.pt` and `./last.pt` are two files. Log whole paths.
+- File names are compared as they're spelled, across all jobs, so `last.pt` and `./last.pt` are two files. One name is one file, whichever job saves it, with no warning. Log whole paths.
 - A load during or after an unfinished save reads the last completed one, with a warning. A save is in doubt until its job completes one of that file at that step or later, or until it's cut short and the file is then saved again.
 - A `saved` completes the job's open `saving` of that file and step. If the job has loaded since, the file holds the steps of the run that began the save, with a warning. A `start` cuts short all of the job's open saves.
 - A load of a file with no completed save begins a new family at the step that it gives, with a warning. It's refused if it gives none.
 - A load that gives a step is refused if the file's last completed save is of another step.
-- A save or a result may be of a step that its run has passed, but not of one from before the run began. Any other step count that goes back is refused.
+- A save or a result may be of a step that its run has passed, but not of one from before the run began. Any other step count that goes back is refused. A lineage has one count of steps, so a job can't count from zero after a load.
+- Only a `result` row makes a result. A job that merely ends hasn't made one.
 - A second result with the same name replaces the first, with a warning.
 
 **Time**
 - Rows with the same time stay in the order that they're written, and logs in the order that they're named. But a job's `start` goes before its other rows, and its `kill` or `end` after them, unless it starts again at that time, with or without a stop.
-- If a job stops and starts at one time, and that's logged apart from its own rows, the new run begins at the job's first `load` or `step` 0 of that time. Its rows before that belong to the old run, and so do all of them if it has neither.
+- If a job stops and starts at one time, and that's logged apart from its own rows, the new run begins at the job's first `load` or `step` 0 of that time. Its rows before that belong to the old run, and so do all of them if it has neither. That's wrong if the old run loaded in the very second that it was stopped, if the runs' own logs aren't named oldest first, or if only the job logs fractions of a second.
 - A stop that moves to its last late row is read as if it had been logged there. So it's refused if it gives a step that a late row has passed, and a job that loaded before its new time isn't a retry.
 - A row with the same time as its job's next `start` isn't late if that `start` goes before it, as above. It belongs to the new run.
 - A row in the second of its job's restart in another log gets a warning, unless the restart's time has a fraction of a second and differs from the row's.

@@ -72,13 +72,13 @@ The time between a run's last step and its `end` goes with that step. But if an 
 
 So **a new experiment needs a new job name.** Under the old name, it counts as a retry of that job's interrupted runs.
 
-NOTES.md has the finer rules and the open questions.
+NOTES.md has the finer rules and an open question.
 
 ## What's proved
 The proofs begin with the rows that were read, and end with the tree, the histories and the hours, before any of them is printed.
 
 **Rows**
-- Merging the logs loses no row and repeats none, and leaves them in order of time. A stop gets the time of its last late row, and no other row changes. If no row is late, nothing moves. The order of rows with the same time is only tested, and all that follows takes it as given.
+- Merging the logs loses no row and repeats none, and leaves them in order of time. A stop gets the time of its last late row, and no other row changes. If no row is late, nothing moves. The order of rows with the same time, including a stop that has moved, is only tested, and all that follows takes it as given.
 - Once the stops have moved, a row is refused if its job isn't running, its step goes back, it begins to save or names a step from before its run, or it loads a step that the file doesn't hold, or an unknown file with no step. No other row that could be read is refused, and the refusal has that row's place.
 
 **The family tree**
@@ -100,7 +100,7 @@ The claims share a few one-line helpers with the code, such as a run's first and
 ## What's only tested
 Reading the CSV, the order of rows with the same time, the warnings, the wording of refusals, the exit codes, the drawing of the tree, rounding and all that's printed.
 
-Histories, hours and the printed totals are compared with a pretend cluster that remembers what became of every step. Its jobs work at an uneven pace, die with no row, stop with no step, roll back in mid-save and load checkpoints from outside. It writes one log, or splits its rows between a scheduler's and the jobs'. It avoids the two ties that no reader could settle: two logs using one name at once, and a job that begins its work, stops and starts again all at once. Both get a warning.
+Histories, hours and the printed totals are compared with a pretend cluster that remembers what became of every step. Its jobs work at an uneven pace, die with no row, stop with no step at once or long after their last one, roll back in mid-save and load checkpoints from outside. It writes one log, or splits its rows between a scheduler's and the jobs'. It avoids the two ties that no reader could settle: two logs using one name at once, and a job that begins its work, stops and starts again all at once. Both get a warning. Logging its stops up to a minute early has to give the same report.
 
 ## Size
-A log of 100,000 jobs and 900,000 rows takes about a second and 200 MB. The report lists every result's whole history, so it's long if many results each follow many restarts: 5,000 restarts in a row, with a result in each, print 450 MB in 7 seconds, and take 1 GB of memory.
+A log of 100,000 jobs and 900,000 rows takes about a second and 220 MB, or 350 MB if it has late rows. 100,000 runs of one job take about as long. The report lists every result's whole history, so it's long if many results each follow many restarts: 5,000 restarts in a row, with a result in each, print 450 MB in 7 seconds, and take 1 GB of memory.
