@@ -23,7 +23,6 @@ fn fallback_reaches(tree: Family, reaches: [Step]) -> List<Step> {
   var found = List<Step>.filled(tree.runs.size, 0), lines = Map<Line, Slots>()
   ids = downward(tree.runs)
   for at, id in ids {
-    invariant found.size == tree.runs.size
     invariant every done in ids[..at] { is_fallback_reach(tree.runs, reaches, done, found[done]) }
     invariant every _, slots in lines { slots.size == size }
     invariant tracks(tree.runs, reaches, places, ids[..at], lines)
@@ -36,7 +35,6 @@ fn fallback_reaches(tree: Family, reaches: [Step]) -> List<Step> {
     lines[:children(id)] = inherited
     proof reads_its_fallbacks(tree, reaches, places, ids[..at], id, before)
     proof still_tracks(tree, reaches, places, ids[..at], id, before, lines)
-    prove ids[..at + 1] == ids[..at] + [id]
   }
 
   found

@@ -22,11 +22,8 @@ pub fn move_stops(take ordered: List<Event>) -> List<Event> {
 
   last_rows = last_late_rows(ordered)
   if last_rows.is_empty() {
-    prove every at, row in ordered { as_moved(ordered, at) == row } by {
-      prove last_rows.get(at) is none
-    }
+    prove every at, row in ordered { as_moved(ordered, at) == row }
 
-    prove range_list(0, ordered.size).map(at => as_moved(ordered, at)) == ordered
     return ordered
   }
 

@@ -96,8 +96,6 @@ proof fn reads_its_fallbacks(
     id,
     held(lines, line_of(tree.runs[id]), places[id].own),
   )
-
-  sees_its_history(tree, done, id)
 }
 
 proof fn still_tracks(
@@ -153,13 +151,5 @@ proof fn fallback_is_a_retry(tree: Family, reaches: [Step], id: RunId, reach: St
   require every at, furthest in reaches { got_to(tree.runs, at, furthest) }
   claim if tree.runs[id].ending.is_interrupted and reach > 0 {
     was_retried(tree.runs, id, Retry { from: tree.runs[id].progress.first, reach })
-  }
-
-  prove every later in id + 1..tree.runs.size {
-    if tree.runs[id].ending.is_interrupted
-        and tree.runs[later].launch.job == tree.runs[id].launch.job
-        and goes_back(tree.runs, id, tree.runs[later]) {
-      resumed_at(tree.runs, id, later) == tree.runs[id].progress.first
-    }
   }
 }
