@@ -44,5 +44,5 @@
 - The time between two reports is spread evenly over their steps.
 - A save goes with the step that it saves, unless a later step is reported before it completes. So a job that saves in the background should report its step just before `saved`.
 - A save or a result of a step that its run has passed doesn't show the run at its latest step, so the 15 minutes before an `end` don't begin again there. A `load` doesn't count as reporting a step.
-- The time between its last step and a `kill` is never kept, and is repeated if a retry caught up with that step.
+- The time between a run's last step and a `kill` is never kept, and is repeated if a retry caught up with that step.
 - Hours are added exactly and rounded when they're shown, so a column can differ from its total in the last place.

@@ -19,22 +19,22 @@ fn fallback_reaches(tree: Family, reaches: [Step]) -> List<Step> {
   claim result.size == tree.runs.size
   claim every id, reach in result { is_fallback_reach(tree.runs, reaches, id, reach) }
 
-  (places, size) = place_by_job(tree.runs)
+  (positions, size) = position_by_job(tree.runs)
   var found = List<Step>.filled(tree.runs.size, 0), lines = Map<Line, Slots>()
   ids = downward(tree.runs)
   for at, id in ids {
     invariant every done in ids[..at] { is_fallback_reach(tree.runs, reaches, done, found[done]) }
     invariant every _, slots in lines { slots.size == size }
-    invariant tracks(tree.runs, reaches, places, ids[..at], lines)
+    invariant tracks(tree.runs, reaches, positions, ids[..at], lines)
 
     spec before = lines
     edit line = lines.get_or_insert(line_of(tree.runs[id]), Slots.new(size))
-    found[id] = line.get(places[id].own)
-    line.raise(places[id].first, places[id].own, reaches[id])
+    found[id] = line.get(positions[id].own)
+    line.raise(positions[id].first, positions[id].own, reaches[id])
     inherited = copy line
     lines[:children(id)] = inherited
-    proof reads_its_fallbacks(tree, reaches, places, ids[..at], id, before)
-    proof still_tracks(tree, reaches, places, ids[..at], id, before, lines)
+    proof reads_its_fallbacks(tree, reaches, positions, ids[..at], id, before)
+    proof still_tracks(tree, reaches, positions, ids[..at], id, before, lines)
   }
 
   found
@@ -59,11 +59,11 @@ fn turn(runs: [Run], id: RunId) -> (Int, Step, Int) {
 }
 
 // A run's slot is `own`, and its job's earlier runs have `first..own`.
-data Place { first: Size, own: Size }
+data Position { first: Size, own: Size }
 
-// Returns each run's place, and the number of slots.
-fn place_by_job(runs: [Run]) -> (List<Place>, Size) {
-  claim are_by_job(runs, result.0) and every place in result.0 { place.own < result.1 }
+// Returns each run's position, and the number of slots.
+fn position_by_job(runs: [Run]) -> (List<Position>, Size) {
+  claim are_by_job(runs, result.0) and every position in result.0 { position.own < result.1 }
 
   var counts = Map<Text, Size>(), numbers = List<Size>()
   for id, run in runs {
@@ -97,16 +97,17 @@ fn place_by_job(runs: [Run]) -> (List<Place>, Size) {
     size += count
   }
 
-  var places = List<Place>()
+  var positions = List<Position>()
   for id, run in runs {
-    invariant places.size == id
-    invariant every done, place in places {
-      place.first == firsts[runs[done].launch.job] and place.own == place.first + numbers[done]
+    invariant positions.size == id
+    invariant every done, position in positions {
+      position.first == firsts[runs[done].launch.job]
+        and position.own == position.first + numbers[done]
     }
 
     first = firsts[run.launch.job]
-    places.push(Place { first, own: first + numbers[id] })
+    positions.push(Position { first, own: first + numbers[id] })
   }
 
-  (places, size)
+  (positions, size)
 }

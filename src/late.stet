@@ -15,7 +15,7 @@ pub fn move_stops(take ordered: List<Event>) -> List<Event> {
   claim is_permutation(result, range_list(0, ordered.size).map(at => as_moved(ordered, at)))
   claim is_by_time(result)
 
-  // If every row comes while its job is running, as any report once needed, nothing moves.
+  // If every row comes while its job is running, nothing moves.
   claim if every at, row in ordered { not is_work(row) or is_running(ordered[..at], row.job) } {
     result == ordered
   }

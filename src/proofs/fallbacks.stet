@@ -22,10 +22,10 @@ spec fn is_fallback_reach(runs: [Run], reaches: [Step], id: RunId, reach: Step) 
   is_best(runs, reaches, id, reach, later => later < runs.size and goes_back(runs, id, runs[later]))
 }
 
-spec fn are_by_job(runs: [Run], places: [Place]) -> Bool {
-  places.size == runs.size and every a in 0..runs.size {
+spec fn are_by_job(runs: [Run], positions: [Position]) -> Bool {
+  positions.size == runs.size and every a in 0..runs.size {
     every b in 0..runs.size {
-      (places[b].first <= places[a].own < places[b].own)
+      (positions[b].first <= positions[a].own < positions[b].own)
         == (a < b and runs[a].launch.job == runs[b].launch.job)
     }
   }
@@ -52,18 +52,18 @@ spec fn held(lines: Map<Line, Slots>, line: Line, slot: Size) -> Step {
 spec fn tracks(
   runs: [Run],
   reaches: [Step],
-  places: [Place],
+  positions: [Position],
   done: [RunId],
   lines: Map<Line, Slots>,
 ) -> Bool {
   every line: Line {
-    every id, place in places {
+    every id, position in positions {
       if not (line is :children(parent) and id <= parent) {
         is_best(
           runs,
           reaches,
           id,
-          held(lines, line, place.own),
+          held(lines, line, position.own),
           later => has_seen(runs, done, line, later),
         )
       }
@@ -82,50 +82,50 @@ proof fn sees_its_history(tree: Family, done: [RunId], id: RunId) {
 proof fn reads_its_fallbacks(
   tree: Family,
   reaches: [Step],
-  places: [Place],
+  positions: [Position],
   done: [RunId],
   id: RunId,
   lines: Map<Line, Slots>,
 ) {
   require is_next(tree.runs, done, id),
-    places.size == tree.runs.size,
-    tracks(tree.runs, reaches, places, done, lines)
+    positions.size == tree.runs.size,
+    tracks(tree.runs, reaches, positions, done, lines)
   claim is_fallback_reach(
     tree.runs,
     reaches,
     id,
-    held(lines, line_of(tree.runs[id]), places[id].own),
+    held(lines, line_of(tree.runs[id]), positions[id].own),
   )
 }
 
 proof fn still_tracks(
   tree: Family,
   reaches: [Step],
-  places: [Place],
+  positions: [Position],
   done: [RunId],
   id: RunId,
   before: Map<Line, Slots>,
   after: Map<Line, Slots>,
 ) {
   require is_next(tree.runs, done, id),
-    are_by_job(tree.runs, places),
+    are_by_job(tree.runs, positions),
     reaches.size == tree.runs.size
-  require tracks(tree.runs, reaches, places, done, before)
+  require tracks(tree.runs, reaches, positions, done, before)
   require every line: Line {
-    every place in places {
-      held(after, line, place.own)
+    every position in positions {
+      held(after, line, position.own)
         == if line == line_of(tree.runs[id]) or line == :children(id) {
           max(
-            held(before, line_of(tree.runs[id]), place.own),
-            if places[id].first <= place.own < places[id].own { reaches[id] } else { 0 },
+            held(before, line_of(tree.runs[id]), position.own),
+            if positions[id].first <= position.own < positions[id].own { reaches[id] } else { 0 },
           )
         } else {
-          held(before, line, place.own)
+          held(before, line, position.own)
         }
     }
   }
 
-  claim tracks(tree.runs, reaches, places, done + [id], after)
+  claim tracks(tree.runs, reaches, positions, done + [id], after)
 
   sees_its_history(tree, done, id)
   (runs, own) = (tree.runs, line_of(tree.runs[id]))
