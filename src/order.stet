@@ -3,7 +3,15 @@
 import ./events { Event }
 import ./late
 
-pub fn chronological(take logged: List<Event>) -> List<Event> { late.move_stops(merge(logged)) }
+pub fn chronological(take logged: List<Event>) -> List<Event> {
+  // The result is just the logged rows, in order of time, once their stops have moved.
+  claim late.is_by_time(result)
+  claim any late.move_stops(merged) returned moved {
+    is_permutation(merged, logged) and moved == result
+  }
+
+  late.move_stops(merge(logged))
+}
 
 // Events with the same time stay as they're written, apart from starts and stops. A scheduler's log
 // and a job's own log often share a second, and neither can say which of them came first.
