@@ -1,22 +1,24 @@
 # Notes
 
 ## Open questions
-- **Should work that's still going on have a share of its own?** The spec names four, so until it reaches a result it counts as abandoned, with a warning.
+- **With `--live`, is it a restart to load a save of a job that's still running, at or after that job's latest row?** A run with no stop counts as interrupted at its last row, and `--live` may only move time to pending. So for now it is, and a job that evaluates the newest checkpoint has its startup counted as lost until the other job logs again.
 
 ## Rules that must always hold
 1. A resumed job descends from the last completed save of the file that it loaded. An unfinished save, an overwritten one or a later one is never its parent.
 2. A result's history has each step once, in order and with no gap.
 3. A result's history has no step from a discarded branch.
-4. Every hour that a job ran is in exactly one of kept work, repeated work, startup and abandoned branches.
+4. Every hour that a job ran is in exactly one of kept work, pending work, repeated work, startup and abandoned branches.
 5. Work that several results share counts once in the lab's total.
 6. A log that contradicts itself is refused, with the file and the line, and gets no report.
 7. Calling work repeated never changes what's kept.
+8. Periods add up. Before rounding, two adjoining periods give each job just what the joined period does, in every column of `--losses`, and with no period the shares are the report's.
+9. `--live` only moves repeated or abandoned time to pending. Without it, nothing is pending.
 
 ## Other rules
 **Runs**
 - A `start` of a job that has run before begins another run, and so does a `load` in mid-run. That load counts as an interruption, which is shown as "rolled back".
 - If a job's name has a `#`, even its first run is numbered. So the job `a#2` is shown as `a#2#1`.
-- A run with no `kill` or `end` counts as interrupted at its last row, with a warning.
+- A run with no `kill` or `end` counts as interrupted at its last row. It gets a warning, unless `--live` is given and it's a live job's last run.
 - A restarted job that reports work before any `load` or step 0 is taken to have begun from scratch, with a warning.
 - A run from scratch is a retry only of an earlier run with the same job name, whose history that job began from scratch.
 - A run's own history has the checkpoints of its ancestors, whichever job saved them, up to the step at which it left each one. A copy that a run outside that history saved isn't in it, even if it's of the same step.
@@ -46,3 +48,16 @@
 - A save or a result of a step that its run has passed doesn't show the run at its latest step, so the 15 minutes before an `end` don't begin again there. A `load` doesn't count as reporting a step.
 - The time between a run's last step and a `kill` is never kept, and is repeated if a retry caught up with that step.
 - Hours are added exactly and rounded when they're shown, so a column can differ from its total in the last place.
+
+**Losses**
+- A run that begins with a `load` in mid-run is a restart, and so is one that follows a run with no stop. A run that's a restart for both reasons counts once.
+- A restart's startup is lost in the period in which it's spent, even if the restart counts in the one before.
+- A job with no time and no restart is left out even if no period is given. A log with no jobs prints `No job ran in this period.`
+- The warnings are about the whole log, whatever the period.
+
+**Pending work**
+- Whether a job is live goes by the whole log, whatever the period, and by the job's last row, even if that's in a run that's passed over.
+- Any row that gives a step, even step 0, keeps a run from being passed over. Several runs in a row can be passed over.
+- A live job's last run gets no warning for having no stop, even if it's passed over. The run before it still does.
+- A killed run's furthest save is the one of the highest step, and the later of two at that step. It counts even if its file has been overwritten since. A save that completes after a `load` is the earlier run's.
+- `--live` may be given with `--history`, where it only leaves out those warnings.
