@@ -61,6 +61,11 @@ pub data Run {
 pub fn Run.first_step(self) -> Step { @progress.first.step }
 pub fn Run.last_step(self) -> Step { @progress.last().step }
 
+// A run that loads while another is still going is a branch beside it, and not a retry.
+pub fn Run.was_interrupted_by(self, time: Moment) -> Bool {
+  @ending.is_interrupted and @until <= time
+}
+
 // How long a run may take to end after the last row at its latest step.
 const max_shutdown: Duration = 15m
 

@@ -1,4 +1,4 @@
-// hours-lost [--history RESULT] [LOG...]
+// hours-lost [--history RESULT | --losses] [LOG...]
 //
 // Exits with 1 if a log is refused, with 2 for a wrong option or a log that can't be read, and with
 // 3 if output was lost.
@@ -9,6 +9,7 @@ import system
 import ./curve
 import ./events { Event, Problem }
 import ./family { Family }
+import ./losses
 import ./order
 import ./replay
 import ./report
@@ -19,7 +20,8 @@ import ./warnings
 data Options {
   logs: List<cli.File>,
   history: Text?,  // print this result's progress as CSV, in place of the report
-}
+  losses: Bool,    // rank the jobs by what they lost to restarts, in place of the report
+} where not losses or history is none, "--losses can't be used with --history"
 
 Options is cli.Cli { logs as "LOG", history as "--history RESULT" }
 
@@ -61,6 +63,8 @@ fn main() -> u8 {
   output = if options.history is some(name) {
     last = tree.results.get(name) else return io.report(2, "hours-lost: no result is named {name}")
     curve.csv_text(tree, last)
+  } else if options.losses {
+    report.losses_text(losses.rank(tree))
   } else {
     report.text(tree)
   }

@@ -1,4 +1,5 @@
-// Writes the report for people: the lab's hours, the family tree and each result's history.
+// Writes the report for people: the lab's hours, the family tree and each result's history. Or,
+// in its place, the table of each job's losses.
 
 import printf
 import unicode
@@ -6,6 +7,7 @@ import ./drawing
 import ./family { Family, Origin }
 import ./history { Segment }
 import ./hours { Cost, Hours }
+import ./losses { Line, Loss }
 
 pub fn text(tree: Family) -> Text {
   if tree.runs.is_empty() { return "The log has no jobs.\n" }
@@ -123,4 +125,21 @@ fn segment_table(tree: Family, segments: [Segment]) -> Text {
   }
 
   unicode.format_table(rows, [:left, :left, :left, :right])
+}
+
+pub fn losses_text(lines: [Line]) -> Text {
+  if lines.is_empty() { return "No job ran in this period.\n" }
+
+  var rows: List<List<Text>> = [
+    ["JOB", "restarts", "lost", "kept", "repeated", "startup", "abandoned", "total"],
+  ]
+  for line in lines { rows.push(loss_row(line.job, line.loss)) }
+  rows.push(loss_row("Total", losses.total(lines)))
+  unicode.format_table(rows, [:left, :right, :right, :right, :right, :right, :right, :right])
+}
+
+fn loss_row(name: Str, loss: Loss) -> List<Text> {
+  spent = loss.spent
+  amounts = [loss.lost, spent.kept, spent.repeated, spent.startup, spent.abandoned, spent.total()]
+  [name, loss.restarts.with_commas()] + amounts.map(amount => hours_cell(amount))
 }

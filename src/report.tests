@@ -100,3 +100,7 @@ test "a job named a#2 isn't shown as the second run of a" {
   expect tree.runs.map(run => run.launch.label()) == ["a", "a#2", "a#2#1", "c"]
   expect parent_name(tree, tree.runs[3].origin) == "a#2#1"
 }
+
+test "a count of restarts has commas" {
+  expect loss_row("a", Loss { restarts: 1234 })[..3] == ["a", "1,234", "-"]
+}

@@ -54,12 +54,12 @@ pub fn find(tree: Family) -> List<List<Retry>> {
     }
 
     began = run.progress.first
-    if run.origin.parent() is some(point) and was_interrupted_by(tree.runs[point.run], began.time) {
+    if run.origin.parent() is some(point) and tree.runs[point.run].was_interrupted_by(began.time) {
       retries[point.run].push(Retry { from: point.mark, reach: reaches[id] })
     }
 
     edit later = attempts.get_or_insert(source_of(run), [])
-    count = later.partition_point(other => was_interrupted_by(run, other.since))
+    count = later.partition_point(other => run.was_interrupted_by(other.since))
     if count > 0 and not has_saved_work(run) {
       retries[id].push(Retry { from: began, reach: later[count - 1].reach })
     }
@@ -73,11 +73,6 @@ pub fn find(tree: Family) -> List<List<Retry>> {
   }
 
   retries
-}
-
-// A run that loads while another is still going is a branch beside it, and not a retry.
-fn was_interrupted_by(run: Run, time: Moment) -> Bool {
-  run.ending.is_interrupted and run.until <= time
 }
 
 fn has_saved_work(run: Run) -> Bool { run.saved_step is some(step) and step > run.first_step() }

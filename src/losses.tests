@@ -1,0 +1,59 @@
+import ./helpers { family_of }
+
+fn restarted(rows: [Str]) -> List<Text> {
+  tree = family_of(rows)
+  var labels = List<Text>()
+  for id, is_restart in find_restarts(tree) {
+    if is_restart { labels.push(tree.runs[id].launch.label()) }
+  }
+
+  labels
+}
+
+fn ranked(rows: [Str]) -> List<Text> { rank(family_of(rows)).map(line => line.job) }
+
+test "a run is a restart if its job's previous run was interrupted" {
+  expect restarted(["0 a start", each("1 a kill", "1 a step 5"), "2 a start"]) == ["a#2"]
+  expect restarted(["0 a start", "1 a saved 5 f", "2 a load - f"]) == ["a#2"]
+  expect restarted(["0 a start", "1 a kill", "2 a start", "3 a end", "4 a start"]) == ["a#2"]
+  expect restarted(["0 a start", "1 a kill", "2 b start"]).is_empty()
+}
+
+test "a run is a restart if it loads an interrupted run's save, at or after the interruption" {
+  rows: List<Str> = ["0 a start", "1 a saved 5 f", "0 b start"]
+  expect restarted(rows + ["3 a kill", each("3 b load - f", "4 b load - f")]) == ["b"]
+  expect restarted(rows + ["3 a kill", "02:59:59.999999 b load - f"]).is_empty()
+  expect restarted(rows + ["3 a end", "4 b load - f"]).is_empty()
+  expect restarted(rows + ["3 a kill", "4 b load 5 other"]).is_empty()
+}
+
+test "a job loses its repeated work and its restarts' startup, but not its first startup" {
+  tree = family_of([
+    "0 a start - - 2", "1 a step 0", "2 a saved 10 f", "5 a kill 40",
+    "6 a start", "8 a load - f", "12 a result 50 r", "12 a end",
+  ])
+  loss = total(rank(tree))
+  expect loss.restarts == 1 and loss.lost == hours.cost(8h, 1)
+  expect loss.spent == hours.sum(hours.divide(tree))
+}
+
+test "jobs are ranked by their exact loss, and then by the code points of their names" {
+  expect ranked([
+    "0 a start",
+    "0 b start",
+    "1 a kill",
+    "1 b kill",
+    "2 a start",
+    "2 b start",
+    "3 a kill",
+    "03:00:00.000001 b kill",
+  ]) == ["b", "a"]
+
+  names: List<Text> = ["B", "a", "a10", "a9", "é", "\u{ff5e}", "\u{1f600}"]
+  rows = names.reversed().flat_map(name => ["0 {name} start", "1 {name} end"])
+  expect ranked(rows.map(row => row[..])) == names
+}
+
+test "a job with no time is left out, unless it has a restart" {
+  expect ranked(["0 a start", "0 b start", "1 b start"]) == ["b"]
+}
