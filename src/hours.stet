@@ -5,6 +5,7 @@ part hours_rules, proofs/hours
 import ./events { Devices }
 import ./family { Family, Point, Run, RunId }
 import ./history
+import ./period { Period }
 import ./progress { Mark }
 import ./retries { Retry }
 
@@ -81,18 +82,23 @@ pub fn work_until(run: Run, mark: Mark) -> Cost {
 }
 
 // No time is lost or counted twice.
-spec fn adds_up(spent: Hours, run: Run) -> Bool {
+spec fn adds_up(spent: Hours, run: Run, period: Period) -> Bool {
+  from = max(run.launch.time, period.from else run.launch.time)
+  to = min(run.until, period.to else run.until)
   spent.kept + spent.repeated + spent.startup + spent.abandoned
-    == (run.until.micros() - run.launch.time.micros()) * run.launch.devices
+    == max(to.micros() - from.micros(), 0) * run.launch.devices
 }
 
-// Returns the hours of each run.
-pub fn divide(tree: Family) -> List<Hours> {
+// Returns the hours that each run spent in the period.
+pub fn divide(tree: Family, period: Period = Period {}) -> List<Hours> {
   claim result.size == tree.runs.size
-  claim every id, run in tree.runs { adds_up(result[id], run) }
+  claim every id, run in tree.runs { adds_up(result[id], run, period) }
 
-  // Each microsecond of each run is in the share that `fate` gives it.
-  claim every id, run in tree.runs { has_shares(result[id], run, time => fate(tree, id, time)) }
+  // Each microsecond of the period is in the share that `fate` gives it, which the whole log
+  // decides.
+  claim every id, run in tree.runs {
+    has_shares(result[id], run, period, time => fate(tree, id, time))
+  }
 
   kept = kept_until(tree)
   retried = retries.find(tree)
@@ -100,44 +106,50 @@ pub fn divide(tree: Family) -> List<Hours> {
   for id, run in tree.runs {
     invariant hours.size == id
     invariant every done in 0..id {
-      adds_up(hours[done], tree.runs[done])
-        and has_shares(hours[done], tree.runs[done], time => fate(tree, done, time))
+      adds_up(hours[done], tree.runs[done], period)
+        and has_shares(hours[done], tree.runs[done], period, time => fate(tree, done, time))
     }
 
     proof retries_are_on_its_way(tree, id, retried[id])
-    spent = divide_run(run, kept[id], retried[id])
-    proof fates_agree(tree, id, kept[id], retried[id], spent)
+    spent = divide_run(run, period, kept[id], retried[id])
+    proof fates_agree(tree, id, period, kept[id], retried[id], spent)
     hours.push(spent)
   }
 
   hours
 }
 
-fn divide_run(run: Run, kept: Mark?, retried: [Retry]) -> Hours {
+fn divide_run(run: Run, period: Period, kept: Mark?, retried: [Retry]) -> Hours {
   proved require run.is_in_order()
   proved require if kept is some(mark) { run.progress.passes_through(mark) }
   proved require every retry in retried { run.progress.passes_through(retry.from) }
-  claim adds_up(result, run)
-  claim has_shares(result, run, time => fate_in_run(run, kept, retried, time))
+  claim adds_up(result, run, period)
+  claim has_shares(result, run, period, time => fate_in_run(run, kept, retried, time))
   claim if kept is none { result.kept == 0 }
   claim never panics
 
-  ready = ready_time(run)
-  kept_end = if kept is some(mark) { finish_time(run, mark) } else { ready }
-  spans = retried.filter_map(retry => redone_span(run, retry))
+  start = period.clip(run.launch.time)
+  ready = period.clip(ready_time(run))
+  kept_end = if kept is some(mark) { period.clip(finish_time(run, mark)) } else { ready }
+  end = period.clip(run.until)
+  spans = retried.filter_map(retry => redone_span(run, retry)?.within(period))
   repeated = covered(spans, kept_end)
-  prove spans.all(span => span.to <= run.until)
+  prove spans.all(span => span.to <= end)
   proof count_fates(run, ready, kept_end, spans, time => fate_in_run(run, kept, retried, time))
   devices = run.launch.devices
   Hours {
-    startup: cost(ready - run.launch.time, devices),
+    startup: cost(ready - start, devices),
     kept: cost(kept_end - ready, devices),
     repeated: cost(repeated, devices),
-    abandoned: cost(run.until - kept_end - repeated, devices),
+    abandoned: cost(end - kept_end - repeated, devices),
   }
 }
 
 data Span { from: Moment, to: Moment }
+
+fn Span.within(self, period: Period) -> Span {
+  Span { from: period.clip(@from), to: period.clip(@to) }
+}
 
 // Returns when the run did the steps that the retry did again. The time after the run's last report
 // went on steps that nobody counted, and is repeated if the retry caught up with that report.

@@ -9,11 +9,13 @@ spec fn fate(tree: Family, id: Int, time: Int) -> Share {
   if is_redone(tree, id, time) { :repeated } else { :abandoned }
 }
 
-spec fn has_shares(spent: Hours, run: Run, share_at: fn(Int) -> Share) -> Bool {
-  spent.startup == cost_where(run, time => share_at(time) is :startup)
-    and spent.kept == cost_where(run, time => share_at(time) is :kept)
-    and spent.repeated == cost_where(run, time => share_at(time) is :repeated)
-    and spent.abandoned == cost_where(run, time => share_at(time) is :abandoned)
+spec fn has_shares(spent: Hours, run: Run, period: Period, share_at: fn(Int) -> Share) -> Bool {
+  spent.startup == cost_where(run, time => period.covers(time) and share_at(time) is :startup)
+    and spent.kept == cost_where(run, time => period.covers(time) and share_at(time) is :kept)
+    and spent.repeated
+      == cost_where(run, time => period.covers(time) and share_at(time) is :repeated)
+    and spent.abandoned
+      == cost_where(run, time => period.covers(time) and share_at(time) is :abandoned)
 }
 
 // Every microsecond of the run, by the time at which it begins.

@@ -2,16 +2,18 @@
 
 import ./family { Family, Run }
 import ./hours { Cost, Hours }
+import ./period { Period }
 
 // `lost` is the repeated work and the startup of restarts, so it's a part of `spent`.
 pub data Loss { restarts: Size = 0, lost: Cost = 0, spent: Hours = Hours {} }
 
 pub data Line { job: Text, loss: Loss }
 
-// Returns a line for each job that has any time or any restart. The one that lost most is first.
-pub fn rank(tree: Family) -> List<Line> {
+// Returns a line for each job that has any time or any restart in the period. The one that lost
+// most is first.
+pub fn rank(tree: Family, period: Period) -> List<Line> {
   var lines = List<Line>()
-  for job, loss in by_job(tree) {
+  for job, loss in by_job(tree, period) {
     if loss.restarts > 0 or loss.spent.total() > 0 { lines.push(Line { job, loss }) }
   }
 
@@ -31,20 +33,22 @@ fn Loss.add(edit self, other: Loss) {
   @spent = hours.sum([@spent, other.spent])
 }
 
-fn by_job(tree: Family) -> Map<Text, Loss> {
-  run_hours = hours.divide(tree)
+fn by_job(tree: Family, period: Period) -> Map<Text, Loss> {
+  run_hours = hours.divide(tree, period)
   restarts = find_restarts(tree)
   var jobs = Map<Text, Loss>()
   for id, run in tree.runs {
-    jobs.get_or_insert(run.launch.job, Loss {}).add(run_loss(run_hours[id], restarts[id]))
+    loss = run_loss(run, run_hours[id], restarts[id], period)
+    jobs.get_or_insert(run.launch.job, Loss {}).add(loss)
   }
 
   jobs
 }
 
-fn run_loss(spent: Hours, is_restart: Bool) -> Loss {
+// A restart counts where its run starts, and its startup is lost wherever it's spent.
+fn run_loss(run: Run, spent: Hours, is_restart: Bool, period: Period) -> Loss {
   if not is_restart { return Loss { lost: spent.repeated, spent } }
-  Loss { restarts: 1, lost: spent.repeated + spent.startup, spent }
+  Loss { restarts: Int(period.has(run.launch.time)), lost: spent.repeated + spent.startup, spent }
 }
 
 // Returns whether each run is a restart.

@@ -1,4 +1,4 @@
-import ./helpers { family_of }
+import ./helpers { family_of, hour }
 
 fn restarted(rows: [Str]) -> List<Text> {
   tree = family_of(rows)
@@ -10,7 +10,7 @@ fn restarted(rows: [Str]) -> List<Text> {
   labels
 }
 
-fn ranked(rows: [Str]) -> List<Text> { rank(family_of(rows)).map(line => line.job) }
+fn ranked(rows: [Str]) -> List<Text> { rank(family_of(rows), Period {}).map(line => line.job) }
 
 test "a run is a restart if its job's previous run was interrupted" {
   expect restarted(["0 a start", each("1 a kill", "1 a step 5"), "2 a start"]) == ["a#2"]
@@ -32,7 +32,7 @@ test "a job loses its repeated work and its restarts' startup, but not its first
     "0 a start - - 2", "1 a step 0", "2 a saved 10 f", "5 a kill 40",
     "6 a start", "8 a load - f", "12 a result 50 r", "12 a end",
   ])
-  loss = total(rank(tree))
+  loss = total(rank(tree, Period {}))
   expect loss.restarts == 1 and loss.lost == hours.cost(8h, 1)
   expect loss.spent == hours.sum(hours.divide(tree))
 }
@@ -56,4 +56,28 @@ test "jobs are ranked by their exact loss, and then by the code points of their 
 
 test "a job with no time is left out, unless it has a restart" {
   expect ranked(["0 a start", "0 b start", "1 b start"]) == ["b"]
+}
+
+// Its second run is a restart, which starts at hour 6 and is ready at hour 8.
+fn loss_between(from: Int, to: Int) -> Loss {
+  tree = family_of([
+    "0 a start", "1 a step 0", "2 a saved 10 f", "5 a kill 40",
+    "6 a start", "8 a load - f", "12 a result 50 r", "12 a end",
+  ])
+  total(rank(tree, Period { from: hour(from), to: hour(to) }))
+}
+
+fn in_hours(count: Int) -> Cost { hours.cost(count * 1h, 1) }
+
+test "a period only chooses which moments count, whatever comes after it" {
+  expect loss_between(1, 4)
+    == Loss { lost: in_hours(2), spent: Hours { kept: in_hours(1), repeated: in_hours(2) } }
+  expect loss_between(9, 11) == Loss { spent: Hours { kept: in_hours(2) } }
+  expect loss_between(5, 6) == Loss {} and loss_between(12, 99) == Loss {}
+}
+
+test "a restart counts where its run starts, and its startup is lost where it's spent" {
+  an_hour = Hours { startup: in_hours(1) }
+  expect loss_between(6, 7) == Loss { restarts: 1, lost: in_hours(1), spent: an_hour }
+  expect loss_between(7, 8) == Loss { restarts: 0, lost: in_hours(1), spent: an_hour }
 }

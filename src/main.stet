@@ -1,4 +1,4 @@
-// hours-lost [--history RESULT | --losses] [LOG...]
+// hours-lost [--history RESULT | --losses [--from TIME] [--to TIME]] [LOG...]
 //
 // Exits with 1 if a log is refused, with 2 for a wrong option or a log that can't be read, and with
 // 3 if output was lost.
@@ -11,6 +11,7 @@ import ./events { Event, Problem }
 import ./family { Family }
 import ./losses
 import ./order
+import ./period { Period }
 import ./replay
 import ./report
 import ./warnings
@@ -21,9 +22,20 @@ data Options {
   logs: List<cli.File>,
   history: Text?,  // print this result's progress as CSV, in place of the report
   losses: Bool,    // rank the jobs by what they lost to restarts, in place of the report
-} where not losses or history is none, "--losses can't be used with --history"
+  from: Moment?,   // with --losses, count only from this time on
+  to: Moment?,     // with --losses, count only before this time
+}
+  where not losses or history is none, "--losses can't be used with --history",
+    losses or (from is none and to is none), "--from and --to need --losses",
+    is_before(from, to), "--from has to be before --to"
 
-Options is cli.Cli { logs as "LOG", history as "--history RESULT" }
+Options is cli.Cli {
+  logs as "LOG", history as "--history RESULT", from as "--from TIME", to as "--to TIME"
+}
+
+fn is_before(from: Moment?, to: Moment?) -> Bool {
+  if from is some(start) and to is some(end) { start < end } else { true }
+}
 
 fn read_logs(logs: [cli.File]) -> List<Event> {
   if logs.is_empty() { return events.parse(io.read_stdin(), 0) }
@@ -64,7 +76,7 @@ fn main() -> u8 {
     last = tree.results.get(name) else return io.report(2, "hours-lost: no result is named {name}")
     curve.csv_text(tree, last)
   } else if options.losses {
-    report.losses_text(losses.rank(tree))
+    report.losses_text(losses.rank(tree, Period { from: options.from, to: options.to }))
   } else {
     report.text(tree)
   }

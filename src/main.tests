@@ -5,6 +5,17 @@ import ./helpers { log_text }
 const lab: [u8] = embed "../examples/lab.csv"
 const lab_report: [u8] = embed "../examples/lab.txt"
 
+const big_job = """
+  time,job,event,step,name,devices
+  2027-01-04T00:00:00Z,big,start,,,64
+  2027-01-04T01:00:00Z,big,step,0,,
+  2027-01-04T05:00:00Z,big,saved,400,big.pt,
+  2027-01-04T06:00:00Z,big,kill,500,,
+  2027-01-04T08:00:00Z,big,start,,,64
+  2027-01-04T08:30:00Z,big,load,,big.pt,
+  2027-01-04T10:30:00Z,big,step,600,,
+  """
+
 fn lab_warning(source: Str) -> Text {
   "hours-lost: warning: {source}:10: pretrain hadn't finished saving last.pt, "
     + "so this loads the last completed save\n"
@@ -519,6 +530,52 @@ test "--losses says if no job ran, and can't be used with --history" with scenar
     expect run_command("--losses --history base-model lab.csv") == CommandResult {
       exit_code: 2,
       stderr: "hours-lost: --losses can't be used with --history (see --help)\n",
+    }
+  })
+}
+
+test "--from and --to cut the runs that cross them" with scenarios {
+  with_tool(() => {
+    expected = """
+      JOB       restarts   lost   kept  repeated  startup  abandoned  total
+      pretrain         1  14.00  20.00     10.00     4.00          -  34.00
+      Total            1  14.00  20.00     10.00     4.00          -  34.00
+      """
+    expect run_command(
+      "--losses --from 2027-01-04T13:00:00Z --to 2027-01-04T20:00:00+01:00 lab.csv"
+    ) == CommandResult { stdout: "{expected}\n", stderr: lab_warning("lab.csv") }
+  })
+}
+
+test "a period between a kill and a restart has no jobs" with scenarios {
+  with_tool(() => {
+    write_file("log.csv", big_job)
+    expect run_command("--losses --from 2027-01-04T06:00:00Z --to 2027-01-04T08:00:00Z log.csv")
+      == CommandResult {
+        stdout: "No job ran in this period.\n",
+        stderr: "hours-lost: warning: log.csv:8: big has no kill or end, so it's counted up to this row\n",
+      }
+  })
+}
+
+test "a period has to be readable, in order and with --losses" with scenarios {
+  with_tool(() => {
+    (early, late) = ("2027-01-04T06:00:00Z", "2027-01-04T08:00:00Z")
+    no_losses = "--from and --to need --losses"
+    backward = "--from has to be before --to"
+    unreadable = "has to be a time, such as 2027-06-04T08:00:00Z"
+    wrong: [(Text, Text)] = [
+      ("--from {early}", no_losses),
+      ("--to {late}", no_losses),
+      ("--losses --from {late} --to {early}", backward),
+      ("--losses --from {early} --to 2027-01-04T07:00:00+01:00", backward),
+      ("--losses --from 2027-01-04", "--from {unreadable}"),
+      ("--losses --to 2027-01-04T06:00:00", "--to {unreadable}"),
+    ]
+    write_file("log.csv", big_job)
+    for (options, message) in wrong {
+      expect run_command("{options} log.csv")
+        == CommandResult { exit_code: 2, stderr: "hours-lost: {message} (see --help)\n" }
     }
   })
 }

@@ -1,7 +1,8 @@
 import random
 import ./curve
 import ./events { Problem }
-import ./helpers { family_of }
+import ./helpers { family_of, hour }
+import ./period { Period }
 
 fn random_row(at: Int, edit rng: random.Rng) -> Text {
   step = rng.below(at + 3)
@@ -55,6 +56,23 @@ test "any log that's accepted has a report, in which shared work counts once" (s
   }
 
   expect hours.divide(tree).map(spent => spent.kept) == longest
+}
+
+fn losses_by_job(lines: [Line]) -> Map<Text, Loss> {
+  Map.of(lines.group_by(line => line.job).values(), own => (own[0].job, losses.total(own)))
+}
+
+test "adjoining periods add up, and all of time has the report's shares" (
+  seed: u32,
+  edges: [u32; 3],
+) {
+  tree = untidy_family(seed)
+  times = edges.map(edge => hour(0) + Int(edge % 2000) * 1m).sorted()
+  (from, middle, to) = (each<Moment?>(none, times[0]), times[1], each<Moment?>(none, times[2]))
+  halves =
+    losses.rank(tree, Period { from, to: middle }) + losses.rank(tree, Period { from: middle, to })
+  expect losses_by_job(halves) == losses_by_job(losses.rank(tree, Period { from, to }))
+  expect losses.total(losses.rank(tree, Period {})).spent == hours.sum(hours.divide(tree))
 }
 
 test "the longest time on the most devices doesn't overflow" {

@@ -211,12 +211,24 @@ proof fn retries_are_on_its_way(tree: Family, id: RunId, retried: [Retry]) {
   claim every retry in retried { tree.runs[id].progress.passes_through(retry.from) }
 }
 
-proof fn fates_agree(tree: Family, id: RunId, kept: Mark?, retried: [Retry], spent: Hours) {
+proof fn fates_agree(
+  tree: Family,
+  id: RunId,
+  period: Period,
+  kept: Mark?,
+  retried: [Retry],
+  spent: Hours,
+) {
   require id < tree.runs.size,
     is_furthest(tree, id, kept),
     retries.stands_for_retries(tree.runs, id, retried)
-  require has_shares(spent, tree.runs[id], time => fate_in_run(tree.runs[id], kept, retried, time))
-  claim has_shares(spent, tree.runs[id], time => fate(tree, id, time))
+  require has_shares(
+    spent,
+    tree.runs[id],
+    period,
+    time => fate_in_run(tree.runs[id], kept, retried, time),
+  )
+  claim has_shares(spent, tree.runs[id], period, time => fate(tree, id, time))
 
   run = tree.runs[id]
   furthest_decides(tree, id, kept)
