@@ -48,14 +48,14 @@ pub fn Launch.label(self) -> Text {
   if @number == 1 and not @job.has('#') { @job } else { "{@job}#{@number}" }
 }
 
-// `until` is the time of the run's latest row, and `saved_step` is the furthest step that it saved.
+// `until` is the time of the run's latest row, and `saved` is its furthest completed save.
 pub data Run {
   launch: Launch,
   origin: Origin,
   progress: Progress,
   until: Moment,
   ending: Ending = :unknown,
-  saved_step: Step? = none,
+  saved: Mark? = none,
 }
 
 pub fn Run.first_step(self) -> Step { @progress.first.step }
@@ -94,6 +94,9 @@ pub type Family {
       may_follow(@runs[earlier], run.launch, run.origin, run.progress.first.time)
     }
   }
+  claim every run in @runs {
+    if run.saved is some(mark) { run.progress.passes_through(mark) }
+  }
   claim every _, point in @results { was_reached(@runs, point) }
 
 // Two runs of one job never overlap, so no hour is charged to both. And runs are in the order of
@@ -122,8 +125,8 @@ pub fn Family.begin(edit self, take launch: Launch, take origin: Origin, time: M
   proved require launch.time <= time
   proved require every run in @runs { may_follow(run, launch, origin, time) }
 
-  progress = Progress.new(Mark { time, step: origin.step() })
-  @runs.push(Run { launch, origin, progress, until: time })
+  first = Mark { time, step: origin.step() }
+  @runs.push(Run { launch, origin, progress: Progress.new(first), until: time })
   @runs.size - 1
 }
 
@@ -155,8 +158,9 @@ pub fn Family.capture(edit self, id: RunId, mark: Mark) -> Point? {
 }
 
 pub fn Family.note_save(edit self, point: Point) {
-  edit run = @runs[point.run]
-  run.saved_step = max(run.saved_step else 0, point.mark.step)
+  proved require was_reached(@runs, point)
+
+  progress.keep_furthest(edit @runs[point.run].saved, point.mark)
 }
 
 pub fn Family.set_result(edit self, name: Str, point: Point) {

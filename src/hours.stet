@@ -221,11 +221,11 @@ fn kept_until(tree: Family) -> List<Mark?> {
   claim every id, furthest in result { is_furthest(tree, id, furthest) }
 
   var kept = List<Mark?>.filled(tree.runs.size, none)
-  for _, point in tree.results { keep(edit kept[point.run], point.mark) }
+  for _, point in tree.results { progress.keep_furthest(edit kept[point.run], point.mark) }
 
   for id, run in reverse tree.runs {
     if kept[id] is not none and run.origin.parent() is some(point) {
-      keep(edit kept[point.run], point.mark)
+      progress.keep_furthest(edit kept[point.run], point.mark)
     }
   }
 
@@ -244,9 +244,4 @@ spec fn is_needed(tree: Family, kept: [Mark?], point: Point) -> Bool {
   (any _, made in tree.results { made == point }) or any id, run in tree.runs {
     id < kept.size and kept[id] is not none and run.origin.parent() == point
   }
-}
-
-fn keep(edit furthest: Mark?, mark: Mark) {
-  if furthest is some(other) and (other.step, other.time) >= (mark.step, mark.time) { return }
-  furthest = mark
 }

@@ -5,6 +5,12 @@ import ./events { Step }
 // At `time`, `step` steps had been completed.
 pub data Mark { time: Moment, step: Step }
 
+// Of two marks at one step, the later is the further.
+pub fn keep_furthest(edit furthest: Mark?, mark: Mark) {
+  if furthest is some(other) and (other.step, other.time) >= (mark.step, mark.time) { return }
+  furthest = mark
+}
+
 // `first` is where the run began: at the step that it loaded, or at step 0.
 pub type Progress { pub readonly first: Mark, pub readonly reports: List<Mark> = [] }
   // Neither the time nor the step ever goes back.

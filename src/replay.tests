@@ -163,3 +163,14 @@ test "a row from the time of its job's next start belongs to the new run" {
   tree = family_of(["0 a start", "2 a kill", "02:00:10 a step 5", "02:00:10 a start"])
   expect tree.runs.map(run => (run.last_step(), run.until)) == [(0, hour(2)), (5, hour(2) + 10s)]
 }
+
+test "a run remembers its furthest completed save, and when it held that state" {
+  rows: List<Str> = ["0 a start", "2 a saved 20 f"]
+  for later in ["3 a step 20", "3 a saved 10 f", "3 a saving 30 f", "3 a result 30 r"] {
+    expect family_of(rows + [later]).runs[0].saved == Mark { time: hour(2), step: 20 }
+  }
+
+  expect family_of(rows + ["3 a saved 20 g"]).runs[0].saved == Mark { time: hour(3), step: 20 }
+  expect family_of(rows + ["4 a step 40", "5 a saved 30 f"]).runs[0].saved
+    == Mark { time: hour(3), step: 30 }
+}

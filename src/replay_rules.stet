@@ -86,12 +86,19 @@ spec fn leaves_others_alone(before: Replay, event: Event, after: Replay) -> Bool
       if before.state(event.job) is :running(own) and own == id and event.action is not :start(_) {
         after.family.runs[id].launch == run.launch
       } else if late_save(before, event) is some(point) and point.run == id {
-        after.family.runs[id]
-          == Run { ..run, saved_step: max(run.saved_step else 0, point.mark.step) }
+        after.family.runs[id] == Run { ..run, saved: further_save(run.saved, point.mark) }
       } else {
         after.family.runs[id] == run
       }
     }
+}
+
+spec fn further_save(saved: Mark?, mark: Mark) -> Mark {
+  match saved {
+    some(other) if other.step > mark.step => other
+    some(other) if other.step == mark.step => Mark { ..mark, time: max(other.time, mark.time) }
+    else => mark
+  }
 }
 
 spec fn names_result(event: Event, name: Text) -> Bool {
@@ -242,14 +249,14 @@ spec fn is_recorded(before: Replay, event: Event, after: Replay) -> Bool {
       was = before.family.runs[id]
       id < runs.size
         and runs[id].progress.first == was.progress.first
-        and adds_row(runs[id], event, was.progress.reports, was.saved_step, was.ending)
+        and adds_row(runs[id], event, was.progress.reports, was.saved, was.ending)
     }
     :stopped => false
   }
 }
 
 spec fn is_blank(run: Run) -> Bool {
-  run.progress.reports.is_empty() and run.saved_step is none and run.ending is :unknown
+  run.progress.reports.is_empty() and run.saved is none and run.ending is :unknown
 }
 
 spec fn is_from_scratch(run: Run) -> Bool {
@@ -265,7 +272,7 @@ spec fn is_loaded(run: Run, event: Event) -> Bool {
 }
 
 // `reports`, `saved` and `ending` are what the run had before the row.
-spec fn adds_row(run: Run, event: Event, reports: [Mark], saved: Step?, ending: Ending) -> Bool {
+spec fn adds_row(run: Run, event: Event, reports: [Mark], saved: Mark?, ending: Ending) -> Bool {
   last = reports.last() else run.progress.first
   has_step = if step_of(event) is some(step) and step >= last.step {
     run.progress.reports == reports + [Mark { time: event.time, step }]
@@ -274,9 +281,10 @@ spec fn adds_row(run: Run, event: Event, reports: [Mark], saved: Step?, ending: 
   }
 
   has_save = if event.action is :saved(_, step) {
-    run.saved_step is some(furthest) and furthest == max(step, saved else step)
+    run.first_step() <= step <= run.last_step()
+      and run.saved == further_save(saved, Mark { time: run.progress.time_at(step), step })
   } else {
-    run.saved_step == saved
+    run.saved == saved
   }
 
   has_step and has_save and match event.action {

@@ -75,7 +75,7 @@ pub fn find(tree: Family) -> List<List<Retry>> {
   retries
 }
 
-fn has_saved_work(run: Run) -> Bool { run.saved_step is some(step) and step > run.first_step() }
+fn has_saved_work(run: Run) -> Bool { run.saved is some(mark) and mark.step > run.first_step() }
 
 // Returns the furthest step that each run or any of its descendants reached.
 fn furthest_steps(tree: Family) -> List<Step> {

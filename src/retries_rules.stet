@@ -51,7 +51,7 @@ spec fn resumed_at(runs: [Run], lost: Int, retry: Int) -> Mark? {
     return earlier.progress.first
   }
 
-  if (earlier.saved_step else 0) > earlier.first_step() { return none }
+  if (earlier.saved?.step else 0) > earlier.first_step() { return none }
   if began_alike(earlier, later) { earlier.progress.first } else { none }
 }
 
