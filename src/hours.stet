@@ -1,10 +1,12 @@
-// Divides each run's time into kept work, repeated work, startup and abandoned branches.
+// Divides each run's time into kept work, pending work, repeated work, startup and abandoned
+// branches.
 
 part hours_rules, proofs/hours
 
 import ./events { Devices }
 import ./family { Family, Point, Run, RunId }
 import ./history
+import ./live { Prospects }
 import ./period { Period }
 import ./progress { Mark }
 import ./retries { Retry }
@@ -12,18 +14,26 @@ import ./retries { Retry }
 // Computing time, in microseconds of one device. It's only rounded when it's shown.
 pub type Cost = i128 where it >= 0
 
-pub data Hours { kept: Cost = 0, repeated: Cost = 0, startup: Cost = 0, abandoned: Cost = 0 }
+pub data Hours {
+  kept: Cost = 0,
+  pending: Cost = 0,
+  repeated: Cost = 0,
+  startup: Cost = 0,
+  abandoned: Cost = 0,
+}
 
-pub fn Hours.total(self) -> Cost { @kept + @repeated + @startup + @abandoned }
+pub fn Hours.total(self) -> Cost { @kept + @pending + @repeated + @startup + @abandoned }
 
 pub fn sum(parts: [Hours]) -> Hours {
   claim result.kept == parts.sum(part => part.kept)
+  claim result.pending == parts.sum(part => part.pending)
   claim result.repeated == parts.sum(part => part.repeated)
   claim result.startup == parts.sum(part => part.startup)
   claim result.abandoned == parts.sum(part => part.abandoned)
 
   Hours {
     kept: parts.sum(part => part.kept),
+    pending: parts.sum(part => part.pending),
     repeated: parts.sum(part => part.repeated),
     startup: parts.sum(part => part.startup),
     abandoned: parts.sum(part => part.abandoned),
@@ -85,12 +95,17 @@ pub fn work_until(run: Run, mark: Mark) -> Cost {
 spec fn adds_up(spent: Hours, run: Run, period: Period) -> Bool {
   from = max(run.launch.time, period.from else run.launch.time)
   to = min(run.until, period.to else run.until)
-  spent.kept + spent.repeated + spent.startup + spent.abandoned
+  spent.kept + spent.pending + spent.repeated + spent.startup + spent.abandoned
     == max(to.micros() - from.micros(), 0) * run.launch.devices
 }
 
-// Returns the hours that each run spent in the period.
-pub fn divide(tree: Family, period: Period = Period {}) -> List<Hours> {
+// How far into a run the results' histories go, and those of the live jobs. If it's still running,
+// a result may yet need all of it.
+data Needs { kept: Mark?, pending: Mark?, is_running: Bool }
+
+// Returns the hours that each run spent in the period. `is_live` says that the cluster is still
+// running.
+pub fn divide(tree: Family, period: Period = Period {}, is_live: Bool = false) -> List<Hours> {
   claim result.size == tree.runs.size
   claim every id, run in tree.runs { adds_up(result[id], run, period) }
 
@@ -100,7 +115,9 @@ pub fn divide(tree: Family, period: Period = Period {}) -> List<Hours> {
     has_shares(result[id], run, period, time => fate(tree, id, time))
   }
 
-  kept = kept_until(tree)
+  prospects = if is_live { live.find(tree) } else { Prospects {} }
+  kept = furthest_marks(tree, tree.results.values())
+  pending = furthest_marks(tree, prospects.checkpoints)
   retried = retries.find(tree)
   var hours = List<Hours>()
   for id, run in tree.runs {
@@ -111,37 +128,52 @@ pub fn divide(tree: Family, period: Period = Period {}) -> List<Hours> {
     }
 
     proof retries_are_on_its_way(tree, id, retried[id])
-    spent = divide_run(run, period, kept[id], retried[id])
-    proof fates_agree(tree, id, period, kept[id], retried[id], spent)
+    needs = Needs { kept: kept[id], pending: pending[id], is_running: prospects.running.has(id) }
+    spent = divide_run(run, period, needs, retried[id])
+    proof fates_agree(tree, id, period, needs.kept, retried[id], spent)
     hours.push(spent)
   }
 
   hours
 }
 
-fn divide_run(run: Run, period: Period, kept: Mark?, retried: [Retry]) -> Hours {
+fn divide_run(run: Run, period: Period, needs: Needs, retried: [Retry]) -> Hours {
   proved require run.is_in_order()
-  proved require if kept is some(mark) { run.progress.passes_through(mark) }
+  proved require if needs.kept is some(mark) { run.progress.passes_through(mark) }
+  proved require if needs.pending is some(mark) { run.progress.passes_through(mark) }
   proved require every retry in retried { run.progress.passes_through(retry.from) }
   claim adds_up(result, run, period)
-  claim has_shares(result, run, period, time => fate_in_run(run, kept, retried, time))
-  claim if kept is none { result.kept == 0 }
+  claim has_shares(result, run, period, time => fate_in_run(run, needs.kept, retried, time))
+  claim if needs.kept is none { result.kept == 0 }
   claim never panics
 
   start = period.clip(run.launch.time)
-  ready = period.clip(ready_time(run))
-  kept_end = if kept is some(mark) { period.clip(finish_time(run, mark)) } else { ready }
   end = period.clip(run.until)
+  ready = period.clip(ready_time(run))
+  kept_end = if needs.kept is some(mark) { period.clip(finish_time(run, mark)) } else { ready }
+  pending_end = match needs.pending {
+    _ if needs.is_running => end
+    some(mark) => max(period.clip(finish_time(run, mark)), kept_end)
+    none => kept_end
+  }
+
   spans = retried.filter_map(retry => redone_span(run, retry)?.within(period))
-  repeated = covered(spans, kept_end)
+  repeated = covered(spans, pending_end)
   prove spans.all(span => span.to <= end)
-  proof count_fates(run, ready, kept_end, spans, time => fate_in_run(run, kept, retried, time))
+  proof count_fates(
+    run,
+    ready,
+    kept_end,
+    spans,
+    time => fate_in_run(run, needs.kept, retried, time),
+  )
   devices = run.launch.devices
   Hours {
     startup: cost(ready - start, devices),
     kept: cost(kept_end - ready, devices),
+    pending: cost(pending_end - kept_end, devices),
     repeated: cost(repeated, devices),
-    abandoned: cost(end - kept_end - repeated, devices),
+    abandoned: cost(end - pending_end - repeated, devices),
   }
 }
 
@@ -202,13 +234,13 @@ fn covered(spans: [Span], start: Moment) -> Duration {
   total
 }
 
-// Returns the furthest mark of each run that's in any result's history. Every history takes a run
-// from its beginning, so the longest one covers the others, and shared work counts once.
-fn kept_until(tree: Family) -> List<Mark?> {
+// Returns the furthest mark of each run that's in the history of any of `tips`. Every history takes
+// a run from its beginning, so the longest one covers the others, and shared work counts once.
+fn furthest_marks(tree: Family, tips: [Point]) -> List<Mark?> {
   claim result.size == tree.runs.size
 
   // Whatever a result needs is kept.
-  claim every _, point in tree.results { covers(result, point) }
+  claim every point in tips { covers(result, point) }
   claim every id, run in tree.runs {
     if result[id] is not none and run.origin.parent() is some(point) { covers(result, point) }
   }
@@ -221,7 +253,7 @@ fn kept_until(tree: Family) -> List<Mark?> {
   claim every id, furthest in result { is_furthest(tree, id, furthest) }
 
   var kept = List<Mark?>.filled(tree.runs.size, none)
-  for _, point in tree.results { progress.keep_furthest(edit kept[point.run], point.mark) }
+  for point in tips { progress.keep_furthest(edit kept[point.run], point.mark) }
 
   for id, run in reverse tree.runs {
     if kept[id] is not none and run.origin.parent() is some(point) {

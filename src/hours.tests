@@ -1,10 +1,11 @@
 import ./helpers { family_of }
 
 // Shows the lab's total in whole hours, and leaves out the shares that are empty.
-fn shares(rows: [Str]) -> Text {
-  lab = sum(divide(family_of(rows)))
+fn shares(rows: [Str], is_live: Bool = false) -> Text {
+  lab = sum(divide(family_of(rows), is_live: is_live))
   named: [(Str, Cost)] = [
     ("kept", lab.kept),
+    ("pending", lab.pending),
     ("repeated", lab.repeated),
     ("startup", lab.startup),
     ("abandoned", lab.abandoned),
@@ -286,4 +287,34 @@ test "a job's retry may load the outside file that its history began with, at th
   expect shares(rows + ["3 a end 40", "4 a load 10 base"]) == "kept 4, abandoned 3"
   expect shares(rows + ["3 a kill 40", each("4 a load 5 base", "4 a load 10 other", "4 a step 0")])
     == "kept 4, abandoned 3"
+}
+
+fn live_shares(rows: [Str]) -> Text { shares(rows, is_live: true) }
+
+test "a run that's still going is pending, but for its startup and what's kept" {
+  rows: List<Str> = ["0 a start", "1 a step 0", "3 a result 20 r", "6 a step 50"]
+  expect live_shares(rows) == "kept 2, pending 3, startup 1"
+  expect live_shares(rows + ["8 a saved 40 f"]) == "kept 2, pending 5, startup 1"
+  expect live_shares(rows + ["31 b start"]) == "kept 2, startup 1, abandoned 3"
+}
+
+test "a killed job's work is pending up to its save, even if it hung there" {
+  expect live_shares(["0 a start", "2 a saved 20 f", each("5 a kill 50", "5 a kill 20")])
+    == "pending 2, abandoned 3"
+}
+
+test "a history that several live jobs need is pending once, with the shutdown that goes with it" {
+  expect live_shares([
+    "0 a start", "2 a saved 20 f", "3 a end 20",
+    "4 b start", "4 b load - f", "5 b step 30", "4 c start", "4 c load - f", "5 c kill 30",
+  ]) == "pending 4, abandoned 1"
+}
+
+test "pending work isn't repeated, even if a retry did it again" {
+  rows: List<Str> = [
+    "0 a start", "2 a saved 20 f", "4 a saved 40 g", "5 a kill 50",
+    "6 b start", "6 b load - f", "10 b end 60",
+  ]
+  expect shares(rows) == "repeated 3, abandoned 6"
+  expect live_shares(rows) == "pending 4, repeated 1, abandoned 4"
 }

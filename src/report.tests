@@ -75,6 +75,17 @@ test "adjoining periods add up, and all of time has the report's shares" (
   expect losses.total(losses.rank(tree, Period {})).spent == hours.sum(hours.divide(tree))
 }
 
+test "a live cluster only moves repeated or abandoned time to pending" (seed: u32) {
+  tree = untidy_family(seed)
+  settled = hours.divide(tree)
+  for id, spent in hours.divide(tree, is_live: true) {
+    was = settled[id]
+    expect was.pending == 0 and spent.total() == was.total()
+    expect spent.kept == was.kept and spent.startup == was.startup
+    expect spent.repeated <= was.repeated and spent.abandoned <= was.abandoned
+  }
+}
+
 test "the longest time on the most devices doesn't overflow" {
   tree = family_of(["0 a start - - 4294967295", "70000000 a result 9223372036854775807 r"])
   expect text(tree).contains("step 9,223,372,036,854,775,807, 300647710650000000.00 hours kept")
