@@ -14,12 +14,30 @@ import ./retries { Retry }
 // Computing time, in microseconds of one device. It's only rounded when it's shown.
 pub type Cost = i128 where it >= 0
 
+pub table Share | title: Str {
+  kept          | "Kept work"
+  pending       | "Pending work"
+  repeated      | "Repeated work"
+  startup       | "Startup"
+  abandoned     | "Abandoned branches"
+}
+
 pub data Hours {
   kept: Cost = 0,
   pending: Cost = 0,
   repeated: Cost = 0,
   startup: Cost = 0,
   abandoned: Cost = 0,
+}
+
+pub fn Hours.of(self, share: Share) -> Cost {
+  match share {
+    :kept => @kept
+    :pending => @pending
+    :repeated => @repeated
+    :startup => @startup
+    :abandoned => @abandoned
+  }
 }
 
 pub fn Hours.total(self) -> Cost { @kept + @pending + @repeated + @startup + @abandoned }

@@ -1,8 +1,6 @@
 // What each share means, one microsecond at a time. The claims use these, and none of it is built.
 part of hours
 
-spec type Share = startup | kept | repeated | abandoned
-
 spec fn fate(tree: Family, id: Int, time: Int) -> Share {
   if tree.runs.get(id) is some(run) and is_startup(run, time) { return :startup }
   if is_kept(tree, id, time) { return :kept }

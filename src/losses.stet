@@ -11,9 +11,9 @@ pub data Line { job: Text, loss: Loss }
 
 // Returns a line for each job that has any time or any restart in the period. The one that lost
 // most is first.
-pub fn rank(tree: Family, period: Period) -> List<Line> {
+pub fn rank(tree: Family, period: Period, is_live: Bool = false) -> List<Line> {
   var lines = List<Line>()
-  for job, loss in by_job(tree, period) {
+  for job, loss in by_job(tree, period, is_live) {
     if loss.restarts > 0 or loss.spent.total() > 0 { lines.push(Line { job, loss }) }
   }
 
@@ -33,8 +33,8 @@ fn Loss.add(edit self, other: Loss) {
   @spent = hours.sum([@spent, other.spent])
 }
 
-fn by_job(tree: Family, period: Period) -> Map<Text, Loss> {
-  run_hours = hours.divide(tree, period)
+fn by_job(tree: Family, period: Period, is_live: Bool) -> Map<Text, Loss> {
+  run_hours = hours.divide(tree, period, is_live)
   restarts = find_restarts(tree)
   var jobs = Map<Text, Loss>()
   for id, run in tree.runs {

@@ -1,4 +1,4 @@
-// hours-lost [--history RESULT | --losses [--from TIME] [--to TIME]] [LOG...]
+// hours-lost [--live] [--history RESULT | --losses [--from TIME] [--to TIME]] [LOG...]
 //
 // Exits with 1 if a log is refused, with 2 for a wrong option or a log that can't be read, and with
 // 3 if output was lost.
@@ -24,6 +24,7 @@ data Options {
   losses: Bool,    // rank the jobs by what they lost to restarts, in place of the report
   from: Moment?,   // with --losses, count only from this time on
   to: Moment?,     // with --losses, count only before this time
+  live: Bool,      // the cluster is still running, so show the work that's pending
 }
   where not losses or history is none, "--losses can't be used with --history",
     losses or (from is none and to is none), "--from and --to need --losses",
@@ -48,10 +49,10 @@ fn read_logs(logs: [cli.File]) -> List<Event> {
   logged
 }
 
-fn read_family(logs: [cli.File]) -> Family {
+fn read_family(logs: [cli.File], is_live: Bool) -> Family {
   ordered = order.chronological(read_logs(logs))
   tree = replay.rebuild(ordered)
-  for warning in warnings.find(ordered, tree) {
+  for warning in warnings.find(ordered, tree, is_live) {
     Log.line("hours-lost: warning: {describe(warning, logs)}")
   }
 
@@ -65,7 +66,7 @@ fn describe(problem: Problem, logs: [cli.File]) -> LogLine {
 
 fn main() -> u8 {
   options = cli.read<Options>("hours-lost") catch e { return cli.report(e) }
-  tree = read_family(options.logs) catch e {
+  tree = read_family(options.logs, options.live) catch e {
     return match e {
       Problem(problem) => io.report(1, "hours-lost: {describe(problem, options.logs)}")
       io.Error(cause) => io.report(2, "hours-lost: {cause}")
@@ -76,9 +77,10 @@ fn main() -> u8 {
     last = tree.results.get(name) else return io.report(2, "hours-lost: no result is named {name}")
     curve.csv_text(tree, last)
   } else if options.losses {
-    report.losses_text(losses.rank(tree, Period { from: options.from, to: options.to }))
+    lines = losses.rank(tree, Period { from: options.from, to: options.to }, options.live)
+    report.losses_text(lines, options.live)
   } else {
-    report.text(tree)
+    report.text(tree, options.live)
   }
 
   io.write_stdout(output) catch e { return io.report(3, "hours-lost: output was lost: {e}") }

@@ -579,3 +579,115 @@ test "a period has to be readable, in order and with --losses" with scenarios {
     }
   })
 }
+
+test "--live shows the work that's still going on as pending, with no warning" with scenarios {
+  with_tool(() => {
+    expected = """
+      COMPUTING TIME       hours   share
+      Kept work             0.00    0.0%
+      Pending work        384.00   70.6%
+      Repeated work        64.00   11.8%
+      Startup              96.00   17.6%
+      Abandoned branches    0.00    0.0%
+      Total               544.00  100.0%
+
+      FAMILY TREE  parent  steps    kept  pending  repeated  startup  abandoned  outcome
+      * big        -       1-500       -   256.00     64.00    64.00          -  killed
+      * big#2      big     401-600     -   128.00         -    32.00          -  no end
+
+      The log has no results, so no work counts as kept.
+      """
+    write_file("log.csv", big_job)
+    expect run_command("--live log.csv") == CommandResult { stdout: "{expected}\n" }
+  })
+}
+
+test "a live job that's waiting has its saved work pending" with scenarios {
+  with_tool(() => {
+    log = """
+      time,job,event,step,name,devices
+      2027-01-04T00:00:00Z,stale,start,,,
+      2027-01-04T00:00:00Z,stale,step,0,,
+      2027-01-04T00:00:00Z,edge,start,,,
+      2027-01-04T00:00:00Z,edge,step,0,,
+      2027-01-04T05:45:00Z,stale,saved,10,s.pt,
+      2027-01-04T05:45:00Z,stale,kill,,,
+      2027-01-04T06:00:00Z,edge,saved,10,e.pt,
+      2027-01-04T06:00:00Z,edge,kill,,,
+      2027-01-04T10:00:00Z,queued,start,,,2
+      2027-01-04T11:00:00Z,queued,step,0,,
+      2027-01-04T13:00:00Z,queued,saved,200,q.pt,
+      2027-01-04T14:00:00Z,queued,saving,300,q.pt,
+      2027-01-04T14:30:00Z,queued,kill,,,
+      2027-01-04T15:00:00Z,fresh,start,,,
+      2027-01-04T15:00:00Z,fresh,step,0,,
+      2027-01-04T18:00:00Z,fresh,saved,30,f.pt,
+      2027-01-04T19:00:00Z,fresh,step,40,,
+      2027-01-04T20:00:00Z,done,start,,,
+      2027-01-04T20:00:00Z,done,step,0,,
+      2027-01-04T22:00:00Z,done,saved,20,d.pt,
+      2027-01-04T22:00:00Z,done,end,,,
+      2027-01-05T04:00:00Z,fresh,start,,,
+      2027-01-05T05:00:00Z,done,start,,,
+      2027-01-05T06:00:00Z,fresh,kill,,,
+      """
+    expected = """
+      JOB     restarts  lost  kept  pending  repeated  startup  abandoned  total
+      fresh          1  2.00     -     3.00         -     2.00       1.00   6.00
+      done           0     -     -        -         -        -       2.00   2.00
+      edge           0     -     -     6.00         -        -          -   6.00
+      queued         0     -     -     4.00         -     2.00       3.00   9.00
+      stale          0     -     -        -         -        -       5.75   5.75
+      Total          1  2.00     -    13.00         -     4.00      11.75  28.75
+      """
+    write_file("log.csv", log)
+    expect run_command("--losses --live log.csv") == CommandResult {
+      stdout: "{expected}\n",
+      stderr: "hours-lost: warning: log.csv:18: fresh has no kill or end, so it's counted up to this row\n",
+    }
+  })
+}
+
+test "live jobs' shared history is pending once, and the whole log decides that" with scenarios {
+  with_tool(() => {
+    log = """
+      time,job,event,step,name,devices
+      2027-01-04T00:00:00Z,base,start,,,
+      2027-01-04T00:00:00Z,base,step,0,,
+      2027-01-04T01:00:00Z,base,result,100,early,
+      2027-01-04T02:00:00Z,base,saved,200,a.pt,
+      2027-01-04T04:00:00Z,base,saved,400,b.pt,
+      2027-01-04T05:00:00Z,base,kill,500,,
+      2027-01-04T06:00:00Z,left,start,,,
+      2027-01-04T06:00:00Z,right,start,,,
+      2027-01-04T06:30:00Z,left,load,,b.pt,
+      2027-01-04T06:30:00Z,right,load,,b.pt,
+      2027-01-04T06:00:00Z,old,start,,,
+      2027-01-04T07:00:00Z,old,load,,a.pt,
+      2027-01-04T08:00:00Z,left,step,450,,
+      2027-01-04T08:00:00Z,right,step,420,,
+      2027-01-04T11:00:00Z,old,end,600,,
+      """
+    expected = """
+      JOB    restarts  lost  kept  pending  repeated  startup  abandoned  total
+      base          0  1.00  1.00     3.00      1.00        -          -   5.00
+      old           1  1.00     -        -         -     1.00       0.50   1.50
+      left          1  0.50     -     1.00         -     0.50          -   1.50
+      right         1  0.50     -     1.00         -     0.50          -   1.50
+      Total         3  3.00  1.00     5.00      1.00     2.00       0.50   9.50
+      """
+    write_file("log.csv", log)
+    expect run_command("--losses --live --to 2027-01-04T07:30:00Z log.csv")
+      == CommandResult { stdout: "{expected}\n" }
+  })
+}
+
+test "--live shows a pending share of zero, and changes no result" with scenarios {
+  with_tool(() => {
+    printed = run_command("--live lab.csv").stdout
+    expect printed.lines()[2] == "Pending work          0.00    0.0%"
+    expect printed.cut_text("RESULT").1 == lab_report.utf8_lossy().cut_text("RESULT").1
+    expect run_command("--live --history tuned-model lab.csv")
+      == run_command("--history tuned-model lab.csv")
+  })
+}

@@ -2,32 +2,38 @@
 // in its place, the table of each job's losses.
 
 import printf
-import unicode
+import unicode { Align }
 import ./drawing
 import ./family { Family, Origin }
 import ./history { Segment }
-import ./hours { Cost, Hours }
+import ./hours { Cost, Hours, Share }
 import ./losses { Line, Loss }
 
-pub fn text(tree: Family) -> Text {
+pub fn text(tree: Family, is_live: Bool = false) -> Text {
   if tree.runs.is_empty() { return "The log has no jobs.\n" }
 
-  run_hours = hours.divide(tree)
+  run_hours = hours.divide(tree, is_live: is_live)
   lab = hours.sum(run_hours)
-  [lab_section(lab), tree_section(tree, run_hours), results_section(tree, lab)].join("\n")
+  shares = shown_shares(is_live)
+  [
+    lab_section(lab, shares),
+    tree_section(tree, run_hours, shares),
+    results_section(tree, lab),
+  ].join("\n")
 }
 
-fn lab_section(lab: Hours) -> Text {
+fn shown_shares(is_live: Bool) -> List<Share> {
+  Share.all.filter(share => is_live or share is not :pending)
+}
+
+fn lab_section(lab: Hours, shares: [Share]) -> Text {
   total = lab.total()
-  shares: [(Str, Cost)] = [
-    ("Kept work", lab.kept),
-    ("Repeated work", lab.repeated),
-    ("Startup", lab.startup),
-    ("Abandoned branches", lab.abandoned),
-    ("Total", total),
-  ]
   var rows: List<List<Text>> = [["COMPUTING TIME", "hours", "share"]]
-  for (name, share) in shares { rows.push([name, hours.show(share), percent(share, total)]) }
+  for share in shares {
+    rows.push([share.title, hours.show(lab.of(share)), percent(lab.of(share), total)])
+  }
+
+  rows.push(["Total", hours.show(total), percent(total, total)])
   unicode.format_table(rows, [:left, :right, :right])
 }
 
@@ -37,33 +43,38 @@ fn percent(part: Cost, whole: Cost) -> Text {
   "{tenths / 10}.{tenths % 10}%"
 }
 
-fn tree_section(tree: Family, run_hours: [Hours]) -> Text {
+fn tree_section(tree: Family, run_hours: [Hours], shares: [Share]) -> Text {
   var made = List.filled(tree.runs.size, List<Text>())
   for name, point in tree.results { made[point.run].push(name) }
 
   var rows: List<List<Text>> = [
-    ["FAMILY TREE", "parent", "steps", "kept", "repeated", "startup", "abandoned", "outcome"],
+    ["FAMILY TREE", "parent", "steps"] + share_names(shares) + ["outcome"],
   ]
   for position, drawn in drawing.families(tree) {
     if position > 0 { rows.push([]) }
     for row in drawn {
       run = tree.runs[row.run]
-      spent = run_hours[row.run]
       results = if made[row.run].is_empty() { "" } else { " => {made[row.run].join(", ")}" }
-      rows.push([
+      names: List<Text> = [
         "{row.graph} {run.launch.label()}",
         parent_name(tree, run.origin),
         history.show_steps(run.first_step(), run.last_step()),
-        hours_cell(spent.kept),
-        hours_cell(spent.repeated),
-        hours_cell(spent.startup),
-        hours_cell(spent.abandoned),
-        "{run.ending.label}{results}",
-      ])
+      ]
+      rows.push(names + share_cells(run_hours[row.run], shares) + ["{run.ending.label}{results}"])
     }
   }
 
-  unicode.format_table(rows, [:left, :left, :left, :right, :right, :right, :right])
+  unicode.format_table(rows, alignments(left: 3, right: shares.size))
+}
+
+fn alignments(left: Size, right: Size) -> List<Align> {
+  List.filled(left, Align.left) + List.filled(right, Align.right)
+}
+
+fn share_names(shares: [Share]) -> List<Text> { shares.map(share => share.name) }
+
+fn share_cells(spent: Hours, shares: [Share]) -> List<Text> {
+  shares.map(share => hours_cell(spent.of(share)))
 }
 
 fn hours_cell(amount: Cost) -> Text {
@@ -127,19 +138,18 @@ fn segment_table(tree: Family, segments: [Segment]) -> Text {
   unicode.format_table(rows, [:left, :left, :left, :right])
 }
 
-pub fn losses_text(lines: [Line]) -> Text {
+pub fn losses_text(lines: [Line], is_live: Bool) -> Text {
   if lines.is_empty() { return "No job ran in this period.\n" }
 
-  var rows: List<List<Text>> = [
-    ["JOB", "restarts", "lost", "kept", "repeated", "startup", "abandoned", "total"],
-  ]
-  for line in lines { rows.push(loss_row(line.job, line.loss)) }
-  rows.push(loss_row("Total", losses.total(lines)))
-  unicode.format_table(rows, [:left, :right, :right, :right, :right, :right, :right, :right])
+  shares = shown_shares(is_live)
+  var rows: List<List<Text>> = [["JOB", "restarts", "lost"] + share_names(shares) + ["total"]]
+  for line in lines { rows.push(loss_row(line.job, line.loss, shares)) }
+  rows.push(loss_row("Total", losses.total(lines), shares))
+  unicode.format_table(rows, alignments(left: 1, right: rows[0].size - 1))
 }
 
-fn loss_row(name: Str, loss: Loss) -> List<Text> {
-  spent = loss.spent
-  amounts = [loss.lost, spent.kept, spent.repeated, spent.startup, spent.abandoned, spent.total()]
-  [name, loss.restarts.with_commas()] + amounts.map(amount => hours_cell(amount))
+fn loss_row(name: Str, loss: Loss, shares: [Share]) -> List<Text> {
+  [name, loss.restarts.with_commas(), hours_cell(loss.lost)]
+    + share_cells(loss.spent, shares)
+    + [hours_cell(loss.spent.total())]
 }

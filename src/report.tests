@@ -67,12 +67,14 @@ test "adjoining periods add up, and all of time has the report's shares" (
   edges: [u32; 3],
 ) {
   tree = untidy_family(seed)
+  is_live = each(false, true)
   times = edges.map(edge => hour(0) + Int(edge % 2000) * 1m).sorted()
   (from, middle, to) = (each<Moment?>(none, times[0]), times[1], each<Moment?>(none, times[2]))
-  halves =
-    losses.rank(tree, Period { from, to: middle }) + losses.rank(tree, Period { from: middle, to })
-  expect losses_by_job(halves) == losses_by_job(losses.rank(tree, Period { from, to }))
-  expect losses.total(losses.rank(tree, Period {})).spent == hours.sum(hours.divide(tree))
+  halves = losses.rank(tree, Period { from, to: middle }, is_live)
+    + losses.rank(tree, Period { from: middle, to }, is_live)
+  expect losses_by_job(halves) == losses_by_job(losses.rank(tree, Period { from, to }, is_live))
+  expect losses.total(losses.rank(tree, Period {}, is_live)).spent
+    == hours.sum(hours.divide(tree, is_live: is_live))
 }
 
 test "a live cluster only moves repeated or abandoned time to pending" (seed: u32) {
@@ -118,7 +120,7 @@ test "families are set apart, and a run shows where it came from and how it stop
 
     * b          -          none      -         -     2.00          -  ended
     """
-  expect tree_section(tree, hours.divide(tree)) == "{expected}\n"
+  expect tree_section(tree, hours.divide(tree), shown_shares(false)) == "{expected}\n"
 }
 
 test "a job named a#2 isn't shown as the second run of a" {
@@ -131,5 +133,5 @@ test "a job named a#2 isn't shown as the second run of a" {
 }
 
 test "a count of restarts has commas" {
-  expect loss_row("a", Loss { restarts: 1234 })[..3] == ["a", "1,234", "-"]
+  expect loss_row("a", Loss { restarts: 1234 }, Share.all)[..3] == ["a", "1,234", "-"]
 }

@@ -2,6 +2,7 @@
 
 import ./events { Action, Event, Problem, Step }
 import ./family { Family }
+import ./live
 
 // `first_saves` and `first_loads` have each file's first row at the latest time that it has one.
 type Watch {
@@ -21,8 +22,8 @@ type Watch {
 type OpenSaves { before_load: Set<(Text, Step)> = Set(), since_load: Set<(Text, Step)> = Set() }
 
 // The events have to be in order of time, and `tree` is what they were rebuilt into. The warnings
-// are in the order of their rows.
-pub fn find(ordered: [Event], tree: Family) -> List<Problem> {
+// are in the order of their rows. `is_live` says that the cluster is still running.
+pub fn find(ordered: [Event], tree: Family, is_live: Bool = false) -> List<Problem> {
   var watch = Watch {}
   for run in tree.runs {
     if run.ends_in_silence() { watch.silent_ends.add((run.launch.job, run.until)) }
@@ -33,7 +34,10 @@ pub fn find(ordered: [Event], tree: Family) -> List<Problem> {
     for event in second { watch.see(event) }
   }
 
-  for _, event in watch.running { watch.found.push(no_end(event)) }
+  for _, event in watch.running {
+    is_still_going = is_live and live.is_recent(event.time, ordered[ordered.size - 1].time)
+    if not is_still_going { watch.found.push(no_end(event)) }
+  }
 
   watch.found.sorted_by(warning => (warning.place.log, warning.place.line))
 }

@@ -239,3 +239,21 @@ test "an end is named just if its run's last hours are abandoned for want of a s
   expect silent_ends(rows + ["9 a end", "9:00:30 a result 10 r"]).is_empty()
   expect silent_ends(rows + ["1:15:00 a end", "1:15:30 a result 5 r"]) == [4]
 }
+
+test "on a live cluster, only a live job's last run needs no kill or end" {
+  ordered = order.chronological(helpers.events_of([
+    "0 stale start",
+    "0 edge start",
+    "0 again start",
+    "00:59:59.999999 stale step 5",
+    "1 edge step 5",
+    "2 again step 5",
+    "25 again start",
+  ]))
+  expect find(ordered, replay.rebuild(ordered), is_live: true)
+      .map(warning => "{warning.place.line}: {warning.message}")
+    == [
+      "5: stale has no kill or end, so it's counted up to this row",
+      "7: again has no kill or end, so it's counted up to this row",
+    ]
+}
