@@ -6,8 +6,10 @@ import random
 import ./curve
 import ./helpers { events_of_logs }
 import ./history
-import ./hours { Hours }
+import ./hours { Hours, Share }
+import ./losses { Loss }
 import ./order
+import ./period { Period }
 import ./replay
 import ./report
 import ./family { Family }
@@ -30,6 +32,7 @@ fn Snapshot.step(self) -> Int { @base + @work.size }
 data Process {
   job: Text,
   devices: Int,
+  started: Int,
   began: Int,
   last_row: Int,
   loaded: Snapshot = Snapshot {},
@@ -39,13 +42,15 @@ data Process {
   steps: List<Int> = [],  // how long each reported step took
   unreported: Int = 0,    // how long it has worked since then
   writing: (Text, Snapshot)? = none,
-  has_saved_work: Bool = false,
+  furthest_save: Snapshot? = none,
+  is_killed: Bool = false,
   interrupted_at: Int? = none,
 }
 
 fn Process.is_ready(self) -> Bool { @ready_at is not none }
 fn Process.first(self) -> Int { @loaded.step() }
 fn Process.last(self) -> Int { @first() + @steps.size }
+fn Process.has_saved_work(self) -> Bool { @furthest_save is some(save) and save.step() > @first() }
 
 fn Process.spend(edit self, minutes: Int) {
   if @is_ready() { @unreported += minutes } else { @startup += minutes }
@@ -59,6 +64,7 @@ data Cluster {
   rng: random.Rng,
   layout: Layout,
   now: Int = 0,
+  latest_row: Int = 0,  // in minutes
   logs: Map<Text, List<Text>> = Map(),
   name_users: Set<Text> = Set(),     // the jobs that have named a file or a result this hour
   shutting_down: Set<Text> = Set(),  // the jobs whose end is later in this hour
@@ -75,6 +81,7 @@ fn Cluster.one_in(edit self, n: Int) -> Bool { @rng.below(n) == 0 }
 
 fn Cluster.log(edit self, id: Int, cells: Str, minute: Int = 0) {
   @runs[id].last_row = @now
+  @latest_row = max(@latest_row, 60 * @now + minute)
   job = copy @runs[id].job
   event = cells.cut(' ').0
   if event is "load" | "saved" | "result" { @name_users.add(job) }
@@ -123,7 +130,7 @@ fn Cluster.report(edit self, id: Int) {
 
 fn Cluster.launch(edit self, job: Str, devices: Int) -> Int {
   @live[job] = @runs.size
-  @runs.push(Process { job, devices, began: @now, last_row: @now })
+  @runs.push(Process { job, devices, started: @now, began: @now, last_row: @now })
   @runs.size - 1
 }
 
@@ -156,6 +163,7 @@ fn Cluster.stop(edit self, id: Int, event: Str) {
   if minutes > 0 { @shutting_down.add(@runs[id].job) }
   @runs[id].spend(minutes)
   @log(id, "{event} {step}", minutes)
+  @runs[id].is_killed = event == "kill"
   @close(id, event == "kill")
 }
 
@@ -186,7 +194,9 @@ fn Cluster.take_snapshot(edit self, id: Int) -> Snapshot {
 fn Cluster.finish_save(edit self, id: Int) {
   (file, snapshot) = @runs[id].writing.take() else return
   saver = snapshot.saver else panic("a run took this snapshot")
-  if snapshot.step() > @runs[saver].first() { @runs[saver].has_saved_work = true }
+  if snapshot.step() >= (@runs[saver].furthest_save?.step() else 0) {
+    @runs[saver].furthest_save = snapshot
+  }
 
   // Without this report, no reader could tell a save in the background from a pause to save.
   if saver == id and @runs[id].unreported > 0 { @report(id) }
@@ -270,7 +280,7 @@ fn Cluster.was_done_again(self, lost_id: Int, from: Int, to: Int) -> Bool {
   for id, retry in @runs {
     if retry.began < interrupted_at or retry.first() > from { continue }
     is_retry = retry.loaded.saver == lost_id
-      or (not lost.has_saved_work and began_alike(lost, retry))
+      or (not lost.has_saved_work() and began_alike(lost, retry))
       or @fell_back(lost_id, id)
     if not is_retry { continue }
 
@@ -289,27 +299,116 @@ fn Cluster.cost(self, work: Work) -> i128 {
   run.cost(run.steps[work.step - run.first() - 1])
 }
 
-fn Cluster.hours_of(self, id: Int) -> Hours {
+// The run is the last of a live job.
+fn Cluster.is_live(self, id: Int) -> Bool {
   run = @runs[id]
-  var counted = Hours { startup: run.cost(run.startup) }
-  for done in run.first()..run.last() {
-    work = Work { run: id, step: done + 1 }
-    if @results.any((_, snapshot) => snapshot.work.has(work)) {
-      counted.kept += @cost(work)
-    } else if @was_done_again(id, done, done + 1) {
-      counted.repeated += @cost(work)
-    } else {
-      counted.abandoned += @cost(work)
+  not @runs[id + 1..].any(later => later.job == run.job)
+    and run.interrupted_at is not none
+    and @latest_row - 60 * run.last_row <= 24 * 60
+}
+
+fn Cluster.is_running(self, id: Int) -> Bool { @is_live(id) and not @runs[id].is_killed }
+
+// Returns the steps that the live jobs have loaded, or would load if they went on.
+fn Cluster.awaited_work(self) -> List<Work> {
+  var awaited = List<Work>()
+  for id, last in @runs {
+    if not @is_live(id) { continue }
+    run = @runs.last_where(
+      own => own.job == last.job and (own.is_ready() or own.interrupted_at is none)
+    ) else continue
+    if @is_running(id) and last.is_ready() {
+      awaited.extend(last.loaded.work)
+    } else if run.interrupted_at is not none {
+      awaited.extend((run.furthest_save else run.loaded).work)
     }
   }
 
-  if @was_done_again(id, run.last(), run.last()) {
-    counted.repeated += run.cost(run.unreported)
+  awaited
+}
+
+// Returns what became of the run's time, in order, with the minutes of each part.
+fn Cluster.timeline(self, id: Int, is_live: Bool) -> List<(Share, Int)> {
+  run = @runs[id]
+  is_running = is_live and @is_running(id)
+  awaited: List<Work> = if is_live { @awaited_work() } else { [] }
+  var parts: List<(Share, Int)> = [(:startup, run.startup)]
+  for at, minutes in run.steps {
+    work = Work { run: id, step: run.first() + at + 1 }
+    if @results.any((_, snapshot) => snapshot.work.has(work)) {
+      parts.push((:kept, minutes))
+    } else if is_running or awaited.has(work) {
+      parts.push((:pending, minutes))
+    } else if @was_done_again(id, work.step - 1, work.step) {
+      parts.push((:repeated, minutes))
+    } else {
+      parts.push((:abandoned, minutes))
+    }
+  }
+
+  if is_running {
+    parts.push((:pending, run.unreported))
+  } else if @was_done_again(id, run.last(), run.last()) {
+    parts.push((:repeated, run.unreported))
   } else {
-    counted.abandoned += run.cost(run.unreported)
+    parts.push((:abandoned, run.unreported))
+  }
+
+  parts
+}
+
+// What's asked of the cluster. The period is in minutes.
+data Question { from: Int = 0, to: Int = Int.max_value(), is_live: Bool = false }
+
+fn Cluster.hours_of(self, id: Int, asked: Question = Question {}) -> Hours {
+  run = @runs[id]
+  var counted = Hours {}, clock = 60 * run.started
+  for (share, minutes) in @timeline(id, asked.is_live) {
+    cost = run.cost(max(min(clock + minutes, asked.to) - max(clock, asked.from), 0))
+    clock += minutes
+    match share {
+      :kept => counted.kept += cost
+      :pending => counted.pending += cost
+      :repeated => counted.repeated += cost
+      :startup => counted.startup += cost
+      :abandoned => counted.abandoned += cost
+    }
   }
 
   counted
+}
+
+fn Cluster.is_restart(self, id: Int) -> Bool {
+  run = @runs[id]
+  if @runs[..id].last_where(earlier => earlier.job == run.job)?.interrupted_at is not none {
+    return true
+  }
+
+  run.loaded.saver is some(saver) and @runs[saver].interrupted_at is some(at) and at <= run.began
+}
+
+fn Cluster.loss_of(self, job: Str, asked: Question) -> Loss {
+  var loss = Loss {}
+  for id, run in @runs {
+    if run.job != job { continue }
+    spent = @hours_of(id, asked)
+    loss.spent = hours.sum([loss.spent, spent])
+    loss.lost += spent.repeated
+    if @is_restart(id) {
+      loss.lost += spent.startup
+      if asked.from <= 60 * run.started < asked.to { loss.restarts += 1 }
+    }
+  }
+
+  loss
+}
+
+// Another job comes and goes up to 25 hours later, by when the others may no longer be live.
+fn Cluster.add_latecomer(edit self) {
+  @now += [0, @rng.between(15, 25)][@rng.below(2)]
+  id = @launch("latecomer", 1)
+  @log(id, "start")
+  @stop(id, "end")
 }
 
 fn Cluster.label(self, id: Int) -> Text {
@@ -360,6 +459,42 @@ test "each run's hours are what became of its steps" (seed: u32, layout: Layout)
   for id, counted in hours.divide(tree) { found[tree.runs[id].launch.label()] = counted }
   for id in 0..cluster.runs.size { expected[cluster.label(id)] = cluster.hours_of(id) }
   expect found == expected
+}
+
+test "on a live cluster, the steps that live jobs have or await are pending" (
+  seed: u32,
+  layout: Layout,
+) {
+  var cluster = simulate_cluster(seed, layout)
+  cluster.add_latecomer()
+  tree = cluster.rebuild()
+  var found = Map<Text, Hours>(), expected = Map<Text, Hours>()
+  for id, counted in hours.divide(tree, is_live: true) {
+    found[tree.runs[id].launch.label()] = counted
+  }
+
+  for id in 0..cluster.runs.size {
+    expected[cluster.label(id)] = cluster.hours_of(id, Question { is_live: true })
+  }
+
+  expect found == expected
+}
+
+test "each job's line has its true losses in the period" (
+  seed: u32,
+  layout: Layout,
+  is_live: Bool,
+) {
+  var cluster = simulate_cluster(seed, layout)
+  cluster.add_latecomer()
+  from = 20 * cluster.rng.below(3 * cluster.now)
+  to = from + 20 * cluster.rng.between(1, 3 * cluster.now)
+  period = Period { from: Moment.from_seconds(60 * from), to: Moment.from_seconds(60 * to) }
+  lines = losses.rank(cluster.rebuild(), period, is_live)
+  expected = ["job0", "job1", "job2", "latecomer"]
+    .map(job => losses.Line { job, loss: cluster.loss_of(job, Question { from, to, is_live }) })
+    .filter(line => line.loss != Loss {})
+  expect lines == expected.sorted_by(line => -line.loss.lost)
 }
 
 // Every time here is in whole minutes, so none is halfway between two hundredths of an hour.
@@ -418,4 +553,25 @@ test "the pretend cluster has all four kinds of hours, and is untidy" {
   expect runs.any(run => run.origin is :outside(_, _))
   expect cluster.runs.any(run => run.unreported > 0)
   expect cluster.runs.any(run => run.steps.min() != run.steps.max())
+}
+
+test "the pretend cluster has jobs that are running, waiting and no longer live" {
+  var kinds = Set<Text>()
+  for seed in 0..20 {
+    var cluster = simulate_cluster(u32(seed), :one_log)
+    cluster.add_latecomer()
+    for job in ["job0", "job1", "job2"] {
+      id = cluster.runs.find_last_where(run => run.job == job) else continue
+      last = cluster.runs[id]
+      if last.interrupted_at is none { continue }
+      kinds.add(match (cluster.is_live(id), last.is_ready(), last.is_killed) {
+        (false, _, _) => "stale"
+        (true, false, _) => "passed over"
+        (true, true, true) => "killed"
+        (true, true, false) => "running"
+      })
+    }
+  }
+
+  expect kinds.size == 4
 }
