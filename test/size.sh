@@ -1,5 +1,5 @@
 #!/bin/sh
-# Runs the built program, $PROGRAM, on large logs of six shapes, and checks their totals.
+# Runs the built program, $PROGRAM, on large logs of seven shapes, and checks their totals.
 set -eu
 
 # Every job runs for 40 seconds: 4 of startup, 18 up to its save, and 18 more until it's stopped.
@@ -107,3 +107,35 @@ awk 'BEGIN {
 [ "$(grep -c 'stopped 36 seconds later' warnings)" -eq 100000 ]
 expect_hours 'Kept work' 101000.00
 expect_hours Total 101000.00
+
+# One job is rolled back 100,000 times, 9 seconds apart, and loses no step. Then 100,000 live jobs
+# each start up for 18 seconds, load its last save and work for 36. Half of them are then killed.
+awk '
+  function row(t, rest) {
+    printf "2027-01-%02dT%02d:%02d:%02dZ,%s\n", 1 + t / 86400, t / 3600 % 24, t / 60 % 60, t % 60, rest
+  }
+  BEGIN {
+    print "time,job,event,step,name"
+    row(0, "base,start,,")
+    for (run = 0; run < 100000; run++) {
+      row(run * 9, run == 0 ? "base,step,0," : "base,load,,last.pt")
+      row(run * 9 + 9, "base,saved," run + 1 ",last.pt")
+    }
+    row(900000, "base,end,,")
+    for (job = 0; job < 100000; job++) {
+      row(900000, "job" job ",start,,")
+      row(900018, "job" job ",load,,last.pt")
+      row(900054, "job" job (job % 2 ? ",kill" : ",step") ",100010,")
+    }
+  }' > log.csv
+began=$(date +%s)
+"$PROGRAM" --live log.csv > out 2> warnings
+echo "live: $(wc -l < log.csv) rows took $(( $(date +%s) - began )) s"
+[ ! -s warnings ]
+expect_hours 'Pending work' 750.00
+expect_hours 'Abandoned branches' 500.00
+
+# The period has the last 50,000 of base's runs, and half of the other jobs' work.
+"$PROGRAM" --live --losses --from 2027-01-06T05:00:00Z --to 2027-01-11T10:00:36Z log.csv > out
+[ "$(wc -l < out)" -eq 100003 ]
+[ "$(tail -1 out | tr -s ' ')" = 'Total 50,000 - - 375.00 - 500.00 250.00 1125.00' ]
