@@ -1,5 +1,7 @@
 // Finds what the jobs of a cluster that's still running may yet turn into a result.
 
+part live_rules
+
 import ./family { Family, Point, Run, RunId }
 
 // `running` has the runs that are still going, and `checkpoints` the saves that the live jobs have
@@ -13,11 +15,28 @@ const max_absence: Duration = 24h
 pub fn is_recent(last_row: Moment, latest: Moment) -> Bool { latest - last_row <= max_absence }
 
 pub fn find(tree: Family) -> Prospects {
+  claim every id: RunId { result.running.has(id) == is_still_running(tree.runs, id) }
+  claim every point: Point {
+    result.checkpoints.has(point) == is_awaited(tree.runs, point)
+  }
+
+  claim every point in result.checkpoints { family.was_reached(tree.runs, point) }
+
   var found = Prospects {}
   latest = tree.runs.map(run => run.until).max() else return found
   last_runs = last_runs_where(tree.runs, _ => true)
   deciding_runs = last_runs_where(tree.runs, run => not is_passed_over(run))
   for id, run in tree.runs {
+    invariant every other: RunId {
+      found.running.has(other) == (other < id and is_still_running(tree.runs, other))
+    }
+
+    invariant every point: Point {
+      found.checkpoints.has(point) == any done in 0..id { awaits(tree.runs, done, point) }
+    }
+
+    invariant every point in found.checkpoints { family.was_reached(tree.runs, point) }
+
     last = last_runs[run.launch.job]
     if tree.runs[last].ending is :ended or not is_recent(tree.runs[last].until, latest) { continue }
 
@@ -33,6 +52,14 @@ pub fn find(tree: Family) -> Prospects {
 
 // Returns each job's last run of those that pass the test.
 fn last_runs_where(runs: [Run], passes: fn(Run) -> Bool) -> Map<Text, RunId> {
+  claim every job, id in result {
+    id < runs.size and runs[id].launch.job == job and passes(runs[id])
+  }
+
+  claim every id, run in runs {
+    if passes(run) { result.get(run.launch.job) is some(last) and id <= last }
+  }
+
   var last_runs = Map<Text, RunId>()
   for id, run in runs {
     if passes(run) { last_runs[run.launch.job] = id }
