@@ -130,7 +130,7 @@ pub fn divide(tree: Family, period: Period = Period {}, is_live: Bool = false) -
   // Each microsecond of the period is in the share that `fate` gives it, which the whole log
   // decides.
   claim every id, run in tree.runs {
-    has_shares(result[id], run, period, time => fate(tree, id, time))
+    has_shares(result[id], run, period, time => fate(tree, is_live, id, time))
   }
 
   prospects = if is_live { live.find(tree) } else { Prospects {} }
@@ -142,13 +142,20 @@ pub fn divide(tree: Family, period: Period = Period {}, is_live: Bool = false) -
     invariant hours.size == id
     invariant every done in 0..id {
       adds_up(hours[done], tree.runs[done], period)
-        and has_shares(hours[done], tree.runs[done], period, time => fate(tree, done, time))
+        and has_shares(
+          hours[done],
+          tree.runs[done],
+          period,
+          time => fate(tree, is_live, done, time),
+        )
     }
 
     proof retries_are_on_its_way(tree, id, retried[id])
     needs = Needs { kept: kept[id], pending: pending[id], is_running: prospects.running.has(id) }
+    proof kept_decides(tree, tree.results.values(), id, kept[id])
+    proof pending_decides(tree, prospects.checkpoints, id, pending[id])
     spent = divide_run(run, period, needs, retried[id])
-    proof fates_agree(tree, id, period, needs.kept, retried[id], spent)
+    proof fates_agree(tree, is_live, id, period, needs, retried[id], spent)
     hours.push(spent)
   }
 
@@ -161,7 +168,7 @@ fn divide_run(run: Run, period: Period, needs: Needs, retried: [Retry]) -> Hours
   proved require if needs.pending is some(mark) { run.progress.passes_through(mark) }
   proved require every retry in retried { run.progress.passes_through(retry.from) }
   claim adds_up(result, run, period)
-  claim has_shares(result, run, period, time => fate_in_run(run, needs.kept, retried, time))
+  claim has_shares(result, run, period, time => fate_in_run(run, needs, retried, time))
   claim if needs.kept is none { result.kept == 0 }
   claim never panics
 
@@ -180,10 +187,12 @@ fn divide_run(run: Run, period: Period, needs: Needs, retried: [Retry]) -> Hours
   prove spans.all(span => span.to <= end)
   proof count_fates(
     run,
+    period,
     ready,
     kept_end,
+    pending_end,
     spans,
-    time => fate_in_run(run, needs.kept, retried, time),
+    time => fate_in_run(run, needs, retried, time),
   )
   devices = run.launch.devices
   Hours {
@@ -255,9 +264,10 @@ fn covered(spans: [Span], start: Moment) -> Duration {
 // Returns the furthest mark of each run that's in the history of any of `tips`. Every history takes
 // a run from its beginning, so the longest one covers the others, and shared work counts once.
 fn furthest_marks(tree: Family, tips: [Point]) -> List<Mark?> {
+  proved require every point in tips { family.was_reached(tree.runs, point) }
   claim result.size == tree.runs.size
 
-  // Whatever a result needs is kept.
+  // Whatever a tip needs is covered.
   claim every point in tips { covers(result, point) }
   claim every id, run in tree.runs {
     if result[id] is not none and run.origin.parent() is some(point) { covers(result, point) }
@@ -265,33 +275,33 @@ fn furthest_marks(tree: Family, tips: [Point]) -> List<Mark?> {
 
   // Nothing else is.
   claim every id, furthest in result {
-    if furthest is some(mark) { is_needed(tree, result, Point { run: id, mark }) }
+    if furthest is some(mark) { is_needed(tree, tips, result, Point { run: id, mark }) }
   }
 
-  claim every id, furthest in result { is_furthest(tree, id, furthest) }
+  claim every id, furthest in result { is_furthest(tree, tips, id, furthest) }
 
-  var kept = List<Mark?>.filled(tree.runs.size, none)
-  for point in tips { progress.keep_furthest(edit kept[point.run], point.mark) }
+  var marks = List<Mark?>.filled(tree.runs.size, none)
+  for point in tips { progress.keep_furthest(edit marks[point.run], point.mark) }
 
   for id, run in reverse tree.runs {
-    if kept[id] is not none and run.origin.parent() is some(point) {
-      progress.keep_furthest(edit kept[point.run], point.mark)
+    if marks[id] is not none and run.origin.parent() is some(point) {
+      progress.keep_furthest(edit marks[point.run], point.mark)
     }
   }
 
-  proof kept_is_furthest(tree, kept)
-  kept
+  proof marks_are_furthest(tree, tips, marks)
+  marks
 }
 
-spec fn covers(kept: [Mark?], point: Point) -> Bool {
-  point.run < kept.size
-    and kept[point.run] is some(mark)
+spec fn covers(marks: [Mark?], point: Point) -> Bool {
+  point.run < marks.size
+    and marks[point.run] is some(mark)
     and (mark.step, mark.time) >= (point.mark.step, point.mark.time)
 }
 
-// The point is a result, or a run that's kept resumed from it.
-spec fn is_needed(tree: Family, kept: [Mark?], point: Point) -> Bool {
-  (any _, made in tree.results { made == point }) or any id, run in tree.runs {
-    id < kept.size and kept[id] is not none and run.origin.parent() == point
+// The point is a tip, or a run that's needed resumed from it.
+spec fn is_needed(tree: Family, tips: [Point], marks: [Mark?], point: Point) -> Bool {
+  tips.has(point) or any id, run in tree.runs {
+    id < marks.size and marks[id] is not none and run.origin.parent() == point
   }
 }

@@ -1,19 +1,24 @@
 // What each share means, one microsecond at a time. The claims use these, and none of it is built.
 part of hours
 
-spec fn fate(tree: Family, id: Int, time: Int) -> Share {
+spec fn fate(tree: Family, is_live: Bool, id: Int, time: Int) -> Share {
   if tree.runs.get(id) is some(run) and is_startup(run, time) { return :startup }
   if is_kept(tree, id, time) { return :kept }
+  if is_live and is_pending(tree, id, time) { return :pending }
   if is_redone(tree, id, time) { :repeated } else { :abandoned }
 }
 
 spec fn has_shares(spent: Hours, run: Run, period: Period, share_at: fn(Int) -> Share) -> Bool {
-  spent.startup == cost_where(run, time => period.covers(time) and share_at(time) is :startup)
-    and spent.kept == cost_where(run, time => period.covers(time) and share_at(time) is :kept)
-    and spent.repeated
-      == cost_where(run, time => period.covers(time) and share_at(time) is :repeated)
-    and spent.abandoned
-      == cost_where(run, time => period.covers(time) and share_at(time) is :abandoned)
+  spent.startup == time_as(run, period, share_at, :startup) * run.launch.devices
+    and spent.kept == time_as(run, period, share_at, :kept) * run.launch.devices
+    and spent.pending == time_as(run, period, share_at, :pending) * run.launch.devices
+    and spent.repeated == time_as(run, period, share_at, :repeated) * run.launch.devices
+    and spent.abandoned == time_as(run, period, share_at, :abandoned) * run.launch.devices
+}
+
+// How many of the run's microseconds are in the period, and have this share.
+spec fn time_as(run: Run, period: Period, share_at: fn(Int) -> Share, share: Share) -> Int {
+  lifetime(run).count(time => period.covers(time) and share_at(time) == share)
 }
 
 // Every microsecond of the run, by the time at which it begins.
@@ -57,6 +62,22 @@ spec fn is_kept(tree: Family, id: Int, time: Int) -> Bool {
   }
 }
 
+spec fn is_in_an_awaited_history(tree: Family, point: Point) -> Bool {
+  any last: Point {
+    live.is_awaited(tree.runs, last) and history.is_in_history(tree.runs, last, point)
+  }
+}
+
+// The run is still going, or the time went into a checkpoint that at least one live job awaits.
+spec fn is_pending(tree: Family, id: Int, time: Int) -> Bool {
+  live.is_still_running(tree.runs, id)
+    or (0 <= id < tree.runs.size and any point: Point {
+      point.run == id
+        and is_in_an_awaited_history(tree, point)
+        and went_into(tree.runs[id], point.mark, time)
+    })
+}
+
 // The time went on a step that the retry did again, or came after a last step that it caught up
 // with.
 spec fn redoes(run: Run, retry: Retry, time: Int) -> Bool {
@@ -76,22 +97,34 @@ spec fn is_redone(tree: Family, id: Int, time: Int) -> Bool {
 // The rest are the harms that `fate` must never do, in terms of steps.
 
 // No step that a result takes is written off: nothing before a step that it has passed is lost.
-pub proof fn no_needed_step_is_lost(tree: Family, taken: Point, mark: Mark, time: Int) {
+pub proof fn no_needed_step_is_lost(
+  tree: Family,
+  is_live: Bool,
+  taken: Point,
+  mark: Mark,
+  time: Int,
+) {
   require is_in_a_history(tree, taken), family.was_reached(tree.runs, taken)
   require tree.runs[taken.run].progress.passes_through(mark), mark.step < taken.mark.step
-  claim if time < mark.time.micros() { fate(tree, taken.run, time) is :startup | :kept }
+  claim if time < mark.time.micros() { fate(tree, is_live, taken.run, time) is :startup | :kept }
 
   progress.later_step_is_no_earlier(tree.runs[taken.run].progress, mark, taken.mark)
 }
 
 // Once a run has gone past every step that a result takes from it, nothing more is kept.
-pub proof fn no_discarded_step_is_kept(tree: Family, id: RunId, mark: Mark, time: Int) {
+pub proof fn no_discarded_step_is_kept(
+  tree: Family,
+  is_live: Bool,
+  id: RunId,
+  mark: Mark,
+  time: Int,
+) {
   require id < tree.runs.size, tree.runs[id].progress.passes_through(mark)
   require every taken: Point {
     if taken.run == id and is_in_a_history(tree, taken) { taken.mark.step < mark.step }
   }
 
-  claim if time >= mark.time.micros() { fate(tree, id, time) is not :kept }
+  claim if time >= mark.time.micros() { fate(tree, is_live, id, time) is not :kept }
 
   prove every taken: Point {
     if taken.run == id and is_in_a_history(tree, taken) { taken.mark.time <= mark.time }
@@ -102,11 +135,12 @@ pub proof fn no_discarded_step_is_kept(tree: Family, id: RunId, mark: Mark, time
 
 // If a run gave any step, its time only counts as kept or as startup for 15 minutes after the last
 // one. Nothing says that later hours were of any use.
-pub proof fn no_long_silence_is_credited(tree: Family, id: RunId, time: Int) {
+pub proof fn no_long_silence_is_credited(tree: Family, is_live: Bool, id: RunId, time: Int) {
   require id < tree.runs.size, time < tree.runs[id].until.micros()
   claim if tree.runs[id].progress.reports.last() is some(last)
       and time >= last.time.micros() + 15m.micros() {
-    fate(tree, id, time) is :repeated | :abandoned
+    fate(tree, is_live, id, time) is :repeated | :abandoned
+      or (is_live and fate(tree, is_live, id, time) is :pending)
   }
 
   prove every taken: Point {
@@ -119,9 +153,9 @@ pub proof fn no_long_silence_is_credited(tree: Family, id: RunId, time: Int) {
 }
 
 // Work isn't blamed on a restart unless its run was cut short, and another began after that.
-pub proof fn no_repeat_without_a_restart(tree: Family, id: RunId, time: Int) {
+pub proof fn no_repeat_without_a_restart(tree: Family, is_live: Bool, id: RunId, time: Int) {
   require id < tree.runs.size
-  claim if fate(tree, id, time) is :repeated {
+  claim if fate(tree, is_live, id, time) is :repeated {
     tree.runs[id].ending is not :ended and any other, run in tree.runs {
       other != id and run.progress.first.time >= tree.runs[id].until
     }

@@ -1,27 +1,32 @@
 // The steps from what each function works out to the rules in hours_rules.stet.
 part of hours
 
-// `furthest` is the run's last mark that's in any result's history.
-spec fn is_furthest(tree: Family, id: RunId, furthest: Mark?) -> Bool {
+spec fn is_before_a_tip(tree: Family, tips: [Point], point: Point) -> Bool {
+  any last in tips { history.is_in_history(tree.runs, last, point) }
+}
+
+// `furthest` is the run's last mark that's in the history of any tip.
+spec fn is_furthest(tree: Family, tips: [Point], id: RunId, furthest: Mark?) -> Bool {
   (if furthest is some(mark) {
-    is_in_a_history(tree, Point { run: id, mark })
+    is_before_a_tip(tree, tips, Point { run: id, mark })
       and family.was_reached(tree.runs, Point { run: id, mark })
   })
     and every point: Point {
-      if point.run == id and is_in_a_history(tree, point) {
+      if point.run == id and is_before_a_tip(tree, tips, point) {
         furthest is some(mark) and progress.leads_to(point.mark, mark)
       }
     }
 }
 
-spec fn is_within(run: Run, kept: Mark?, time: Int) -> Bool {
-  kept is some(mark) and went_into(run, mark, time)
+spec fn is_within(run: Run, furthest: Mark?, time: Int) -> Bool {
+  furthest is some(mark) and went_into(run, mark, time)
 }
 
-// What `fate` comes to, once the run's furthest kept mark and its retries are known.
-spec fn fate_in_run(run: Run, kept: Mark?, retried: [Retry], time: Int) -> Share {
+// What `fate` comes to, once the run's needs and its retries are known.
+spec fn fate_in_run(run: Run, needs: Needs, retried: [Retry], time: Int) -> Share {
   if is_startup(run, time) { return :startup }
-  if is_within(run, kept, time) { return :kept }
+  if is_within(run, needs.kept, time) { return :kept }
+  if needs.is_running or is_within(run, needs.pending, time) { return :pending }
   if retried.any(retry => redoes(run, retry, time)) { :repeated } else { :abandoned }
 }
 
@@ -58,27 +63,46 @@ proof fn count_between(run: Run, a: Moment, b: Moment, counts: fn(Int) -> Bool) 
   count_range_between(from, to, a.micros(), b.micros(), counts)
 }
 
-proof fn furthest_decides(tree: Family, id: RunId, kept: Mark?) {
-  require id < tree.runs.size, is_furthest(tree, id, kept)
+proof fn kept_decides(tree: Family, tips: [Point], id: RunId, kept: Mark?) {
+  require id < tree.runs.size, is_furthest(tree, tips, id, kept), tips == tree.results.values()
   claim every time in lifetime(tree.runs[id]) {
     is_kept(tree, id, time) == is_within(tree.runs[id], kept, time)
   }
-}
 
-spec fn is_closed(tree: Family, kept: [Mark?]) -> Bool {
-  kept.size == tree.runs.size and every id, run in tree.runs {
-    if kept[id] is not none and run.origin.parent() is some(point) { covers(kept, point) }
+  prove every point: Point {
+    is_in_a_history(tree, point) == is_before_a_tip(tree, tips, point)
   }
 }
 
-proof fn history_is_covered(tree: Family, kept: [Mark?], last: Point, point: Point) {
-  require is_closed(tree, kept), covers(kept, last), family.was_reached(tree.runs, last)
+proof fn pending_decides(tree: Family, tips: [Point], id: RunId, pending: Mark?) {
+  require id < tree.runs.size, is_furthest(tree, tips, id, pending)
+  claim if tips.is_empty() { pending is none }
+  claim if every point: Point { tips.has(point) == live.is_awaited(tree.runs, point) } {
+    every time in lifetime(tree.runs[id]) {
+      is_pending(tree, id, time)
+        == (live.is_still_running(tree.runs, id) or is_within(tree.runs[id], pending, time))
+    }
+  } by {
+    prove every point: Point {
+      is_in_an_awaited_history(tree, point) == is_before_a_tip(tree, tips, point)
+    }
+  }
+}
+
+spec fn is_closed(tree: Family, marks: [Mark?]) -> Bool {
+  marks.size == tree.runs.size and every id, run in tree.runs {
+    if marks[id] is not none and run.origin.parent() is some(point) { covers(marks, point) }
+  }
+}
+
+proof fn history_is_covered(tree: Family, marks: [Mark?], last: Point, point: Point) {
+  require is_closed(tree, marks), covers(marks, last), family.was_reached(tree.runs, last)
   require history.is_in_history(tree.runs, last, point)
-  claim covers(kept, point) and family.was_reached(tree.runs, point)
+  claim covers(marks, point) and family.was_reached(tree.runs, point)
   decreases last.run
 
   if point != last and tree.runs[last.run].origin.parent() is some(parent) {
-    history_is_covered(tree, kept, parent, point)
+    history_is_covered(tree, marks, parent, point)
   }
 }
 
@@ -93,23 +117,26 @@ proof fn parent_is_in_history(tree: Family, last: Point, point: Point, parent: P
   }
 }
 
-spec fn is_all_needed(tree: Family, kept: [Mark?]) -> Bool {
-  every id, furthest in kept {
-    if furthest is some(mark) { is_needed(tree, kept, Point { run: id, mark }) }
+spec fn is_all_needed(tree: Family, tips: [Point], marks: [Mark?]) -> Bool {
+  every id, furthest in marks {
+    if furthest is some(mark) { is_needed(tree, tips, marks, Point { run: id, mark }) }
   }
 }
 
-proof fn needed_is_in_a_history(tree: Family, kept: [Mark?], point: Point) {
-  require kept.size == tree.runs.size, is_all_needed(tree, kept), is_needed(tree, kept, point)
-  claim is_in_a_history(tree, point) and family.was_reached(tree.runs, point)
+proof fn needed_is_before_a_tip(tree: Family, tips: [Point], marks: [Mark?], point: Point) {
+  require every tip in tips { family.was_reached(tree.runs, tip) }
+  require marks.size == tree.runs.size,
+    is_all_needed(tree, tips, marks),
+    is_needed(tree, tips, marks, point)
+  claim is_before_a_tip(tree, tips, point) and family.was_reached(tree.runs, point)
   decreases tree.runs.size - point.run
 
   prove every id, run in tree.runs {
-    if kept[id] is not none and run.origin.parent() == point { is_in_a_history(tree, point) }
+    if marks[id] is not none and run.origin.parent() == point { is_before_a_tip(tree, tips, point) }
   } by {
-    if kept[id] is some(mark) {
-      needed_is_in_a_history(tree, kept, Point { run: id, mark })
-      prove every _, last in tree.results {
+    if marks[id] is some(mark) {
+      needed_is_before_a_tip(tree, tips, marks, Point { run: id, mark })
+      prove every last in tips {
         if history.is_in_history(tree.runs, last, Point { run: id, mark }) {
           history.is_in_history(tree.runs, last, point)
         }
@@ -120,22 +147,26 @@ proof fn needed_is_in_a_history(tree: Family, kept: [Mark?], point: Point) {
   }
 }
 
-proof fn kept_is_furthest(tree: Family, kept: [Mark?]) {
-  require kept.size == tree.runs.size, is_closed(tree, kept), is_all_needed(tree, kept)
-  require every _, point in tree.results { covers(kept, point) }
-  claim every id, furthest in kept { is_furthest(tree, id, furthest) } by {
-    if furthest is some(mark) { needed_is_in_a_history(tree, kept, Point { run: id, mark }) }
+proof fn marks_are_furthest(tree: Family, tips: [Point], marks: [Mark?]) {
+  require every tip in tips { family.was_reached(tree.runs, tip) }
+  require marks.size == tree.runs.size, is_closed(tree, marks), is_all_needed(tree, tips, marks)
+  require every point in tips { covers(marks, point) }
+  claim every id, furthest in marks { is_furthest(tree, tips, id, furthest) } by {
+    if furthest is some(mark) {
+      needed_is_before_a_tip(tree, tips, marks, Point { run: id, mark })
+    }
+
     prove every point: Point {
-      if point.run == id and is_in_a_history(tree, point) {
+      if point.run == id and is_before_a_tip(tree, tips, point) {
         furthest is some(mark) and progress.leads_to(point.mark, mark)
       }
     } by {
-      prove every _, last in tree.results {
+      prove every last in tips {
         if history.is_in_history(tree.runs, last, point) {
-          covers(kept, point) and family.was_reached(tree.runs, point)
+          covers(marks, point) and family.was_reached(tree.runs, point)
         }
       } by {
-        history_is_covered(tree, kept, last, point)
+        history_is_covered(tree, marks, last, point)
       }
 
       if furthest is some(mark) and point.mark.step < mark.step {
@@ -170,40 +201,110 @@ proof fn passed_by(way: progress.Progress, last: Mark) {
   }
 }
 
+// Every microsecond of the run that's in the period.
+spec fn clipped_lifetime(run: Run, period: Period) -> [Int] {
+  range_list(period.clip(run.launch.time).micros(), period.clip(run.until).micros())
+}
+
+proof fn count_in_period(run: Run, period: Period, counts: fn(Int) -> Bool) {
+  require run.launch.time <= run.until
+  claim lifetime(run).count(time => period.covers(time) and counts(time))
+    == clipped_lifetime(run, period).count(counts)
+
+  (from, to) = (run.launch.time.micros(), run.until.micros())
+  (start, end) = (period.clip(run.launch.time).micros(), period.clip(run.until).micros())
+  if start < end {
+    range_list_join(from, start, to)
+    range_list_join(start, end, to)
+    count_range(range_list(from, start), time => period.covers(time) and counts(time))
+    count_range(range_list(end, to), time => period.covers(time) and counts(time))
+    count_same(range_list(start, end), time => period.covers(time) and counts(time), counts)
+  } else {
+    count_range(lifetime(run), time => period.covers(time) and counts(time))
+  }
+}
+
 proof fn count_fates(
   run: Run,
+  period: Period,
   ready: Moment,
   kept_end: Moment,
+  pending_end: Moment,
   spans: [Span],
   share_at: fn(Int) -> Share,
 ) {
-  require run.launch.time <= ready <= kept_end <= run.until
+  require run.launch.time <= run.until
+  require period.clip(run.launch.time) <= ready <= kept_end <= pending_end <= period.clip(run.until)
   require every time in lifetime(run) {
-    share_at(time)
-      == if time < ready.micros() {
-        Share.startup
-      } else if time < kept_end.micros() {
-        Share.kept
-      } else if is_in(spans, time) {
-        Share.repeated
-      } else {
-        Share.abandoned
-      }
+    not period.covers(time)
+      or share_at(time)
+        == if time < ready.micros() {
+          Share.startup
+        } else if time < kept_end.micros() {
+          Share.kept
+        } else if time < pending_end.micros() {
+          Share.pending
+        } else if is_in(spans, time) {
+          Share.repeated
+        } else {
+          Share.abandoned
+        }
   }
 
-  claim lifetime(run).count(time => share_at(time) is :startup)
-    == ready.micros() - run.launch.time.micros()
-  claim lifetime(run).count(time => share_at(time) is :kept) == kept_end.micros() - ready.micros()
-  claim lifetime(run).count(time => share_at(time) is :repeated)
-    == time_in(spans, kept_end, run.until)
-  claim lifetime(run).count(time => share_at(time) is :abandoned)
-    == run.until.micros() - kept_end.micros() - time_in(spans, kept_end, run.until)
+  claim time_as(run, period, share_at, :startup)
+    == ready.micros() - period.clip(run.launch.time).micros()
+  claim time_as(run, period, share_at, :kept) == kept_end.micros() - ready.micros()
+  claim time_as(run, period, share_at, :pending) == pending_end.micros() - kept_end.micros()
+  claim time_as(run, period, share_at, :repeated)
+    == time_in(spans, pending_end, period.clip(run.until))
+  claim time_as(run, period, share_at, :abandoned)
+    == period.clip(run.until).micros()
+      - pending_end.micros()
+      - time_in(spans, pending_end, period.clip(run.until))
 
-  (from, middle, to) = (run.launch.time.micros(), kept_end.micros(), run.until.micros())
-  count_between(run, run.launch.time, ready, time => share_at(time) is :startup)
-  count_between(run, ready, kept_end, time => share_at(time) is :kept)
-  range_list_join(from, middle, to)
-  count_range(range_list(from, middle), time => share_at(time) is :repeated)
+  (from, middle, to) =
+    (period.clip(run.launch.time).micros(), pending_end.micros(), period.clip(run.until).micros())
+  prove every time in from..to {
+    period.covers(time) and lifetime(run)[time - run.launch.time.micros()] == time
+  }
+
+  count_in_period(run, period, time => share_at(time) == :startup)
+  count_in_period(run, period, time => share_at(time) == :kept)
+  count_in_period(run, period, time => share_at(time) == :pending)
+  count_in_period(run, period, time => share_at(time) == :repeated)
+  count_in_period(run, period, time => share_at(time) == :abandoned)
+  count_range_between(from, to, from, ready.micros(), time => share_at(time) == :startup)
+  count_range_between(from, to, ready.micros(), kept_end.micros(), time => share_at(time) == :kept)
+  count_range_between(from, to, kept_end.micros(), middle, time => share_at(time) == :pending)
+  prove every time in from..to {
+    (share_at(time) == :repeated) == (middle <= time and is_in(spans, time))
+  }
+
+  count_the_rest(from, middle, to, spans, share_at)
+}
+
+proof fn count_the_rest(
+  from: Int,
+  middle: Int,
+  to: Int,
+  spans: [Span],
+  share_at: fn(Int) -> Share,
+) {
+  require from <= middle <= to
+  require every time in from..to {
+    (share_at(time) == :repeated) == (middle <= time and is_in(spans, time))
+      and (share_at(time) == :abandoned) == (middle <= time and not is_in(spans, time))
+  }
+
+  claim range_list(from, to).count(time => share_at(time) == :repeated)
+    == range_list(middle, to).count(time => is_in(spans, time))
+  claim range_list(from, to).count(time => share_at(time) == :abandoned)
+    == to - middle - range_list(middle, to).count(time => is_in(spans, time))
+  decreases to - from
+
+  if from < to {
+    count_the_rest(from, min(middle, to - 1), to - 1, spans, share_at)
+  }
 }
 
 proof fn retries_are_on_its_way(tree: Family, id: RunId, retried: [Retry]) {
@@ -213,31 +314,35 @@ proof fn retries_are_on_its_way(tree: Family, id: RunId, retried: [Retry]) {
 
 proof fn fates_agree(
   tree: Family,
+  is_live: Bool,
   id: RunId,
   period: Period,
-  kept: Mark?,
+  needs: Needs,
   retried: [Retry],
   spent: Hours,
 ) {
-  require id < tree.runs.size,
-    is_furthest(tree, id, kept),
-    retries.stands_for_retries(tree.runs, id, retried)
+  require id < tree.runs.size, retries.stands_for_retries(tree.runs, id, retried)
+  require every time in lifetime(tree.runs[id]) {
+    is_kept(tree, id, time) == is_within(tree.runs[id], needs.kept, time)
+      and (is_live and is_pending(tree, id, time))
+        == (needs.is_running or is_within(tree.runs[id], needs.pending, time))
+  }
+
   require has_shares(
     spent,
     tree.runs[id],
     period,
-    time => fate_in_run(tree.runs[id], kept, retried, time),
+    time => fate_in_run(tree.runs[id], needs, retried, time),
   )
-  claim has_shares(spent, tree.runs[id], period, time => fate(tree, id, time))
+  claim has_shares(spent, tree.runs[id], period, time => fate(tree, is_live, id, time))
 
   run = tree.runs[id]
-  furthest_decides(tree, id, kept)
   prove every time in lifetime(run) {
     is_redone(tree, id, time) == retried.any(retry => redoes(run, retry, time))
   }
 
   prove every time in lifetime(run) {
-    fate(tree, id, time) == fate_in_run(run, kept, retried, time)
+    fate(tree, is_live, id, time) == fate_in_run(run, needs, retried, time)
   }
 }
 
