@@ -133,6 +133,10 @@ pub fn divide(tree: Family, period: Period = Period {}, is_live: Bool = false) -
     has_shares(result[id], run, period, time => fate(tree, is_live, id, time))
   }
 
+  claim every id, spent in result {
+    every share: Share { spent.of(share) == due(tree, period, is_live, id, share) }
+  }
+
   prospects = if is_live { live.find(tree) } else { Prospects {} }
   kept = furthest_marks(tree, tree.results.values())
   pending = furthest_marks(tree, prospects.checkpoints)

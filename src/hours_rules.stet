@@ -21,6 +21,12 @@ spec fn time_as(run: Run, period: Period, share_at: fn(Int) -> Share, share: Sha
   lifetime(run).count(time => period.covers(time) and share_at(time) == share)
 }
 
+// What a run's share comes to in the period.
+pub spec fn due(tree: Family, period: Period, is_live: Bool, id: Int, share: Share) -> Int {
+  run = tree.runs.get(id) else return 0
+  time_as(run, period, time => fate(tree, is_live, id, time), share) * run.launch.devices
+}
+
 // Every microsecond of the run, by the time at which it begins.
 spec fn lifetime(run: Run) -> [Int] { range_list(run.launch.time.micros(), run.until.micros()) }
 
@@ -159,5 +165,68 @@ pub proof fn no_repeat_without_a_restart(tree: Family, is_live: Bool, id: RunId,
     tree.runs[id].ending is not :ended and any other, run in tree.runs {
       other != id and run.progress.first.time >= tree.runs[id].until
     }
+  }
+}
+
+// A live cluster changes no moment's share, except from repeated or abandoned to pending.
+pub proof fn live_only_moves_time_to_pending(tree: Family, id: RunId, time: Int) {
+  claim fate(tree, false, id, time) is not :pending
+  claim fate(tree, true, id, time) == fate(tree, false, id, time)
+    or (fate(tree, true, id, time) is :pending
+      and fate(tree, false, id, time) is :repeated | :abandoned)
+}
+
+// A job that has logged within a day, and hasn't stopped, has nothing written off: none of its run,
+// and no step that leads to what it loaded.
+pub proof fn no_running_work_is_lost(tree: Family, id: RunId, taken: Point, mark: Mark, time: Int) {
+  require family.is_latest(tree.runs, id), tree.runs[id].ending is :unknown
+  require every run in tree.runs {
+    run.until.micros() <= tree.runs[id].until.micros() + 24h.micros()
+  }
+
+  claim fate(tree, true, id, time) is :startup | :kept | :pending
+  claim if tree.runs[id].origin.parent() is some(loaded)
+      and history.is_in_history(tree.runs, loaded, taken)
+      and family.was_reached(tree.runs, Point { run: taken.run, mark })
+      and mark.step < taken.mark.step
+      and time < mark.time.micros() {
+    fate(tree, true, taken.run, time) is :startup | :kept | :pending
+  } by {
+    if tree.runs[id].origin.parent() is some(loaded) {
+      live.running_job_awaits_its_parent(tree.runs, id, loaded)
+      ancestor_was_reached(tree, loaded, taken)
+      progress.later_step_is_no_earlier(tree.runs[taken.run].progress, mark, taken.mark)
+    }
+  }
+}
+
+// Pending work can't hide a loss for good: there's none once every job has ended, or has been gone
+// for over a day.
+pub proof fn nothing_is_pending_for_jobs_that_are_gone(tree: Family, id: RunId, time: Int) {
+  require every last, run in tree.runs {
+    not family.is_latest(tree.runs, last)
+      or run.ending is :ended
+      or any other in tree.runs { other.until.micros() > run.until.micros() + 24h.micros() }
+  }
+
+  claim fate(tree, true, id, time) is not :pending
+}
+
+// Two adjoining periods give a run just what the joined period does.
+pub proof fn periods_add_up(
+  tree: Family,
+  whole: Period,
+  middle: Moment,
+  is_live: Bool,
+  id: Int,
+  share: Share,
+) {
+  require whole.is_split_at(middle)
+  claim due(tree, Period { ..whole, to: middle }, is_live, id, share)
+      + due(tree, Period { ..whole, from: middle }, is_live, id, share)
+    == due(tree, whole, is_live, id, share)
+
+  if tree.runs.get(id) is some(run) {
+    count_halves(lifetime(run), whole, middle, time => fate(tree, is_live, id, time) == share)
   }
 }

@@ -40,3 +40,10 @@ spec fn awaits(runs: [Run], id: Int, point: Point) -> Bool {
 pub spec fn is_awaited(runs: [Run], point: Point) -> Bool {
   any id in 0..runs.size { awaits(runs, id, point) }
 }
+
+pub proof fn running_job_awaits_its_parent(runs: [Run], id: RunId, loaded: Point) {
+  require is_still_running(runs, id), runs[id].origin.parent() == loaded
+  claim is_awaited(runs, loaded)
+
+  prove awaits(runs, id, loaded)
+}

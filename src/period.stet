@@ -21,3 +21,7 @@ pub fn Period.clip(self, time: Moment) -> Moment {
 pub spec fn Period.covers(self, time: Int) -> Bool {
   (if @from is some(from) { from.micros() <= time }) and (if @to is some(to) { time < to.micros() })
 }
+
+pub spec fn Period.is_split_at(self, middle: Moment) -> Bool {
+  (@from else middle) <= middle <= (@to else middle)
+}

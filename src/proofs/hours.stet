@@ -366,3 +366,10 @@ proof fn ancestor_was_reached(tree: Family, last: Point, point: Point) {
     ancestor_was_reached(tree, parent, point)
   }
 }
+
+proof fn count_halves(times: [Int], whole: Period, middle: Moment, counts: fn(Int) -> Bool) {
+  require whole.is_split_at(middle)
+  claim times.count(time => Period { ..whole, to: middle }.covers(time) and counts(time))
+      + times.count(time => Period { ..whole, from: middle }.covers(time) and counts(time))
+    == times.count(time => whole.covers(time) and counts(time))
+}
