@@ -1,10 +1,10 @@
 import ./helpers { family_of, hour }
 
-fn restarted(rows: [Str]) -> List<Text> {
+fn restarts_in(rows: [Str]) -> List<Text> {
   tree = family_of(rows)
   var labels = List<Text>()
-  for id, is_restart in find_restarts(tree) {
-    if is_restart { labels.push(tree.runs[id].launch.label()) }
+  for id, found in find_restarts(tree) {
+    if found { labels.push(tree.runs[id].launch.label()) }
   }
 
   labels
@@ -13,18 +13,18 @@ fn restarted(rows: [Str]) -> List<Text> {
 fn ranked(rows: [Str]) -> List<Text> { rank(family_of(rows), Period {}).map(line => line.job) }
 
 test "a run is a restart if its job's previous run was interrupted" {
-  expect restarted(["0 a start", each("1 a kill", "1 a step 5"), "2 a start"]) == ["a#2"]
-  expect restarted(["0 a start", "1 a saved 5 f", "2 a load - f"]) == ["a#2"]
-  expect restarted(["0 a start", "1 a kill", "2 a start", "3 a end", "4 a start"]) == ["a#2"]
-  expect restarted(["0 a start", "1 a kill", "2 b start"]).is_empty()
+  expect restarts_in(["0 a start", each("1 a kill", "1 a step 5"), "2 a start"]) == ["a#2"]
+  expect restarts_in(["0 a start", "1 a saved 5 f", "2 a load - f"]) == ["a#2"]
+  expect restarts_in(["0 a start", "1 a kill", "2 a start", "3 a end", "4 a start"]) == ["a#2"]
+  expect restarts_in(["0 a start", "1 a kill", "2 b start"]).is_empty()
 }
 
 test "a run is a restart if it loads an interrupted run's save, at or after the interruption" {
   rows: List<Str> = ["0 a start", "1 a saved 5 f", "0 b start"]
-  expect restarted(rows + ["3 a kill", each("3 b load - f", "4 b load - f")]) == ["b"]
-  expect restarted(rows + ["3 a kill", "02:59:59.999999 b load - f"]).is_empty()
-  expect restarted(rows + ["3 a end", "4 b load - f"]).is_empty()
-  expect restarted(rows + ["3 a kill", "4 b load 5 other"]).is_empty()
+  expect restarts_in(rows + ["3 a kill", each("3 b load - f", "4 b load - f")]) == ["b"]
+  expect restarts_in(rows + ["3 a kill", "02:59:59.999999 b load - f"]).is_empty()
+  expect restarts_in(rows + ["3 a end", "4 b load - f"]).is_empty()
+  expect restarts_in(rows + ["3 a kill", "4 b load 5 other"]).is_empty()
 }
 
 test "a job loses its repeated work and its restarts' startup, but not its first startup" {

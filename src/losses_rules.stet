@@ -1,0 +1,85 @@
+// What each figure of a job's line means. The claims use these, and none of it is built.
+part of losses
+
+spec type Column = restarts | lost | share(Share)
+
+spec fn Loss.at(self, column: Column) -> Int {
+  match column {
+    :restarts => @restarts
+    :lost => @lost
+    :share(share) => @spent.of(share)
+  }
+}
+
+// Its job's previous run was interrupted.
+spec fn follows_interruption(runs: [Run], id: Int) -> Bool {
+  0 <= id < runs.size
+    and runs[..id].last_where(run => run.launch.job == runs[id].launch.job) is some(previous)
+    and previous.ending is not :ended
+}
+
+// It loaded an interrupted run's save, at or after that interruption.
+spec fn loads_after_interruption(runs: [Run], id: Int) -> Bool {
+  runs.get(id) is some(run)
+    and run.origin is :checkpoint(_, point)
+    and runs.get(point.run) is some(saver)
+    and saver.ending is not :ended
+    and saver.until <= run.progress.first.time
+}
+
+spec fn is_restart(runs: [Run], id: Int) -> Bool {
+  follows_interruption(runs, id) or loads_after_interruption(runs, id)
+}
+
+spec fn run_figure(tree: Family, period: Period, is_live: Bool, id: Int, column: Column) -> Int {
+  run = tree.runs.get(id) else return 0
+  match column {
+    :restarts => Int(is_restart(tree.runs, id) and period.covers(run.launch.time.micros()))
+    :lost => hours.due(tree, period, is_live, id, :repeated)
+      + if is_restart(tree.runs, id) { hours.due(tree, period, is_live, id, :startup) } else { 0 }
+    :share(share) => hours.due(tree, period, is_live, id, share)
+  }
+}
+
+spec fn sum_for_job(runs: [Run], job: Text, count: Int, figure: fn(Int) -> Int) -> Int {
+  range_list(0, count).sum(id => if runs.get(id)?.launch.job == job { figure(id) } else { 0 })
+}
+
+spec fn job_figure(tree: Family, period: Period, is_live: Bool, job: Text, column: Column) -> Int {
+  sum_for_job(tree.runs, job, tree.runs.size, id => run_figure(tree, period, is_live, id, column))
+}
+
+spec fn lab_figure(tree: Family, period: Period, is_live: Bool, column: Column) -> Int {
+  range_list(0, tree.runs.size).sum(id => run_figure(tree, period, is_live, id, column))
+}
+
+spec fn has_time_or_restart(tree: Family, period: Period, is_live: Bool, job: Text) -> Bool {
+  job_figure(tree, period, is_live, job, :restarts) > 0
+    or any share: Share { job_figure(tree, period, is_live, job, :share(share)) > 0 }
+}
+
+spec fn ranks_above(a: Line, b: Line) -> Bool {
+  a.loss.lost > b.loss.lost or (a.loss.lost == b.loss.lost and a.job < b.job)
+}
+
+// Two adjoining periods give each job just what the joined period does, in every column.
+pub proof fn periods_add_up(tree: Family, whole: Period, middle: Moment, is_live: Bool, job: Text) {
+  require whole.is_split_at(middle)
+  claim every column: Column {
+    job_figure(tree, Period { ..whole, to: middle }, is_live, job, column)
+        + job_figure(tree, Period { ..whole, from: middle }, is_live, job, column)
+      == job_figure(tree, whole, is_live, job, column)
+  } by {
+    prove every id in 0..tree.runs.size {
+      run_figure(tree, Period { ..whole, to: middle }, is_live, id, column)
+          + run_figure(tree, Period { ..whole, from: middle }, is_live, id, column)
+        == run_figure(tree, whole, is_live, id, column)
+    } by {
+      hours.periods_add_up(tree, whole, middle, is_live, id, :repeated)
+      hours.periods_add_up(tree, whole, middle, is_live, id, :startup)
+      if column is :share(share) {
+        hours.periods_add_up(tree, whole, middle, is_live, id, share)
+      }
+    }
+  }
+}
