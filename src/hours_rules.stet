@@ -114,6 +114,7 @@ pub proof fn no_needed_step_is_lost(
   require tree.runs[taken.run].progress.passes_through(mark), mark.step < taken.mark.step
   claim if time < mark.time.micros() { fate(tree, is_live, taken.run, time) is :startup | :kept }
 
+  // The mark is no later than the point that's taken, so the time before it went into that point.
   progress.later_step_is_no_earlier(tree.runs[taken.run].progress, mark, taken.mark)
 }
 

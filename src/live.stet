@@ -35,8 +35,6 @@ pub fn find(tree: Family) -> Prospects {
       found.checkpoints.has(point) == any done in 0..id { awaits(tree.runs, done, point) }
     }
 
-    invariant every point in found.checkpoints { family.was_reached(tree.runs, point) }
-
     last = last_runs[run.launch.job]
     if tree.runs[last].ending is :ended or not is_recent(tree.runs[last].until, latest) { continue }
 

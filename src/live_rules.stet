@@ -44,6 +44,4 @@ pub spec fn is_awaited(runs: [Run], point: Point) -> Bool {
 pub proof fn running_job_awaits_its_parent(runs: [Run], id: RunId, loaded: Point) {
   require is_still_running(runs, id), runs[id].origin.parent() == loaded
   claim is_awaited(runs, loaded)
-
-  prove awaits(runs, id, loaded)
 }

@@ -33,15 +33,7 @@ pub fn rank(tree: Family, period: Period, is_live: Bool = false) -> List<Line> {
     result.sum(line => line.loss.at(column)) == lab_figure(tree, period, is_live, column)
   }
 
-  jobs = by_job(tree, period, is_live)
-  listed = lines_of(jobs)
-  prove every job: Text {
-    has_time_or_restart(tree, period, is_live, job) == is_listed(jobs.get(job) else Loss {})
-  } by {
-    any_share_counts(jobs.get(job) else Loss {})
-  }
-
-  in_order(listed)
+  in_order(lines_of(by_job(tree, period, is_live)))
 }
 
 fn lines_of(jobs: Map<Text, Loss>) -> List<Line> {

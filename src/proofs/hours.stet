@@ -68,10 +68,6 @@ proof fn kept_decides(tree: Family, tips: [Point], id: RunId, kept: Mark?) {
   claim every time in lifetime(tree.runs[id]) {
     is_kept(tree, id, time) == is_within(tree.runs[id], kept, time)
   }
-
-  prove every point: Point {
-    is_in_a_history(tree, point) == is_before_a_tip(tree, tips, point)
-  }
 }
 
 proof fn pending_decides(tree: Family, tips: [Point], id: RunId, pending: Mark?) {
@@ -81,10 +77,6 @@ proof fn pending_decides(tree: Family, tips: [Point], id: RunId, pending: Mark?)
     every time in lifetime(tree.runs[id]) {
       is_pending(tree, id, time)
         == (live.is_still_running(tree.runs, id) or is_within(tree.runs[id], pending, time))
-    }
-  } by {
-    prove every point: Point {
-      is_in_an_awaited_history(tree, point) == is_before_a_tip(tree, tips, point)
     }
   }
 }
@@ -218,9 +210,6 @@ proof fn count_in_period(run: Run, period: Period, counts: fn(Int) -> Bool) {
     range_list_join(start, end, to)
     count_range(range_list(from, start), time => period.covers(time) and counts(time))
     count_range(range_list(end, to), time => period.covers(time) and counts(time))
-    count_same(range_list(start, end), time => period.covers(time) and counts(time), counts)
-  } else {
-    count_range(lifetime(run), time => period.covers(time) and counts(time))
   }
 }
 

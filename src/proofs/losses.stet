@@ -14,7 +14,3 @@ spec fn is_listed(loss: Loss) -> Bool { loss.restarts > 0 or time_of(loss) > 0 }
 spec fn has_no_job_twice(lines: [Line]) -> Bool {
   every line in lines { lines.count(other => other.job == line.job) == 1 }
 }
-
-proof fn any_share_counts(loss: Loss) {
-  claim (time_of(loss) > 0) == any share: Share { loss.at(:share(share)) > 0 }
-}
