@@ -5,6 +5,7 @@ Stitches interrupted research jobs into lineages through their checkpoints, and 
     stet build
     tmp/main examples/lab.csv                         # the report
     tmp/main --history tuned-model examples/lab.csv   # one result's progress, as CSV
+    tmp/main --losses examples/lab.csv                # the jobs that lost most to restarts
 
 It merges any number of logs by time, or reads standard input. Warnings go to standard error. It exits with 1 if a log is refused, with 2 for a wrong option or a file that can't be read, and with 3 if output was lost.
 
@@ -34,6 +35,24 @@ The results add up to 152.00 hours. The work that they share counts once, which 
 ```
 
 That leaves out base-model's history. The whole report is in examples/lab.txt. `pretrain#2` is the second run of the job `pretrain`.
+
+## A weekly run
+    tmp/main --losses --live --from 2027-01-04T00:00:00Z --to 2027-01-11T00:00:00Z examples/lab.csv
+
+```
+JOB         restarts   lost   kept  pending  repeated  startup  abandoned   total
+pretrain           1  20.00  80.00        -     16.00     6.00          -  102.00
+tune               0   2.00   4.00        -      2.00     0.50          -    6.50
+tune-again         1   0.50   4.00        -         -     0.50          -    4.50
+high-rate          0      -      -        -         -     1.00      16.00   17.00
+Total              2  22.50  88.00        -     18.00     8.00      16.00  130.00
+```
+
+**`--losses`** prints this table in place of the report, so it can't be used with `--history`. A run is a restart if its job's previous run was interrupted, or if it loads an interrupted run's save, at or after that interruption. `lost` is the job's repeated work plus the startup of its restarts, and isn't another share. The job that lost most comes first, by exact time, and ties go by name, in code point order.
+
+**`--from` and `--to`** limit the table to a period, which includes its start and not its end. Either may be left out, and times are written as in the log. Give it the whole log, and not just the week's: that decides every moment's share, and the period only chooses which moments count. So a week's figures can change as the log grows. A restart counts in the period in which its run starts, and a job with no time and no restart in the period is left out.
+
+**`--live`** says that the cluster is still running, and adds a fifth share, pending, to this table or to the report. Without it, work that hasn't reached a result yet is repeated or abandoned.
 
 ## The log
 A log is CSV, with a header. Other columns are ignored, and times need a zone. Logs that are merged should share a clock, and give times to the same precision. If each run of a job has its own log, name them oldest first.
@@ -65,17 +84,24 @@ An hour is one device for one hour. Time in the queue isn't counted.
 
 - **Startup** lasts until a run's last row at the step where it began. A run that never reports a step is all startup.
 - **Kept work** is the steps in any result's history. Steps that results share count once.
+- **Pending work**, with `--live`, is the other work that a live job may yet turn into a result. It counts once, however many jobs need it.
 - **Repeated work** is the other steps of a killed run that were computed again by a retry, or by the retry's descendants. A retry resumes after the kill, from one of that run's saves. If the run saved none of its work, a retry may also begin where the run did. And whether or not it saved, any later run of the same job is a retry if it loads a checkpoint from the run's own history, at or before the point where the run began, or if it begins as that history began: from the same outside file and step, or from scratch if this job began it from scratch. A retry that doesn't get past the step where the run began repeats none of its time.
 - **Abandoned branches** are all the rest.
 
 The time between a run's last step and its `end` goes with that step. But if an `end` with no step comes more than 15 minutes after the last row that shows the run at its latest step, all the time between them is abandoned, with a warning. The run's earlier time is divided as if it had ended at that row.
+
+A job is **live** if its last run has no `end`, and its last row is at most **24 hours** before the latest row of all the logs. What's pending depends on that run:
+
+- If it has no stop, it's all of the run, and the history that it loaded. There's no warning that it has no `kill` or `end`.
+- If it was killed, it's the history of its furthest completed save, or of the checkpoint that it loaded if it saved none. Its unsaved steps aren't pending.
+- If it has no load and no step, it's passed over. The job's run before it is then taken as killed, or gives nothing if it ended.
 
 So **a new experiment needs a new job name.** Under the old name, it counts as a retry of that job's interrupted runs.
 
 NOTES.md has the finer rules and an open question.
 
 ## What's proved
-The proofs begin with the rows that were read, and end with the tree, the histories and the hours, before any of them is printed.
+The proofs begin with the rows that were read, and end with the tree, the histories, the hours and the ranked losses, before any of them is printed.
 
 **Rows**
 - Merging the logs loses no row and repeats none, and leaves them in order of time. A stop gets the time of its last late row, and no other row changes. If no row is late, nothing moves. The order of rows with the same time, including a stop that has moved, is only tested, and all that follows takes it as given.
@@ -91,16 +117,21 @@ The proofs begin with the rows that were read, and end with the tree, the histor
 - The steps for `--history` rise to the result's, and each is within a part of that history. That it lists every reported step, and its times and seconds, are only tested.
 
 **Hours**
-- Each microsecond of a run is in exactly one share, which is the one that "How the hours are divided" and NOTES.md give it. Those rules are stated apart from the code, in src/hours_rules.stet and src/retries_rules.stet. No share is negative, and the lab's shares are the sums of the runs'.
+- Each microsecond of a run is in exactly one share, which is the one that "How the hours are divided" and NOTES.md give it. Those rules are stated apart from the code, in src/hours_rules.stet, src/retries_rules.stet and src/live_rules.stet. No share is negative, and the lab's shares are the sums of the runs'.
 - Time is kept just if it went into some result's history, and then counts once, however many results need it. The hours of one part of a history are the time that went into that part. Adding those up for a result is only tested.
 - Work before a step that a result takes is never repeated or abandoned, and work after its run has passed all such steps is never kept. If a run gave any step, no time that's over 15 minutes after its last one is kept or startup. Nothing is repeated unless its run was interrupted and another began after that.
+- `--live` only moves repeated or abandoned time to pending, and without it nothing is pending. If a live job's last run has no stop, none of that run is repeated or abandoned, and nor is the work before a step that it loaded. Nothing is pending once every job has ended or been gone for over 24 hours.
+
+**Losses**
+- The table has one line for each job with any time or any restart in the period, and no other, in the order given above. A line's restarts, lost time and shares are what its job's runs have in the period, by the rules in src/losses_rules.stet. The `total` column is only tested.
+- Two adjoining periods give each job just what the joined period does, in each of those figures. The `Total` line has the sums of all the runs', so with no period its shares are the report's.
 
 The claims share a few one-line helpers with the code, such as a run's first and last step and its parent, which are only tested. They're about calls that return, so they don't rule out a panic, except in dividing one run's hours.
 
 ## What's only tested
-Reading the CSV, the order of rows with the same time, the warnings, the wording of refusals, the exit codes, the drawing of the tree, rounding and all that's printed.
+Reading the CSV and the options, the order of rows with the same time, the warnings, the wording of refusals, the exit codes, the drawing of the tree, rounding and all that's printed.
 
-Histories, hours and the printed totals are compared with a pretend cluster that remembers what became of every step. Its jobs work at an uneven pace, die with no row, stop with no step at once or long after their last one, roll back in mid-save and load checkpoints from outside. It writes one log, or splits its rows between a scheduler's and the jobs'. It avoids the two ties that no reader could settle: two logs using one name at once, and a job that begins its work, stops and starts again all at once. Both get a warning. Logging its stops up to a minute early has to give the same report.
+Histories, hours, pending work, the losses in a period and the printed totals are compared with a pretend cluster that remembers what became of every step. Its jobs work at an uneven pace, die with no row, stop with no step at once or long after their last one, roll back in mid-save and load checkpoints from outside. It writes one log, or splits its rows between a scheduler's and the jobs'. It avoids the two ties that no reader could settle: two logs using one name at once, and a job that begins its work, stops and starts again all at once. Both get a warning. Logging its stops up to a minute early has to give the same report.
 
 ## Size
-A log of 100,000 jobs and 900,000 rows takes about a second and 220 MB, or 350 MB if it has late rows. 100,000 runs of one job take about as long. The report lists every result's whole history, so it's long if many results each follow many restarts: 5,000 restarts in a row, with a result in each, print 450 MB in 7 seconds, and take 1 GB of memory.
+A log of 100,000 jobs and 900,000 rows takes about a second and 220 MB, or 350 MB if it has late rows. 100,000 runs of one job take about as long, and so do 100,000 live jobs that share a history of 100,000 runs. The report lists every result's whole history, so it's long if many results each follow many restarts: 5,000 restarts in a row, with a result in each, print 450 MB in 7 seconds, and take 1 GB of memory.
