@@ -1,24 +1,26 @@
 # Notes
 
 ## Open questions
-- **With `--live`, is it a restart to load a save of a job that's still running, at or after that job's latest row?** A run with no stop counts as interrupted at its last row, and `--live` may only move time to pending. So for now it is, and a job that evaluates the newest checkpoint has its startup counted as lost until the other job logs again.
+None.
 
 ## Rules that must always hold
 1. A resumed job descends from the last completed save of the file that it loaded. An unfinished save, an overwritten one or a later one is never its parent.
 2. A result's history has each step once, in order and with no gap.
 3. A result's history has no step from a discarded branch.
 4. Every hour that a job ran is in exactly one of kept work, pending work, repeated work, startup and abandoned branches.
-5. Work that several results share counts once in the lab's total.
+5. Work that several results share counts once in the lab's total, and in the `Total` of `--results`.
 6. A log that contradicts itself is refused, with the file and the line, and gets no report.
 7. Calling work repeated never changes what's kept.
 8. Periods add up. Before rounding, two adjoining periods give each job just what the joined period does, in every column of `--losses`, and with no period the shares are the report's.
 9. `--live` only moves repeated or abandoned time to pending. Without it, nothing is pending.
+10. A result's line in `--results` has the same step and kept hours as its section in the report, whichever other results are chosen.
+11. With `--live`, a job's first run is never a restart for loading the save of a run that's still going.
 
 ## Other rules
 **Runs**
 - A `start` of a job that has run before begins another run, and so does a `load` in mid-run. That load counts as an interruption, which is shown as "rolled back".
 - If a job's name has a `#`, even its first run is numbered. So the job `a#2` is shown as `a#2#1`.
-- A run with no `kill` or `end` counts as interrupted at its last row. It gets a warning, unless `--live` is given and it's a live job's last run.
+- A run with no `kill` or `end` counts as interrupted at its last row, with a warning. But if `--live` is given and it's a live job's last run, it's still going: it gets no warning, and loading its save doesn't make a run a restart.
 - A restarted job that reports work before any `load` or step 0 is taken to have begun from scratch, with a warning.
 - A run from scratch is a retry only of an earlier run with the same job name, whose history that job began from scratch.
 - A run's own history has the checkpoints of its ancestors, whichever job saved them, up to the step at which it left each one. A copy that a run outside that history saved isn't in it, even if it's of the same step.
@@ -51,9 +53,15 @@
 
 **Losses**
 - A run that begins with a `load` in mid-run is a restart, and so is one that follows a run with no stop. A run that's a restart for both reasons counts once.
+- Only a live job's last run can be still going. Loading a save of an earlier run of that job, after that run was interrupted, is a restart even with `--live`, and even if the last run is passed over.
 - A restart's startup is lost in the period in which it's spent, even if the restart counts in the one before.
 - A job with no time and no restart is left out even if no period is given. A log with no jobs prints `No job ran in this period.`
 - The warnings are about the whole log, whatever the period.
+
+**Chosen results**
+- Work that a chosen result shares with one that isn't chosen counts in full, in its line and in `Total`.
+- `kept` is a dash only if there's no time at all, in `Total` too. A few seconds are `0.00`. `share` is a dash only if the lab has no computing time.
+- The warnings are about the whole log, whichever results are chosen.
 
 **Pending work**
 - Whether a job is live goes by the whole log, whatever the period, and by the job's last row, even if that's in a run that's passed over.
