@@ -2,8 +2,9 @@
 
 part losses_rules, proofs/losses
 
-import ./family { Family, Run }
+import ./family { Family, Run, RunId }
 import ./hours { Cost, Hours, Share }
+import ./live
 import ./period { Period }
 
 // `lost` is the repeated work and the startup of restarts, so it's a part of `spent`.
@@ -98,7 +99,7 @@ fn by_job(tree: Family, period: Period, is_live: Bool) -> Map<Text, Loss> {
   claim every _, loss in result { loss.lost <= time_of(loss) }
 
   run_hours = hours.divide(tree, period, is_live)
-  restarts = find_restarts(tree)
+  restarts = find_restarts(tree, is_live)
   var jobs = Map<Text, Loss>()
   for id, run in tree.runs {
     invariant every job: Text, column: Column {
@@ -129,27 +130,32 @@ fn run_loss(run: Run, spent: Hours, restarted: Bool, period: Period) -> Loss {
 }
 
 // Returns whether each run is a restart.
-fn find_restarts(tree: Family) -> List<Bool> {
+fn find_restarts(tree: Family, is_live: Bool) -> List<Bool> {
   claim result.size == tree.runs.size
-  claim every id, found in result { found == is_restart(tree.runs, id) }
+  claim every id, found in result { found == is_restart(tree.runs, is_live, id) }
 
+  running = if is_live { live.find(tree).running } else { Set<RunId>() }
   var restarts = List<Bool>(), was_interrupted = Map<Text, Bool>()  // by job, for its latest run
   for id, run in tree.runs {
     invariant restarts.size == id
-      and every done, found in restarts { found == is_restart(tree.runs, done) }
+      and every done, found in restarts { found == is_restart(tree.runs, is_live, done) }
     invariant every job: Text {
       was_interrupted.get(job)
         == tree.runs[..id].last_where(done => done.launch.job == job)?.ending.is_interrupted
     }
 
-    restarts.push(was_interrupted.get(run.launch.job) == true or resumes_interrupted(tree, run))
+    restarts.push(
+      was_interrupted.get(run.launch.job) == true or resumes_interrupted(tree, running, run)
+    )
     was_interrupted[run.launch.job] = run.ending.is_interrupted
   }
 
   restarts
 }
 
-fn resumes_interrupted(tree: Family, run: Run) -> Bool {
+// The runs in `running` have no stop because they're still going.
+fn resumes_interrupted(tree: Family, running: Set<RunId>, run: Run) -> Bool {
   run.origin.parent() is some(point)
+    and not running.has(point.run)
     and tree.runs[point.run].was_interrupted_by(run.progress.first.time)
 }

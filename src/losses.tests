@@ -1,9 +1,9 @@
 import ./helpers { family_of, hour }
 
-fn restarts_in(rows: [Str]) -> List<Text> {
+fn restarts_in(rows: [Str], is_live: Bool = false) -> List<Text> {
   tree = family_of(rows)
   var labels = List<Text>()
-  for id, found in find_restarts(tree) {
+  for id, found in find_restarts(tree, is_live) {
     if found { labels.push(tree.runs[id].launch.label()) }
   }
 
@@ -25,6 +25,25 @@ test "a run is a restart if it loads an interrupted run's save, at or after the 
   expect restarts_in(rows + ["3 a kill", "02:59:59.999999 b load - f"]).is_empty()
   expect restarts_in(rows + ["3 a end", "4 b load - f"]).is_empty()
   expect restarts_in(rows + ["3 a kill", "4 b load 5 other"]).is_empty()
+}
+
+test "on a live cluster, it's no restart to load the save of a run that's still going" {
+  rows: List<Str> = ["0 a start", "1 a saved 5 f", "0 b start"]
+  loading = rows + [each("1 b load - f", "25 b load - f")]
+  expect restarts_in(loading, is_live: true).is_empty() and restarts_in(loading) == ["b"]
+  expect restarts_in(rows + ["25:00:00.000001 b load - f"], is_live: true) == ["b"]
+}
+
+test "a live job's run was interrupted if it was killed, or isn't the job's last" {
+  rows: List<Str> = ["0 a start", "1 a saved 5 f", "3 b start", "4 b load - f"]
+  expect restarts_in(rows + ["2 a kill"], is_live: true) == ["b"]
+  expect restarts_in(rows + [each("2 a start", "2 a load - f")], is_live: true).sorted()
+    == ["a#2", "b"]
+}
+
+test "a run that follows its own job's interruption is a restart, whatever it loads" {
+  rows: List<Str> = ["0 a start", "1 a saved 5 f", "2 b start", "4 b start", "5 b load - f"]
+  expect restarts_in(rows + [each("3 b kill", "3 b load - f")], is_live: true) == ["b#2"]
 }
 
 test "a job loses its repeated work and its restarts' startup, but not its first startup" {

@@ -18,25 +18,31 @@ spec fn follows_interruption(runs: [Run], id: Int) -> Bool {
     and previous.ending is not :ended
 }
 
-// It loaded an interrupted run's save, at or after that interruption.
-spec fn loads_after_interruption(runs: [Run], id: Int) -> Bool {
+// It loaded an interrupted run's save, at or after that interruption. On a live cluster, a run
+// that's still going hasn't been interrupted.
+spec fn loads_after_interruption(runs: [Run], is_live: Bool, id: Int) -> Bool {
   runs.get(id) is some(run)
     and run.origin is :checkpoint(_, point)
     and runs.get(point.run) is some(saver)
     and saver.ending is not :ended
+    and not (is_live and live.is_still_running(runs, point.run))
     and saver.until <= run.progress.first.time
 }
 
-spec fn is_restart(runs: [Run], id: Int) -> Bool {
-  follows_interruption(runs, id) or loads_after_interruption(runs, id)
+spec fn is_restart(runs: [Run], is_live: Bool, id: Int) -> Bool {
+  follows_interruption(runs, id) or loads_after_interruption(runs, is_live, id)
 }
 
 spec fn run_figure(tree: Family, period: Period, is_live: Bool, id: Int, column: Column) -> Int {
   run = tree.runs.get(id) else return 0
   match column {
-    :restarts => Int(is_restart(tree.runs, id) and period.covers(run.launch.time.micros()))
+    :restarts => Int(is_restart(tree.runs, is_live, id) and period.covers(run.launch.time.micros()))
     :lost => hours.due(tree, period, is_live, id, :repeated)
-      + if is_restart(tree.runs, id) { hours.due(tree, period, is_live, id, :startup) } else { 0 }
+      + if is_restart(tree.runs, is_live, id) {
+        hours.due(tree, period, is_live, id, :startup)
+      } else {
+        0
+      }
     :share(share) => hours.due(tree, period, is_live, id, share)
   }
 }

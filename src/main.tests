@@ -691,3 +691,83 @@ test "--live shows a pending share of zero, and changes no result" with scenario
       == run_command("--history tuned-model lab.csv")
   })
 }
+
+fn no_stop_warning(line: Int, job: Str) -> Text {
+  "hours-lost: warning: log.csv:{line}: {job} has no kill or end, so it's counted up to this row\n"
+}
+
+test "with --live, loading a running job's save isn't a restart" with scenarios {
+  with_tool(() => {
+    log = """
+      time,job,event,step,name,devices
+      2027-01-04T00:00:00Z,train,start,,,8
+      2027-01-04T00:30:00Z,train,step,0,,
+      2027-01-04T04:30:00Z,train,saved,1000,last.pt,
+      2027-01-04T04:45:00Z,eval,start,,,2
+      2027-01-04T05:00:00Z,eval,load,,last.pt,
+      2027-01-04T05:15:00Z,eval,step,1000,,
+      2027-01-04T05:45:00Z,eval,end,1010,,
+      2027-01-04T05:45:00Z,tune,start,,,
+      2027-01-04T06:00:00Z,tune,load,,last.pt,
+      2027-01-04T06:15:00Z,tune,step,1000,,
+      2027-01-04T07:15:00Z,tune,kill,1100,,
+      2027-01-04T07:30:00Z,tune,start,,,
+      2027-01-04T07:45:00Z,tune,load,,last.pt,
+      2027-01-04T08:00:00Z,tune,step,1000,,
+      2027-01-04T10:00:00Z,tune,step,1200,,
+      """
+    with_live = """
+      JOB    restarts  lost  kept  pending  repeated  startup  abandoned  total
+      tune          1  1.50     -     2.00      1.00     1.00          -   4.00
+      eval          0     -     -        -         -     1.00       1.00   2.00
+      train         0     -     -    32.00         -     4.00          -  36.00
+      Total         1  1.50     -    34.00      1.00     6.00       1.00  42.00
+      """
+    without_live = """
+      JOB    restarts  lost  kept  repeated  startup  abandoned  total
+      tune          2  2.00     -      1.00     1.00       2.00   4.00
+      eval          1  1.00     -         -     1.00       1.00   2.00
+      train         0     -     -         -     4.00      32.00  36.00
+      Total         3  3.00     -      1.00     6.00      35.00  42.00
+      """
+    write_file("log.csv", log)
+    expect run_command("--losses --live log.csv") == CommandResult { stdout: "{with_live}\n" }
+    expect run_command("--losses log.csv") == CommandResult {
+      stdout: "{without_live}\n",
+      stderr: no_stop_warning(4, "train") + no_stop_warning(16, "tune"),
+    }
+  })
+}
+
+test "with --live, loading the save of a job that's gone is still a restart" with scenarios {
+  with_tool(() => {
+    log = """
+      time,job,event,step,name,devices
+      2027-01-04T00:00:00Z,gone,start,,,
+      2027-01-04T00:30:00Z,gone,step,0,,
+      2027-01-04T02:30:00Z,gone,saved,200,gone.pt,
+      2027-01-04T03:00:00Z,train,start,,,
+      2027-01-04T03:30:00Z,train,step,0,,
+      2027-01-04T05:30:00Z,train,saved,200,train.pt,
+      2027-01-05T04:00:00Z,from-gone,start,,,
+      2027-01-05T04:00:00Z,from-train,start,,,
+      2027-01-05T04:15:00Z,from-gone,load,,gone.pt,
+      2027-01-05T04:15:00Z,from-train,load,,train.pt,
+      2027-01-05T04:30:00Z,from-gone,step,200,,
+      2027-01-05T04:30:00Z,from-train,step,200,,
+      2027-01-05T05:30:00Z,from-gone,step,300,,
+      2027-01-05T05:30:00Z,from-train,step,300,,
+      """
+    expected = """
+      JOB         restarts  lost  kept  pending  repeated  startup  abandoned  total
+      from-gone          1  0.50     -     1.00         -     0.50          -   1.50
+      from-train         0     -     -     1.00         -     0.50          -   1.50
+      gone               0     -     -     2.00         -     0.50          -   2.50
+      train              0     -     -     2.00         -     0.50          -   2.50
+      Total              1  0.50     -     6.00         -     2.00          -   8.00
+      """
+    write_file("log.csv", log)
+    expect run_command("--losses --live log.csv")
+      == CommandResult { stdout: "{expected}\n", stderr: no_stop_warning(4, "gone") }
+  })
+}

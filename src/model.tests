@@ -378,13 +378,15 @@ fn Cluster.hours_of(self, id: Int, asked: Question = Question {}) -> Hours {
   counted
 }
 
-fn Cluster.is_restart(self, id: Int) -> Bool {
+fn Cluster.is_restart(self, id: Int, is_live: Bool) -> Bool {
   run = @runs[id]
   if @runs[..id].last_where(earlier => earlier.job == run.job)?.interrupted_at is not none {
     return true
   }
 
-  run.loaded.saver is some(saver) and @runs[saver].interrupted_at is some(at) and at <= run.began
+  saver = run.loaded.saver else return false
+  if is_live and @is_running(saver) { return false }
+  @runs[saver].interrupted_at is some(at) and at <= run.began
 }
 
 fn Cluster.loss_of(self, job: Str, asked: Question) -> Loss {
@@ -394,7 +396,7 @@ fn Cluster.loss_of(self, job: Str, asked: Question) -> Loss {
     spent = @hours_of(id, asked)
     loss.spent = hours.sum([loss.spent, spent])
     loss.lost += spent.repeated
-    if @is_restart(id) {
+    if @is_restart(id, asked.is_live) {
       loss.lost += spent.startup
       if asked.from <= 60 * run.started < asked.to { loss.restarts += 1 }
     }
