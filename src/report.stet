@@ -8,6 +8,7 @@ import ./family { Family, Origin }
 import ./history { Segment }
 import ./hours { Cost, Hours, Share }
 import ./losses { Line, Loss }
+import ./results
 
 pub fn text(tree: Family, is_live: Bool = false) -> Text {
   if tree.runs.is_empty() { return "The log has no jobs.\n" }
@@ -54,13 +55,13 @@ fn tree_section(tree: Family, run_hours: [Hours], shares: [Share]) -> Text {
     if position > 0 { rows.push([]) }
     for row in drawn {
       run = tree.runs[row.run]
-      results = if made[row.run].is_empty() { "" } else { " => {made[row.run].join(", ")}" }
+      products = if made[row.run].is_empty() { "" } else { " => {made[row.run].join(", ")}" }
       names: List<Text> = [
         "{row.graph} {run.launch.label()}",
         parent_name(tree, run.origin),
         history.show_steps(run.first_step(), run.last_step()),
       ]
-      rows.push(names + share_cells(run_hours[row.run], shares) + ["{run.ending.label}{results}"])
+      rows.push(names + share_cells(run_hours[row.run], shares) + ["{run.ending.label}{products}"])
     }
   }
 
@@ -95,13 +96,12 @@ fn results_section(tree: Family, lab: Hours) -> Text {
   }
 
   var parts = List<Text>(), separately: Cost = 0
-  for name, point in tree.results {
-    segments = history.stitch(tree, point)
-    work = segments.sum(segment => work_in(tree, segment))
-    separately += work
+  for summary in results.summarize(tree) {
+    segments = history.stitch(tree, tree.results[summary.name])
+    separately += summary.kept
     parts.push(
-      "RESULT {printf.replace_control_chars(name)}: step {point.mark.step.with_commas()}, "
-        + "{hours.show(work)} hours kept\n{segment_table(tree, segments)}"
+      "RESULT {printf.replace_control_chars(summary.name)}: step {summary.step.with_commas()}, "
+        + "{hours.show(summary.kept)} hours kept\n{segment_table(tree, segments)}"
     )
   }
 

@@ -1,0 +1,36 @@
+// Adds up the kept work behind each result, and behind several of them together.
+
+import ./events { Step }
+import ./family { Family, Point }
+import ./hours { Cost }
+
+pub data Summary { name: Text, step: Step, kept: Cost }
+
+// Returns a summary of each result, in the order in which the log first names them.
+pub fn summarize(tree: Family) -> List<Summary> {
+  inherited = inherited_work(tree)
+  var summaries = List<Summary>()
+  for name, point in tree.results {
+    summaries.push(Summary { name, step: point.mark.step, kept: work_to(tree, inherited, point) })
+  }
+
+  summaries
+}
+
+// Returns the work in the checkpoint that each run loaded. Walking each result's history instead
+// would be too slow when many results follow many restarts.
+fn inherited_work(tree: Family) -> List<Cost> {
+  var inherited = List<Cost>()
+  for run in tree.runs {
+    work = if run.origin.parent() is some(point) { work_to(tree, inherited, point) } else { 0 }
+    inherited.push(work)
+  }
+
+  inherited
+}
+
+fn work_to(tree: Family, inherited: [Cost], point: Point) -> Cost {
+  proved require family.was_reached(tree.runs, point)
+
+  inherited[point.run] + hours.work_until(tree.runs[point.run], point.mark)
+}
