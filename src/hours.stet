@@ -265,6 +265,18 @@ fn covered(spans: [Span], start: Moment) -> Duration {
   total
 }
 
+// Returns the work that went into any of `tips`. What they share counts once.
+pub fn work_behind(tree: Family, tips: [Point]) -> Cost {
+  proved require every point in tips { family.was_reached(tree.runs, point) }
+
+  var work: Cost = 0
+  for id, furthest in furthest_marks(tree, tips) {
+    if furthest is some(mark) { work += work_until(tree.runs[id], mark) }
+  }
+
+  work
+}
+
 // Returns the furthest mark of each run that's in the history of any of `tips`. Every history takes
 // a run from its beginning, so the longest one covers the others, and shared work counts once.
 fn furthest_marks(tree: Family, tips: [Point]) -> List<Mark?> {

@@ -6,6 +6,20 @@ import ./hours { Cost }
 
 pub data Summary { name: Text, step: Step, kept: Cost }
 
+// Returns the results whose names begin with `prefix`. The one with the most kept work is first.
+pub fn rank(tree: Family, prefix: Str) -> List<Summary> {
+  summarize(tree)
+    .filter(summary => summary.name.starts_with(prefix))
+    .sorted_by(summary => (-summary.kept, summary.name[..]))
+}
+
+// Returns the lab's kept work for the results whose names begin with `prefix`. That's less than the
+// sum of their own if they share any.
+pub fn total(tree: Family, prefix: Str) -> Cost {
+  chosen = tree.results.filter((name, _) => name.starts_with(prefix))
+  hours.work_behind(tree, chosen.values())
+}
+
 // Returns a summary of each result, in the order in which the log first names them.
 pub fn summarize(tree: Family) -> List<Summary> {
   inherited = inherited_work(tree)
