@@ -1,4 +1,5 @@
-// hours-lost [--live] [--history RESULT | --losses [--from TIME] [--to TIME]] [LOG...]
+// hours-lost [--live] [--history RESULT | --results PREFIX | --losses [--from TIME] [--to TIME]]
+//            [LOG...]
 //
 // Exits with 1 if a log is refused, with 2 for a wrong option or a log that can't be read, and with
 // 3 if output was lost.
@@ -9,11 +10,13 @@ import system
 import ./curve
 import ./events { Event, Problem }
 import ./family { Family }
+import ./hours
 import ./losses
 import ./order
 import ./period { Period }
 import ./replay
 import ./report
+import ./results
 import ./warnings
 
 // Shows which of a cluster's computing hours survived into a result. Each LOG is a CSV file with
@@ -21,17 +24,24 @@ import ./warnings
 data Options {
   logs: List<cli.File>,
   history: Text?,  // print this result's progress as CSV, in place of the report
+  results: Text?,  // list the results whose names begin with this, in place of the report
   losses: Bool,    // rank the jobs by what they lost to restarts, in place of the report
   from: Moment?,   // with --losses, count only from this time on
   to: Moment?,     // with --losses, count only before this time
   live: Bool,      // the cluster is still running, so show the work that's pending
 }
-  where not losses or history is none, "--losses can't be used with --history",
+  where results is none or (history is none and not losses and from is none and to is none),
+    "--results can't be used with --history, --losses, --from or --to",
+    not losses or history is none, "--losses can't be used with --history",
     losses or (from is none and to is none), "--from and --to need --losses",
     is_before(from, to), "--from has to be before --to"
 
 Options is cli.Cli {
-  logs as "LOG", history as "--history RESULT", from as "--from TIME", to as "--to TIME"
+  logs as "LOG",
+  history as "--history RESULT",
+  results as "--results PREFIX",
+  from as "--from TIME",
+  to as "--to TIME"
 }
 
 fn is_before(from: Moment?, to: Moment?) -> Bool {
@@ -76,6 +86,13 @@ fn main() -> u8 {
   output = if options.history is some(name) {
     last = tree.results.get(name) else return io.report(2, "hours-lost: no result is named {name}")
     curve.csv_text(tree, last)
+  } else if options.results is some(prefix) {
+    chosen = results.rank(tree, prefix)
+    if chosen.is_empty() {
+      return io.report(2, "hours-lost: no result begins with {prefix}")
+    }
+
+    report.chosen_text(chosen, results.total(tree, prefix), hours.sum(hours.divide(tree)))
   } else if options.losses {
     lines = losses.rank(tree, Period { from: options.from, to: options.to }, options.live)
     report.losses_text(lines, options.live)

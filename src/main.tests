@@ -124,7 +124,10 @@ test "a report that can't be written exits with 3" with scenarios {
 test "a name can't send codes to the terminal" with scenarios {
   with_tool(() => {
     rows: [Str] = ["0 \u{1b}a start", "1 \u{1b}a load 5 \u{1b}f", "2 \u{1b}a result 9 \u{1b}r"]
-    printed = run_command(each("", "--losses", "--history \u{1b}r"), input: log_text(rows))
+    printed = run_command(
+      each("", "--losses", "--history \u{1b}r", "--results \u{1b}"),
+      input: log_text(rows),
+    )
     expect printed.exit_code == 0 and not (printed.stdout + printed.stderr).contains("\u{1b}")
   })
 }
@@ -769,5 +772,153 @@ test "with --live, loading the save of a job that's gone is still a restart" wit
     write_file("log.csv", log)
     expect run_command("--losses --live log.csv")
       == CommandResult { stdout: "{expected}\n", stderr: no_stop_warning(4, "gone") }
+  })
+}
+
+const paper_log = """
+  time,job,event,step,name,devices
+  2027-01-04T00:00:00Z,vision,start,,,4
+  2027-01-04T00:30:00Z,vision,step,0,,
+  2027-01-04T02:30:00Z,vision,saved,1000,v.pt,
+  2027-01-04T03:30:00Z,vision,kill,1500,,
+  2027-01-04T04:00:00Z,vision,start,,,4
+  2027-01-04T04:15:00Z,vision,load,,v.pt,
+  2027-01-04T04:30:00Z,vision,step,1000,,
+  2027-01-04T08:30:00Z,vision,result,3000,paper-vision,
+  2027-01-04T08:30:00Z,vision,end,3000,,
+  2027-01-04T09:00:00Z,speech,start,,,8
+  2027-01-04T09:30:00Z,speech,step,0,,
+  2027-01-04T14:30:00Z,speech,result,12000,paper-speech,
+  2027-01-04T14:30:00Z,speech,end,12000,,
+  2027-01-04T15:00:00Z,probe,start,,,
+  2027-01-04T15:00:00Z,probe,step,0,,
+  2027-01-04T17:00:00Z,probe,result,200,old-paper-probe,
+  2027-01-04T17:00:00Z,probe,end,200,,
+  """
+
+test "--results lists the results that begin with the prefix" with scenarios {
+  with_tool(() => {
+    expected = """
+      RESULT          step   kept  share
+      paper-speech  12,000  40.00  51.3%
+      paper-vision   3,000  24.00  30.8%
+      Total                 64.00  82.1%
+      """
+    write_file("log.csv", paper_log)
+    expect run_command("--results paper- log.csv") == CommandResult { stdout: "{expected}\n" }
+  })
+}
+
+test "an empty prefix chooses every result, even one with no kept time" with scenarios {
+  with_tool(() => {
+    log = """
+      time,job,event,step,name,devices
+      2027-01-04T00:00:00Z,a,start,,,
+      2027-01-04T00:00:00Z,a,step,0,,
+      2027-01-04T02:00:00Z,a,result,100,small,
+      2027-01-04T02:00:00Z,a,end,100,,
+      2027-01-04T02:00:00Z,b,start,,,2
+      2027-01-04T02:00:00Z,b,step,0,,
+      2027-01-04T03:00:00Z,b,result,50,Wide,
+      2027-01-04T03:00:00Z,b,end,50,,
+      2027-01-04T03:00:00Z,c,start,,,
+      2027-01-04T03:00:00Z,c,step,0,,
+      2027-01-04T05:00:01Z,c,result,70,tall,
+      2027-01-04T05:00:01Z,c,end,70,,
+      2027-01-04T06:00:00Z,d,start,,,
+      2027-01-04T06:30:00Z,d,load,5000,vendor.pt,
+      2027-01-04T07:00:00Z,d,result,5000,baseline,
+      2027-01-04T07:00:00Z,d,end,5000,,
+      """
+    expected = """
+      RESULT     step  kept  share
+      tall         70  2.00  28.6%
+      Wide         50  2.00  28.6%
+      small       100  2.00  28.6%
+      baseline  5,000     -   0.0%
+      Total            6.00  85.7%
+      """
+    write_file("log.csv", log)
+    expect run_command("--results '' log.csv") == CommandResult {
+      stdout: "{expected}\n",
+      stderr: "hours-lost: warning: log.csv:15: vendor.pt is from outside the log, so the work in it isn't counted\n",
+    }
+  })
+}
+
+test "with --results, --live only leaves out its warnings" with scenarios {
+  with_tool(() => {
+    log = """
+      time,job,event,step,name,devices
+      2027-01-04T00:00:00Z,first,start,,,2
+      2027-01-04T00:00:00Z,first,step,0,,
+      2027-01-04T04:00:00Z,first,result,400,model,
+      2027-01-04T04:00:00Z,first,end,400,,
+      2027-01-04T05:00:00Z,second,start,,,2
+      2027-01-04T05:30:00Z,second,step,0,,
+      2027-01-04T08:30:00Z,second,result,300,model,
+      2027-01-04T10:30:00Z,second,step,500,,
+      """
+    expected = """
+      RESULT  step  kept  share
+      model    300  6.00  31.6%
+      Total         6.00  31.6%
+      """
+    replaced = "hours-lost: warning: log.csv:8: this replaces the earlier result model\n"
+    write_file("log.csv", log)
+    expect run_command("--results model --live log.csv")
+      == CommandResult { stdout: "{expected}\n", stderr: replaced }
+    expect run_command("--results model log.csv")
+      == CommandResult { stdout: "{expected}\n", stderr: replaced + no_stop_warning(9, "second") }
+  })
+}
+
+test "--results counts the work that the example's results share once" with scenarios {
+  with_tool(() => {
+    expected = """
+      RESULT        step   kept  share
+      base-model   5,000  80.00  61.5%
+      tuned-model  4,600  72.00  55.4%
+      Total               88.00  67.7%
+      """
+    expect run_command("--results '' lab.csv")
+      == CommandResult { stdout: "{expected}\n", stderr: lab_warning("lab.csv") }
+  })
+}
+
+test "--results has dashes only where there's no time at all" with scenarios {
+  with_tool(() => {
+    instant = log_text(["0 a start", "0 a result 5 r", "0 a end"])
+    expect run_command("--results r", input: instant).stdout.lines()[1..]
+      == ["r          5     -      -", "Total            -      -"]
+    brief = log_text(["0 a start", "00:00:01 a result 5 r", "00:00:01 a end"])
+    expect run_command("--results r", input: brief).stdout.lines()[1..]
+      == ["r          5  0.00  100.0%", "Total         0.00  100.0%"]
+  })
+}
+
+test "--results prints no table if it chooses no result" with scenarios {
+  with_tool(() => {
+    write_file("log.csv", paper_log)
+    expect run_command("--results Paper log.csv")
+      == CommandResult { exit_code: 2, stderr: "hours-lost: no result begins with Paper\n" }
+    expect run_command("--results ''", input: each("", log_text(["0 a start", "1 a end"])))
+      == CommandResult { exit_code: 2, stderr: "hours-lost: no result begins with \"\"\n" }
+  })
+}
+
+test "--results can't be used with --history, --losses or a period" with scenarios {
+  with_tool(() => {
+    other = each(
+      "--losses",
+      "--history paper-vision",
+      "--from 2027-01-04T06:00:00Z",
+      "--to 2027-01-04T06:00:00Z",
+    )
+    write_file("log.csv", paper_log)
+    expect run_command("--results paper- {other} log.csv") == CommandResult {
+      exit_code: 2,
+      stderr: "hours-lost: --results can't be used with --history, --losses, --from or --to (see --help)\n",
+    }
   })
 }

@@ -1,5 +1,5 @@
 // Writes the report for people: the lab's hours, the family tree and each result's history. Or,
-// in its place, the table of each job's losses.
+// in its place, a table of the chosen results or of each job's losses.
 
 import printf
 import unicode { Align }
@@ -8,7 +8,7 @@ import ./family { Family, Origin }
 import ./history { Segment }
 import ./hours { Cost, Hours, Share }
 import ./losses { Line, Loss }
-import ./results
+import ./results { Summary }
 
 pub fn text(tree: Family, is_live: Bool = false) -> Text {
   if tree.runs.is_empty() { return "The log has no jobs.\n" }
@@ -136,6 +136,21 @@ fn segment_table(tree: Family, segments: [Segment]) -> Text {
   }
 
   unicode.format_table(rows, [:left, :left, :left, :right])
+}
+
+// `together` is the kept work of all the chosen results, with what they share counted once.
+pub fn chosen_text(chosen: [Summary], together: Cost, lab: Hours) -> Text {
+  var rows: List<List<Text>> = [["RESULT", "step", "kept", "share"]]
+  for summary in chosen {
+    rows.push(chosen_row(summary.name, summary.step.with_commas(), summary.kept, lab))
+  }
+
+  rows.push(chosen_row("Total", "", together, lab))
+  unicode.format_table(rows, alignments(left: 1, right: 3))
+}
+
+fn chosen_row(name: Str, step: Str, kept: Cost, lab: Hours) -> List<Text> {
+  [name, step, hours_cell(kept), percent(kept, lab.total())]
 }
 
 pub fn losses_text(lines: [Line], is_live: Bool) -> Text {
