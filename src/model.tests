@@ -12,6 +12,7 @@ import ./order
 import ./period { Period }
 import ./replay
 import ./report
+import ./results
 import ./family { Family }
 
 // One step, as it was computed by one run.
@@ -55,6 +56,9 @@ fn Process.has_saved_work(self) -> Bool { @furthest_save is some(save) and save.
 fn Process.spend(edit self, minutes: Int) {
   if @is_ready() { @unreported += minutes } else { @startup += minutes }
 }
+
+// A prefix can choose one, two, three or all of these.
+const result_names: List<Text> = ["paper-a", "paper-ab", "paper-b", "old-paper-a"]
 
 // Unless there's one log, the scheduler has a log of its own for starts, kills and ends.
 type Layout = one_log | jobs_together | jobs_apart
@@ -228,7 +232,7 @@ fn Cluster.act(edit self) {
     }
     9..=11 => @finish_save(id)
     12 => {
-      (name, snapshot) = ("result{@rng.below(4)}", @take_snapshot(id))
+      (name, snapshot) = (result_names[@rng.below(4)], @take_snapshot(id))
       @log(id, "result {snapshot.step()} {name}")
       @results[name] = snapshot
     }
@@ -524,6 +528,27 @@ test "the report prints the lab's true hours, and each result's" (seed: u32, lay
 
   expect lines.any(line => line.starts_with("The results add up to {in_hours(separately)} hours."))
     == (separately > shares[0].1)
+}
+
+test "the chosen results have their true hours, and each step is in their total once" (
+  seed: u32,
+  layout: Layout,
+) {
+  var cluster = simulate_cluster(seed, layout)
+  tree = cluster.rebuild()
+  for prefix in ["", "paper-", "paper-a", "paper-b"] {
+    var expected = List<results.Summary>(), steps = List<Work>()
+    for name in cluster.results.keys().sorted() {
+      if not name.starts_with(prefix) { continue }
+      snapshot = cluster.results[name]
+      kept = snapshot.work.sum(work => cluster.cost(work))
+      expected.push(results.Summary { name, step: snapshot.step(), kept })
+      for work in snapshot.work { steps.push_unique(work) }
+    }
+
+    expect results.rank(tree, prefix) == expected.sorted_by(summary => -summary.kept)
+    expect results.total(tree, prefix) == steps.sum(work => cluster.cost(work))
+  }
 }
 
 test "a stop that's logged up to a minute before its job's last row changes nothing" (

@@ -58,6 +58,21 @@ test "any log that's accepted has a report, in which shared work counts once" (s
   expect hours.divide(tree).map(spent => spent.kept) == longest
 }
 
+test "a chosen result's line has the step and hours of its section in the report" (seed: u32) {
+  tree = untidy_family(seed)
+  prefix = each("", "name0", "name1")
+  lab = hours.sum(hours.divide(tree))
+  lines = chosen_text(results.rank(tree, prefix), results.total(tree, prefix), lab).lines()
+  expect lines.size == tree.results.count((name, _) => name.starts_with(prefix)) + 2
+  for line in lines[1..lines.size - 1] {
+    cells = line.words().list()
+    kept = if cells[2] == "-" { "0.00" } else { cells[2] }
+    expect text(tree).lines().has("RESULT {cells[0]}: step {cells[1]}, {kept} hours kept")
+  }
+
+  expect results.total(tree, "") == lab.kept
+}
+
 fn losses_by_job(lines: [Line]) -> Map<Text, Loss> {
   Map.of(lines.group_by(line => line.job).values(), own => (own[0].job, losses.total(own)))
 }

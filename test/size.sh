@@ -1,5 +1,5 @@
 #!/bin/sh
-# Runs the built program, $PROGRAM, on large logs of seven shapes, and checks their totals.
+# Runs the built program, $PROGRAM, on large logs of eight shapes, and checks their totals.
 set -eu
 
 # Every job runs for 40 seconds: 4 of startup, 18 up to its save, and 18 more until it's stopped.
@@ -139,3 +139,33 @@ expect_hours 'Abandoned branches' 500.00
 "$PROGRAM" --live --losses --from 2027-01-06T05:00:00Z --to 2027-01-11T10:00:36Z log.csv > out
 [ "$(wc -l < out)" -eq 100003 ]
 [ "$(tail -1 out | tr -s ' ')" = 'Total 50,000 - - 375.00 - 500.00 250.00 1125.00' ]
+
+# One job is rolled back 100,000 times, 9 seconds apart, with a result each time, so each result's
+# history has all the earlier ones. It's still running when 100,000 jobs load its last save.
+awk '
+  function row(t, rest) {
+    printf "2027-01-%02dT%02d:%02d:%02dZ,%s\n", 1 + t / 86400, t / 3600 % 24, t / 60 % 60, t % 60, rest
+  }
+  BEGIN {
+    print "time,job,event,step,name"
+    row(0, "base,start,,")
+    for (run = 0; run < 100000; run++) {
+      row(run * 9, run == 0 ? "base,step,0," : "base,load,,last.pt")
+      row(run * 9 + 9, "base,saved," run + 1 ",last.pt")
+      row(run * 9 + 9, "base,result," run + 1 (run < 50000 ? ",early" : ",late") run)
+    }
+    for (job = 0; job < 100000; job++) {
+      row(900000, "job" job ",start,,")
+      row(900009, "job" job ",load,,last.pt")
+    }
+  }' > log.csv
+began=$(date +%s)
+"$PROGRAM" --live --results '' log.csv > out
+echo "chosen: $(wc -l < log.csv) rows took $(( $(date +%s) - began )) s"
+[ "$(wc -l < out)" -eq 100002 ]
+[ "$(sed -n 2p out | tr -s ' ')" = 'late99999 100,000 250.00 50.0%' ]
+[ "$(tail -1 out | tr -s ' ')" = 'Total 250.00 50.0%' ]
+"$PROGRAM" --live --results early log.csv > out
+[ "$(tail -1 out | tr -s ' ')" = 'Total 125.00 25.0%' ]
+"$PROGRAM" --live --losses log.csv > out
+[ "$(tail -1 out | tr -s ' ')" = 'Total 99,999 - 250.00 - - 250.00 - 500.00' ]
