@@ -68,6 +68,36 @@ spec fn ranks_above(a: Line, b: Line) -> Bool {
   a.loss.lost > b.loss.lost or (a.loss.lost == b.loss.lost and a.job < b.job)
 }
 
+// On a live cluster, a job's first run isn't blamed for loading the save of a job that has logged
+// within a day, and hasn't stopped. It's no restart, and none of its startup is lost.
+pub proof fn no_restart_beside_a_running_job(
+  tree: Family,
+  period: Period,
+  id: RunId,
+  saver: RunId,
+) {
+  require id < tree.runs.size, tree.runs[id].origin.parent()?.run == saver
+  require every earlier in tree.runs[..id] { earlier.launch.job != tree.runs[id].launch.job }
+  require family.is_latest(tree.runs, saver), tree.runs[saver].ending is :unknown
+  require every run in tree.runs {
+    run.until.micros() <= tree.runs[saver].until.micros() + 24h.micros()
+  }
+
+  claim run_figure(tree, period, true, id, :restarts) == 0
+  claim run_figure(tree, period, true, id, :lost) == hours.due(tree, period, true, id, :repeated)
+}
+
+// A live cluster makes no run a restart, and hides none that follows a kill or its own job's
+// interruption.
+pub proof fn live_hides_no_real_restart(runs: [Run], id: RunId) {
+  claim if is_restart(runs, true, id) { is_restart(runs, false, id) }
+  claim if follows_interruption(runs, id) { is_restart(runs, true, id) }
+  claim if runs.get(id)?.origin is :checkpoint(_, point)
+      and runs.get(point.run)?.ending is :killed {
+    is_restart(runs, true, id) == is_restart(runs, false, id)
+  }
+}
+
 // Two adjoining periods give each job just what the joined period does, in every column.
 pub proof fn periods_add_up(tree: Family, whole: Period, middle: Moment, is_live: Bool, job: Text) {
   require whole.is_split_at(middle)
