@@ -268,9 +268,13 @@ fn covered(spans: [Span], start: Moment) -> Duration {
 // Returns the work that went into any of `tips`. What they share counts once.
 pub fn work_behind(tree: Family, tips: [Point]) -> Cost {
   proved require every point in tips { family.was_reached(tree.runs, point) }
+  claim result == cost_behind(tree, tips)
 
   var work: Cost = 0
   for id, furthest in furthest_marks(tree, tips) {
+    invariant work == range_list(0, id).sum(done => run_cost_behind(tree, tips, done))
+
+    proof furthest_decides(tree, tips, id, furthest)
     if furthest is some(mark) { work += work_until(tree.runs[id], mark) }
   }
 

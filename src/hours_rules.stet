@@ -68,6 +68,29 @@ spec fn is_kept(tree: Family, id: Int, time: Int) -> Bool {
   }
 }
 
+spec fn is_before_a_tip(tree: Family, tips: [Point], point: Point) -> Bool {
+  any last in tips { history.is_in_history(tree.runs, last, point) }
+}
+
+// It went into at least one of the tips.
+spec fn is_behind(tree: Family, tips: [Point], id: Int, time: Int) -> Bool {
+  0 <= id < tree.runs.size and any point: Point {
+    point.run == id
+      and is_before_a_tip(tree, tips, point)
+      and went_into(tree.runs[id], point.mark, time)
+  }
+}
+
+spec fn run_cost_behind(tree: Family, tips: [Point], id: Int) -> Int {
+  run = tree.runs.get(id) else return 0
+  cost_where(run, time => is_behind(tree, tips, id, time))
+}
+
+// All the lab's time that went into any of the tips, with each microsecond counted once.
+pub spec fn cost_behind(tree: Family, tips: [Point]) -> Int {
+  range_list(0, tree.runs.size).sum(id => run_cost_behind(tree, tips, id))
+}
+
 spec fn is_in_an_awaited_history(tree: Family, point: Point) -> Bool {
   any last: Point {
     live.is_awaited(tree.runs, last) and history.is_in_history(tree.runs, last, point)

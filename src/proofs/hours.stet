@@ -1,10 +1,6 @@
 // The steps from what each function works out to the rules in hours_rules.stet.
 part of hours
 
-spec fn is_before_a_tip(tree: Family, tips: [Point], point: Point) -> Bool {
-  any last in tips { history.is_in_history(tree.runs, last, point) }
-}
-
 // `furthest` is the run's last mark that's in the history of any tip.
 spec fn is_furthest(tree: Family, tips: [Point], id: RunId, furthest: Mark?) -> Bool {
   (if furthest is some(mark) {
@@ -361,4 +357,113 @@ proof fn count_halves(times: [Int], whole: Period, middle: Moment, counts: fn(In
   claim times.count(time => Period { ..whole, to: middle }.covers(time) and counts(time))
       + times.count(time => Period { ..whole, from: middle }.covers(time) and counts(time))
     == times.count(time => whole.covers(time) and counts(time))
+}
+
+proof fn furthest_decides(tree: Family, tips: [Point], id: RunId, furthest: Mark?) {
+  require id < tree.runs.size, is_furthest(tree, tips, id, furthest)
+  claim run_cost_behind(tree, tips, id) == match furthest {
+    some(mark) => cost_where(tree.runs[id], time => went_into(tree.runs[id], mark, time))
+    none => 0
+  }
+
+  prove every time in lifetime(tree.runs[id]) {
+    is_behind(tree, tips, id, time) == is_within(tree.runs[id], furthest, time)
+  }
+}
+
+proof fn history_goes_back(runs: [Run], last: Point) {
+  claim every point: Point {
+    if history.is_in_history(runs, last, point) { point == last or point.run < last.run }
+  }
+
+  decreases last.run
+
+  if runs.get(last.run)?.origin.parent() is some(parent) and parent.run < last.run {
+    history_goes_back(runs, parent)
+  }
+}
+
+pub spec fn own_cost(run: Run, mark: Mark) -> Int {
+  cost_where(run, time => went_into(run, mark, time))
+}
+
+pub spec fn loaded_cost(tree: Family, run: Run) -> Int {
+  if run.origin.parent() is some(parent) { cost_behind(tree, [parent]) } else { 0 }
+}
+
+// No run is twice in a history, so a run's own work adds to that of the checkpoint that it loaded.
+pub proof fn cost_builds_on_parent(tree: Family, last: Point) {
+  require last.run < tree.runs.size
+  claim cost_behind(tree, [last])
+    == loaded_cost(tree, tree.runs[last.run]) + own_cost(tree.runs[last.run], last.mark)
+
+  run = tree.runs[last.run]
+  loaded: [Point] = if run.origin.parent() is some(parent) { [parent] } else { [] }
+  prove every id in 0..tree.runs.size {
+    run_cost_behind(tree, [last], id)
+      == run_cost_behind(tree, loaded, id)
+        + if id == last.run { own_cost(run, last.mark) } else { 0 }
+  } by {
+    run_cost_builds_on_parent(tree, last, loaded, id)
+  }
+
+  sum_with_one_more(
+    tree.runs.size,
+    last.run,
+    own_cost(run, last.mark),
+    id => run_cost_behind(tree, loaded, id),
+    id => run_cost_behind(tree, [last], id),
+  )
+  prove every id in 0..tree.runs.size { run_cost_behind(tree, [], id) == 0 } by {
+    furthest_decides(tree, [], id, none)
+  }
+}
+
+proof fn run_cost_builds_on_parent(tree: Family, last: Point, loaded: [Point], id: RunId) {
+  require last.run < tree.runs.size, id < tree.runs.size
+  require if tree.runs[last.run].origin.parent() is some(parent) {
+    loaded == [parent]
+  } else {
+    loaded.is_empty()
+  }
+
+  claim run_cost_behind(tree, [last], id)
+    == run_cost_behind(tree, loaded, id)
+      + if id == last.run { own_cost(tree.runs[id], last.mark) } else { 0 }
+
+  run = tree.runs[id]
+  if loaded.first() is some(parent) { history_goes_back(tree.runs, parent) }
+  prove every point: Point {
+    is_before_a_tip(tree, [last], point) == (point == last or is_before_a_tip(tree, loaded, point))
+  }
+
+  if id == last.run {
+    prove every time in lifetime(run) {
+      is_behind(tree, [last], id, time) == went_into(run, last.mark, time)
+        and not is_behind(tree, loaded, id, time)
+    }
+  } else {
+    prove every time in lifetime(run) {
+      is_behind(tree, [last], id, time) == is_behind(tree, loaded, id, time)
+    }
+  }
+}
+
+proof fn sum_with_one_more(
+  count: Int,
+  at: Int,
+  extra: Int,
+  less: fn(Int) -> Int,
+  more: fn(Int) -> Int,
+) {
+  require 0 <= count,
+    every id in 0..count {
+      more(id) == less(id) + if id == at { extra } else { 0 }
+    }
+
+  claim range_list(0, count).sum(more)
+    == range_list(0, count).sum(less) + if 0 <= at < count { extra } else { 0 }
+  decreases count
+
+  if count > 0 { sum_with_one_more(count - 1, at, extra, less, more) }
 }

@@ -1,0 +1,21 @@
+// What a result's figures mean. The claims use these, and none of it is built.
+part of results
+
+// It has its result's own step and work, which no other result has any part in deciding.
+spec fn is_true_of(tree: Family, summary: Summary) -> Bool {
+  tree.results.get(summary.name) is some(point)
+    and summary.step == point.mark.step
+    and summary.kept == hours.cost_behind(tree, [point])
+}
+
+spec fn ranks_above(a: Summary, b: Summary) -> Bool {
+  a.kept > b.kept or (a.kept == b.kept and a.name < b.name)
+}
+
+spec fn chosen_points(tree: Family, prefix: Str) -> [Point] {
+  tree.results.entry_list().filter(entry => entry.key.starts_with(prefix)).map(entry => entry.value)
+}
+
+spec fn has_no_name_twice(summaries: [Summary]) -> Bool {
+  every summary in summaries { summaries.count(other => other.name == summary.name) == 1 }
+}
