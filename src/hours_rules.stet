@@ -27,6 +27,11 @@ pub spec fn due(tree: Family, period: Period, is_live: Bool, id: Int, share: Sha
   time_as(run, period, time => fate(tree, is_live, id, time), share) * run.launch.devices
 }
 
+// The report's kept work.
+pub spec fn lab_kept(tree: Family, is_live: Bool) -> Int {
+  range_list(0, tree.runs.size).sum(id => due(tree, Period {}, is_live, id, :kept))
+}
+
 // Every microsecond of the run, by the time at which it begins.
 spec fn lifetime(run: Run) -> [Int] { range_list(run.launch.time.micros(), run.until.micros()) }
 

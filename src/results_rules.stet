@@ -19,3 +19,16 @@ spec fn chosen_points(tree: Family, prefix: Str) -> [Point] {
 spec fn has_no_name_twice(summaries: [Summary]) -> Bool {
   every summary in summaries { summaries.count(other => other.name == summary.name) == 1 }
 }
+
+// A paper can't claim more hours than the lab kept, or fewer than any one of its results took. With
+// every result chosen, it has just the report's kept work.
+pub proof fn total_is_within_bounds(tree: Family, prefix: Str, is_live: Bool) {
+  claim total(tree, prefix) <= hours.lab_kept(tree, is_live)
+  claim if prefix.is_empty() { total(tree, prefix) == hours.lab_kept(tree, is_live) }
+  claim every summary in rank(tree, prefix) { summary.kept <= total(tree, prefix) } by {
+    hours.more_tips_cost_no_less(tree, [tree.results[summary.name]], chosen_points(tree, prefix))
+  }
+
+  hours.results_cost_the_kept_work(tree, is_live)
+  hours.more_tips_cost_no_less(tree, chosen_points(tree, prefix), tree.results.values())
+}

@@ -467,3 +467,28 @@ proof fn sum_with_one_more(
 
   if count > 0 { sum_with_one_more(count - 1, at, extra, less, more) }
 }
+
+pub proof fn more_tips_cost_no_less(tree: Family, fewer: [Point], more: [Point]) {
+  require every tip in fewer { more.has(tip) }
+  claim cost_behind(tree, fewer) <= cost_behind(tree, more)
+
+  prove every id in 0..tree.runs.size {
+    run_cost_behind(tree, fewer, id) <= run_cost_behind(tree, more, id)
+  } by {
+    prove every time in lifetime(tree.runs[id]) {
+      if is_behind(tree, fewer, id, time) { is_behind(tree, more, id, time) }
+    }
+  }
+}
+
+pub proof fn results_cost_the_kept_work(tree: Family, is_live: Bool) {
+  claim cost_behind(tree, tree.results.values()) == lab_kept(tree, is_live)
+
+  prove every id in 0..tree.runs.size {
+    run_cost_behind(tree, tree.results.values(), id) == due(tree, Period {}, is_live, id, :kept)
+  } by {
+    prove every time in lifetime(tree.runs[id]) {
+      is_behind(tree, tree.results.values(), id, time) == (fate(tree, is_live, id, time) is :kept)
+    }
+  }
+}
