@@ -365,10 +365,6 @@ proof fn furthest_decides(tree: Family, tips: [Point], id: RunId, furthest: Mark
     some(mark) => cost_where(tree.runs[id], time => went_into(tree.runs[id], mark, time))
     none => 0
   }
-
-  prove every time in lifetime(tree.runs[id]) {
-    is_behind(tree, tips, id, time) == is_within(tree.runs[id], furthest, time)
-  }
 }
 
 proof fn history_goes_back(runs: [Run], last: Point) {
@@ -433,9 +429,6 @@ proof fn run_cost_builds_on_parent(tree: Family, last: Point, loaded: [Point], i
 
   run = tree.runs[id]
   if loaded.first() is some(parent) { history_goes_back(tree.runs, parent) }
-  prove every point: Point {
-    is_before_a_tip(tree, [last], point) == (point == last or is_before_a_tip(tree, loaded, point))
-  }
 
   if id == last.run {
     prove every time in lifetime(run) {
@@ -474,10 +467,6 @@ pub proof fn more_tips_cost_no_less(tree: Family, fewer: [Point], more: [Point])
 
   prove every id in 0..tree.runs.size {
     run_cost_behind(tree, fewer, id) <= run_cost_behind(tree, more, id)
-  } by {
-    prove every time in lifetime(tree.runs[id]) {
-      if is_behind(tree, fewer, id, time) { is_behind(tree, more, id, time) }
-    }
   }
 }
 
