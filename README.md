@@ -5,6 +5,7 @@ Stitches interrupted research jobs into lineages through their checkpoints, and 
     stet build
     tmp/main examples/lab.csv                         # the report
     tmp/main --history tuned-model examples/lab.csv   # one result's progress, as CSV
+    tmp/main --results tuned- examples/lab.csv        # the hours behind some results
     tmp/main --losses examples/lab.csv                # the jobs that lost most to restarts
 
 It merges any number of logs by time, or reads standard input. Warnings go to standard error. It exits with 1 if a log is refused, with 2 for a wrong option or a file that can't be read, and with 3 if output was lost.
@@ -36,6 +37,22 @@ The results add up to 152.00 hours. The work that they share counts once, which 
 
 That leaves out base-model's history. The whole report is in examples/lab.txt. `pretrain#2` is the second run of the job `pretrain`.
 
+## The hours behind a paper
+    tmp/main --results '' examples/lab.csv
+
+```
+RESULT        step   kept  share
+base-model   5,000  80.00  61.5%
+tuned-model  4,600  72.00  55.4%
+Total               88.00  67.7%
+```
+
+**`--results PREFIX`** prints this table in place of the report. It chooses the results whose names begin with PREFIX, exactly as it's spelled, as in `--results paper-`. An empty PREFIX chooses them all. `step` and `kept` are those of the result's section in the report, and `share` is `kept` as a percentage of all the lab's computing time. The result with the most kept time comes first, by exact time, and ties go by name, in code point order.
+
+**`Total` counts shared work once,** so it can be less than the sum of the lines. These two models share 64 hours of pretraining.
+
+It exits with 2 if no result is chosen, or if `--history`, `--losses`, `--from` or `--to` is also given. `--live` only leaves out the warnings about runs that are still going.
+
 ## A weekly run
     tmp/main --losses --live --from 2027-01-04T00:00:00Z --to 2027-01-11T00:00:00Z examples/lab.csv
 
@@ -52,7 +69,7 @@ Total              2  22.50  88.00        -     18.00     8.00      16.00  130.0
 
 **`--from` and `--to`** limit the table to a period, which includes its start and not its end. Either may be left out, and times are written as in the log. Give it the whole log, and not just the week's: that decides every moment's share, and the period only chooses which moments count. So a week's figures can change as the log grows. A restart counts in the period in which its run starts, and a job with no time and no restart in the period is left out.
 
-**`--live`** says that the cluster is still running, and adds a fifth share, pending, to this table or to the report. Without it, work that hasn't reached a result yet is repeated or abandoned.
+**`--live`** says that the cluster is still running, and adds a fifth share, pending, to this table or to the report. Without it, work that hasn't reached a result yet is repeated or abandoned. With it, a live job's last run that has no stop hasn't been interrupted, so loading its save doesn't make a run a restart.
 
 ## The log
 A log is CSV, with a header. Other columns are ignored, and times need a zone. Logs that are merged should share a clock, and give times to the same precision. If each run of a job has its own log, name them oldest first.
@@ -98,7 +115,7 @@ A job is **live** if its last run has no `end`, and its last row is at most **24
 
 So **a new experiment needs a new job name.** Under the old name, it counts as a retry of that job's interrupted runs.
 
-NOTES.md has the finer rules and an open question.
+NOTES.md has the finer rules.
 
 ## What's proved
 The proofs begin with the rows that were read, and end with the tree, the histories, the hours and the ranked losses, before any of them is printed.
@@ -118,12 +135,17 @@ The proofs begin with the rows that were read, and end with the tree, the histor
 
 **Hours**
 - Each microsecond of a run is in exactly one share, which is the one that "How the hours are divided" and NOTES.md give it. Those rules are stated apart from the code, in src/hours_rules.stet, src/retries_rules.stet and src/live_rules.stet. No share is negative, and the lab's shares are the sums of the runs'.
-- Time is kept just if it went into some result's history, and then counts once, however many results need it. The hours of one part of a history are the time that went into that part. Adding those up for a result is only tested.
+- Time is kept just if it went into some result's history, and then counts once, however many results need it. The hours of one part of a history are the time that went into that part. A result's kept hours are all the time that went into its history, and its step is its own. The report and `--results` take both from the same function.
 - Work before a step that a result takes is never repeated or abandoned, and work after its run has passed all such steps is never kept. If a run gave any step, no time that's over 15 minutes after its last one is kept or startup. Nothing is repeated unless its run was interrupted and another began after that.
 - `--live` only moves repeated or abandoned time to pending, and without it nothing is pending. If a live job's last run has no stop, none of that run is repeated or abandoned, and nor is the work before a step that it loaded. Nothing is pending once every job has ended or been gone for over 24 hours.
 
+**Chosen results**
+- The table has one line for each result that begins with the prefix, and no other, in the order given above. A line's step and kept hours don't depend on what else is chosen.
+- `Total` is all the time that went into any chosen result, counted once. It's never less than one of the lines, or more than the report's kept work, and with an empty prefix it equals that. The `share` column is only tested.
+
 **Losses**
 - The table has one line for each job with any time or any restart in the period, and no other, in the order given above. A line's restarts, lost time and shares are what its job's runs have in the period, by the rules in src/losses_rules.stet. The `total` column is only tested.
+- With `--live`, a job's first run is never a restart for loading the save of a run that's still going. `--live` adds no restart, and hides none that loads a killed run's save or follows its own job's interrupted run.
 - Two adjoining periods give each job just what the joined period does, in each of those figures. The `Total` line has the sums of all the runs', so with no period its shares are the report's.
 
 The claims share a few one-line helpers with the code, such as a run's first and last step and its parent, which are only tested. They're about calls that return, so they don't rule out a panic, except in dividing one run's hours.
@@ -131,7 +153,7 @@ The claims share a few one-line helpers with the code, such as a run's first and
 ## What's only tested
 Reading the CSV and the options, the order of rows with the same time, the warnings, the wording of refusals, the exit codes, the drawing of the tree, rounding and all that's printed.
 
-Histories, hours, pending work, the losses in a period and the printed totals are compared with a pretend cluster that remembers what became of every step. Its jobs work at an uneven pace, die with no row, stop with no step at once or long after their last one, roll back in mid-save and load checkpoints from outside. It writes one log, or splits its rows between a scheduler's and the jobs'. It avoids the two ties that no reader could settle: two logs using one name at once, and a job that begins its work, stops and starts again all at once. Both get a warning. Logging its stops up to a minute early has to give the same report.
+Histories, hours, pending work, the losses in a period, the chosen results and the printed totals are compared with a pretend cluster that remembers what became of every step. Its jobs work at an uneven pace, die with no row, stop with no step at once or long after their last one, roll back in mid-save and load checkpoints from outside. It writes one log, or splits its rows between a scheduler's and the jobs'. It avoids the two ties that no reader could settle: two logs using one name at once, and a job that begins its work, stops and starts again all at once. Both get a warning. Logging its stops up to a minute early has to give the same report.
 
 ## Size
-A log of 100,000 jobs and 900,000 rows takes about a second and 220 MB, or 350 MB if it has late rows. 100,000 runs of one job take about as long, and so do 100,000 live jobs that share a history of 100,000 runs. The report lists every result's whole history, so it's long if many results each follow many restarts: 5,000 restarts in a row, with a result in each, print 450 MB in 7 seconds, and take 1 GB of memory.
+A log of 100,000 jobs and 900,000 rows takes about a second and 220 MB, or 350 MB if it has late rows. 100,000 runs of one job take about as long, and so do 100,000 live jobs that share a history of 100,000 runs. The report lists every result's whole history, so it's long if many results each follow many restarts: 5,000 restarts in a row, with a result in each, print 450 MB in 7 seconds, and take 1 GB of memory. `--results` lists no histories, so 100,000 such restarts take it under a second.
