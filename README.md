@@ -118,37 +118,44 @@ So **a new experiment needs a new job name.** Under the old name, it counts as a
 NOTES.md has the finer rules.
 
 ## What's proved
-The proofs begin with the rows that were read, and end with the tree, the histories, the hours and the ranked losses, before any of them is printed.
+The proofs begin with the rows that were read, and end with the tree, the histories and the exact figures. Passing the options to the proved code, and putting each figure in its printed place, are only tested.
 
 **Rows**
 - Merging the logs loses no row and repeats none, and leaves them in order of time. A stop gets the time of its last late row, and no other row changes. If no row is late, nothing moves. The order of rows with the same time, including a stop that has moved, is only tested, and all that follows takes it as given.
-- Once the stops have moved, a row is refused if its job isn't running, its step goes back, it begins to save or names a step from before its run, or it loads a step that the file doesn't hold, or an unknown file with no step. No other row that could be read is refused, and the refusal has that row's place.
+- Once the stops have moved, these rows are refused, with their file and line, and no other row that could be read is:
+  - any row but a `start`, if its job isn't running
+  - a `step`, `kill` or `end` whose step goes back
+  - a save or a result of a step from before its run began, unless it completes a save that was begun before a `load`
+  - a `load` of a step that the file doesn't hold, or of an unknown file with no step
 
 **The family tree**
 - A load begins a run that descends from the last completed save of its file, and no later row changes that parent. A save holds the steps of the run that began it.
 - The results are just those that the log names. Each is the state of the job that last named it, at the step that it gave.
-- Every start has a run. A run's time goes from its start, or its load in mid-run, to its last row, on the devices that it started with. It gets the steps, saves and ending that its own rows give, and two runs of one job never overlap.
+- Every start has a run. A run's time goes from its start, or its load in mid-run, to its last row, on the devices that it started with. Each row gives its step, save or ending to its own run, and two runs of one job never overlap. If a job's very last row is a `start`, it's only tested that this run has no step and no stop.
 
 **Histories**
 - A result's history goes from a run with no parent to the result, and each part ends at the checkpoint that the next one loaded. Every step between is in exactly one part.
-- The steps for `--history` rise to the result's, and each is within a part of that history. That it lists every reported step, and its times and seconds, are only tested.
+- The steps for `--history` rise to the result's, and each is within a part of that history. Its times and seconds are only tested, and so is its listing every reported step.
 
 **Hours**
 - Each microsecond of a run is in exactly one share, which is the one that "How the hours are divided" and NOTES.md give it. Those rules are stated apart from the code, in src/hours_rules.stet, src/retries_rules.stet and src/live_rules.stet. No share is negative, and the lab's shares are the sums of the runs'.
-- Time is kept just if it went into some result's history, and then counts once, however many results need it. The hours of one part of a history are the time that went into that part. A result's kept hours are all the time that went into its history, and its step is its own. The report and `--results` take both from the same function.
-- Work before a step that a result takes is never repeated or abandoned, and work after its run has passed all such steps is never kept. If a run gave any step, no time that's over 15 minutes after its last one is kept or startup. Nothing is repeated unless its run was interrupted and another began after that.
+- Time is kept just if it was spent on the steps of some result's history, and then counts once, however many results need it.
+- A result's kept hours are the time spent on its history's steps, and likewise for each part of that history. They leave out startup, repeated work and the work in a checkpoint from outside the log.
+- Work before a step that a result takes is never repeated or abandoned, and work after its run has passed all such steps is never kept.
+- If a run gave any step, no time is kept or startup that's over 15 minutes after the last row at its latest step. Logging that step again, even in a save or a result, begins the 15 minutes again.
+- Nothing is repeated unless its run was interrupted, and another started or loaded at that time or later.
 - `--live` only moves repeated or abandoned time to pending, and without it nothing is pending. If a live job's last run has no stop, none of that run is repeated or abandoned, and nor is the work before a step that it loaded. Nothing is pending once every job has ended or been gone for over 24 hours.
 
 **Chosen results**
-- The table has one line for each result that begins with the prefix, and no other, in the order given above. A line's step and kept hours don't depend on what else is chosen.
-- `Total` is all the time that went into any chosen result, counted once. It's never less than one of the lines, or more than the report's kept work, and with an empty prefix it equals that. The `share` column is only tested.
+- The table has one line for each result that begins with the prefix, and no other, in the order given above. A line has its result's step and kept hours, whatever else is chosen. That the printed line matches the result's section in the report is only tested.
+- `Total` is the kept work of all the chosen results, with what they share counted once. It's never less than one of the lines, or more than the report's kept work, and with an empty prefix it equals that. The `share` column is only tested.
 
 **Losses**
 - The table has one line for each job with any time or any restart in the period, and no other, in the order given above. A line's restarts, lost time and shares are what its job's runs have in the period, by the rules in src/losses_rules.stet. The `total` column is only tested.
 - With `--live`, a job's first run is never a restart for loading the save of a run that's still going. `--live` adds no restart, and hides none that loads a killed run's save or follows its own job's interrupted run.
-- Two adjoining periods give each job just what the joined period does, in each of those figures. The `Total` line has the sums of all the runs', so with no period its shares are the report's.
+- Before rounding, two adjoining periods give each job just what the joined period does, in each of those figures. The `Total` line has the sums of all the runs', so with no period its shares are the report's.
 
-The claims share a few one-line helpers with the code, such as a run's first and last step and its parent, which are only tested. They're about calls that return, so they don't rule out a panic, except in dividing one run's hours.
+The claims share a few one-line helpers with the code, such as a run's first and last step and its parent, which are only tested. The proofs don't rule out a crash, except in dividing one run's hours.
 
 ## What's only tested
 Reading the CSV and the options, the order of rows with the same time, the warnings, the wording of refusals, the exit codes, the drawing of the tree, rounding and all that's printed.
