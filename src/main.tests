@@ -922,3 +922,27 @@ test "--results can't be used with --history, --losses or a period" with scenari
     }
   })
 }
+
+test "an option that's given twice is refused, even with the same value" with scenarios {
+  with_tool(() => {
+    (option, arguments) = each(
+      ("--results", "--results base --results tuned"),
+      ("--results", "--results base --results=base"),
+      ("--history", "--history base --history base"),
+      ("--from", "--losses --from 1970-01-01T01:00:00Z --from 1970-01-01T02:00:00Z"),
+      ("--to", "--to 1970-01-01T02:00:00Z --losses --to 1970-01-01T02:00:00Z"),
+    )
+    write_file("log.csv", log_text([
+      "0 a start",
+      "4 a result 400 base",
+      "4 a end",
+      "5 b start",
+      "6 b result 100 tuned",
+      "6 b end",
+    ]))
+    expect run_command("{arguments} log.csv") == CommandResult {
+      exit_code: 2,
+      stderr: "hours-lost: {option} was given twice (see --help)\n",
+    }
+  })
+}
