@@ -8,7 +8,7 @@ Stitches interrupted research jobs into lineages through their checkpoints, and 
     tmp/main --results tuned- examples/lab.csv        # the hours behind some results
     tmp/main --losses examples/lab.csv                # the jobs that lost most to restarts
 
-It merges any number of logs by time, or reads standard input. Warnings go to standard error. It exits with 1 if a log is refused, with 2 for a wrong option or a file that can't be read, and with 3 if output was lost.
+It merges any number of logs by time, or reads standard input. Warnings go to standard error. It exits with 1 if a log is refused, with 2 for an option that's wrong or given twice or a file that can't be read, and with 3 if output was lost.
 
 ```
 COMPUTING TIME       hours   share

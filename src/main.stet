@@ -75,7 +75,7 @@ fn describe(problem: Problem, logs: [cli.File]) -> LogLine {
 }
 
 fn main() -> u8 {
-  options = cli.read<Options>("hours-lost") catch e { return cli.report(e) }
+  options = cli.read<Options>("hours-lost", reject_repeats: true) catch e { return cli.report(e) }
   tree = read_family(options.logs, options.live) catch e {
     return match e {
       Problem(problem) => io.report(1, "hours-lost: {describe(problem, options.logs)}")
