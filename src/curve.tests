@@ -1,4 +1,4 @@
-import ./helpers { family_of }
+import ./helpers { family_of, hour }
 
 // Gives each sample as STEP:HOURS.
 fn curve_of(rows: [Str]) -> Text {
@@ -24,4 +24,17 @@ test "a long silence before an end isn't in the curve" {
   expect curve_of([
     "0 a start", "1 a saved 10 f", "20 a end", "21 b start", "21 b load - f", "22 b result 20 r",
   ]) == "0:0 10:1 20:2"
+}
+
+fn first_time(rows: [Str]) -> Moment {
+  tree = family_of(rows)
+  samples(tree, tree.results["r"])[0].mark.time
+}
+
+test "a curve begins when its first run was ready, or at its save or result if that's earlier" {
+  stop = each("5 a kill 0", "5 a step 0", "1:10:00 a end")
+  heir: List<Str> = ["1 b start", "1 b load - f", "1:05:00 b result 10 r"]
+  expect first_time(heir + ["0 a start", "0:59:00 a saved 0 f", stop]) == hour(1) - 1m
+  expect first_time(["0 a start", "1 a result 0 r", stop]) == hour(1)
+  expect first_time(["0 a start", "1 a saved 0 f", "2 a step 0", "3 a result 10 r"]) == hour(2)
 }

@@ -946,3 +946,28 @@ test "an option that's given twice is refused, even with the same value" with sc
     }
   })
 }
+
+test "--history begins when the first weights were saved, even if their job then hung"
+    with scenarios {
+  with_tool(() => {
+    log = """
+      time,job,event,step,name,devices
+      2027-01-04T00:00:00Z,base,start,,,
+      2027-01-04T00:01:00Z,base,saved,0,init.pt,
+      2027-01-04T00:02:00Z,train,start,,,
+      2027-01-04T00:03:00Z,train,load,,init.pt,
+      2027-01-04T01:03:00Z,train,step,100,,
+      2027-01-04T02:03:00Z,train,result,200,model,
+      2027-01-04T02:03:00Z,train,end,,,
+      2027-01-04T05:00:00Z,base,kill,0,,
+      """
+    expected = """
+      step,job,time,kept_seconds
+      0,base,2027-01-04T00:01:00.000Z,0
+      100,train,2027-01-04T01:03:00.000Z,3600
+      200,train,2027-01-04T02:03:00.000Z,7200
+      """
+    write_file("log.csv", log)
+    expect run_command("--history model log.csv") == CommandResult { stdout: "{expected}\n" }
+  })
+}
