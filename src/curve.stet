@@ -13,7 +13,9 @@ import ./events { Step }
 pub data Sample { run: RunId, mark: Mark, work: Cost }
 
 spec fn is_rising(found: [Sample]) -> Bool {
-  every at in 1..found.size { found[at - 1].mark.step < found[at].mark.step }
+  every at in 1..found.size {
+    found[at - 1].mark.step < found[at].mark.step and found[at - 1].mark.time <= found[at].mark.time
+  }
 }
 
 spec fn is_from_history(tree: Family, last: Point, sample: Sample) -> Bool {
@@ -28,7 +30,8 @@ spec fn is_from_history(tree: Family, last: Point, sample: Sample) -> Bool {
 pub fn samples(tree: Family, last: Point) -> List<Sample> {
   proved require family.was_reached(tree.runs, last)
 
-  // The steps rise to the result's, and each is from the part of a run that's in its history.
+  // The steps rise to the result's and the times never go back. Each step is from the part of a run
+  // that's in the result's history.
   claim is_rising(result)
   claim result.size > 0 and result[result.size - 1].mark.step == last.mark.step
   claim every sample in result { is_from_history(tree, last, sample) }
@@ -39,6 +42,7 @@ pub fn samples(tree: Family, last: Point) -> List<Sample> {
     invariant found.is_empty() == (at == 0)
     invariant if at > 0 {
       found[found.size - 1].mark.step == segments[at - 1].through.step
+        and found[found.size - 1].mark.time <= segments[at - 1].through.time
     }
 
     // Each segment begins at the step where the last sample is, so the steps go on rising.
@@ -53,10 +57,17 @@ pub fn samples(tree: Family, last: Point) -> List<Sample> {
 
     if segment.through.step == segment.after { continue }
     marks = reports_between(run.progress, segment.after, segment.through.step) + [segment.through]
+    prove every next in 1..marks.size { marks[next - 1].time <= marks[next].time } by {
+      progress.later_step_is_no_earlier(run.progress, marks[next - 1], marks[next])
+    }
+
     for position, mark in marks {
-      invariant not found.is_empty()
-        and found[found.size - 1].mark.step
-          == if position == 0 { segment.after } else { marks[position - 1].step }
+      invariant found.last() is some(latest)
+        and if position == 0 {
+          latest.mark.step == segment.after and latest.mark.time <= marks[0].time
+        } else {
+          latest.mark == marks[position - 1]
+        }
 
       found.push(Sample { run: segment.run, mark, work: earlier + hours.work_until(run, mark) })
     }

@@ -88,6 +88,9 @@ pub type Family {
   claim every id, run in @runs {
     if run.origin.parent() is some(point) { point.run < id and was_reached(@runs, point) }
   }
+  claim every run in @runs {
+    if run.origin.parent() is some(point) { point.mark.time <= run.progress.first.time }
+  }
   claim every run in @runs { run.is_in_order() }
   claim every id, run in @runs {
     every earlier in 0..id {
@@ -121,7 +124,10 @@ pub spec fn was_reached(runs: [Run], point: Point) -> Bool {
 pub fn Family.new() -> Family { Family {} }
 
 pub fn Family.begin(edit self, take launch: Launch, take origin: Origin, time: Moment) -> RunId {
-  proved require if origin.parent() is some(point) { was_reached(@runs, point) }
+  proved require if origin.parent() is some(point) {
+    was_reached(@runs, point) and point.mark.time <= time
+  }
+
   proved require launch.time <= time
   proved require every run in @runs { may_follow(run, launch, origin, time) }
 
