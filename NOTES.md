@@ -15,6 +15,7 @@ None.
 9. `--live` only moves repeated or abandoned time to pending. Without it, nothing is pending.
 10. A result's line in `--results` has the same step and kept hours as its section in the report, whichever other results are chosen.
 11. With `--live`, a job's first run is never a restart for loading the save of a run that's still going.
+12. The times in `--history` never go back.
 
 ## Other rules
 **Runs**
@@ -49,6 +50,7 @@ None.
 - A save goes with the step that it saves, unless a later step is reported before it completes. So a job that saves in the background should report its step just before `saved`.
 - A save or a result of a step that its run has passed doesn't show the run at its latest step, so the 15 minutes before an `end` don't begin again there. A `load` doesn't count as reporting a step.
 - The time between a run's last step and a `kill` is never kept, and is repeated if a retry caught up with that step.
+- The first line of `--history` is dated at the end of its first run's startup, or at the save or result that the history takes from that run if that's earlier.
 - Hours are added exactly and rounded when they're shown, so a column can differ from its total in the last place.
 
 **Losses**

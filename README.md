@@ -135,7 +135,7 @@ The proofs begin with the rows that were read, and end with the tree, the histor
 
 **Histories**
 - A result's history goes from a run with no parent to the result, and each part ends at the checkpoint that the next one loaded. Every step between is in exactly one part.
-- The steps for `--history` rise to the result's, and each is within a part of that history. Its times and seconds are only tested, and so is its listing every reported step.
+- The steps for `--history` rise to the result's, and each is within a part of that history. Its times never go back. Their values and its seconds are only tested, and so is its listing every reported step.
 
 **Hours**
 - Each microsecond of a run is in exactly one share, which is the one that "How the hours are divided" and NOTES.md give it. Those rules are stated apart from the code, in src/hours_rules.stet, src/retries_rules.stet and src/live_rules.stet. No share is negative, and the lab's shares are the sums of the runs'.

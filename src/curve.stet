@@ -51,7 +51,8 @@ pub fn samples(tree: Family, last: Point) -> List<Sample> {
     prove history.is_in_history(tree.runs, last, segment.end())
     run = tree.runs[segment.run]
     if found.is_empty() {
-      mark = Mark { time: hours.ready_time(run), step: segment.after }
+      // A run's startup can go on after it has saved the state that it began with.
+      mark = Mark { time: min(hours.ready_time(run), segment.through.time), step: segment.after }
       found.push(Sample { run: segment.run, mark, work: 0 })
     }
 
