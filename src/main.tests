@@ -971,3 +971,43 @@ test "--history begins when the first weights were saved, even if their job then
     expect run_command("--history model log.csv") == CommandResult { stdout: "{expected}\n" }
   })
 }
+
+test "loading the same state twice isn't a restart, but loading another is" with scenarios {
+  with_tool(() => {
+    log = """
+      time,job,event,step,name,devices
+      2027-01-04T00:00:00Z,a,start,,,
+      2027-01-04T01:00:00Z,a,saved,100,weights.pt,
+      2027-01-04T01:00:00Z,a,saved,100,optimizer.pt,
+      2027-01-04T02:00:00Z,a,kill,200,,
+      2027-01-04T03:00:00Z,a,start,,,
+      2027-01-04T03:10:00Z,a,load,,weights.pt,
+      2027-01-04T03:20:00Z,a,load,,optimizer.pt,
+      2027-01-04T03:30:00Z,a,step,100,,
+      2027-01-04T04:30:00Z,a,saved,200,best.pt,
+      2027-01-04T05:30:00Z,a,saved,300,last.pt,
+      2027-01-04T05:30:00Z,a,end,,,
+      2027-01-04T06:00:00Z,b,start,,,
+      2027-01-04T06:10:00Z,b,load,,last.pt,
+      2027-01-04T06:10:00Z,b,load,,last.pt,
+      2027-01-04T06:30:00Z,b,step,300,,
+      2027-01-04T07:30:00Z,b,result,400,model-b,
+      2027-01-04T07:30:00Z,b,end,,,
+      2027-01-04T08:00:00Z,c,start,,,
+      2027-01-04T08:10:00Z,c,load,,last.pt,
+      2027-01-04T08:15:00Z,c,load,,best.pt,
+      2027-01-04T08:30:00Z,c,step,200,,
+      2027-01-04T09:30:00Z,c,result,300,model-c,
+      2027-01-04T09:30:00Z,c,end,,,
+      """
+    expected = """
+      JOB    restarts  lost  kept  repeated  startup  abandoned  total
+      a             1  1.50  3.00      1.00     0.50          -   4.50
+      c             1  0.25  1.00         -     0.50          -   1.50
+      b             0     -  1.00         -     0.50          -   1.50
+      Total         2  1.75  5.00      1.00     1.50          -   7.50
+      """
+    write_file("log.csv", log)
+    expect run_command("--losses log.csv") == CommandResult { stdout: "{expected}\n" }
+  })
+}
