@@ -4,6 +4,7 @@
 
 import random
 import ./curve
+import ./events { Event }
 import ./helpers { events_of_logs }
 import ./history
 import ./hours { Hours, Share }
@@ -38,6 +39,7 @@ data Process {
   last_row: Int,
   loaded: Snapshot = Snapshot {},
   ready_at: Int? = none,
+  has_just_loaded: Bool = false,
   has_reported: Bool = false,
   startup: Int = 0,
   steps: List<Int> = [],  // how long each reported step took
@@ -88,6 +90,7 @@ fn Cluster.log(edit self, id: Int, cells: Str, minute: Int = 0) {
   @latest_row = max(@latest_row, 60 * @now + minute)
   job = copy @runs[id].job
   event = cells.cut(' ').0
+  @runs[id].has_just_loaded = event == "load"
   if event is "load" | "saved" | "result" { @name_users.add(job) }
   writer = match @layout {
     :one_log => "all"
@@ -143,9 +146,29 @@ fn Cluster.get_ready(edit self, id: Int, file: Str) {
   @runs[id].ready_at = @now
   snapshot = copy @files.get(file) else return @report(id)
   @runs[id] = Process { ..@runs[id], loaded: snapshot, began: @now }
-  step = if snapshot.saver is none or @one_in(2) { "{snapshot.step()}" } else { "-" }
+  @log_load(id, file)
+}
+
+fn Cluster.log_load(edit self, id: Int, file: Str) {
+  step = if @files[file].saver is none or @one_in(2) { "{@files[file].step()}" } else { "-" }
   @log(id, "load {step} {file}")
   if @one_in(2) { @report(id) }
+}
+
+// The run has done nothing since it loaded the state that this file holds.
+fn Cluster.is_loading(self, id: Int, file: Str) -> Bool {
+  run = @runs[id]
+  run.has_just_loaded
+    and @files.get(file) is some(snapshot)
+    and (snapshot.saver, snapshot.step()) == (run.loaded.saver, run.first())
+}
+
+// The run reads more of the state that it began with, so it was still starting up.
+fn Cluster.go_on_loading(edit self, id: Int, file: Str) {
+  edit run = @runs[id]
+  run.startup += replace(edit run.unreported, 0)
+  run.ready_at = @now
+  @log_load(id, file)
 }
 
 // Settles the run's time after its last row has been logged.
@@ -223,6 +246,7 @@ fn Cluster.act(edit self) {
     1 | 2 => @stop(id, "kill")
     3 => @close(id, true)  // It dies with no row to say so.
     _ if not @runs[id].is_ready() => @get_ready(id, to_load)
+    _ if @is_loading(id, to_load) => @go_on_loading(id, to_load)
     4..=8 => {
       (file, snapshot) = ("file{1 + @rng.below(3)}", @take_snapshot(id))
       @log(id, "saving {snapshot.step()} {file}")
@@ -241,12 +265,15 @@ fn Cluster.act(edit self) {
   }
 }
 
-// Returns the tree that the program makes of the logs, which are named in any order.
-fn Cluster.rebuild(edit self) -> Family {
+// Returns the rows of all the logs, which are named in any order.
+fn Cluster.logged(edit self) -> List<Event> {
   var logs = @logs.values()
   @rng.shuffle(edit logs)
-  replay.rebuild(order.chronological(events_of_logs(logs)))
+  events_of_logs(logs)
 }
+
+// Returns the tree that the program makes of the logs.
+fn Cluster.rebuild(edit self) -> Family { replay.rebuild(order.chronological(@logged())) }
 
 fn simulate_cluster(seed: u32, layout: Layout) -> Cluster {
   var cluster = Cluster { rng: random.new(seed), layout }
@@ -568,6 +595,31 @@ test "a stop that's logged up to a minute before its job's last row changes noth
 
   expect report.text(replay.rebuild(order.chronological(early)))
     == report.text(replay.rebuild(order.chronological(logged)))
+}
+
+// Returns what the report, `--losses`, `--results` and every `--history` print for these rows.
+fn all_output(logged: List<Event>, is_live: Bool) -> Text {
+  tree = replay.rebuild(order.chronological(logged))
+  lab = hours.sum(hours.divide(tree))
+  report.text(tree, is_live)
+    + report.losses_text(losses.rank(tree, Period {}, is_live), is_live)
+    + report.chosen_text(results.rank(tree, ""), results.total(tree, ""), lab)
+    + tree.results.map((_, last) => curve.csv_text(tree, last)).join("")
+}
+
+test "logging any loads twice in a row changes nothing that's printed" (
+  seed: u32,
+  layout: Layout,
+  is_live: Bool,
+) {
+  var cluster = simulate_cluster(seed, layout), doubled = List<Event>()
+  logged = cluster.logged()
+  for row in logged {
+    doubled.push(row)
+    if row.action is :load(_, _) and cluster.one_in(2) { doubled.push(row) }
+  }
+
+  expect all_output(doubled, is_live) == all_output(logged, is_live)
 }
 
 test "the pretend cluster has all four kinds of hours, and is untidy" {
