@@ -16,10 +16,12 @@ None.
 10. A result's line in `--results` has the same step and kept hours as its section in the report, whichever other results are chosen.
 11. With `--live`, a job's first run is never a restart for loading the save of a run that's still going.
 12. The times in `--history` never go back.
+13. Logging a `load` twice in a row, at one time, changes nothing on standard output.
 
 ## Other rules
 **Runs**
 - A `start` of a job that has run before begins another run, and so does a `load` in mid-run. That load counts as an interruption, which is shown as "rolled back".
+- If a run loads one state twice, the time of its first load decides whether it's a retry or a restart, and its steps are spread from its last.
 - If a job's name has a `#`, even its first run is numbered. So the job `a#2` is shown as `a#2#1`.
 - A run with no `kill` or `end` counts as interrupted at its last row, with a warning. But if `--live` is given and it's a live job's last run, it's still going: it gets no warning, and loading its save doesn't make a run a restart.
 - A restarted job that reports work before any `load` or step 0 is taken to have begun from scratch, with a warning.

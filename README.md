@@ -94,6 +94,8 @@ time,job,event,step,name,devices
 
 Have a job log its step when it's ready to compute, even if that's step 0, since that marks the end of its startup.
 
+A job may load one state twice in a row, as when two of its processes each log the load, or it reads its weights and then its optimizer. That's one run if the job has no row between the loads, and both read the same step of the same run, or both read outside files at the same step. The run keeps the first load's file and parent, and the second is refused or warned of as any load is. **Any other second load is a rollback,** which interrupts the run and begins another.
+
 A `step`, `saving`, `saved` or `result` may come up to 60 seconds after its job's logged `kill` or `end`, in any log, and before the job's next `start`. The stop is then taken to come just after the last such row, with a warning if it moves by a second or more. A later row is refused, and so are a late `load` and a second stop.
 
 ## How the hours are divided
@@ -129,7 +131,7 @@ The proofs begin with the rows that were read, and end with the tree, the histor
   - a `load` of a step that the file doesn't hold, or of an unknown file with no step
 
 **The family tree**
-- A load begins a run that descends from the last completed save of its file, and no later row changes that parent. A save holds the steps of the run that began it.
+- A load begins a run that descends from the last completed save of its file, and no later row changes that parent. The one exception is a second load in a row of the same state, which begins no run, and only moves the point at which its run's work can begin. A save holds the steps of the run that began it.
 - The results are just those that the log names. Each is the state of the job that last named it, at the step that it gave.
 - Every start has a run. A run's time goes from its start, or its load in mid-run, to its last row, on the devices that it started with. Each row gives its step, save or ending to its own run, and two runs of one job never overlap. If a job's very last row is a `start`, it's only tested that this run has no step and no stop.
 

@@ -33,6 +33,11 @@ pub fn Origin.parent(self) -> Point? {
   if self is :checkpoint(_, point) { point } else { none }
 }
 
+// The log can't tell apart two files from outside it, so those only need the same step.
+pub fn Origin.is_same_state(self, other: Origin) -> Bool {
+  @parent()?.run == other.parent()?.run and @step() == other.step()
+}
+
 pub table Ending | label: Str    | is_interrupted: Bool {
   unknown        | "no end"      | true
   killed         | "killed"      | true
@@ -48,10 +53,12 @@ pub fn Launch.label(self) -> Text {
   if @number == 1 and not @job.has('#') { @job } else { "{@job}#{@number}" }
 }
 
-// `until` is the time of the run's latest row, and `saved` is its furthest completed save.
+// `began` is the time of the run's first load, or of its launch if it has none. `until` is the time
+// of its latest row, and `saved` is its furthest completed save.
 pub data Run {
   launch: Launch,
   origin: Origin,
+  began: Moment,
   progress: Progress,
   until: Moment,
   ending: Ending = :unknown,
@@ -74,9 +81,11 @@ pub fn Run.ends_in_silence(self) -> Bool {
   @ending is :ended and @progress.reports.last() is some(last) and @until - last.time > max_shutdown
 }
 
+pub spec fn Run.has_reported(self) -> Bool { not @progress.reports.is_empty() }
+
 // All that the run did is between its launch and its latest row.
 pub spec fn Run.is_in_order(self) -> Bool {
-  @launch.time <= @progress.first.time and @progress.last().time <= @until
+  @launch.time <= @began <= @progress.first.time and @progress.last().time <= @until
 }
 
 // Runs are in the order in which they began to work, so a parent comes before its children.
@@ -89,16 +98,16 @@ pub type Family {
     if run.origin.parent() is some(point) { point.run < id and was_reached(@runs, point) }
   }
   claim every run in @runs {
-    if run.origin.parent() is some(point) { point.mark.time <= run.progress.first.time }
+    if run.origin.parent() is some(point) { point.mark.time <= run.began }
   }
   claim every run in @runs { run.is_in_order() }
   claim every id, run in @runs {
     every earlier in 0..id {
-      may_follow(@runs[earlier], run.launch, run.origin, run.progress.first.time)
+      may_follow(@runs[earlier], run.launch, run.origin, run.began)
     }
   }
   claim every run in @runs {
-    if run.saved is some(mark) { run.progress.passes_through(mark) }
+    if run.saved is some(mark) { run.has_reported() and run.progress.passes_through(mark) }
   }
   claim every _, point in @results { was_reached(@runs, point) }
 
@@ -106,7 +115,7 @@ pub type Family {
 // their loads.
 pub spec fn may_follow(earlier: Run, launch: Launch, origin: Origin, began: Moment) -> Bool {
   (earlier.launch.job != launch.job or earlier.until <= launch.time)
-    and (origin is :scratch or earlier.progress.first.time <= began)
+    and (origin is :scratch or earlier.began <= began)
 }
 
 pub spec fn is_latest(runs: [Run], id: Int) -> Bool {
@@ -117,6 +126,7 @@ pub spec fn is_latest(runs: [Run], id: Int) -> Bool {
 // The point's run really was at that step, at that time.
 pub spec fn was_reached(runs: [Run], point: Point) -> Bool {
   point.run < runs.size
+    and runs[point.run].has_reported()
     and runs[point.run].first_step() <= point.mark.step <= runs[point.run].last_step()
     and runs[point.run].progress.passes_through(point.mark)
 }
@@ -132,7 +142,7 @@ pub fn Family.begin(edit self, take launch: Launch, take origin: Origin, time: M
   proved require every run in @runs { may_follow(run, launch, origin, time) }
 
   first = Mark { time, step: origin.step() }
-  @runs.push(Run { launch, origin, progress: Progress.new(first), until: time })
+  @runs.push(Run { launch, origin, began: time, progress: Progress.new(first), until: time })
   @runs.size - 1
 }
 
@@ -141,6 +151,15 @@ pub fn Family.extend(edit self, id: RunId, time: Moment) {
   proved require is_latest(@runs, id) and @runs[id].until <= time
 
   @runs[id].until = time
+}
+
+// Notes that the run was still loading at `time`, so that its work only begins there.
+pub fn Family.go_on_loading(edit self, id: RunId, time: Moment) {
+  proved require is_latest(@runs, id) and @runs[id].until <= time and not @runs[id].has_reported()
+
+  edit run = @runs[id]
+  run.until = time
+  run.progress = Progress.new(Mark { time, step: run.first_step() })
 }
 
 pub fn Family.stop(edit self, id: RunId, ending: Ending) { @runs[id].ending = ending }

@@ -318,3 +318,18 @@ test "pending work isn't repeated, even if a retry did it again" {
   expect shares(rows) == "repeated 3, abandoned 6"
   expect live_shares(rows) == "pending 4, repeated 1, abandoned 4"
 }
+
+test "the time between two loads of one state is startup, and has no steps spread over it" {
+  loads: List<Str> = ["0 a start", "1 a load 10 weights", "3 a load 10 optimizer"]
+  expect shares(loads + ["7 a step 50", "7 a result 20 r", "7 a end"])
+    == "kept 1, startup 3, abandoned 3"
+  expect shares(loads + ["7 a {each("kill", "end")}"]) == "startup 7"
+}
+
+test "the first of two loads decides whether a run is a retry" {
+  rows: List<Str> = [
+    "0 a start", "1 a saved 10 f", "3 a kill 30", "2 b start", "4 b load - f", "6 b result 30 r",
+  ]
+  expect shares(rows + ["2 b load - f"]) == "kept 3, startup 2, abandoned 2"
+  expect shares(rows + ["3 b load - f"]) == "kept 3, repeated 2, startup 2"
+}

@@ -191,9 +191,8 @@ pub proof fn no_long_silence_is_credited(tree: Family, is_live: Bool, id: RunId,
 pub proof fn no_repeat_without_a_restart(tree: Family, is_live: Bool, id: RunId, time: Int) {
   require id < tree.runs.size
   claim if fate(tree, is_live, id, time) is :repeated {
-    tree.runs[id].ending is not :ended and any other, run in tree.runs {
-      other != id and run.progress.first.time >= tree.runs[id].until
-    }
+    tree.runs[id].ending is not :ended
+      and any other, run in tree.runs { other != id and run.began >= tree.runs[id].until }
   }
 }
 

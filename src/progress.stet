@@ -11,7 +11,7 @@ pub fn keep_furthest(edit furthest: Mark?, mark: Mark) {
   furthest = mark
 }
 
-// `first` is where the run began: at the step that it loaded, or at step 0.
+// `first` is where the run's work could begin: at its last load, or at step 0 as it was launched.
 pub type Progress { pub readonly first: Mark, pub readonly reports: List<Mark> = [] }
   // Neither the time nor the step ever goes back.
   claim every mark in @reports { leads_to(@first, mark) }

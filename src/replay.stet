@@ -7,7 +7,7 @@ import ./family { Ending, Family, Launch, Origin, Point, Run, RunId }
 import ./progress { Mark }
 
 // A job that's starting has no run yet, as only its next row shows whether it loads a checkpoint.
-type State = starting(Launch) | running(RunId) | stopped
+type State = starting(Launch) | running(run: RunId, has_just_loaded: Bool) | stopped
 
 type Job { state: State = :stopped, launches: Size = 0 }
 
@@ -29,7 +29,9 @@ type Replay {
     match job.state {
       :starting(launch) =>
         launch.job == name and launch.time <= @now and is_after_its_runs(@family.runs, launch)
-      :running(id) => family.is_latest(@family.runs, id) and @family.runs[id].launch.job == name
+      :running(id, has_just_loaded) => family.is_latest(@family.runs, id)
+        and @family.runs[id].launch.job == name
+        and (not has_just_loaded or has_only_loaded(@family.runs[id]))
       :stopped => true
     }
   }
@@ -37,7 +39,8 @@ type Replay {
 // The events have to be in order of time. Fails with the first row that contradicts the ones before
 // it.
 pub fn rebuild(ordered: [Event]) -> Family {
-  // Each load begins a run that descends from the last completed save of its file before it.
+  // Each load's run descends from the last completed save of its file before it, and begins with
+  // that load unless the job's previous row was a load too.
   claim if succeeds {
     every at in 0..ordered.size { is_resumed(result.runs, ordered[..at], ordered[at]) }
   }
@@ -67,6 +70,10 @@ pub fn rebuild(ordered: [Event]) -> Family {
     invariant has_results(replay.family, ordered[..at])
     invariant has_saves(replay, ordered[..at])
     invariant has_open_saves(replay, ordered[..at])
+    invariant every job: Text {
+      replay.has_just_loaded(job) == ends_with_load(ordered[..at], job)
+    }
+
     invariant every done in 0..at {
       is_resumed(replay.family.runs, ordered[..done], ordered[done])
     }
@@ -135,16 +142,21 @@ fn Replay.apply(edit self, event: Event) {
     }
   }
 
-  // A load begins a new run, whose parent is what the file holds.
-  claim if succeeds and event.action is :load(file, _) {
-    @state(event.job) is :running(id)
+  claim if succeeds { @has_just_loaded(event.job) == (event.action is :load(_, _)) }
+
+  // Unless it repeats the job's previous row, a load begins a new run, whose parent is what the
+  // file holds.
+  claim if succeeds and event.action is :load(file, _) and not loads_again(old self, event) {
+    @state(event.job) is :running(id, _)
       and (old @family.runs).size <= id < @family.runs.size
       and @family.runs[id].origin.parent() == (old @saves).get(file)
   }
 
-  // Nothing that happens later gives a run another parent.
+  // Nothing that happens later gives a run another parent, or another time at which it began.
   claim every id, run in old @family.runs {
-    id < @family.runs.size and @family.runs[id].origin == run.origin
+    id < @family.runs.size
+      and @family.runs[id].origin == run.origin
+      and @family.runs[id].began == run.began
   }
 
   // A result is the state of the job that names it, at the step that it gives. Nothing else changes
@@ -207,7 +219,7 @@ fn Replay.begin(edit self, launch: Launch, origin: Origin, time: Moment) -> RunI
   proved require is_after_its_runs(@family.runs, launch)
 
   id = @family.begin(launch, origin, time)
-  @jobs[launch.job].state = :running(id)
+  @jobs[launch.job].state = :running(id, origin is not :scratch)
   id
 }
 
@@ -215,7 +227,10 @@ fn Replay.begin(edit self, launch: Launch, origin: Origin, time: Moment) -> RunI
 fn Replay.current_run(edit self, event: Event) -> RunId {
   id = match @state(event.job) {
     :starting(launch) => @begin(launch, :scratch, launch.time)
-    :running(run) => run
+    :running(run, has_just_loaded) => {
+      if has_just_loaded { @jobs[event.job].state = :running(run, false) }
+      run
+    }
     :stopped => fail event.problem("{event.job} isn't running: it needs a start before this row")
   }
 
@@ -243,6 +258,11 @@ fn Replay.origin(self, event: Event, file: Str, stated: Step?) -> Origin {
 
 fn Replay.resume(edit self, event: Event, origin: Origin) {
   proved require if origin.parent() is some(point) { family.was_reached(@family.runs, point) }
+
+  // Two of a job's processes may each log its load, or it may read one state from several files.
+  if @state(event.job) is :running(id, true) and @family.runs[id].origin.is_same_state(origin) {
+    return @family.go_on_loading(id, @now)
+  }
 
   // A job that loads in mid-run throws its state away, just as if it had been restarted.
   if @state(event.job) is not :starting(_) {

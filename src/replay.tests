@@ -61,6 +61,41 @@ test "a checkpoint from outside the log begins a family" {
   expect descent(["0 a start", "1 a load 70 base"]) == "a<base@70"
 }
 
+// f and g hold step 10 of job a, h its step 20, and k step 10 of job b.
+const saved_files: List<Str> = [
+  "0 a start", "1 a saved 10 f", "2 a saved 10 g", "3 a saved 20 h", "0 b start", "3 b saved 10 k",
+  "4 c start",
+]
+
+test "a second load of the same state is a row of the run that the first began" {
+  (first, second) = each(("- f", "- f"), ("- f", "10 g"), ("7 base", "7 optimizer"))
+  [_, _, run] = family_of(
+    saved_files + ["5 c load {first}", "6 c load {second}", "7 c load {second}"]
+  ).runs else panic("c has one run")
+  expect run.origin.file() == first.cut(' ').1
+  expect (run.began, run.progress.first.time, run.until) == (hour(5), hour(7), hour(7))
+}
+
+test "any other second load is a rollback" {
+  rows: List<Str> = saved_files + ["5 c load - f"]
+  expect descent(rows + ["6 c load - h"]) == "a b c<a@10 c#2<a@20"
+  expect descent(rows + ["6 c load - k"]) == "a b c<a@10 c#2<b@10"
+  expect descent(rows + ["6 c load 10 base", "6 c load 11 base"])
+    == "a b c<a@10 c#2<base@10 c#3<base@11"
+  expect descent(rows + ["5 c step 10", "5 c load - f"]) == "a b c<a@10 c#2<a@10"
+  expect descent(rows + ["5 b saved 10 f", "5 c load - f"]) == "a b c<a@10 c#2<b@10"
+  expect descent(
+    saved_files + ["4 a saving 30 h", "5 a load - f", "6 a saved 30 h", "7 a load - f"]
+  ) == "a b a#2<a@10 a#3<a@10 c"
+}
+
+test "a second load is refused as any load is" {
+  expect refusal(saved_files + ["5 c load - f", "5 c load 20 g"])
+    == "10: this load is of step 20, but the last completed save of g is of step 10"
+  expect refusal(saved_files + ["5 c load 7 base", "5 c load - base"])
+    .starts_with("10: base has no completed save before this load")
+}
+
 test "a log that contradicts itself is refused" {
   expect refusal(["0 a step 1"]) == "2: a isn't running: it needs a start before this row"
   expect refusal(["0 a start", "1 a kill", "2 a load 1 f"]).starts_with("4: a isn't running")

@@ -7,7 +7,7 @@ spec fn is_after_its_runs(runs: [Run], launch: Launch) -> Bool {
 
 // The point is of the job's current run, at the last time that it was known to be at `step`.
 spec fn Replay.is_state_of(self, job: Text, step: Step, point: Point) -> Bool {
-  @state(job) == :running(point.run)
+  @state(job) == :running(point.run, false)
     and family.was_reached(@family.runs, point)
     and point.mark.step == step
     and point.mark.time == @family.runs[point.run].progress.time_at(step)
@@ -32,8 +32,34 @@ spec fn late_save(before: Replay, event: Event) -> Point? {
   point = try before.open_save(event.job, file, step)
   match before.state(event.job) {
     :stopped => none
-    :running(id) if id == point.run => none
+    :running(id, _) if id == point.run => none
     else => point
+  }
+}
+
+spec fn ends_with_load(rows: [Event], job: Text) -> Bool {
+  row = rows.last() else return false
+  if row.job == job {
+    row.action is :load(_, _)
+  } else {
+    ends_with_load(rows[..rows.size - 1], job)
+  }
+}
+
+spec fn has_only_loaded(run: Run) -> Bool { run.origin is not :scratch and not run.has_reported() }
+
+spec fn Replay.has_just_loaded(self, job: Text) -> Bool { @state(job) is :running(_, true) }
+
+// This row and its job's previous one are loads. Both read the same step of the same run, or both
+// read outside files at the same step.
+spec fn loads_again(before: Replay, event: Event) -> Bool {
+  :load(file, step) = event.action else return false
+  :running(id, true) = before.state(event.job) else return false
+  match (before.family.runs[id].origin, before.saves.get(file)) {
+    (:checkpoint(_, first), some(second)) =>
+      first.run == second.run and first.mark.step == second.mark.step
+    (:outside(_, first), none) => step == first
+    else => false
   }
 }
 
@@ -56,12 +82,13 @@ spec fn is_timed(before: Replay, event: Event, after: Replay) -> Bool {
   match before.state(event.job) {
     :starting(launch) =>
       runs.size == new + 1 and runs[new].launch == launch and is_latest_row(after, event, new)
-    :running(id) if event.action is :load(_, _) => runs.size == new + 1
+    :running(id, _) if event.action is :load(_, _) and not loads_again(before, event) => runs.size
+        == new + 1
       and runs[id].until == event.time
       and runs[new].launch.time == event.time
       and runs[new].launch.devices == runs[id].launch.devices
       and is_latest_row(after, event, new)
-    :running(id) => runs.size == new and is_latest_row(after, event, id)
+    :running(id, _) => runs.size == new and is_latest_row(after, event, id)
     :stopped => false
   }
 }
@@ -74,7 +101,7 @@ spec fn is_latest_row(after: Replay, event: Event, id: Int) -> Bool {
     and if event.action.is_stop() {
       state is :stopped
     } else {
-      state is :running(own) and own == id
+      state is :running(own, _) and own == id
     }
 }
 
@@ -83,7 +110,9 @@ spec fn leaves_others_alone(before: Replay, event: Event, after: Replay) -> Bool
   (every job: Text { job == event.job or after.state(job) == before.state(job) })
     and before.family.runs.size <= after.family.runs.size
     and every id, run in before.family.runs {
-      if before.state(event.job) is :running(own) and own == id and event.action is not :start(_) {
+      if before.state(event.job) is :running(own, _)
+          and own == id
+          and event.action is not :start(_) {
         after.family.runs[id].launch == run.launch
       } else if late_save(before, event) is some(point) and point.run == id {
         after.family.runs[id] == Run { ..run, saved: further_save(run.saved, point.mark) }
@@ -165,7 +194,8 @@ spec fn is_resumed(runs: [Run], earlier: [Event], row: Event) -> Bool {
   :load(file, _) = row.action else return true
   any run in runs {
     run.launch.job == row.job
-      and run.progress.first.time == row.time
+      and run.began <= row.time <= run.until
+      and (run.began == row.time or ends_with_load(earlier, row.job))
       and is_last_save(runs, earlier, file, run.origin.parent())
   }
 }
@@ -218,7 +248,7 @@ spec fn contradicts(before: Replay, event: Event) -> Bool {
   (first, last) = match before.state(event.job) {
     :stopped => return true
     :starting(_) => (0, 0)
-    :running(id) => (before.family.runs[id].first_step(), before.family.runs[id].last_step())
+    :running(id, _) => (before.family.runs[id].first_step(), before.family.runs[id].last_step())
   }
 
   match event.action {
@@ -237,15 +267,22 @@ spec fn is_recorded(before: Replay, event: Event, after: Replay) -> Bool {
       new < runs.size and is_from_scratch(runs[new]) and is_blank(runs[new])
     _ if event.action is :start(_) => true
     :starting(_) if event.action is :load(_, _) => new < runs.size and is_loaded(runs[new], event)
-    :running(id) if event.action is :load(_, _) => new < runs.size
+    :running(id, _) if loads_again(before, event) => {
+      was = before.family.runs[id]
+      id < runs.size
+        and runs[id] == Run { ..was, progress: runs[id].progress, until: event.time }
+        and runs[id].progress.first == Mark { time: event.time, step: was.first_step() }
+        and not runs[id].has_reported()
+    }
+    :running(id, _) if event.action is :load(_, _) => new < runs.size
       and is_loaded(runs[new], event)
       and runs[id] == Run { ..before.family.runs[id], until: event.time, ending: :reloaded }
-    :running(id) if late_save(before, event) is not none => id < runs.size
+    :running(id, _) if late_save(before, event) is not none => id < runs.size
       and runs[id] == Run { ..before.family.runs[id], until: event.time }
     :starting(_) => new < runs.size
       and is_from_scratch(runs[new])
       and adds_row(runs[new], event, [], none, :unknown)
-    :running(id) => {
+    :running(id, _) => {
       was = before.family.runs[id]
       id < runs.size
         and runs[id].progress.first == was.progress.first
@@ -260,13 +297,16 @@ spec fn is_blank(run: Run) -> Bool {
 }
 
 spec fn is_from_scratch(run: Run) -> Bool {
-  run.origin is :scratch and run.progress.first == Mark { time: run.launch.time, step: 0 }
+  run.origin is :scratch
+    and run.began == run.launch.time
+    and run.progress.first == Mark { time: run.launch.time, step: 0 }
 }
 
 spec fn is_loaded(run: Run, event: Event) -> Bool {
   event.action is :load(file, step)
     and run.origin.file() == file
     and (step is none or step == run.first_step())
+    and run.began == event.time
     and run.progress.first.time == event.time
     and is_blank(run)
 }

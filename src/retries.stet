@@ -53,23 +53,23 @@ pub fn find(tree: Family) -> List<List<Retry>> {
       lists_attempts(tree.runs, reaches, id, source, attempts.get(source) else [])
     }
 
-    began = run.progress.first
-    if run.origin.parent() is some(point) and tree.runs[point.run].was_interrupted_by(began.time) {
+    first = run.progress.first
+    if run.origin.parent() is some(point) and tree.runs[point.run].was_interrupted_by(run.began) {
       retries[point.run].push(Retry { from: point.mark, reach: reaches[id] })
     }
 
     edit later = attempts.get_or_insert(source_of(run), [])
     count = later.partition_point(other => run.was_interrupted_by(other.since))
     if count > 0 and not has_saved_work(run) {
-      retries[id].push(Retry { from: began, reach: later[count - 1].reach })
+      retries[id].push(Retry { from: first, reach: later[count - 1].reach })
     }
 
     proof fallback_is_a_retry(tree, reaches, id, fallbacks[id])
-    if run.ending.is_interrupted and fallbacks[id] > began.step {
-      retries[id].push(Retry { from: began, reach: fallbacks[id] })
+    if run.ending.is_interrupted and fallbacks[id] > first.step {
+      retries[id].push(Retry { from: first, reach: fallbacks[id] })
     }
 
-    later.push(Attempts { since: began.time, reach: max(reaches[id], later.last()?.reach else 0) })
+    later.push(Attempts { since: run.began, reach: max(reaches[id], later.last()?.reach else 0) })
   }
 
   retries
