@@ -1011,3 +1011,74 @@ test "loading the same state twice isn't a restart, but loading another is" with
     expect run_command("--losses log.csv") == CommandResult { stdout: "{expected}\n" }
   })
 }
+
+test "a save is late even at the time of its job's next start" with scenarios {
+  with_tool(() => {
+    log = """
+      time,job,event,step,name,devices
+      2027-01-04T00:00:00Z,a,start,,,
+      2027-01-04T10:00:00Z,a,kill,,,
+      2027-01-04T10:00:30Z,a,saved,100,last.pt,
+      2027-01-04T10:00:30Z,a,start,,,
+      2027-01-04T10:30:00Z,a,load,,last.pt,
+      2027-01-04T11:30:00Z,a,result,110,model,
+      2027-01-04T11:30:00Z,a,end,,,
+      """
+    expected = """
+      COMPUTING TIME      hours   share
+      Kept work           11.01   95.7%
+      Repeated work        0.00    0.0%
+      Startup              0.49    4.3%
+      Abandoned branches   0.00    0.0%
+      Total               11.50  100.0%
+
+      FAMILY TREE  parent  steps     kept  repeated  startup  abandoned  outcome
+      * a          -       1-100    10.01         -        -          -  killed
+      * a#2        a       101-110   1.00         -     0.49          -  ended => model
+
+      RESULT model: step 110, 11.01 hours kept
+        steps    job  loaded   hours
+        1-100    a    -        10.01
+        101-110  a#2  last.pt   1.00
+      """
+    write_file("log.csv", log)
+    expect run_command("log.csv") == CommandResult {
+      stdout: "{expected}\n",
+      stderr: "hours-lost: warning: log.csv:3: a has rows after this kill, "
+        + "so it's taken to have stopped 30 seconds later\n",
+    }
+  })
+}
+
+test "a late save at the time of a start in another log is warned of" with scenarios {
+  with_tool(() => {
+    scheduler = """
+      time,job,event,step,name,devices
+      2027-01-04T00:00:00Z,a,start,,,6
+      2027-01-04T10:00:00Z,a,kill,,,
+      2027-01-04T10:01:00Z,a,start,,,6
+      2027-01-04T11:31:00Z,a,end,,,
+      """
+    job = """
+      time,job,event,step,name,devices
+      2027-01-04T00:00:00Z,a,step,0,,
+      2027-01-04T10:01:00Z,a,saved,100,last.pt,
+      2027-01-04T10:31:00Z,a,load,,last.pt,
+      2027-01-04T11:31:00Z,a,result,110,model,
+      """
+    expected = """
+      RESULT  step   kept  share
+      model    110  66.10  95.7%
+      Total         66.10  95.7%
+      """
+    write_file("scheduler.csv", scheduler)
+    write_file("job.csv", job)
+    expect run_command("--results model scheduler.csv job.csv") == CommandResult {
+      stdout: "{expected}\n",
+      stderr: "hours-lost: warning: scheduler.csv:3: a has rows after this kill, "
+        + "so it's taken to have stopped 60 seconds later\n"
+        + "hours-lost: warning: job.csv:3: another log restarts a in this second, "
+        + "and this row is taken to be from the old run\n",
+    }
+  })
+}
