@@ -597,6 +597,27 @@ test "a stop that's logged up to a minute before its job's last row changes noth
     == report.text(replay.rebuild(order.chronological(logged)))
 }
 
+test "a run keeps its late rows, even if its job starts again at their time" (
+  seed: u32,
+  layout: Layout,
+) {
+  var cluster = simulate_cluster(seed, layout), logged = cluster.logged()
+  ordered = order.chronological(logged)
+  for at, stop in ordered {
+    if not stop.action.is_stop() { continue }
+    tied = ordered[..at].filter(row => row.job == stop.job and row.time == stop.time)
+    if tied.is_empty() or tied.any(row => row.action is :start(_) | :load(_, _)) { continue }
+    edit early = logged.first_where(row => row == stop) else panic("no stop has moved")
+    early.time -= [1us, 400ms, 20s, 60s][cluster.rng.below(4)]
+  }
+
+  tree = replay.rebuild(order.chronological(logged))
+  var found = Map<Text, Hours>(), expected = Map<Text, Hours>()
+  for id, counted in hours.divide(tree) { found[tree.runs[id].launch.label()] = counted }
+  for id in 0..cluster.runs.size { expected[cluster.label(id)] = cluster.hours_of(id) }
+  expect found == expected
+}
+
 // Returns what the report, `--losses`, `--results` and every `--history` print for these rows.
 fn all_output(logged: List<Event>, is_live: Bool) -> Text {
   tree = replay.rebuild(order.chronological(logged))

@@ -1,3 +1,4 @@
+import random
 import ./events { Action }
 import ./helpers { events_of, events_of_logs }
 
@@ -74,3 +75,31 @@ test "no event is lost, time never goes back, and only starts and stops move" (
 }
 
 fn is_own_row(event: Event) -> Bool { event.action is not (:start(_) | :kill(_) | :end(_)) }
+
+const own_rows: List<Text> = [
+  "load - f", "step 0", "step 5", "saving 0 f", "saved 5 f", "result 5 r",
+]
+
+test "rows are late until the new run's load, its step 0, or a start in a log that has such rows" (
+  seed: u32,
+) {
+  var rng = random.new(seed), logs = List.filled(3, List<Text>())
+  for _ in 0..rng.below(6) {
+    logs[rng.below(3)].push("2:01:00 a {own_rows[rng.below(6)]}")
+  }
+
+  starter = rng.below(3)
+  logs[starter].insert(rng.below(logs[starter].size + 1), "2:01:00 a start")
+  written = events_of_logs(logs)
+
+  has_such_rows = logs[starter].any(row => not row.contains("start") and not row.contains("load"))
+  beginning = written.find_where(
+    row => row.action is :load(_, _) | :step(0) or (has_such_rows and row.action is :start(_))
+  ) else written.size
+  late_rows = written[..beginning].filter(is_own_row)
+
+  ordered = chronological(events_of_logs(logs + [["0 a start", "2 a kill"]]))[1..]
+  expect ordered[..late_rows.size] == late_rows
+  expect ordered[late_rows.size].action is :kill(_)
+    and ordered[late_rows.size + 1].action is :start(_)
+}
