@@ -42,10 +42,10 @@ None.
 - A second result with the same name replaces the first, with a warning.
 
 **Time**
-- Rows with the same time stay in the order that they're written, and logs in the order that they're named. But a job's `start` goes before its other rows, and its `kill` or `end` after them, unless it starts again at that time, with or without a stop.
+- Rows with the same time stay in the order that they're written, and logs in the order that they're named. But a job's `start` goes before its other rows, apart from late ones, and its `kill` or `end` after them, unless it starts again at that time, with or without a stop.
 - If a job stops and starts at one time, and that's logged apart from its own rows, the new run begins at the job's first `load` or `step` 0 of that time. Its rows before that belong to the old run, and so do all of them if it has neither. That's wrong if the old run loaded in the very second that it was stopped, if the runs' own logs aren't named oldest first, or if only the job logs fractions of a second.
 - A stop that moves to its last late row is read as if it had been logged there. So it's refused if it gives a step that a late row has passed, and a job that loaded before its new time isn't a retry.
-- A row with the same time as its job's next `start` isn't late if that `start` goes before it, as above. It belongs to the new run.
+- If some order of the logs would make a row late at the time of its job's next `start`, that `start` gets the warnings of a restart, even if the row goes to the new run.
 - A row in the second of its job's restart in another log gets a warning, unless the restart's time has a fraction of a second and differs from the row's.
 - If two logs use one file at the same time, and either saves it, there's a warning.
 - The time between two reports is spread evenly over their steps.

@@ -96,7 +96,9 @@ Have a job log its step when it's ready to compute, even if that's step 0, since
 
 A job may load one state twice in a row, as when two of its processes each log the load, or it reads its weights and then its optimizer. That's one run if the job has no row between the loads, and both read the same step of the same run, or both read outside files at the same step. The run keeps the first load's file and parent, and the second is refused or warned of as any load is. **Any other second load is a rollback,** which interrupts the run and begins another.
 
-A `step`, `saving`, `saved` or `result` may come up to 60 seconds after its job's logged `kill` or `end`, in any log, and before the job's next `start`. The stop is then taken to come just after the last such row, with a warning if it moves by a second or more. A later row is refused, and so are a late `load` and a second stop.
+A `step`, `saving`, `saved` or `result` may come up to 60 seconds after its job's logged `kill` or `end`, in any log, and before the job's next run begins. The stop is then taken to come just after the last such row, with a warning if it moves by a second or more. A later row is refused, and so are a late `load` and a second stop.
+
+Such a late row may have the very time of the next `start`. The new run begins at the first of these at that time: the job's `load`, its `step` 0, or a `start` in a log that also has a step, save or result of the job then. If there's none, those rows are all late.
 
 ## How the hours are divided
 An hour is one device for one hour. Time in the queue isn't counted.

@@ -21,6 +21,13 @@ pub type Action =
 
 pub fn Action.is_stop(self) -> Bool { self is :kill(_) | :end(_) }
 
+pub fn Action.is_work(self) -> Bool {
+  self is :step(_) | :saving(_, _) | :saved(_, _) | :result(_, _)
+}
+
+// Such a row shows where a new run begins, among the rows that have the time of its start.
+pub fn Action.begins_run(self) -> Bool { self is :start(_) | :load(_, _) | :step(0) }
+
 // Where a row was written. `log` is the position of its file on the command line.
 pub data Place { log: Size, line: Size }
 

@@ -8,6 +8,8 @@ import ./events { Event }
 // How long after its logged stop a run may still have rows.
 const grace: Duration = 60s
 
+pub fn is_within_grace(stop: Moment, time: Moment) -> Bool { time - stop <= grace }
+
 pub fn move_stops(take ordered: List<Event>) -> List<Event> {
   proved require is_by_time(ordered)
 
@@ -85,7 +87,7 @@ fn last_late_rows(ordered: [Event]) -> Map<Size, Size> {
         if running.swap_remove(event.job) { stops[event.job] = at }
       }
       :step(_) | :saving(_, _) | :saved(_, _) | :result(_, _) => {
-        if stops.get(event.job) is some(stop) and event.time - ordered[stop].time <= grace {
+        if stops.get(event.job) is some(stop) and is_within_grace(ordered[stop].time, event.time) {
           last_rows[stop] = at
         }
       }

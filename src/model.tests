@@ -606,7 +606,12 @@ test "a run keeps its late rows, even if its job starts again at their time" (
   for at, stop in ordered {
     if not stop.action.is_stop() { continue }
     tied = ordered[..at].filter(row => row.job == stop.job and row.time == stop.time)
-    if tied.is_empty() or tied.any(row => row.action is :start(_) | :load(_, _)) { continue }
+
+    // Any of these would be taken to begin the next run.
+    if tied.is_empty() or tied.any(row => row.action is :start(_) | :load(_, _) | :step(0)) {
+      continue
+    }
+
     edit early = logged.first_where(row => row == stop) else panic("no stop has moved")
     early.time -= [1us, 400ms, 20s, 60s][cluster.rng.below(4)]
   }

@@ -1,6 +1,6 @@
 // Puts the events of all the logs into the order in which they happened.
 
-import ./events { Event }
+import ./events { Event, Place }
 import ./late
 
 pub fn chronological(take logged: List<Event>) -> List<Event> {
@@ -22,7 +22,7 @@ fn merge(take logged: List<Event>) -> List<Event> {
     every earlier in 0..later { result[earlier].time <= result[later].time }
   }
 
-  var by_time = logged, ordered = List<Event>(), running = Set<Text>()
+  var by_time = logged, ordered = List<Event>(), past = Past {}
   by_time.sort_by(event => event.time)
   ties = by_time.chunks_by(event => event.time)
   for at, tied in ties {
@@ -31,7 +31,7 @@ fn merge(take logged: List<Event>) -> List<Event> {
     invariant every position, event in ordered { event.time == by_time[position].time }
 
     spec done = ordered
-    untied = untie(tied, running)
+    untied = untie(tied, past)
     prove done.size + tied.size <= by_time.size
       and tied == by_time[done.size..done.size + tied.size]
     prove every event in tied { event.time == tied[0].time }
@@ -42,8 +42,7 @@ fn merge(take logged: List<Event>) -> List<Event> {
     for position, event in untied {
       invariant ordered == done + untied[..position]
 
-      if event.action is :start(_) { running.add(event.job) }
-      if event.action.is_stop() { running.swap_remove(event.job) }
+      past.see(event)
       ordered.push(event)
     }
   }
@@ -51,9 +50,38 @@ fn merge(take logged: List<Event>) -> List<Event> {
   ordered
 }
 
+// What the rows before a tie say about its jobs.
+type Past {
+  running: Set<Text> = Set(),
+  stops: Map<Text, Moment> = Map(),  // when each of the other jobs stopped
+}
+
+fn Past.see(edit self, event: Event) {
+  if event.action is :start(_) {
+    @running.add(event.job)
+    @stops.swap_remove(event.job)
+  } else if event.action.is_stop() {
+    @running.swap_remove(event.job)
+    @stops[event.job] = event.time
+  }
+}
+
+// The row is a start that comes while its job's last run may still have late rows.
+fn Past.is_quick_restart(self, event: Event) -> Bool {
+  event.action is :start(_)
+    and @stops.get(event.job) is some(stop)
+    and late.is_within_grace(stop, event.time)
+}
+
+fn untie(tied: [Event], past: Past) -> List<Event> {
+  claim is_permutation(result, tied)
+
+  hold_starts(place_starts_and_stops(tied, past.running), last_late_rows(tied, past))
+}
+
 // Moves a start to the front unless its job is running, and a stop to the back unless its job
 // starts again at the same time.
-fn untie(tied: [Event], running: Set<Text>) -> List<Event> {
+fn place_starts_and_stops(tied: [Event], running: Set<Text>) -> List<Event> {
   claim is_permutation(result, tied)
 
   var starts = List<Event>(), others = List<Event>()
@@ -92,9 +120,7 @@ fn place_restarts(tied: [Event], restarted: Set<Text>) -> List<Event> {
 
   var beginnings = Map<Text, Size>()
   for at, event in reverse tied {
-    if own_logs.has(writer(event)) and event.action is :start(_) | :load(_, _) | :step(0) {
-      beginnings[event.job] = at
-    }
+    if own_logs.has(writer(event)) and event.action.begins_run() { beginnings[event.job] = at }
   }
 
   var placed = List<(Size, Turn, Event)>()
@@ -116,3 +142,48 @@ fn place_restarts(tied: [Event], restarted: Set<Text>) -> List<Event> {
 type Turn = stop_alone | restart | last_stop | unmoved
 
 fn writer(event: Event) -> (Text, Size) { (event.job, event.place.log) }
+
+// Returns the last row that's from the old run of each job that's restarted quickly at this time.
+// The new run begins at the job's load, its step 0, or a start in a log that has some of its work.
+fn last_late_rows(tied: [Event], past: Past) -> Map<Text, Place> {
+  var waiting = Set<Text>(), last_rows = Map<Text, Place>()
+  for event in tied {
+    if past.is_quick_restart(event) { waiting.add(event.job) }
+  }
+
+  if waiting.is_empty() { return last_rows }
+
+  work_logs = Set.of(tied.filter(event => event.action.is_work()).map(writer))
+  for event in tied {
+    if event.action is :start(_) and not work_logs.has(writer(event)) { continue }
+    if event.action.begins_run() { waiting.swap_remove(event.job) }
+    if event.action.is_work() and waiting.has(event.job) { last_rows[event.job] = event.place }
+  }
+
+  last_rows
+}
+
+// Moves each job's starts behind its last late row, along with the stops of the runs that they
+// begin.
+fn hold_starts(take tied: List<Event>, last_late: Map<Text, Place>) -> List<Event> {
+  claim is_permutation(result, tied)
+
+  if last_late.is_empty() { return tied }
+
+  var holds = Map<Text, Size>()
+  for at, event in tied {
+    if last_late.get(event.job) == event.place { holds[event.job] = at }
+  }
+
+  var placed = List<(Size, Bool, Event)>()
+  for at, event in tied {
+    if event.action is :start(_) | :kill(_) | :end(_) and holds.get(event.job) is some(hold) {
+      placed.push((max(at, hold), true, event))
+    } else {
+      placed.push((at, false, event))
+    }
+  }
+
+  placed.sort_by(((at, is_held, _)) => (at, is_held))
+  placed.map(((_, _, event)) => event)
+}

@@ -187,6 +187,8 @@ test "a stop that moves is held to its step as if it had been logged there" {
   expect refusal(["0 a start", "2 a kill 9", "02:00:10 a saved 9 f"]) == "accepted"
   expect refusal(["0 a start", "2 a kill 8", "02:00:10 a saved 9 f"])
     == "3: a goes back from step 9 to 8 without a load"
+  expect refusal(["0 a start", "2 a kill 8", "02:00:10 a saved 9 f", "02:00:10 a start"])
+    == "3: a goes back from step 9 to 8 without a load"
 }
 
 test "a row between a stop and a start of the same time belongs to the stopped run" {
@@ -194,9 +196,24 @@ test "a row between a stop and a start of the same time belongs to the stopped r
     == "a a#2<a@9"
 }
 
-test "a row from the time of its job's next start belongs to the new run" {
-  tree = family_of(["0 a start", "2 a kill", "02:00:10 a step 5", "02:00:10 a start"])
-  expect tree.runs.map(run => (run.last_step(), run.until)) == [(0, hour(2)), (5, hour(2) + 10s)]
+// Returns each run's last step, and how long after hour 2 it lasted, if job a was killed then.
+fn runs_after_kill(rows: List<Str>) -> List<(Int, Duration)> {
+  family_of(["0 a start", "2 a kill"] + rows).runs
+    .map(run => (run.last_step(), run.until - hour(2)))
+}
+
+test "a row from the time of its job's next start is late, unless the new run has begun" {
+  expect runs_after_kill(["02:00:10 a step 5", "02:00:10 a start"]) == [(5, 10s), (0, 10s)]
+  expect runs_after_kill(["02:00:10 a start", "02:00:10 a step 5"]) == [(0, 0s), (5, 10s)]
+  expect runs_after_kill(["02:01:01 a step 5", "02:01:01 a start"]) == [(0, 0s), (5, 61s)]
+}
+
+test "late rows go before a new run that stops at once" {
+  expect runs_after_kill(["02:00:10 a kill", "02:00:10 a step 5", "02:00:10 a start"])
+    == [(5, 10s), (0, 10s)]
+  expect runs_after_kill([
+    "02:00:10 a step 5", "02:00:10 a start", "02:00:10 a kill", "02:00:10 a start",
+  ]) == [(5, 10s), (0, 10s), (0, 10s)]
 }
 
 test "a run remembers its furthest completed save, and when it held that state" {

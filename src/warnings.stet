@@ -2,12 +2,14 @@
 
 import ./events { Action, Event, Problem, Step }
 import ./family { Family }
+import ./late
 import ./live
 
 // `first_saves` and `first_loads` have each file's first row at the latest time that it has one.
 type Watch {
   found: List<Problem> = [],
   running: Map<Text, Event> = Map(),  // each job's latest row
+  stops: Map<Text, Moment> = Map(),  // the logged time of each job's latest stop
   starts: Map<Text, Int> = Map(),  // how many times each job has started
   writers: Map<Text, Map<Text, Step>> = Map(),  // each file's furthest open save, by job
   cut_short: Map<Text, Text> = Map(),  // a job that stopped in mid-save since the file's last save
@@ -46,17 +48,42 @@ fn no_end(last: Event) -> Problem {
   last.problem("{last.job} has no kill or end, so it's counted up to this row")
 }
 
-// If a job restarts in one log, only the time says which run its rows in another are from. That
-// leaves doubt at the time of the restart or, if it has no fraction, all through its second.
-fn Watch.see_restarts(edit self, second: [Event]) {
-  var stopped = Set<Text>(), restarts = Map<Text, Size>()
+// Returns the position of each job's start, if its old run could have rows in this second too.
+fn Watch.find_restarts(self, second: [Event]) -> Map<Text, Size> {
+  var stopped = Set<Text>(), restarts = Map<Text, Size>(), quick_restarts = Map<Text, Size>()
   for at, event in second {
     if event.action.is_stop() { stopped.add(event.job) }
-    if event.action is :start(_) and (stopped.has(event.job) or @running.has(event.job)) {
+    if event.action is not :start(_) { continue }
+    if stopped.has(event.job) or @running.has(event.job) {
       restarts[event.job] = at
+    } else if @stops.get(event.job) is some(stop) and late.is_within_grace(stop, event.time) {
+      quick_restarts[event.job] = at
     }
   }
 
+  // A row that went to the new run would have been late if its log had been named first, unless
+  // that log itself has begun the run.
+  var begun = Set<(Text, Size)>()
+  for event in second {
+    restart = quick_restarts.get(event.job) else continue
+    start = second[restart]
+    follows_start = event.place.log == start.place.log and event.place.line >= start.place.line
+    if event.time != start.time or follows_start { continue }
+
+    writer = (event.job, event.place.log)
+    if event.action.begins_run() { begun.add(writer) }
+    if event.action.is_work() and not begun.has(writer) and not restarts.has(event.job) {
+      restarts[event.job] = restart
+    }
+  }
+
+  restarts
+}
+
+// If a job restarts in one log, only the time says which run its rows in another are from. That
+// leaves doubt at the time of the restart or, if it has no fraction, all through its second.
+fn Watch.see_restarts(edit self, second: [Event]) {
+  restarts = @find_restarts(second)
   for at, event in second {
     restart = restarts.get(event.job) else continue
     start = second[restart]
@@ -115,6 +142,7 @@ fn Watch.see(edit self, event: Event) {
 }
 
 fn Watch.see_stop(edit self, event: Event, word: Str) {
+  @stops[event.job] = event.time - event.delay
   if @silent_ends.swap_remove((event.job, event.time)) {
     @found.push(
       event.problem(

@@ -141,6 +141,17 @@ test "a row in the second of a restart in another log says which run it went to"
   ).is_empty()
 }
 
+test "a row at the time of a quick restart is warned of if any order of the logs makes it late" {
+  scheduler: List<Str> = ["0 a start", "3 a kill", "3:01:00 a start", "6 a end"]
+  expect warnings_for(scheduler, ["1 a saved 10 f", "3:01:00 a load - f", "3:01:00 a step 10"])
+    .is_empty()
+  expect warnings_for(scheduler, ["3:01:00 a step 0", "3:01:00 a saved 0 f"]).is_empty()
+  expect warnings_for(scheduler + ["3:01:00 a step 10"], ["1 a saved 10 f", "3:01:00 a load - f"])
+    .all(warning => not warning.contains("another log restarts"))
+  expect warnings_for(scheduler + ["3:01:00 a load - f"], ["1 a saved 10 f", "3:01:00 a step 10"])
+    == [restart_warning(3, "new")]
+}
+
 // Job a is requeued at `restart` after hour 3, and its own log has a load 900 ms after that hour.
 fn warnings_with_fractions(restart: Duration) -> List<Text> {
   var logged = helpers.events_of_logs([
