@@ -485,13 +485,17 @@ test "each result's curve rises through its own steps, at their true cost" (
   }
 }
 
+fn Cluster.expect_true_hours(self, tree: Family) {
+  var found = Map<Text, Hours>(), expected = Map<Text, Hours>()
+  for id, counted in hours.divide(tree) { found[tree.runs[id].launch.label()] = counted }
+  for id in 0..@runs.size { expected[@label(id)] = @hours_of(id) }
+  expect found == expected
+}
+
 test "each run's hours are what became of its steps" (seed: u32, layout: Layout) {
   var cluster = simulate_cluster(seed, layout)
   tree = cluster.rebuild()
-  var found = Map<Text, Hours>(), expected = Map<Text, Hours>()
-  for id, counted in hours.divide(tree) { found[tree.runs[id].launch.label()] = counted }
-  for id in 0..cluster.runs.size { expected[cluster.label(id)] = cluster.hours_of(id) }
-  expect found == expected
+  cluster.expect_true_hours(tree)
 }
 
 test "on a live cluster, the steps that live jobs have or await are pending" (
@@ -616,11 +620,39 @@ test "a run keeps its late rows, even if its job starts again at their time" (
     early.time -= [1us, 400ms, 20s, 60s][cluster.rng.below(4)]
   }
 
-  tree = replay.rebuild(order.chronological(logged))
-  var found = Map<Text, Hours>(), expected = Map<Text, Hours>()
-  for id, counted in hours.divide(tree) { found[tree.runs[id].launch.label()] = counted }
-  for id in 0..cluster.runs.size { expected[cluster.label(id)] = cluster.hours_of(id) }
-  expect found == expected
+  cluster.expect_true_hours(replay.rebuild(order.chronological(logged)))
+}
+
+test "a run's first steps may be in a log of their own, at the time of its load" (
+  seed: u32,
+  layout: Layout,
+) {
+  var cluster = simulate_cluster(seed, layout), logged = cluster.logged()
+  ordered = order.chronological(logged)
+  metrics = 2 * cluster.rng.below(cluster.logs.size + 1)
+  for edit row in logged {
+    row.place.log = if is_step_at_first_load(ordered, row) {
+      metrics
+    } else {
+      2 * row.place.log + 1
+    }
+  }
+
+  logged.sort_by(row => row.place.log)
+  cluster.expect_true_hours(replay.rebuild(order.chronological(logged)))
+}
+
+// The job's only load of this time comes straight after its start, and no earlier run has that
+// time.
+fn is_step_at_first_load(ordered: [Event], row: Event) -> Bool {
+  if row.action is not :step(_) { return false }
+  own = ordered.filter(other => other.job == row.job and other.time <= row.time)
+  start = own.find_last_where(other => other.action is :start(_)) else panic("it has started")
+  own.get(start + 1) is some(first)
+    and first.action is :load(_, _)
+    and first.time == row.time
+    and not own[start + 2..].any(other => other.action is :load(_, _))
+    and not own[..start].any(other => other.time == row.time)
 }
 
 // Returns what the report, `--losses`, `--results` and every `--history` print for these rows.

@@ -103,3 +103,52 @@ test "rows are late until the new run's load, its step 0, or a start in a log th
   expect ordered[late_rows.size].action is :kill(_)
     and ordered[late_rows.size + 1].action is :start(_)
 }
+
+fn is_load(row: Event) -> Bool { row.action is :load(_, _) }
+fn uses_file(row: Event) -> Bool { row.action is :load(_, _) | :saving(_, _) | :saved(_, _) }
+
+// A log's order holds between two rows of one job, and between any two saves or loads.
+fn is_written_before(a: Event, b: Event) -> Bool {
+  a.place.log == b.place.log
+    and a.place.line < b.place.line
+    and (a.job == b.job or (uses_file(a) and uses_file(b)))
+}
+
+// Its log has only loads of the job up to `a`, and `b` is a step, save or result of that job.
+fn loads_for(rows: [Event], a: Event, b: Event) -> Bool {
+  a.job == b.job
+    and is_load(a)
+    and not is_load(b)
+    and rows.all(row => is_load(row) or row.job != a.job or not is_written_before(row, a))
+}
+
+fn is_in_order(rows: [Event], goes_before: fn(Event, Event) -> Bool) -> Bool {
+  every at, row in rows { not rows[at + 1..].any(later => goes_before(later, row)) }
+}
+
+fn can_be_ordered(take rows: List<Event>, goes_before: fn(Event, Event) -> Bool) -> Bool {
+  while rows.find_where(row => not rows.any(other => goes_before(other, row))) is some(free) {
+    rows.remove(free)
+  }
+
+  rows.is_empty()
+}
+
+test "first loads go before their jobs' work whenever the logs' own orders allow it" (seed: u32) {
+  kinds = ["load 5 f", "load 5 g", "step 5", "saving 5 h", "saved 5 h", "result 5 r"]
+  var rng = random.new(seed)
+  for _ in 0..20 {
+    var logs = List.filled(2 + rng.below(2), List<Text>())
+    for _ in 0..rng.below(12) {
+      logs[rng.below(logs.size)].push("1 job{rng.below(3)} {kinds[rng.below(6)]}")
+    }
+
+    rows = events_of_logs(logs)
+    ordered =
+      chronological(events_of_logs(logs + [["0 job0 start", "0 job1 start", "0 job2 start"]]))[3..]
+    expect is_in_order(ordered, is_written_before)
+    expect is_in_order(ordered, (a, b) => loads_for(rows, a, b))
+      == can_be_ordered(rows, (a, b) => is_written_before(a, b) or loads_for(rows, a, b))
+    if is_in_order(rows, (a, b) => loads_for(rows, a, b)) { expect ordered == rows }
+  }
+}

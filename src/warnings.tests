@@ -1,3 +1,4 @@
+import random
 import ./helpers { log_text }
 import ./order
 import ./replay
@@ -209,6 +210,62 @@ test "however a requeue is logged, it's read rightly, refused or warned of" {
 
   found = shape(logged) catch Problem(_) { return }
   expect found == truth or not row_warnings(order.chronological(logged)).is_empty()
+}
+
+// Returns three logs whose rows all have one time, and then a log of what came before.
+fn draw_tie(edit rng: random.Rng) -> List<List<Text>> {
+  kinds = [
+    "load - f", "load - f", "load - g", "step 5", "step 0", "saved 5 h", "saved 5 k", "result 5 r",
+    "start", "kill",
+  ]
+  var logs = List.filled(3, List<Text>())
+  for _ in 0..2 + rng.below(6) {
+    logs[rng.below(3)].push("3:00:30 job{rng.below(2)} {kinds[rng.below(kinds.size)]}")
+  }
+
+  var earlier: List<Text> = ["0 f start", "0 f saved 5 f", "0 g start", "0 g saved 5 g"]
+  for job in ["job0", "job1"] {
+    last = ["start", "start", "load - f", "step 0", "kill"][rng.below(5)]
+    earlier += ["1 {job} start", "3 {job} {last}"]
+    edit log = logs[rng.below(3)]
+    if last == "kill" { log.insert(rng.below(log.size + 1), "3:00:30 {job} start") }
+  }
+
+  logs + [earlier]
+}
+
+// Returns each load with each step, save or result of its job that follows it.
+fn loads_before_work(ordered: [Event]) -> Set<(events.Place, events.Place)> {
+  var pairs = Set<(events.Place, events.Place)>()
+  for at, load in ordered {
+    if load.action is not :load(_, _) { continue }
+    for row in ordered[at..] {
+      if row.job == load.job and row.action.is_work() { pairs.add((load.place, row.place)) }
+    }
+  }
+
+  pairs
+}
+
+test "if the order of the logs decides whether a load precedes its job's work, there's a warning" (
+  seed: u32,
+) {
+  namings = [[0, 1, 2], [0, 2, 1], [1, 0, 2], [1, 2, 0], [2, 0, 1], [2, 1, 0]]
+  var rng = random.new(seed)
+  for _ in 0..20 {
+    logged = helpers.events_of_logs(draw_tie(edit rng))
+    orders = namings.map(
+      naming => order.chronological(logged.sorted_by(row => naming.find(row.place.log) else 3))
+    )
+    if orders.all(ordered => loads_before_work(ordered) == loads_before_work(orders[0])) {
+      continue
+    }
+
+    for ordered in orders {
+      tree = replay.rebuild(ordered) catch Problem(_) { continue }
+      expect find(ordered, tree).any(warning => warning.message.starts_with("another log"))
+    }
+  }
 }
 
 test "a stop is named once if it moves by a second or more, whichever log has its late rows" {
