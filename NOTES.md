@@ -17,6 +17,7 @@ None.
 11. With `--live`, a job's first run is never a restart for loading the save of a run that's still going.
 12. The times in `--history` never go back.
 13. Logging a `load` twice in a row, at one time, changes nothing on standard output.
+14. If the order in which logs are named decides whether a job's `load` comes before its own step, save or result, there's a warning.
 
 ## Other rules
 **Runs**
@@ -43,10 +44,13 @@ None.
 
 **Time**
 - Rows with the same time stay in the order that they're written, and logs in the order that they're named. But a job's `start` goes before its other rows, apart from late ones, and its `kill` or `end` after them, unless it starts again at that time, with or without a stop.
+- A first load that goes before its job's rows in an earlier log takes along the saves and loads that are written before it. Where it can, it also keeps each job's other rows, and the uses of each name, in the order that the logs are named.
+- Loads that repeat a first load go first with it, in any log that has them before the job's other rows. Here they only have to read the same step of the same job, or outside files at the same step.
+- A log that's refused gets no warnings, even if a tie led to that.
 - If a job stops and starts at one time, and that's logged apart from its own rows, the new run begins at the job's first `load` or `step` 0 of that time. Its rows before that belong to the old run, and so do all of them if it has neither. That's wrong if the old run loaded in the very second that it was stopped, if the runs' own logs aren't named oldest first, or if only the job logs fractions of a second.
 - A stop that moves to its last late row is read as if it had been logged there. So it's refused if it gives a step that a late row has passed, and a job that loaded before its new time isn't a retry.
 - If some order of the logs would make a row late at the time of its job's next `start`, that `start` gets the warnings of a restart, even if the row goes to the new run.
-- A row in the second of its job's restart in another log gets a warning, unless the restart's time has a fraction of a second and differs from the row's.
+- A row in the second of its job's restart in another log gets a warning, unless the restart's time has a fraction of a second and differs from the row's. Two starts in one second are a restart too.
 - If two logs use one file at the same time, and either saves it, there's a warning.
 - The time between two reports is spread evenly over their steps.
 - A save goes with the step that it saves, unless a later step is reported before it completes. So a job that saves in the background should report its step just before `saved`.

@@ -100,6 +100,18 @@ A `step`, `saving`, `saved` or `result` may come up to 60 seconds after its job'
 
 Such a late row may have the very time of the next `start`. The new run begins at the first of these at that time: the job's `load`, its `step` 0, or a `start` in a log that also has a step, save or result of the job then. If there's none, those rows are all late.
 
+### Rows with the same time
+If a job's first rows after its `start` share a time, and those in one log begin with a `load`, that load goes before the job's steps, saves and results in the other logs. Each log's saves and loads keep their written order, and rows that belong to the job's old run stay there.
+
+These ties can't be settled. The logs go as they're named, with a warning:
+- Two logs use one file at once, and either saves it, or they both name one result.
+- A load in mid-run, or one that repeats a load of an earlier time, ties with its job's step, save or result in another log.
+- A first load can't go first without changing the order of some log's saves and loads.
+
+Nor can anything say which run a row is from, if another log stops and starts its job at that time, or starts it while the row could still be late. It's placed as above and in NOTES.md, with a warning.
+
+Three more get no warning. If two logs have one job loading different states at once, the one that's named later is a rollback. If they have it at different steps, they go as they're named, and a step that then goes back is refused. And if a running job has a stop in one log and a `start` in another, and no other row at that time, the stop is the old run's.
+
 ## How the hours are divided
 An hour is one device for one hour. Time in the queue isn't counted.
 
@@ -164,7 +176,9 @@ The claims share a few one-line helpers with the code, such as a run's first and
 ## What's only tested
 Reading the CSV and the options, the order of rows with the same time, the warnings, the wording of refusals, the exit codes, the drawing of the tree, rounding and all that's printed.
 
-Histories, hours, pending work, the losses in a period, the chosen results and the printed totals are compared with a pretend cluster that remembers what became of every step. Its jobs work at an uneven pace, die with no row, stop with no step at once or long after their last one, roll back in mid-save and load checkpoints from outside. It writes one log, or splits its rows between a scheduler's and the jobs'. It avoids the two ties that no reader could settle: two logs using one name at once, and a job that begins its work, stops and starts again all at once. Both get a warning. Logging its stops up to a minute early has to give the same report.
+Histories, hours, pending work, the losses in a period, the chosen results and the printed totals are compared with a pretend cluster that remembers what became of every step. Its jobs work at an uneven pace, die with no row, stop with no step at once or long after their last one, roll back in mid-save, load a state twice and load checkpoints from outside. It writes one log, or splits its rows between a scheduler's and the jobs'. It avoids the ties that it could write and no reader could settle: two logs using one name at once, and a job that begins its work, stops and starts again all at once. Logging its stops up to a minute early, or its first steps in a log of their own, has to give the same hours, and logging its loads twice the same output.
+
+Small drawn ties are read with their logs named in every order. If that decides whether a load comes before its job's step, save or result, each order has to be warned of or refused.
 
 ## Size
-A log of 100,000 jobs and 900,000 rows takes about a second and 220 MB, or 350 MB if it has late rows. 100,000 runs of one job take about as long, and so do 100,000 live jobs that share a history of 100,000 runs. The report lists every result's whole history, so it's long if many results each follow many restarts: 5,000 restarts in a row, with a result in each, print 450 MB in 7 seconds, and take 1 GB of memory. `--results` lists no histories, so 100,000 such restarts take it under a second.
+A log of 100,000 jobs and 900,000 rows takes about a second and 230 MB, or 350 MB if it has late rows. 100,000 runs of one job take about as long, and so do 100,000 live jobs that share a history of 100,000 runs. The report lists every result's whole history, so it's long if many results each follow many restarts: 5,000 restarts in a row, with a result in each, print 450 MB in 7 seconds, and take 1 GB of memory. `--results` lists no histories, so 100,000 such restarts take it under a second.

@@ -642,8 +642,8 @@ test "a run's first steps may be in a log of their own, at the time of its load"
   cluster.expect_true_hours(replay.rebuild(order.chronological(logged)))
 }
 
-// The job's only load of this time comes straight after its start, and no earlier run has that
-// time.
+// The job's only load of this time comes straight after its start, and no earlier run could have a
+// row then.
 fn is_step_at_first_load(ordered: [Event], row: Event) -> Bool {
   if row.action is not :step(_) { return false }
   own = ordered.filter(other => other.job == row.job and other.time <= row.time)
@@ -652,7 +652,8 @@ fn is_step_at_first_load(ordered: [Event], row: Event) -> Bool {
     and first.action is :load(_, _)
     and first.time == row.time
     and not own[start + 2..].any(other => other.action is :load(_, _))
-    and not own[..start].any(other => other.time == row.time)
+    and (own[start].time < row.time
+      or own[..start].last_items(1).all(last => last.action.is_stop() and last.time < row.time))
 }
 
 // Returns what the report, `--losses`, `--results` and every `--history` print for these rows.

@@ -1,6 +1,7 @@
 // Puts the events of all the logs into the order in which they happened.
 
 import ./events { Event, Place }
+import ./first_loads
 import ./late
 
 pub fn chronological(take logged: List<Event>) -> List<Event> {
@@ -13,8 +14,8 @@ pub fn chronological(take logged: List<Event>) -> List<Event> {
   late.move_stops(merge(logged))
 }
 
-// Events with the same time stay as they're written, apart from starts and stops. A scheduler's log
-// and a job's own log often share a second, and neither can say which of them came first.
+// Events with the same time stay as they're written, apart from starts, stops and first loads. A
+// scheduler's log and a job's own logs often share a second, and none can say which came first.
 fn merge(take logged: List<Event>) -> List<Event> {
   // No row is lost or repeated, and time never goes back.
   claim is_permutation(result, logged)
@@ -54,9 +55,11 @@ fn merge(take logged: List<Event>) -> List<Event> {
 type Past {
   running: Set<Text> = Set(),
   stops: Map<Text, Moment> = Map(),  // when each of the other jobs stopped
+  loads: first_loads.Past = first_loads.Past {},
 }
 
 fn Past.see(edit self, event: Event) {
+  @loads.see(event)
   if event.action is :start(_) {
     @running.add(event.job)
     @stops.swap_remove(event.job)
@@ -76,7 +79,8 @@ fn Past.is_quick_restart(self, event: Event) -> Bool {
 fn untie(tied: [Event], past: Past) -> List<Event> {
   claim is_permutation(result, tied)
 
-  hold_starts(place_starts_and_stops(tied, past.running), last_late_rows(tied, past))
+  in_runs = hold_starts(place_starts_and_stops(tied, past.running), last_late_rows(tied, past))
+  first_loads.put_first(in_runs, past.loads)
 }
 
 // Moves a start to the front unless its job is running, and a stop to the back unless its job

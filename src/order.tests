@@ -55,7 +55,7 @@ test "a new run that stops at once does so after its rows" {
     == "kill start load result end"
 }
 
-test "no event is lost, time never goes back, and only starts and stops move" (
+test "no event is lost, time never goes back, and only starts, stops and tied loads move" (
   drawn: List<(Bool, Bool, Bool, Action)>,
 ) {
   var logged = List<Event>()
@@ -71,7 +71,17 @@ test "no event is lost, time never goes back, and only starts and stops move" (
   ordered = chronological(logged)
   expect ordered.map(event => event.time).is_sorted()
   expect ordered.sorted_by(event => event.place.line) == logged
-  expect ordered.filter(is_own_row) == logged.filter(is_own_row).sorted_by(event => event.time)
+  for tied in ordered.filter(is_own_row).chunks_by(event => event.time) {
+    has_tied_load = any load in tied {
+      is_load(load)
+        and tied.any(
+          row => not is_load(row) and row.job == load.job and row.place.log != load.place.log
+        )
+    }
+
+    expect is_in_order(tied, is_written_before)
+    expect has_tied_load or tied.map(event => event.place.line).is_sorted()
+  }
 }
 
 fn is_own_row(event: Event) -> Bool { event.action is not (:start(_) | :kill(_) | :end(_)) }
@@ -102,6 +112,53 @@ test "rows are late until the new run's load, its step 0, or a start in a log th
   expect ordered[..late_rows.size] == late_rows
   expect ordered[late_rows.size].action is :kill(_)
     and ordered[late_rows.size + 1].action is :start(_)
+}
+
+// Jobs a and b start at hour 0, while c saves step 5 to f and g, and step 9 to h. Returns the order
+// of the logs' rows, which are all at hour 1.
+fn first_rows(logs: [List<Text>]) -> Text {
+  earlier: List<Text> = [
+    "0 a start", "0 b start", "0 c start", "0 c saved 5 f", "0 c saved 5 g", "0 c saved 9 h",
+  ]
+  chronological(
+    events_of_logs(logs.map(rows => rows.map(row => "1 {row}")) + [earlier])
+  )[earlier.size..]
+    .map(event => logs[event.place.log][event.place.line - 2])
+    .join(", ")
+}
+
+test "a first load takes along those that repeat it, but not a rollback" {
+  expect first_rows([["a step 5"], ["a load - f", "a load - g"]])
+    == "a load - f, a load - g, a step 5"
+  expect first_rows([["a load - f", "a step 5"], ["a load 5 f"]])
+    == "a load - f, a load 5 f, a step 5"
+  expect first_rows([["a step 5"], ["a load - f", "a load - h"]])
+    == "a load - f, a step 5, a load - h"
+}
+
+test "a first load doesn't pass a save of its file in an earlier log" {
+  expect first_rows([["a step 20"], ["c saved 20 f"], ["a load - f"]])
+    == "c saved 20 f, a load - f, a step 20"
+}
+
+test "the rows that a first load takes along keep their order in their own job" {
+  expect first_rows([["a step 30", "c step 20"], ["c saved 30 f", "a load - f"]])
+    == "c step 20, c saved 30 f, a load - f, a step 30"
+}
+
+test "two loads that each wait for the other stay as they're named, and hold up no third" {
+  expect first_rows([["a saved 5 x", "b load - f"], ["b saved 5 y", "a load - f"]])
+    == "a saved 5 x, b load - f, b saved 5 y, a load - f"
+  expect first_rows([
+    ["d start", "d step 5"],
+    ["a saved 5 x", "b load - f"],
+    ["b saved 5 y", "a load - f", "d load - g"],
+  ]) == "d start, a saved 5 x, b load - f, b saved 5 y, a load - f, d load - g, d step 5"
+}
+
+test "a first load doesn't pass the rows of its job's old run" {
+  expect first_rows([["c step 20"], ["c load - f"], ["c kill", "c start"]])
+    == "c step 20, c kill, c start, c load - f"
 }
 
 fn is_load(row: Event) -> Bool { row.action is :load(_, _) }

@@ -18,6 +18,7 @@ type Watch {
   first_loads: Map<Text, Event> = Map(),
   results: Set<Text> = Set(),
   silent_ends: Set<(Text, Moment)> = Set(),  // by job and time, until they're warned of
+  later_loads: Set<(Text, Moment)> = Set(),  // the job and time of each load after a run's first
 }
 
 // The file and step of each save that a job hasn't completed, by when it began.
@@ -29,10 +30,14 @@ pub fn find(ordered: [Event], tree: Family, is_live: Bool = false) -> List<Probl
   var watch = Watch {}
   for run in tree.runs {
     if run.ends_in_silence() { watch.silent_ends.add((run.launch.job, run.until)) }
+    if run.ending is :reloaded { watch.later_loads.add((run.launch.job, run.until)) }
+    last_load = run.progress.first.time
+    if run.began < last_load { watch.later_loads.add((run.launch.job, last_load)) }
   }
 
   for second in ordered.chunks_by(event => event.time.seconds()) {
     watch.see_restarts(second)
+    watch.see_later_loads(second)
     for event in second { watch.see(event) }
   }
 
@@ -50,15 +55,17 @@ fn no_end(last: Event) -> Problem {
 
 // Returns the position of each job's start, if its old run could have rows in this second too.
 fn Watch.find_restarts(self, second: [Event]) -> Map<Text, Size> {
-  var stopped = Set<Text>(), restarts = Map<Text, Size>(), quick_restarts = Map<Text, Size>()
+  var has_run = Set<Text>(), restarts = Map<Text, Size>(), quick_restarts = Map<Text, Size>()
   for at, event in second {
-    if event.action.is_stop() { stopped.add(event.job) }
+    if event.action.is_stop() { has_run.add(event.job) }
     if event.action is not :start(_) { continue }
-    if stopped.has(event.job) or @running.has(event.job) {
+    if has_run.has(event.job) or @running.has(event.job) {
       restarts[event.job] = at
     } else if @stops.get(event.job) is some(stop) and late.is_within_grace(stop, event.time) {
       quick_restarts[event.job] = at
     }
+
+    has_run.add(event.job)
   }
 
   // A row that went to the new run would have been late if its log had been named first, unless
@@ -96,6 +103,32 @@ fn Watch.see_restarts(edit self, second: [Event]) {
       @found.push(
         event.problem(
           "another log restarts {event.job} in this second, and this row is taken to be from the {run} run"
+        )
+      )
+    }
+  }
+}
+
+// Only a job's first load is known to come before the work that another log has at its time.
+fn Watch.see_later_loads(edit self, second: [Event]) {
+  if second.all(event => event.place.log == second[0].place.log) { return }
+
+  var work_logs = Map<(Text, Moment), Set<Size>>()
+  for event in second {
+    when = (event.job, event.time)
+    if event.action.is_work() and @later_loads.has(when) {
+      work_logs.get_or_insert(when, Set()).add(event.place.log)
+    }
+  }
+
+  for event in second {
+    if event.action is :load(_, _)
+        and work_logs.get((event.job, event.time)) is some(logs)
+        and logs.any(log => log != event.place.log) {
+      @found.push(
+        event.problem(
+          "another log has a step, save or result of {event.job} at the time of this load, "
+            + "so the logs are read in the order that they're named"
         )
       )
     }

@@ -212,6 +212,22 @@ test "however a requeue is logged, it's read rightly, refused or warned of" {
   expect found == truth or not row_warnings(order.chronological(logged)).is_empty()
 }
 
+// Returns the lines of `loads` that are warned of for a tie with a step at hour 3 in another log.
+fn tied_loads(loads: List<Text>) -> List<Size> {
+  var logs: List<List<Text>> = [loads + ["0 a start"], ["3 a step 5"]]
+  if each(false, true) { logs.reverse() }
+  ordered = order.chronological(helpers.events_of_logs(logs))
+  find(ordered, replay.rebuild(ordered))
+    .filter(warning => warning.message.contains("at the time of this load"))
+    .map(warning => warning.place.line)
+}
+
+test "a load that ties with a step in another log is warned of, unless it's among the job's first rows" {
+  expect tied_loads(["3 a load 5 f", "3 a load 5 g"]).is_empty()
+  expect tied_loads(["2 a load 5 f", "3 a load 5 g"]) == [3]
+  expect tied_loads(["2 a step 1", "3 a load 5 f"]) == [3]
+}
+
 // Returns three logs whose rows all have one time, and then a log of what came before.
 fn draw_tie(edit rng: random.Rng) -> List<List<Text>> {
   kinds = [

@@ -1,5 +1,5 @@
 #!/bin/sh
-# Runs the built program, $PROGRAM, on large logs of eight shapes, and checks their totals.
+# Runs the built program, $PROGRAM, on large logs of nine shapes, and checks their totals.
 set -eu
 
 # Every job runs for 40 seconds: 4 of startup, 18 up to its save, and 18 more until it's stopped.
@@ -169,3 +169,22 @@ echo "chosen: $(wc -l < log.csv) rows took $(( $(date +%s) - began )) s"
 [ "$(tail -1 out | tr -s ' ')" = 'Total 125.00 25.0%' ]
 "$PROGRAM" --live --losses log.csv > out
 [ "$(tail -1 out | tr -s ' ')" = 'Total 99,999 - 250.00 - - 250.00 - 500.00' ]
+
+# Every job loads what the one before it saved, all in one second. Their results are in a log that's
+# named first, and has the last job's first.
+awk 'BEGIN {
+  print "time,job,event,step,name" > "results.csv"
+  print "time,job,event,step,name" > "log.csv"
+  a = "2027-01-01T00:00:00Z,job"; b = "2027-01-01T01:00:00Z,job"
+  for (job = 0; job < 100000; job++) {
+    print a job ",start,," > "log.csv"
+    if (job > 0) print b job ",load,,f" job - 1 "\n" b job ",load,,f" job - 1 > "log.csv"
+    print b job ",saved,10,f" job "\n" b job ",end,," > "log.csv"
+    print b 99999 - job ",result,10,r" job > "results.csv"
+  }
+}'
+began=$(date +%s)
+"$PROGRAM" --losses results.csv log.csv > out 2> warnings
+echo "tied loads: $(cat results.csv log.csv | wc -l) rows took $(( $(date +%s) - began )) s"
+[ ! -s warnings ]
+[ "$(tail -1 out | tr -s ' ')" = 'Total 0 - 1.00 - 99999.00 - 100000.00' ]
