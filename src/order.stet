@@ -181,11 +181,9 @@ fn hold_starts(take tied: List<Event>, last_late: Map<Text, Place>) -> List<Even
 
   var placed = List<(Size, Bool, Event)>()
   for at, event in tied {
-    if event.action is :start(_) | :kill(_) | :end(_) and holds.get(event.job) is some(hold) {
-      placed.push((max(at, hold), true, event))
-    } else {
-      placed.push((at, false, event))
-    }
+    hold = holds.get(event.job) else at
+    is_held = at < hold and event.action is :start(_) | :kill(_) | :end(_)
+    placed.push((if is_held { hold } else { at }, is_held, event))
   }
 
   placed.sort_by(((at, is_held, _)) => (at, is_held))
