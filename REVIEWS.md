@@ -1,4 +1,5 @@
 # Reviews
+Both bugs below have since been fixed, and so have cases 1, 2 and 5 of the first review.
 
 ## 2027-01-07, at 3cd7197
 One small bug was found, in a time that `--history` prints. No hours were found that break the rules in README.md and NOTES.md.
