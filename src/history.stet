@@ -52,6 +52,7 @@ pub fn stitch(tree: Family, last: Point) -> List<Segment> {
         and segment.after == tree.runs[segment.run].first_step()
     }
 
+    // The segments are newest first until the end, so each one loaded where the next stops.
     invariant every at in 1..segments.size {
       tree.runs[segments[at - 1].run].origin.parent() == segments[at].end()
     }

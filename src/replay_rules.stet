@@ -82,8 +82,9 @@ spec fn is_timed(before: Replay, event: Event, after: Replay) -> Bool {
   match before.state(event.job) {
     :starting(launch) =>
       runs.size == new + 1 and runs[new].launch == launch and is_latest_row(after, event, new)
-    :running(id, _) if event.action is :load(_, _) and not loads_again(before, event) => runs.size
-        == new + 1
+    :running(id, _) if loads_again(before, event) =>
+      runs.size == new and is_latest_row(after, event, id)
+    :running(id, _) if event.action is :load(_, _) => runs.size == new + 1
       and runs[id].until == event.time
       and runs[new].launch.time == event.time
       and runs[new].launch.devices == runs[id].launch.devices
