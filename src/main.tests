@@ -1180,3 +1180,240 @@ test "a load in mid-run that ties with a step in another log is warned of" with 
     }
   })
 }
+
+test "--results counts a shared run only as far as the chosen results took it" with scenarios {
+  with_tool(() => {
+    log = """
+      time,job,event,step,name,devices
+      2027-01-04T00:00:00Z,base,start,,,4
+      2027-01-04T01:00:00Z,base,step,0,,
+      2027-01-04T03:00:00Z,base,saved,200,early.pt,
+      2027-01-04T05:00:00Z,base,saved,400,late.pt,
+      2027-01-04T06:00:00Z,base,result,500,base-model,
+      2027-01-04T06:00:00Z,base,end,,,
+      2027-01-04T07:00:00Z,small,start,,,
+      2027-01-04T07:30:00Z,small,load,,early.pt,
+      2027-01-04T09:30:00Z,small,result,300,paper-small,
+      2027-01-04T09:30:00Z,small,end,,,
+      2027-01-04T07:00:00Z,large,start,,,2
+      2027-01-04T07:30:00Z,large,load,,late.pt,
+      2027-01-04T10:30:00Z,large,result,700,paper-large,
+      2027-01-04T10:30:00Z,large,end,,,
+      """
+    expected = """
+      RESULT       step   kept  share
+      paper-large   700  22.00  65.7%
+      paper-small   300  10.00  29.9%
+      Total              24.00  71.6%
+      """
+    write_file("log.csv", log)
+    expect run_command("--results paper- log.csv") == CommandResult { stdout: "{expected}\n" }
+  })
+}
+
+test "a load reads another job's save of its file, if its own was cut short" with scenarios {
+  with_tool(() => {
+    log = """
+      time,job,event,step,name,devices
+      2027-01-04T00:00:00Z,a,start,,,
+      2027-01-04T00:00:00Z,a,step,0,,
+      2027-01-04T00:00:00Z,b,start,,,
+      2027-01-04T00:00:00Z,b,step,0,,
+      2027-01-04T01:00:00Z,a,saved,100,last.pt,
+      2027-01-04T02:00:00Z,b,saved,50,last.pt,
+      2027-01-04T02:00:00Z,b,end,,,
+      2027-01-04T03:00:00Z,a,saving,300,last.pt,
+      2027-01-04T04:00:00Z,a,kill,,,
+      2027-01-04T05:00:00Z,a,start,,,
+      2027-01-04T05:30:00Z,a,load,,last.pt,
+      2027-01-04T07:30:00Z,a,result,150,model,
+      2027-01-04T07:30:00Z,a,end,,,
+      """
+    expected = """
+      COMPUTING TIME      hours   share
+      Kept work            4.00   47.1%
+      Repeated work        0.00    0.0%
+      Startup              0.50    5.9%
+      Abandoned branches   4.00   47.1%
+      Total                8.50  100.0%
+
+      FAMILY TREE  parent  steps   kept  repeated  startup  abandoned  outcome
+      * a          -       1-300      -         -        -       4.00  killed
+
+      * b          -       1-50    2.00         -        -          -  ended
+      * a#2        b       51-150  2.00         -     0.50          -  ended => model
+
+      RESULT model: step 150, 4.00 hours kept
+        steps   job  loaded   hours
+        1-50    b    -         2.00
+        51-150  a#2  last.pt   2.00
+      """
+    expect run_command("", input: log) == CommandResult {
+      stdout: "{expected}\n",
+      stderr: "hours-lost: warning: standard input:12: a hadn't finished saving last.pt, so this loads the last completed save\n",
+    }
+  })
+}
+
+test "a save that outlasts a rollback holds the steps from before it" with scenarios {
+  with_tool(() => {
+    log = """
+      time,job,event,step,name,devices
+      2027-01-04T00:00:00Z,a,start,,,
+      2027-01-04T00:00:00Z,a,step,0,,
+      2027-01-04T01:00:00Z,a,saved,100,old.pt,
+      2027-01-04T03:00:00Z,a,saving,300,new.pt,
+      2027-01-04T04:00:00Z,a,step,400,,
+      2027-01-04T04:00:00Z,a,load,,old.pt,
+      2027-01-04T05:00:00Z,a,saved,300,new.pt,
+      2027-01-04T08:00:00Z,a,end,500,,
+      2027-01-04T09:00:00Z,b,start,,,
+      2027-01-04T09:00:00Z,b,load,,new.pt,
+      2027-01-04T10:00:00Z,b,result,400,model,
+      2027-01-04T10:00:00Z,b,end,,,
+      """
+    expected = """
+      COMPUTING TIME      hours   share
+      Kept work            4.00   44.4%
+      Repeated work        1.00   11.1%
+      Startup              0.00    0.0%
+      Abandoned branches   4.00   44.4%
+      Total                9.00  100.0%
+
+      FAMILY TREE  parent  steps    kept  repeated  startup  abandoned  outcome
+      * a          -       1-400    3.00      1.00        -          -  rolled back
+      |-* a#2      a       101-500     -         -        -       4.00  ended
+      * b          a       301-400  1.00         -        -          -  ended => model
+
+      RESULT model: step 400, 4.00 hours kept
+        steps    job  loaded  hours
+        1-300    a    -        3.00
+        301-400  b    new.pt   1.00
+      """
+    write_file("log.csv", log)
+    expect run_command("log.csv") == CommandResult {
+      stdout: "{expected}\n",
+      stderr: "hours-lost: warning: log.csv:8: a began this save before a load, so it holds the earlier run's steps\n",
+    }
+  })
+}
+
+test "--history can begin with a checkpoint from outside that's loaded in two parts"
+    with scenarios {
+  with_tool(() => {
+    log = """
+      time,job,event,step,name,devices
+      2027-01-04T00:00:00Z,a#1,start,,,2
+      2027-01-04T00:30:00Z,a#1,load,1000,weights.pt,
+      2027-01-04T01:00:00Z,a#1,load,1000,optimizer.pt,
+      2027-01-04T05:00:00Z,a#1,step,1400,,
+      2027-01-04T05:00:00Z,a#1,saved,1300,last.pt,
+      2027-01-04T06:00:00Z,a#1,kill,,,
+      2027-01-04T07:00:00Z,a#1,start,,,
+      2027-01-04T07:30:00Z,a#1,load,,last.pt,
+      2027-01-04T08:00:00Z,a#1,step,1300,,
+      2027-01-04T09:00:00Z,a#1,step,1400,,
+      2027-01-04T10:00:00Z,a#1,result,1500,model,
+      2027-01-04T10:00:00Z,a#1,end,,,
+      """
+    expected = """
+      step,job,time,kept_seconds
+      1000,a#1#1,2027-01-04T01:00:00.000Z,0
+      1300,a#1#1,2027-01-04T04:00:00.000Z,21600
+      1400,a#1#2,2027-01-04T09:00:00.000Z,25200
+      1500,a#1#2,2027-01-04T10:00:00.000Z,28800
+      """
+    write_file("log.csv", log)
+    expect run_command("--history model log.csv") == CommandResult {
+      stdout: "{expected}\n",
+      stderr: "hours-lost: warning: log.csv:3: weights.pt is from outside the log, so the work in it isn't counted\n"
+        + "hours-lost: warning: log.csv:4: optimizer.pt is from outside the log, so the work in it isn't counted\n",
+    }
+  })
+}
+
+test "a requeue is placed among the rows of two other logs" with scenarios {
+  with_tool(() => {
+    metrics = """
+      time,job,event,step,name,devices
+      2027-01-04T01:00:00Z,a,step,0,,
+      2027-01-04T05:00:00Z,a,result,400,model,
+      """
+    job = """
+      time,job,event,step,name,devices
+      2027-01-04T03:00:00Z,a,saved,200,last.pt,
+      2027-01-04T03:00:00Z,a,load,,last.pt,
+      """
+    scheduler = """
+      time,job,event,step,name,devices
+      2027-01-04T00:00:00Z,a,start,,,2
+      2027-01-04T03:00:00Z,a,kill,,,
+      2027-01-04T03:00:00Z,a,start,,,2
+      2027-01-04T05:00:00Z,a,end,,,
+      """
+    expected = """
+      JOB    restarts  lost  kept  repeated  startup  abandoned  total
+      a             1     -  8.00         -     2.00          -  10.00
+      Total         1     -  8.00         -     2.00          -  10.00
+      """
+    write_file("metrics.csv", metrics)
+    write_file("job.csv", job)
+    write_file("scheduler.csv", scheduler)
+    expect run_command("--losses metrics.csv job.csv scheduler.csv") == CommandResult {
+      stdout: "{expected}\n",
+      stderr: "hours-lost: warning: job.csv:2: another log restarts a in this second, and this row is taken to be from the old run\n"
+        + "hours-lost: warning: job.csv:3: another log restarts a in this second, and this row is taken to be from the new run\n",
+    }
+  })
+}
+
+test "the first of two loads decides whether a run is a restart" with scenarios {
+  with_tool(() => {
+    log = """
+      time,job,event,step,name,devices
+      2027-01-04T00:00:00Z,a,start,,,
+      2027-01-04T00:00:00Z,a,step,0,,
+      2027-01-04T01:00:00Z,a,saved,100,weights.pt,
+      2027-01-04T01:00:00Z,a,saved,100,optimizer.pt,
+      2027-01-04T04:00:00Z,a,kill,400,,
+      2027-01-04T03:00:00Z,b,start,,,
+      2027-01-04T03:30:00Z,b,load,,weights.pt,
+      2027-01-04T04:30:00Z,b,load,,optimizer.pt,
+      2027-01-04T07:30:00Z,b,result,400,branch,
+      2027-01-04T07:30:00Z,b,end,,,
+      2027-01-04T03:00:00Z,c,start,,,
+      2027-01-04T04:00:00Z,c,load,,weights.pt,
+      2027-01-04T05:00:00Z,c,load,,optimizer.pt,
+      2027-01-04T06:00:00Z,c,result,200,retry,
+      2027-01-04T06:00:00Z,c,end,,,
+      """
+    expected = """
+      JOB    restarts  lost  kept  repeated  startup  abandoned  total
+      c             1  2.00  1.00         -     2.00          -   3.00
+      a             0  1.00  1.00      1.00        -       2.00   4.00
+      b             0     -  3.00         -     1.50          -   4.50
+      Total         1  3.00  5.00      1.00     3.50       2.00  11.50
+      """
+    write_file("log.csv", log)
+    expect run_command("--losses log.csv") == CommandResult { stdout: "{expected}\n" }
+  })
+}
+
+test "a load of a step that its file no longer holds is refused" with scenarios {
+  with_tool(() => {
+    log = """
+      time,job,event,step,name,devices
+      2027-01-04T00:00:00Z,a,start,,,
+      2027-01-04T01:00:00Z,a,saved,100,last.pt,
+      2027-01-04T02:00:00Z,a,saved,200,last.pt,
+      2027-01-04T02:00:00Z,a,kill,,,
+      2027-01-04T03:00:00Z,a,start,,,
+      2027-01-04T03:30:00Z,a,load,100,last.pt,
+      """
+    write_file("log.csv", log)
+    expect run_command("log.csv") == CommandResult {
+      exit_code: 1,
+      stderr: "hours-lost: log.csv:7: this load is of step 100, but the last completed save of last.pt is of step 200\n",
+    }
+  })
+}
