@@ -6,6 +6,7 @@
 
 import graph { Graph }
 import ./events { Event, Step }
+import ./reorder
 
 // What a file holds. `saver` is a job, or none if the file is from outside the log.
 data Contents { saver: Text?, step: Step? }
@@ -38,11 +39,7 @@ pub fn put_first(take tied: List<Event>, past: Past) -> List<Event> {
   openings = find_openings(tied, past)
   if not openings.any(opening => opening.is_out_of_order()) { return tied }
 
-  turns = find_turns(tied, openings)
-  var placed = List<(Size, Event)>()
-  for at, event in tied { placed.push((turns[at], event)) }
-  placed.sort_by(((turn, _)) => turn)
-  placed.map(((_, event)) => event)
+  reorder.by_keys(tied, find_turns(tied, openings))
 }
 
 // A job's first rows after a start, by their positions in the tie.
@@ -128,7 +125,7 @@ fn find_turns(tied: [Event], openings: [Opening]) -> List<Size> {
     turns[at] = turn
   }
 
-  turns
+  turns[..tied.size]
 }
 
 fn graph_of(size: Size, waits: [Wait]) -> Graph {

@@ -4,6 +4,7 @@
 part late_rules, proofs/late
 
 import ./events { Event }
+import ./reorder
 
 // How long after its logged stop a run may still have rows.
 const grace: Duration = 60s
@@ -37,24 +38,25 @@ pub fn move_stops(take ordered: List<Event>) -> List<Event> {
     stays_stopped(ordered, stop, last)
   }
 
-  var placed = List<(Size, Bool, Event)>()
+  // A stop that moves goes just after its last late row.
+  var moved = List<Event>(), keys = List<(Size, Bool)>()
   for at, event in ordered {
-    invariant placed.map(((_, _, row)) => row)
-      == range_list(0, at).map(done => as_moved(ordered, done))
-    invariant every entry in placed {
-      entry.0 < ordered.size and entry.2.time == ordered[entry.0].time
+    invariant moved == range_list(0, at).map(done => as_moved(ordered, done))
+    invariant keys.size == at and every done, key in keys {
+      key.0 < ordered.size and moved[done].time == ordered[key.0].time
     }
 
     if last_rows.get(at) is some(last) {
       time = ordered[last].time
-      placed.push((last, true, Event { ..event, time, delay: time - event.time }))
+      moved.push(Event { ..event, time, delay: time - event.time })
+      keys.push((last, true))
     } else {
-      placed.push((at, false, event))
+      moved.push(event)
+      keys.push((at, false))
     }
   }
 
-  placed.sort_by(((at, is_moved, _)) => (at, is_moved))
-  placed.map(((_, _, event)) => event)
+  reorder.by_keys(moved, keys)
 }
 
 // Returns the position of each stop that has late rows, with that of the last of them.

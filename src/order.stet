@@ -3,6 +3,7 @@
 import ./events { Event, Place }
 import ./first_loads
 import ./late
+import ./reorder
 
 pub fn chronological(take logged: List<Event>) -> List<Event> {
   // The result is just the logged rows, in order of time, once their stops have moved.
@@ -127,19 +128,20 @@ fn place_restarts(tied: [Event], restarted: Set<Text>) -> List<Event> {
     if own_logs.has(writer(event)) and event.action.begins_run() { beginnings[event.job] = at }
   }
 
-  var placed = List<(Size, Turn, Event)>()
+  var keys = List<(Size, Int)>()
   for at, event in tied {
     beginning = beginnings.get(event.job) else tied.size
-    placed.push(match last_starts.get(writer(event)) {
-      _ if not restarted.has(event.job) or own_logs.has(writer(event)) => (at, :unmoved, event)
-      none => (beginning, :stop_alone, event)
-      some(last_start) if at <= last_start => (beginning, :restart, event)
-      some(_) => (tied.size, :last_stop, event)
-    })
+    (position, turn) = match last_starts.get(writer(event)) {
+      _ if not restarted.has(event.job) or own_logs.has(writer(event)) => (at, Turn.unmoved)
+      none => (beginning, Turn.stop_alone)
+      some(last_start) if at <= last_start => (beginning, Turn.restart)
+      some(_) => (tied.size, Turn.last_stop)
+    }
+
+    keys.push((position, Int(turn)))
   }
 
-  placed.sort_by(((at, turn, _)) => (at, Int(turn)))
-  placed.map(((_, _, event)) => event)
+  reorder.by_keys(tied, keys)
 }
 
 // The order of rows that are sent to the same position.
@@ -179,13 +181,12 @@ fn hold_starts(take tied: List<Event>, last_late: Map<Text, Place>) -> List<Even
     if last_late.get(event.job) == event.place { holds[event.job] = at }
   }
 
-  var placed = List<(Size, Bool, Event)>()
+  var keys = List<(Size, Bool)>()
   for at, event in tied {
     hold = holds.get(event.job) else at
     is_held = at < hold and event.action is :start(_) | :kill(_) | :end(_)
-    placed.push((if is_held { hold } else { at }, is_held, event))
+    keys.push((if is_held { hold } else { at }, is_held))
   }
 
-  placed.sort_by(((at, is_held, _)) => (at, is_held))
-  placed.map(((_, _, event)) => event)
+  reorder.by_keys(tied, keys)
 }
