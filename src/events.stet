@@ -19,7 +19,9 @@ pub type Action =
   | kill(step: Step?)
   | end(step: Step?)
 
+pub fn Action.is_start(self) -> Bool { self is :start(_) }
 pub fn Action.is_stop(self) -> Bool { self is :kill(_) | :end(_) }
+pub fn Action.is_start_or_stop(self) -> Bool { @is_start() or @is_stop() }
 
 pub fn Action.is_work(self) -> Bool {
   self is :step(_) | :saving(_, _) | :saved(_, _) | :result(_, _)

@@ -12,17 +12,13 @@ import ./reorder
 data Contents { saver: Text?, step: Step? }
 
 // What the rows before a tie say about the loads in it.
-pub data Past {
+pub data Context {
   starting: Set<Text> = Set(),  // the jobs whose latest row is a start
   files: Map<Text, Contents> = Map(),
 }
 
-pub fn Past.see(edit self, event: Event) {
-  if event.action is :start(_) {
-    @starting.add(event.job)
-  } else {
-    @starting.swap_remove(event.job)
-  }
+pub fn Context.see(edit self, event: Event) {
+  if event.action.is_start() { @starting.add(event.job) } else { @starting.swap_remove(event.job) }
 
   note_save(edit @files, event)
 }
@@ -32,11 +28,11 @@ fn note_save(edit files: Map<Text, Contents>, event: Event) {
 }
 
 // The rows have one time, and their starts and stops are already in place.
-pub fn put_first(take tied: List<Event>, past: Past) -> List<Event> {
+pub fn put_first(take tied: List<Event>, context: Context) -> List<Event> {
   claim is_permutation(result, tied)
 
   if tied.all(event => event.place.log == tied[0].place.log) { return tied }
-  openings = find_openings(tied, past)
+  openings = find_openings(tied, context)
   if not openings.any(opening => opening.is_out_of_order()) { return tied }
 
   reorder.by_keys(tied, find_turns(tied, openings))
@@ -61,17 +57,17 @@ fn Opening.add_load(edit self, at: Size, contents: Contents) {
   if not @is_rolled_back { @loads.push(at) }
 }
 
-fn find_openings(tied: [Event], past: Past) -> List<Opening> {
+fn find_openings(tied: [Event], context: Context) -> List<Opening> {
   var closed = List<Opening>(), open = Map<Text, Opening>(), saved = Map<Text, Contents>()
   for event in tied {
-    if past.starting.has(event.job) { open[event.job] = Opening {} }
+    if context.starting.has(event.job) { open[event.job] = Opening {} }
   }
 
   for at, event in tied {
     note_save(edit saved, event)
-    if is_start_or_stop(event) {
+    if event.action.is_start_or_stop() {
       if open.swap_remove(event.job) is some(opening) { closed.push(opening) }
-      if event.action is :start(_) { open[event.job] = Opening {} }
+      if event.action.is_start() { open[event.job] = Opening {} }
       continue
     }
 
@@ -84,15 +80,13 @@ fn find_openings(tied: [Event], past: Past) -> List<Opening> {
 
     if not opening.logs_with_work.has(event.place.log) {
       opening.add_load(at, saved.get(file)
-        else past.files.get(file)
+        else context.files.get(file)
         else Contents { saver: none, step })
     }
   }
 
   closed + open.values()
 }
-
-fn is_start_or_stop(event: Event) -> Bool { event.action is :start(_) or event.action.is_stop() }
 
 // The row at the first position has to come after the one at the second.
 type Wait = (Int, Int)
@@ -137,12 +131,12 @@ fn within_runs(tied: [Event]) -> List<Wait> {
   var waits = List<Wait>(), previous = Map<Text, Size>(), next = Map<Text, Size>()
   for at, event in tied {
     if previous.get(event.job) is some(bound) { waits.push((at, bound)) }
-    if is_start_or_stop(event) { previous[event.job] = at }
+    if event.action.is_start_or_stop() { previous[event.job] = at }
   }
 
   for at, event in reverse tied {
     if next.get(event.job) is some(bound) { waits.push((bound, at)) }
-    if is_start_or_stop(event) { next[event.job] = at }
+    if event.action.is_start_or_stop() { next[event.job] = at }
   }
 
   waits
