@@ -33,8 +33,14 @@ pub fn Action.begins_run(self) -> Bool { self is :start(_) | :load(_, _) | :step
 // Where a row was written. `log` is the position of its file on the command line.
 pub data Place { log: Size, line: Size }
 
+Place is Ordered
+
 // `delay` is how much later `time` is than the log has it. Only a stop is ever delayed.
 pub data Event { place: Place, time: Moment, job: Text, action: Action, delay: Duration = 0s }
+
+pub fn are_from_one_log(rows: [Event]) -> Bool {
+  rows.all(row => row.place.log == rows[0].place.log)
+}
 
 // Something to tell the user about a row. As a failure, it means that the log is refused.
 pub data Problem { place: Place, message: Text }

@@ -31,7 +31,7 @@ fn note_save(edit files: Map<Text, Contents>, event: Event) {
 pub fn put_first(take tied: List<Event>, context: Context) -> List<Event> {
   claim is_permutation(result, tied)
 
-  if tied.all(event => event.place.log == tied[0].place.log) { return tied }
+  if events.are_from_one_log(tied) { return tied }
   openings = find_openings(tied, context)
   if not openings.any(opening => opening.is_out_of_order()) { return tied }
 

@@ -40,8 +40,9 @@ fn merge(take logged: List<Event>) -> List<Event> {
     prove untied.size == tied.size
     prove by_time[..done.size + tied.size] == by_time[..done.size] + tied
     prove groups[at + 1..] == by_time[done.size + tied.size..].chunks_by(event => event.time)
-    for position, event in untied {
-      invariant ordered == done + untied[..position]
+    spec rows = untied
+    for position, event in take untied {
+      invariant ordered == done + rows[..position]
 
       past.see(event)
       ordered.push(event)

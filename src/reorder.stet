@@ -26,5 +26,15 @@ pub fn by_keys<K: Ordered + Plain>(take rows: List<Event>, keys: [K]) -> List<Ev
   }
 
   keyed.sort_by(((key, _)) => key)
-  keyed.map(((_, row)) => row)
+
+  // `map` would copy each row.
+  var sorted = List<Event>()
+  spec all = keyed.map(((_, row)) => row)
+  for at, (_, row) in take keyed {
+    invariant sorted == all[..at]
+
+    sorted.push(row)
+  }
+
+  sorted
 }

@@ -29,10 +29,17 @@ pub data Row { at: Size, event: read Event }
 
 pub fn Row.log(self) -> Size { @event.place.log }
 
-// Returns each job's rows, with their positions among all of `events`.
+// Returns the rows of each job that starts or stops in `events`, with their positions there.
 pub fn rows_by_job(events: [Event]) -> Map<Str, List<Row>> {
   var jobs = Map<Str, List<Row>>()
-  for at, event in events { jobs.get_or_insert(event.job, []).push(Row { at, event }) }
+  for event in events {
+    if event.action.is_start_or_stop() { jobs[event.job] = [] }
+  }
+
+  for at, event in events {
+    if edit jobs.get(event.job) is some(rows) { rows.push(Row { at, event }) }
+  }
+
   jobs
 }
 

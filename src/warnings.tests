@@ -307,7 +307,7 @@ test "a save that completes just after its job's kill wasn't cut short" {
 }
 
 // Returns the lines that are warned of for an end that comes after a long silence.
-fn silent_ends(rows: [Str]) -> List<Size> {
+fn silent_end_lines(rows: [Str]) -> List<Size> {
   ordered = order.chronological(helpers.events_of(rows))
   find(ordered, replay.rebuild(ordered))
     .filter(warning => warning.message.contains("ends with no step"))
@@ -316,12 +316,12 @@ fn silent_ends(rows: [Str]) -> List<Size> {
 
 test "an end is named just if its run's last hours are abandoned for want of a step" {
   rows: List<Str> = ["0 a start", "1 a step 10"]
-  expect silent_ends(rows + ["1:15:00.000001 a end"]) == [4]
-  expect silent_ends(rows + [each("1:15:00 a end", "9 a end 10", "9 a kill")]).is_empty()
-  expect silent_ends(["0 a start", "1 a load 5 base", "9 a end"]).is_empty()
-  expect silent_ends(rows + ["9 a end", "9 a start", "9 a end"]) == [4]
-  expect silent_ends(rows + ["9 a end", "9:00:30 a result 10 r"]).is_empty()
-  expect silent_ends(rows + ["1:15:00 a end", "1:15:30 a result 5 r"]) == [4]
+  expect silent_end_lines(rows + ["1:15:00.000001 a end"]) == [4]
+  expect silent_end_lines(rows + [each("1:15:00 a end", "9 a end 10", "9 a kill")]).is_empty()
+  expect silent_end_lines(["0 a start", "1 a load 5 base", "9 a end"]).is_empty()
+  expect silent_end_lines(rows + ["9 a end", "9 a start", "9 a end"]) == [4]
+  expect silent_end_lines(rows + ["9 a end", "9:00:30 a result 10 r"]).is_empty()
+  expect silent_end_lines(rows + ["1:15:00 a end", "1:15:30 a result 5 r"]) == [4]
 }
 
 test "on a live cluster, only a live job's last run needs no kill or end" {
