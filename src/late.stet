@@ -39,23 +39,27 @@ pub fn move_stops(take ordered: List<Event>) -> List<Event> {
   }
 
   // A stop that moves goes just after its last late row.
-  var moved = List<Event>(), keys = List<(Size, Bool)>()
-  for at, event in ordered {
-    invariant moved == range_list(0, at).map(done => as_moved(ordered, done))
+  spec logged = ordered
+  var moved = ordered, keys = List<(Size, Bool)>()
+  for at in 0..moved.size {
+    invariant moved.size == logged.size and every other, row in moved {
+      row == if other < at { as_moved(logged, other) } else { logged[other] }
+    }
+
     invariant keys.size == at and every done, key in keys {
-      key.0 < ordered.size and moved[done].time == ordered[key.0].time
+      key.0 < logged.size and moved[done].time == logged[key.0].time
     }
 
     if last_rows.get(at) is some(last) {
-      time = ordered[last].time
-      moved.push(Event { ..event, time, delay: time - event.time })
+      moved[at].delay = moved[last].time - moved[at].time
+      moved[at].time = moved[last].time
       keys.push((last, true))
     } else {
-      moved.push(event)
       keys.push((at, false))
     }
   }
 
+  prove moved == range_list(0, logged.size).map(at => as_moved(logged, at))
   reorder.by_keys(moved, keys)
 }
 

@@ -17,6 +17,8 @@ pub fn by_keys<K: Ordered + Plain>(take rows: List<Event>, keys: [K]) -> List<Ev
     }
   }
 
+  if keys.is_sorted() { return rows }
+
   var keyed = List<(K, Event)>()
   for at, row in take rows {
     invariant keyed.map(((_, done)) => done) == (old rows)[..at]

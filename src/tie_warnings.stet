@@ -18,7 +18,7 @@ pub fn rows_at_restarts(ordered: [Event]) -> List<Problem> {
 
   var found = List<Problem>(), roster = Roster.new()
   for second in ordered.chunks_by(event => event.time.seconds()) {
-    if not events.are_from_one_log(second) {
+    if second.any(event => event.action.is_start()) and not events.are_from_one_log(second) {
       for _, rows in restarts.rows_by_job(second) {
         start = doubtful_start(rows, roster) else continue
         for row in rows {
@@ -68,8 +68,10 @@ fn restart_warning(row: Row, start: Row) -> Problem {
 
 // Only a job's first load is known to come before the work that another log has at its time.
 pub fn loads_among_work(ties: [[Event]], tree: Family) -> List<Problem> {
-  var found = List<Problem>()
   later_loads = later_loads_in(tree)
+  if later_loads.is_empty() { return [] }
+
+  var found = List<Problem>()
   for tied in ties {
     var work_logs = Map<Str, Set<Size>>()
     for event in tied {

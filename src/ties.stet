@@ -31,8 +31,8 @@ fn place_starts_and_stops(tied: [Event], roster: Roster) -> List<Event> {
   reorder.by_keys(tied, find_keys(tied, roster))
 }
 
-// A position in the tie as it's written, and a `Turn` there.
-type Slot = (Size, Int)
+// A position in the tie as it's written and a `Turn` there, as one number so that it sorts quickly.
+type Slot = Int
 
 // The order of the rows that go to one position.
 type Turn =
@@ -44,7 +44,7 @@ type Turn =
   | unmoved      // the row that was written there
   | held         // a start or a stop that has waited for that row
 
-fn slot(at: Size, turn: Turn) -> Slot { (at, Int(turn)) }
+fn slot(at: Size, turn: Turn) -> Slot { at * Turn.all.size + Int(turn) }
 
 // Returns a key for each row, by which to sort them. A job's starts and stops are placed first, and
 // then held behind its late rows. Those that are held keep the order in which they were placed.
