@@ -41,7 +41,7 @@ pub fn Origin.is_same_state(self, other: Origin) -> Bool {
 pub table Ending | label: Str    | is_interrupted: Bool {
   unknown        | "no end"      | true
   killed         | "killed"      | true
-  reloaded       | "rolled back" | true
+  rolled_back    | "rolled back" | true
   ended          | "ended"       | false
 }
 
@@ -53,18 +53,26 @@ pub fn Launch.label(self) -> Text {
   if @number == 1 and not @job.has('#') { @job } else { "{@job}#{@number}" }
 }
 
-// `began` is the time of the run's first load, or of its launch if it has none. `until` is the time
-// of its latest row, and `saved` is its furthest completed save.
+// A run begins in four stages, each no earlier than the one before:
+//
+//   launch.time       Its start, or its load in mid-run. Its hours count from here.
+//   first_load_time   This decides whether it's a retry or a restart.
+//   last_load_time()  It may load one state several times. Its work can begin after the last.
+//   hours.ready_time  Its last row at the step where it began. Its startup ends here.
+//
+// If it has no load, the two in the middle are the time of its launch. `until` is the time of its
+// latest row, and `saved` is its furthest completed save.
 pub data Run {
   launch: Launch,
   origin: Origin,
-  began: Moment,
+  first_load_time: Moment,
   progress: Progress,
   until: Moment,
   ending: Ending = :unknown,
   saved: Mark? = none,
 }
 
+pub fn Run.last_load_time(self) -> Moment { @progress.first.time }
 pub fn Run.first_step(self) -> Step { @progress.first.step }
 pub fn Run.last_step(self) -> Step { @progress.last().step }
 
@@ -85,7 +93,7 @@ pub spec fn Run.has_reported(self) -> Bool { not @progress.reports.is_empty() }
 
 // All that the run did is between its launch and its latest row.
 pub spec fn Run.is_in_order(self) -> Bool {
-  @launch.time <= @began <= @progress.first.time and @progress.last().time <= @until
+  @launch.time <= @first_load_time <= @last_load_time() and @progress.last().time <= @until
 }
 
 // Runs are in the order in which they began to work, so a parent comes before its children.
@@ -98,12 +106,12 @@ pub type Family {
     if run.origin.parent() is some(point) { point.run < id and was_reached(@runs, point) }
   }
   claim every run in @runs {
-    if run.origin.parent() is some(point) { point.mark.time <= run.began }
+    if run.origin.parent() is some(point) { point.mark.time <= run.first_load_time }
   }
   claim every run in @runs { run.is_in_order() }
   claim every id, run in @runs {
     every earlier in 0..id {
-      may_follow(@runs[earlier], run.launch, run.origin, run.began)
+      may_follow(@runs[earlier], run.launch, run.origin, run.first_load_time)
     }
   }
   claim every run in @runs {
@@ -113,9 +121,14 @@ pub type Family {
 
 // Two runs of one job never overlap, so no hour is charged to both. And runs are in the order of
 // their loads.
-pub spec fn may_follow(earlier: Run, launch: Launch, origin: Origin, began: Moment) -> Bool {
+pub spec fn may_follow(
+  earlier: Run,
+  launch: Launch,
+  origin: Origin,
+  first_load_time: Moment,
+) -> Bool {
   (earlier.launch.job != launch.job or earlier.until <= launch.time)
-    and (origin is :scratch or earlier.began <= began)
+    and (origin is :scratch or earlier.first_load_time <= first_load_time)
 }
 
 pub spec fn is_latest(runs: [Run], id: Int) -> Bool {
@@ -142,7 +155,14 @@ pub fn Family.begin(edit self, take launch: Launch, take origin: Origin, time: M
   proved require every run in @runs { may_follow(run, launch, origin, time) }
 
   first = Mark { time, step: origin.step() }
-  @runs.push(Run { launch, origin, began: time, progress: Progress.new(first), until: time })
+  @runs.push(Run {
+    launch,
+    origin,
+    first_load_time: time,
+    progress: Progress.new(first),
+    until: time,
+  })
+
   @runs.size - 1
 }
 

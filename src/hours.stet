@@ -74,7 +74,7 @@ fn shutdown_time(run: Run) -> Moment {
 // Startup lasts until the last row that shows the run at the step where it began.
 pub fn ready_time(run: Run) -> Moment {
   proved require run.is_in_order()
-  claim run.progress.first.time <= result <= run.until
+  claim run.last_load_time() <= result <= run.until
   claim every time in lifetime(run) { is_startup(run, time) == (time < result.micros()) }
 
   if run.progress.reports.is_empty() { return run.until }

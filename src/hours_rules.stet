@@ -192,7 +192,7 @@ pub proof fn no_repeat_without_a_restart(tree: Family, is_live: Bool, id: RunId,
   require id < tree.runs.size
   claim if fate(tree, is_live, id, time) is :repeated {
     tree.runs[id].ending is not :ended
-      and any other, run in tree.runs { other != id and run.began >= tree.runs[id].until }
+      and any other, run in tree.runs { other != id and run.first_load_time >= tree.runs[id].until }
   }
 }
 

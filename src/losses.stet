@@ -157,5 +157,5 @@ fn find_restarts(tree: Family, is_live: Bool) -> List<Bool> {
 fn resumes_interrupted(tree: Family, running: Set<RunId>, run: Run) -> Bool {
   run.origin.parent() is some(point)
     and not running.has(point.run)
-    and tree.runs[point.run].was_interrupted_by(run.began)
+    and tree.runs[point.run].was_interrupted_by(run.first_load_time)
 }

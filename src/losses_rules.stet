@@ -26,7 +26,7 @@ spec fn loads_after_interruption(runs: [Run], is_live: Bool, id: Int) -> Bool {
     and runs.get(point.run) is some(saver)
     and saver.ending is not :ended
     and not (is_live and live.is_still_running(runs, point.run))
-    and saver.until <= run.began
+    and saver.until <= run.first_load_time
 }
 
 spec fn is_restart(runs: [Run], is_live: Bool, id: Int) -> Bool {

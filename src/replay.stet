@@ -7,7 +7,10 @@ import ./family { Ending, Family, Launch, Origin, Point, Run, RunId }
 import ./progress { Mark }
 
 // A job that's starting has no run yet, as only its next row shows whether it loads a checkpoint.
-type State = starting(Launch) | running(run: RunId, has_just_loaded: Bool) | stopped
+type State = starting(Launch) | running(run: RunId, phase: Phase) | stopped
+
+// A run has just loaded for as long as its job's latest row is a load.
+type Phase = just_loaded | under_way
 
 type Job { state: State = :stopped, launches: Size = 0 }
 
@@ -29,9 +32,9 @@ type Replay {
     match job.state {
       :starting(launch) =>
         launch.job == name and launch.time <= @now and is_after_its_runs(@family.runs, launch)
-      :running(id, has_just_loaded) => family.is_latest(@family.runs, id)
+      :running(id, phase) => family.is_latest(@family.runs, id)
         and @family.runs[id].launch.job == name
-        and (not has_just_loaded or has_only_loaded(@family.runs[id]))
+        and (phase is :under_way or has_only_loaded(@family.runs[id]))
       :stopped => true
     }
   }
@@ -133,7 +136,7 @@ fn Replay.apply(edit self, event: Event) {
   // that step.
   claim every file: Text {
     if succeeds and event.action is :saved(written, step) and written == file {
-      @saves.get(file) is some(point) and match late_save(old self, event) {
+      @saves.get(file) is some(point) and match save_outlasting_load(old self, event) {
         some(begun) => point == begun
         none => @is_state_of(event.job, step, point)
       }
@@ -156,7 +159,7 @@ fn Replay.apply(edit self, event: Event) {
   claim every id, run in old @family.runs {
     id < @family.runs.size
       and @family.runs[id].origin == run.origin
-      and @family.runs[id].began == run.began
+      and @family.runs[id].first_load_time == run.first_load_time
   }
 
   // A result is the state of the job that names it, at the step that it gives. Nothing else changes
@@ -219,7 +222,7 @@ fn Replay.begin(edit self, launch: Launch, origin: Origin, time: Moment) -> RunI
   proved require is_after_its_runs(@family.runs, launch)
 
   id = @family.begin(launch, origin, time)
-  @jobs[launch.job].state = :running(id, origin is not :scratch)
+  @jobs[launch.job].state = :running(id, if origin is :scratch { :under_way } else { :just_loaded })
   id
 }
 
@@ -227,8 +230,8 @@ fn Replay.begin(edit self, launch: Launch, origin: Origin, time: Moment) -> RunI
 fn Replay.current_run(edit self, event: Event) -> RunId {
   id = match @state(event.job) {
     :starting(launch) => @begin(launch, :scratch, launch.time)
-    :running(run, has_just_loaded) => {
-      if has_just_loaded { @jobs[event.job].state = :running(run, false) }
+    :running(run, phase) => {
+      if phase is :just_loaded { @jobs[event.job].state = :running(run, :under_way) }
       run
     }
     :stopped => fail event.problem("{event.job} isn't running: it needs a start before this row")
@@ -260,14 +263,15 @@ fn Replay.resume(edit self, event: Event, origin: Origin) {
   proved require if origin.parent() is some(point) { family.was_reached(@family.runs, point) }
 
   // Two of a job's processes may each log its load, or it may read one state from several files.
-  if @state(event.job) is :running(id, true) and @family.runs[id].origin.is_same_state(origin) {
+  if @state(event.job) is :running(id, :just_loaded)
+      and @family.runs[id].origin.is_same_state(origin) {
     return @family.go_on_loading(id, @now)
   }
 
   // A job that loads in mid-run throws its state away, just as if it had been restarted.
   if @state(event.job) is not :starting(_) {
     id = @current_run(event)
-    @family.stop(id, :reloaded)
+    @family.stop(id, :rolled_back)
     @start(event, @family.runs[id].launch.devices)
   }
 

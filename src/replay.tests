@@ -54,7 +54,7 @@ test "a requeue and a load in mid-run each begin a new run" {
   ]
   expect descent(rows) == "a a#2<a@10 a#3<a@10"
   expect family_of(rows).runs.map(run => (run.launch.devices, run.ending, run.until))
-    == [(4, :killed, hour(2)), (8, :reloaded, hour(6)), (8, :ended, hour(7))]
+    == [(4, :killed, hour(2)), (8, :rolled_back, hour(6)), (8, :ended, hour(7))]
 }
 
 test "a checkpoint from outside the log begins a family" {
@@ -73,7 +73,7 @@ test "a second load of the same state is a row of the run that the first began" 
     saved_files + ["5 c load {first}", "6 c load {second}", "7 c load {second}"]
   ).runs else panic("c has one run")
   expect run.origin.file() == first.cut(' ').1
-  expect (run.began, run.progress.first.time, run.until) == (hour(5), hour(7), hour(7))
+  expect (run.first_load_time, run.progress.first.time, run.until) == (hour(5), hour(7), hour(7))
 }
 
 test "any other second load is a rollback" {
@@ -152,7 +152,7 @@ test "a stopped run takes its job's steps, saves and results for a minute, and n
       if next is none or next is :start(_) { last_times.push(row.time) }
     }
 
-    stopped = runs.filter(run => run.launch.job == job and run.ending is not :reloaded)
+    stopped = runs.filter(run => run.launch.job == job and run.ending is not :rolled_back)
     expect stopped.map(run => run.until) == last_times
   }
 

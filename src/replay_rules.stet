@@ -7,7 +7,7 @@ spec fn is_after_its_runs(runs: [Run], launch: Launch) -> Bool {
 
 // The point is of the job's current run, at the last time that it was known to be at `step`.
 spec fn Replay.is_state_of(self, job: Text, step: Step, point: Point) -> Bool {
-  @state(job) == :running(point.run, false)
+  @state(job) == :running(point.run, :under_way)
     and family.was_reached(@family.runs, point)
     and point.mark.step == step
     and point.mark.time == @family.runs[point.run].progress.time_at(step)
@@ -27,7 +27,7 @@ spec fn is_about_save(row: Event, job: Text, file: Text, step: Step) -> Bool {
 }
 
 // Returns what a save holds, if the row completes it and its job has loaded since it began.
-spec fn late_save(before: Replay, event: Event) -> Point? {
+spec fn save_outlasting_load(before: Replay, event: Event) -> Point? {
   :saved(file, step) = event.action else return none
   point = try before.open_save(event.job, file, step)
   match before.state(event.job) {
@@ -48,13 +48,13 @@ spec fn ends_with_load(rows: [Event], job: Text) -> Bool {
 
 spec fn has_only_loaded(run: Run) -> Bool { run.origin is not :scratch and not run.has_reported() }
 
-spec fn Replay.has_just_loaded(self, job: Text) -> Bool { @state(job) is :running(_, true) }
+spec fn Replay.has_just_loaded(self, job: Text) -> Bool { @state(job) is :running(_, :just_loaded) }
 
 // This row and its job's previous one are loads. Both read the same step of the same run, or both
 // read outside files at the same step.
 spec fn loads_again(before: Replay, event: Event) -> Bool {
   :load(file, step) = event.action else return false
-  :running(id, true) = before.state(event.job) else return false
+  :running(id, :just_loaded) = before.state(event.job) else return false
   match (before.family.runs[id].origin, before.saves.get(file)) {
     (:checkpoint(_, first), some(second)) =>
       first.run == second.run and first.mark.step == second.mark.step
@@ -106,7 +106,8 @@ spec fn is_latest_row(after: Replay, event: Event, id: Int) -> Bool {
     }
 }
 
-// A row changes no other job and no run's start. A run that's over only gets its late saves.
+// A row changes no other job and no run's start. A run that's over only gets the saves that it
+// had begun.
 spec fn leaves_others_alone(before: Replay, event: Event, after: Replay) -> Bool {
   (every job: Text { job == event.job or after.state(job) == before.state(job) })
     and before.family.runs.size <= after.family.runs.size
@@ -115,7 +116,7 @@ spec fn leaves_others_alone(before: Replay, event: Event, after: Replay) -> Bool
           and own == id
           and event.action is not :start(_) {
         after.family.runs[id].launch == run.launch
-      } else if late_save(before, event) is some(point) and point.run == id {
+      } else if save_outlasting_load(before, event) is some(point) and point.run == id {
         after.family.runs[id] == Run { ..run, saved: further_save(run.saved, point.mark) }
       } else {
         after.family.runs[id] == run
@@ -195,8 +196,8 @@ spec fn is_resumed(runs: [Run], earlier: [Event], row: Event) -> Bool {
   :load(file, _) = row.action else return true
   any run in runs {
     run.launch.job == row.job
-      and run.began <= row.time <= run.until
-      and (run.began == row.time or ends_with_load(earlier, row.job))
+      and run.first_load_time <= row.time <= run.until
+      and (run.first_load_time == row.time or ends_with_load(earlier, row.job))
       and is_last_save(runs, earlier, file, run.origin.parent())
   }
 }
@@ -253,7 +254,7 @@ spec fn contradicts(before: Replay, event: Event) -> Bool {
   }
 
   match event.action {
-    _ if late_save(before, event) is not none => false
+    _ if save_outlasting_load(before, event) is not none => false
     :load(file, none) => not before.saves.has(file)
     :load(file, some(step)) => before.saves.get(file) is some(point) and point.mark.step != step
     :saving(_, step) | :saved(_, step) | :result(_, step) => step < first
@@ -264,7 +265,7 @@ spec fn contradicts(before: Replay, event: Event) -> Bool {
 spec fn is_recorded(before: Replay, event: Event, after: Replay) -> Bool {
   (runs, new) = (after.family.runs, before.family.runs.size)
   match before.state(event.job) {
-    :starting(_) if event.action is :start(_) or late_save(before, event) is not none =>
+    :starting(_) if event.action is :start(_) or save_outlasting_load(before, event) is not none =>
       new < runs.size and is_from_scratch(runs[new]) and is_blank(runs[new])
     _ if event.action is :start(_) => true
     :starting(_) if event.action is :load(_, _) => new < runs.size and is_loaded(runs[new], event)
@@ -277,8 +278,8 @@ spec fn is_recorded(before: Replay, event: Event, after: Replay) -> Bool {
     }
     :running(id, _) if event.action is :load(_, _) => new < runs.size
       and is_loaded(runs[new], event)
-      and runs[id] == Run { ..before.family.runs[id], until: event.time, ending: :reloaded }
-    :running(id, _) if late_save(before, event) is not none => id < runs.size
+      and runs[id] == Run { ..before.family.runs[id], until: event.time, ending: :rolled_back }
+    :running(id, _) if save_outlasting_load(before, event) is not none => id < runs.size
       and runs[id] == Run { ..before.family.runs[id], until: event.time }
     :starting(_) => new < runs.size
       and is_from_scratch(runs[new])
@@ -299,7 +300,7 @@ spec fn is_blank(run: Run) -> Bool {
 
 spec fn is_from_scratch(run: Run) -> Bool {
   run.origin is :scratch
-    and run.began == run.launch.time
+    and run.first_load_time == run.launch.time
     and run.progress.first == Mark { time: run.launch.time, step: 0 }
 }
 
@@ -307,7 +308,7 @@ spec fn is_loaded(run: Run, event: Event) -> Bool {
   event.action is :load(file, step)
     and run.origin.file() == file
     and (step is none or step == run.first_step())
-    and run.began == event.time
+    and run.first_load_time == event.time
     and run.progress.first.time == event.time
     and is_blank(run)
 }

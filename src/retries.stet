@@ -54,7 +54,8 @@ pub fn find(tree: Family) -> List<List<Retry>> {
     }
 
     first = run.progress.first
-    if run.origin.parent() is some(point) and tree.runs[point.run].was_interrupted_by(run.began) {
+    if run.origin.parent() is some(point)
+        and tree.runs[point.run].was_interrupted_by(run.first_load_time) {
       retries[point.run].push(Retry { from: point.mark, reach: reaches[id] })
     }
 
@@ -69,7 +70,10 @@ pub fn find(tree: Family) -> List<List<Retry>> {
       retries[id].push(Retry { from: first, reach: fallbacks[id] })
     }
 
-    later.push(Attempts { since: run.began, reach: max(reaches[id], later.last()?.reach else 0) })
+    later.push(Attempts {
+      since: run.first_load_time,
+      reach: max(reaches[id], later.last()?.reach else 0),
+    })
   }
 
   retries

@@ -45,7 +45,7 @@ spec fn goes_back(runs: [Run], id: RunId, other: Run) -> Bool {
 spec fn resumed_at(runs: [Run], lost: Int, retry: Int) -> Mark? {
   if not (0 <= lost < retry < runs.size) { return none }
   (earlier, later) = (runs[lost], runs[retry])
-  if earlier.ending is :ended or later.began < earlier.until { return none }
+  if earlier.ending is :ended or later.first_load_time < earlier.until { return none }
   if later.origin.parent() is some(point) and point.run == lost { return point.mark }
   if later.launch.job == earlier.launch.job and goes_back(runs, lost, later) {
     return earlier.progress.first

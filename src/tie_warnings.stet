@@ -101,9 +101,9 @@ pub fn loads_among_work(ties: [[Event]], tree: Family) -> List<Problem> {
 fn later_loads_in(tree: Family) -> Set<(Text, Moment)> {
   var loads = Set<(Text, Moment)>()
   for run in tree.runs {
-    if run.ending is :reloaded { loads.add((run.launch.job, run.until)) }
-    last_load = run.progress.first.time
-    if run.began < last_load { loads.add((run.launch.job, last_load)) }
+    if run.ending is :rolled_back { loads.add((run.launch.job, run.until)) }
+    last_load = run.last_load_time()
+    if run.first_load_time < last_load { loads.add((run.launch.job, last_load)) }
   }
 
   loads

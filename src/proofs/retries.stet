@@ -43,17 +43,19 @@ spec fn lists_attempts(
     })
     and (every entry in later {
       (any id in start..runs.size {
-        source_of(runs[id]) == source and runs[id].began == entry.since
+        source_of(runs[id]) == source and runs[id].first_load_time == entry.since
       })
         and any id in start..runs.size {
           source_of(runs[id]) == source
-            and runs[id].began >= entry.since
+            and runs[id].first_load_time >= entry.since
             and reaches[id] == entry.reach
         }
     })
     and every id in start..runs.size {
       if source_of(runs[id]) == source {
-        any entry in later { entry.since == runs[id].began and entry.reach >= reaches[id] }
+        any entry in later {
+          entry.since == runs[id].first_load_time and entry.reach >= reaches[id]
+        }
       }
     }
 }
