@@ -156,8 +156,8 @@ pub fn divide(tree: Family, period: Period = Period {}, is_live: Bool = false) -
 
     proof retries_are_on_its_way(tree, id, retried[id])
     needs = Needs { kept: kept[id], pending: pending[id], is_running: prospects.running.has(id) }
-    proof kept_decides(tree, tree.results.values(), id, kept[id])
-    proof pending_decides(tree, prospects.checkpoints, id, pending[id])
+    proof furthest_decides(tree, tree.results.values(), id, kept[id])
+    proof furthest_decides(tree, prospects.checkpoints, id, pending[id])
     spent = divide_run(run, period, needs, retried[id])
     proof fates_agree(tree, is_live, id, period, needs, retried[id], spent)
     hours.push(spent)
@@ -173,7 +173,6 @@ fn divide_run(run: Run, period: Period, needs: Needs, retried: [Retry]) -> Hours
   proved require every retry in retried { run.progress.passes_through(retry.from) }
   claim adds_up(result, run, period)
   claim has_shares(result, run, period, time => fate_in_run(run, needs, retried, time))
-  claim if needs.kept is none { result.kept == 0 }
   claim never panics
 
   start = period.clip(run.launch.time)
@@ -225,7 +224,14 @@ fn redone_span(run: Run, retry: Retry) -> Span? {
 
   if retry.reach <= retry.from.step { return none }
   to = if retry.reach >= run.last_step() { run.until } else { run.progress.time_at(retry.reach) }
-  proof passed_by(run.progress, Mark { time: to, step: retry.reach })
+  prove every mark: Mark {
+    if run.progress.passes_through(mark) and mark.step < retry.reach < run.last_step() {
+      mark.time <= to
+    }
+  } by {
+    progress.later_step_is_no_earlier(run.progress, mark, Mark { time: to, step: retry.reach })
+  }
+
   Span { from: retry.from.time, to }
 }
 

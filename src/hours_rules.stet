@@ -8,6 +8,16 @@ spec fn fate(tree: Family, is_live: Bool, id: Int, time: Int) -> Share {
   if is_redone(tree, id, time) { :repeated } else { :abandoned }
 }
 
+// It went into at least one result. How many makes no difference.
+spec fn is_kept(tree: Family, id: Int, time: Int) -> Bool {
+  is_behind(tree, tree.results.values(), id, time)
+}
+
+// The run is still going, or the time went into a checkpoint that at least one live job awaits.
+spec fn is_pending(tree: Family, id: Int, time: Int) -> Bool {
+  live.is_still_running(tree.runs, id) or is_behind(tree, live.awaited(tree.runs), id, time)
+}
+
 spec fn has_shares(spent: Hours, run: Run, period: Period, share_at: fn(Int) -> Share) -> Bool {
   spent.startup == time_as(run, period, share_at, :startup) * run.launch.devices
     and spent.kept == time_as(run, period, share_at, :kept) * run.launch.devices
@@ -62,17 +72,6 @@ spec fn went_into(run: Run, mark: Mark, time: Int) -> Bool {
       or (is_before_shutdown(run, time) and mark.step == run.last_step()))
 }
 
-spec fn is_in_a_history(tree: Family, point: Point) -> Bool {
-  any _, last in tree.results { history.is_in_history(tree.runs, last, point) }
-}
-
-// It went into at least one result. How many makes no difference.
-spec fn is_kept(tree: Family, id: Int, time: Int) -> Bool {
-  0 <= id < tree.runs.size and any point: Point {
-    point.run == id and is_in_a_history(tree, point) and went_into(tree.runs[id], point.mark, time)
-  }
-}
-
 spec fn is_before_a_tip(tree: Family, tips: [Point], point: Point) -> Bool {
   any last in tips { history.is_in_history(tree.runs, last, point) }
 }
@@ -94,22 +93,6 @@ spec fn run_cost_behind(tree: Family, tips: [Point], id: Int) -> Int {
 // All the lab's time that went into any of the tips, with each microsecond counted once.
 pub spec fn cost_behind(tree: Family, tips: [Point]) -> Int {
   range_list(0, tree.runs.size).sum(id => run_cost_behind(tree, tips, id))
-}
-
-spec fn is_in_an_awaited_history(tree: Family, point: Point) -> Bool {
-  any last: Point {
-    live.is_awaited(tree.runs, last) and history.is_in_history(tree.runs, last, point)
-  }
-}
-
-// The run is still going, or the time went into a checkpoint that at least one live job awaits.
-spec fn is_pending(tree: Family, id: Int, time: Int) -> Bool {
-  live.is_still_running(tree.runs, id)
-    or (0 <= id < tree.runs.size and any point: Point {
-      point.run == id
-        and is_in_an_awaited_history(tree, point)
-        and went_into(tree.runs[id], point.mark, time)
-    })
 }
 
 // The time went on a step that the retry did again, or came after a last step that it caught up
@@ -138,7 +121,7 @@ pub proof fn no_needed_step_is_lost(
   mark: Mark,
   time: Int,
 ) {
-  require is_in_a_history(tree, taken), family.was_reached(tree.runs, taken)
+  require is_before_a_tip(tree, tree.results.values(), taken), family.was_reached(tree.runs, taken)
   require tree.runs[taken.run].progress.passes_through(mark), mark.step < taken.mark.step
   claim if time < mark.time.micros() { fate(tree, is_live, taken.run, time) is :startup | :kept }
 
@@ -156,13 +139,17 @@ pub proof fn no_discarded_step_is_kept(
 ) {
   require id < tree.runs.size, tree.runs[id].progress.passes_through(mark)
   require every taken: Point {
-    if taken.run == id and is_in_a_history(tree, taken) { taken.mark.step < mark.step }
+    if taken.run == id and is_before_a_tip(tree, tree.results.values(), taken) {
+      taken.mark.step < mark.step
+    }
   }
 
   claim if time >= mark.time.micros() { fate(tree, is_live, id, time) is not :kept }
 
   prove every taken: Point {
-    if taken.run == id and is_in_a_history(tree, taken) { taken.mark.time <= mark.time }
+    if taken.run == id and is_before_a_tip(tree, tree.results.values(), taken) {
+      taken.mark.time <= mark.time
+    }
   } by {
     history_was_reached(tree, taken)
   }
@@ -179,7 +166,7 @@ pub proof fn no_long_silence_is_credited(tree: Family, is_live: Bool, id: RunId,
   }
 
   prove every taken: Point {
-    if taken.run == id and is_in_a_history(tree, taken) {
+    if taken.run == id and is_before_a_tip(tree, tree.results.values(), taken) {
       taken.mark.time <= tree.runs[id].progress.last().time
     }
   } by {

@@ -16,10 +16,7 @@ pub fn is_recent(last_row: Moment, latest: Moment) -> Bool { latest - last_row <
 
 pub fn find(tree: Family) -> Prospects {
   claim every id: RunId { result.running.has(id) == is_still_running(tree.runs, id) }
-  claim every point: Point {
-    result.checkpoints.has(point) == is_awaited(tree.runs, point)
-  }
-
+  claim result.checkpoints == awaited(tree.runs)
   claim every point in result.checkpoints { family.was_reached(tree.runs, point) }
 
   var found = Prospects {}
@@ -31,9 +28,7 @@ pub fn find(tree: Family) -> Prospects {
       found.running.has(other) == (other < id and is_still_running(tree.runs, other))
     }
 
-    invariant every point: Point {
-      found.checkpoints.has(point) == any done in 0..id { awaits(tree.runs, done, point) }
-    }
+    invariant found.checkpoints == range_list(0, id).filter_map(done => awaited_by(tree.runs, done))
 
     last = last_runs[run.launch.job]
     if tree.runs[last].ending is :ended or not is_recent(tree.runs[last].until, latest) { continue }

@@ -29,19 +29,20 @@ spec fn speaks_for_live_job(runs: [Run], id: Int) -> Bool {
     }
 }
 
-// The run's job has gone on from the point, or would go on from it.
-spec fn awaits(runs: [Run], id: Int, point: Point) -> Bool {
-  speaks_for_live_job(runs, id) and runs[id].ending is not :ended and match runs[id].saved {
-    some(mark) if not is_still_running(runs, id) => point.run == id and point.mark == mark
-    else => runs[id].origin.parent() == point
+// Returns the point that the run's job has gone on from, or would go on from.
+spec fn awaited_by(runs: [Run], id: Int) -> Point? {
+  if not speaks_for_live_job(runs, id) or runs[id].ending is :ended { return none }
+  match runs[id].saved {
+    some(mark) if not is_still_running(runs, id) => Point { run: id, mark }
+    else => runs[id].origin.parent()
   }
 }
 
-pub spec fn is_awaited(runs: [Run], point: Point) -> Bool {
-  any id in 0..runs.size { awaits(runs, id, point) }
+pub spec fn awaited(runs: [Run]) -> [Point] {
+  range_list(0, runs.size).filter_map(id => awaited_by(runs, id))
 }
 
 pub proof fn running_job_awaits_its_parent(runs: [Run], id: RunId, loaded: Point) {
   require is_still_running(runs, id), runs[id].origin.parent() == loaded
-  claim is_awaited(runs, loaded)
+  claim awaited(runs).has(loaded)
 }

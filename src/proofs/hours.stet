@@ -59,24 +59,6 @@ proof fn count_between(run: Run, a: Moment, b: Moment, counts: fn(Int) -> Bool) 
   count_range_between(from, to, a.micros(), b.micros(), counts)
 }
 
-proof fn kept_decides(tree: Family, tips: [Point], id: RunId, kept: Mark?) {
-  require id < tree.runs.size, is_furthest(tree, tips, id, kept), tips == tree.results.values()
-  claim every time in lifetime(tree.runs[id]) {
-    is_kept(tree, id, time) == is_within(tree.runs[id], kept, time)
-  }
-}
-
-proof fn pending_decides(tree: Family, tips: [Point], id: RunId, pending: Mark?) {
-  require id < tree.runs.size, is_furthest(tree, tips, id, pending)
-  claim if tips.is_empty() { pending is none }
-  claim if every point: Point { tips.has(point) == live.is_awaited(tree.runs, point) } {
-    every time in lifetime(tree.runs[id]) {
-      is_pending(tree, id, time)
-        == (live.is_still_running(tree.runs, id) or is_within(tree.runs[id], pending, time))
-    }
-  }
-}
-
 spec fn is_closed(tree: Family, marks: [Mark?]) -> Bool {
   marks.size == tree.runs.size and every id, run in tree.runs {
     if marks[id] is not none and run.origin.parent() is some(point) { covers(marks, point) }
@@ -179,14 +161,6 @@ proof fn time_in_grows(spans: [Span], start: Moment, reached: Moment, from: Mome
     to.micros(),
     time => is_in(spans, time),
   )
-}
-
-proof fn passed_by(way: progress.Progress, last: Mark) {
-  claim every mark: Mark {
-    if way.passes_through(last) and way.passes_through(mark) and mark.step < last.step {
-      mark.time <= last.time
-    }
-  }
 }
 
 // Every microsecond of the run that's in the period.
@@ -332,10 +306,10 @@ proof fn fates_agree(
 }
 
 proof fn history_was_reached(tree: Family, point: Point) {
-  require is_in_a_history(tree, point)
+  require is_before_a_tip(tree, tree.results.values(), point)
   claim family.was_reached(tree.runs, point)
 
-  prove every _, last in tree.results {
+  prove every last in tree.results.values() {
     if history.is_in_history(tree.runs, last, point) { family.was_reached(tree.runs, point) }
   } by {
     ancestor_was_reached(tree, last, point)
@@ -361,6 +335,10 @@ proof fn count_halves(times: [Int], whole: Period, middle: Moment, counts: fn(In
 
 proof fn furthest_decides(tree: Family, tips: [Point], id: RunId, furthest: Mark?) {
   require id < tree.runs.size, is_furthest(tree, tips, id, furthest)
+  claim every time in lifetime(tree.runs[id]) {
+    is_behind(tree, tips, id, time) == is_within(tree.runs[id], furthest, time)
+  }
+
   claim run_cost_behind(tree, tips, id) == match furthest {
     some(mark) => cost_where(tree.runs[id], time => went_into(tree.runs[id], mark, time))
     none => 0
