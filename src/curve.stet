@@ -3,11 +3,12 @@
 import csv
 import printf
 import time
+import ./costs { Cost }
+import ./events { Step }
 import ./family { Family, Point, RunId }
 import ./history
-import ./hours { Cost }
+import ./hours
 import ./progress { Mark, Progress }
-import ./events { Step }
 
 // `work` is all the kept work that it took to get to `mark`.
 pub data Sample { run: RunId, mark: Mark, work: Cost }
@@ -104,7 +105,7 @@ pub fn csv_text(tree: Family, last: Point) -> Text {
       "{sample.mark.step}",
       printf.replace_control_chars(tree.runs[sample.run].launch.label()),
       time.format(sample.mark.time),
-      "{sample.work / hours.cost(1s, 1)}",
+      "{sample.work / costs.of(1s, 1)}",
     ])
   }
 

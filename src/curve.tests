@@ -4,7 +4,7 @@ import ./helpers { family_of, hour }
 fn curve_of(rows: [Str]) -> Text {
   tree = family_of(rows)
   samples(tree, tree.results["r"])
-    .map(sample => "{sample.mark.step}:{sample.work / hours.cost(1h, 1)}")
+    .map(sample => "{sample.mark.step}:{sample.work / costs.of(1h, 1)}")
     .join(" ")
 }
 

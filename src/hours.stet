@@ -3,16 +3,15 @@
 
 part hours_rules, proofs/hours
 
-import ./events { Devices }
+import ./costs { Cost }
 import ./family { Family, Point, Run, RunId }
 import ./history
 import ./live { Prospects }
 import ./period { Period }
 import ./progress { Mark }
+import ./proofs/counting
 import ./retries { Retry }
-
-// Computing time, in microseconds of one device. It's only rounded when it's shown.
-pub type Cost = i128 where it >= 0
+import ./spans { Span, covered, is_in, time_in }
 
 pub table Share | title: Str {
   kept          | "Kept work"
@@ -58,14 +57,6 @@ pub fn sum(parts: [Hours]) -> Hours {
   }
 }
 
-pub fn cost(time: Duration, devices: Devices) -> Cost { i128(time.micros()) * devices }
-
-// Shows a cost in hours, to two places.
-pub fn show(amount: Cost) -> Text {
-  hundredths = amount.div_round(cost(36s, 1), :half_up) else panic("the divisor isn't zero")
-  "{hundredths / 100}.{Int(hundredths % 100).zero_pad(2)}"
-}
-
 // Returns when a run that ended had shut down. Any time after that is abandoned.
 fn shutdown_time(run: Run) -> Moment {
   if run.ends_in_silence() { run.progress.last().time } else { run.until }
@@ -106,7 +97,7 @@ pub fn work_until(run: Run, mark: Mark) -> Cost {
     finish_time(run, mark),
     time => went_into(run, mark, time),
   )
-  cost(finish_time(run, mark) - ready_time(run), run.launch.devices)
+  costs.of(finish_time(run, mark) - ready_time(run), run.launch.devices)
 }
 
 // No time is lost or counted twice.
@@ -199,18 +190,12 @@ fn divide_run(run: Run, period: Period, needs: Needs, retried: [Retry]) -> Hours
   )
   devices = run.launch.devices
   Hours {
-    startup: cost(ready - start, devices),
-    kept: cost(kept_end - ready, devices),
-    pending: cost(pending_end - kept_end, devices),
-    repeated: cost(repeated, devices),
-    abandoned: cost(end - pending_end - repeated, devices),
+    startup: costs.of(ready - start, devices),
+    kept: costs.of(kept_end - ready, devices),
+    pending: costs.of(pending_end - kept_end, devices),
+    repeated: costs.of(repeated, devices),
+    abandoned: costs.of(end - pending_end - repeated, devices),
   }
-}
-
-data Span { from: Moment, to: Moment }
-
-fn Span.within(self, period: Period) -> Span {
-  Span { from: period.clip(@from), to: period.clip(@to) }
 }
 
 // Returns when the run did the steps that the retry did again. The time after the run's last report
@@ -233,42 +218,6 @@ fn redone_span(run: Run, retry: Retry) -> Span? {
   }
 
   Span { from: retry.from.time, to }
-}
-
-// Returns how much of the time after `start` is in at least one span.
-fn covered(spans: [Span], start: Moment) -> Duration {
-  proved require every span in spans { span.from <= span.to }
-  claim every end: Moment {
-    if start <= end and spans.all(span => span.to <= end) {
-      result.micros() == time_in(spans, start, end)
-    }
-  }
-
-  var total = 0s, reached = start
-  ordered = spans.sorted_by(span => span.from)
-  for at, span in ordered {
-    invariant start <= reached and total.micros() == time_in(spans, start, reached)
-
-    // The spans so far are all counted, as none goes past `reached`.
-    invariant every done in ordered[..at] { done.to <= reached }
-    invariant reached == start or any done in spans { done.to == reached }
-
-    if span.to <= reached { continue }
-
-    // No span covers the gap before this one, as each is either over or begins later.
-    prove every other in spans { other.to <= reached or span.from <= other.from }
-    proof time_in_grows(spans, start, reached, max(span.from, reached), span.to)
-    total += span.to - max(span.from, reached)
-    reached = span.to
-  }
-
-  prove every end: Moment {
-    if reached <= end { time_in(spans, start, end) == time_in(spans, start, reached) }
-  } by {
-    time_in_grows(spans, start, reached, end, end)
-  }
-
-  total
 }
 
 // Returns the work that went into any of `tips`. What they share counts once.

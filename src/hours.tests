@@ -10,7 +10,7 @@ fn shares(rows: [Str], is_live: Bool = false) -> Text {
     ("startup", lab.startup),
     ("abandoned", lab.abandoned),
   ]
-  one_hour = cost(1h, 1)
+  one_hour = costs.of(1h, 1)
   expect named.all(((_, share)) => share % one_hour == 0)
   named
     .filter(((_, share)) => share != 0)

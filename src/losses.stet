@@ -2,8 +2,9 @@
 
 part losses_rules, proofs/losses
 
+import ./costs { Cost }
 import ./family { Family, Run, RunId }
-import ./hours { Cost, Hours, Share }
+import ./hours { Hours, Share }
 import ./live
 import ./period { Period }
 

@@ -52,7 +52,7 @@ test "a job loses its repeated work and its restarts' startup, but not its first
     "6 a start", "8 a load - f", "12 a result 50 r", "12 a end",
   ])
   loss = total(rank(tree, Period {}))
-  expect loss.restarts == 1 and loss.lost == hours.cost(8h, 1)
+  expect loss.restarts == 1 and loss.lost == costs.of(8h, 1)
   expect loss.spent == hours.sum(hours.divide(tree))
 }
 
@@ -86,7 +86,7 @@ fn loss_between(from: Int, to: Int) -> Loss {
   total(rank(tree, Period { from: hour(from), to: hour(to) }))
 }
 
-fn in_hours(count: Int) -> Cost { hours.cost(count * 1h, 1) }
+fn in_hours(count: Int) -> Cost { costs.of(count * 1h, 1) }
 
 test "a period only chooses which moments count, whatever comes after it" {
   expect loss_between(1, 4)

@@ -5,6 +5,7 @@
 import random
 import ./curve
 import ./events { Event }
+import ./family { Family }
 import ./helpers { events_of_logs }
 import ./history
 import ./hours { Hours, Share }
@@ -14,7 +15,6 @@ import ./period { Period }
 import ./replay
 import ./report
 import ./results
-import ./family { Family }
 
 // One step, as it was computed by one run.
 data Work { run: Int, step: Int }

@@ -3,10 +3,11 @@
 
 import printf
 import unicode { Align }
+import ./costs { Cost }
 import ./drawing
 import ./family { Family, Origin }
 import ./history { Segment }
-import ./hours { Cost, Hours, Share }
+import ./hours { Hours, Share }
 import ./losses { Line, Loss }
 import ./results { Summary }
 
@@ -31,10 +32,10 @@ fn lab_section(lab: Hours, shares: [Share]) -> Text {
   total = lab.total()
   var rows: List<List<Text>> = [["COMPUTING TIME", "hours", "share"]]
   for share in shares {
-    rows.push([share.title, hours.show(lab.of(share)), percent(lab.of(share), total)])
+    rows.push([share.title, costs.show(lab.of(share)), percent(lab.of(share), total)])
   }
 
-  rows.push(["Total", hours.show(total), percent(total, total)])
+  rows.push(["Total", costs.show(total), percent(total, total)])
   unicode.format_table(rows, [:left, :right, :right])
 }
 
@@ -79,7 +80,7 @@ fn share_cells(spent: Hours, shares: [Share]) -> List<Text> {
 }
 
 fn hours_cell(amount: Cost) -> Text {
-  if amount == 0 { "-" } else { hours.show(amount) }
+  if amount == 0 { "-" } else { costs.show(amount) }
 }
 
 fn parent_name(tree: Family, origin: Origin) -> Text {
@@ -101,14 +102,14 @@ fn results_section(tree: Family, lab: Hours) -> Text {
     separately += summary.kept
     parts.push(
       "RESULT {printf.replace_control_chars(summary.name)}: step {summary.step.with_commas()}, "
-        + "{hours.show(summary.kept)} hours kept\n{segment_table(tree, segments)}"
+        + "{costs.show(summary.kept)} hours kept\n{segment_table(tree, segments)}"
     )
   }
 
   if separately > lab.kept {
     parts.push(
-      "The results add up to {hours.show(separately)} hours. "
-        + "The work that they share counts once, which leaves {hours.show(lab.kept)}.\n"
+      "The results add up to {costs.show(separately)} hours. "
+        + "The work that they share counts once, which leaves {costs.show(lab.kept)}.\n"
     )
   }
 
@@ -131,7 +132,7 @@ fn segment_table(tree: Family, segments: [Segment]) -> Text {
       "  {history.show_steps(segment.after, segment.through.step)}",
       run.launch.label(),
       run.origin.file() else "-",
-      hours.show(work_in(tree, segment)),
+      costs.show(work_in(tree, segment)),
     ])
   }
 

@@ -109,8 +109,8 @@ test "the longest time on the most devices doesn't overflow" {
 }
 
 test "hours and shares are rounded to the nearest" {
-  expect hours.show(hours.cost(17s, 1)) == "0.00" and hours.show(hours.cost(18s, 1)) == "0.01"
-  expect hours.show(hours.cost(3599s, 1)) == "1.00"
+  expect costs.show(costs.of(17s, 1)) == "0.00" and costs.show(costs.of(18s, 1)) == "0.01"
+  expect costs.show(costs.of(3599s, 1)) == "1.00"
   expect percent(2, 3) == "66.7%" and percent(0, 0) == "-"
 }
 

@@ -2,9 +2,10 @@
 
 part results_rules
 
+import ./costs { Cost }
 import ./events { Step }
 import ./family { Family, Point }
-import ./hours { Cost }
+import ./hours
 
 pub data Summary { name: Text, step: Step, kept: Cost }
 

@@ -1,6 +1,6 @@
 import ./helpers { family_of }
 
-fn in_hours(count: Int) -> Cost { hours.cost(count * 1h, 1) }
+fn in_hours(count: Int) -> Cost { costs.of(count * 1h, 1) }
 
 // Two jobs branch from the saves of a third, which has two devices and was killed once.
 fn branches() -> Family {

@@ -26,26 +26,6 @@ spec fn fate_in_run(run: Run, needs: Needs, retried: [Retry], time: Int) -> Shar
   if retried.any(retry => redoes(run, retry, time)) { :repeated } else { :abandoned }
 }
 
-spec fn Span.has(self, time: Int) -> Bool { @from.micros() <= time < @to.micros() }
-
-spec fn is_in(spans: [Span], time: Int) -> Bool {
-  any span in spans { span.has(time) }
-}
-
-spec fn time_in(spans: [Span], start: Moment, end: Moment) -> Int {
-  range_list(start.micros(), end.micros()).count(time => is_in(spans, time))
-}
-
-proof fn count_range_between(from: Int, to: Int, a: Int, b: Int, counts: fn(Int) -> Bool) {
-  require from <= a <= b <= to, every time in from..to { counts(time) == (a <= time < b) }
-  claim range_list(from, to).count(counts) == b - a
-  decreases to - from
-
-  if from < to {
-    count_range_between(from, to - 1, min(a, to - 1), min(b, to - 1), counts)
-  }
-}
-
 proof fn count_between(run: Run, a: Moment, b: Moment, counts: fn(Int) -> Bool) {
   require run.launch.time <= a <= b <= run.until
   require every time in lifetime(run) { counts(time) == (a.micros() <= time < b.micros()) }
@@ -56,7 +36,7 @@ proof fn count_between(run: Run, a: Moment, b: Moment, counts: fn(Int) -> Bool) 
     prove lifetime(run)[time - from] == time
   }
 
-  count_range_between(from, to, a.micros(), b.micros(), counts)
+  counting.count_range_between(from, to, a.micros(), b.micros(), counts)
 }
 
 spec fn is_closed(tree: Family, marks: [Mark?]) -> Bool {
@@ -146,23 +126,6 @@ proof fn marks_are_furthest(tree: Family, tips: [Point], marks: [Mark?]) {
   }
 }
 
-proof fn time_in_grows(spans: [Span], start: Moment, reached: Moment, from: Moment, to: Moment) {
-  require start <= reached <= from <= to
-  require every time in reached.micros()..to.micros() {
-    is_in(spans, time) == (time >= from.micros())
-  }
-
-  claim time_in(spans, start, to) == time_in(spans, start, reached) + to.micros() - from.micros()
-
-  count_range_between(
-    reached.micros(),
-    to.micros(),
-    from.micros(),
-    to.micros(),
-    time => is_in(spans, time),
-  )
-}
-
 // Every microsecond of the run that's in the period.
 spec fn clipped_lifetime(run: Run, period: Period) -> [Int] {
   range_list(period.clip(run.launch.time).micros(), period.clip(run.until).micros())
@@ -232,9 +195,21 @@ proof fn count_fates(
   count_in_period(run, period, time => share_at(time) == :pending)
   count_in_period(run, period, time => share_at(time) == :repeated)
   count_in_period(run, period, time => share_at(time) == :abandoned)
-  count_range_between(from, to, from, ready.micros(), time => share_at(time) == :startup)
-  count_range_between(from, to, ready.micros(), kept_end.micros(), time => share_at(time) == :kept)
-  count_range_between(from, to, kept_end.micros(), middle, time => share_at(time) == :pending)
+  counting.count_range_between(from, to, from, ready.micros(), time => share_at(time) == :startup)
+  counting.count_range_between(
+    from,
+    to,
+    ready.micros(),
+    kept_end.micros(),
+    time => share_at(time) == :kept,
+  )
+  counting.count_range_between(
+    from,
+    to,
+    kept_end.micros(),
+    middle,
+    time => share_at(time) == :pending,
+  )
   prove every time in from..to {
     (share_at(time) == :repeated) == (middle <= time and is_in(spans, time))
   }
@@ -381,7 +356,7 @@ pub proof fn cost_builds_on_parent(tree: Family, last: Point) {
     run_cost_builds_on_parent(tree, last, loaded, id)
   }
 
-  sum_with_one_more(
+  counting.sum_with_one_more(
     tree.runs.size,
     last.run,
     own_cost(run, last.mark),
@@ -418,25 +393,6 @@ proof fn run_cost_builds_on_parent(tree: Family, last: Point, loaded: [Point], i
       is_behind(tree, [last], id, time) == is_behind(tree, loaded, id, time)
     }
   }
-}
-
-proof fn sum_with_one_more(
-  count: Int,
-  at: Int,
-  extra: Int,
-  less: fn(Int) -> Int,
-  more: fn(Int) -> Int,
-) {
-  require 0 <= count,
-    every id in 0..count {
-      more(id) == less(id) + if id == at { extra } else { 0 }
-    }
-
-  claim range_list(0, count).sum(more)
-    == range_list(0, count).sum(less) + if 0 <= at < count { extra } else { 0 }
-  decreases count
-
-  if count > 0 { sum_with_one_more(count - 1, at, extra, less, more) }
 }
 
 pub proof fn more_tips_cost_no_less(tree: Family, fewer: [Point], more: [Point]) {
