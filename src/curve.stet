@@ -7,8 +7,8 @@ import ./costs { Cost }
 import ./events { Step }
 import ./family { Family, Point, RunId }
 import ./history
-import ./hours
 import ./progress { Mark, Progress }
+import ./timeline
 
 // `work` is all the kept work that it took to get to `mark`.
 pub data Sample { run: RunId, mark: Mark, work: Cost }
@@ -53,7 +53,7 @@ pub fn samples(tree: Family, last: Point) -> List<Sample> {
     run = tree.runs[segment.run]
     if found.is_empty() {
       // A run's startup can go on after it has saved the state that it began with.
-      mark = Mark { time: min(hours.ready_time(run), segment.through.time), step: segment.after }
+      mark = Mark { time: min(timeline.ready_time(run), segment.through.time), step: segment.after }
       found.push(Sample { run: segment.run, mark, work: 0 })
     }
 
@@ -71,10 +71,10 @@ pub fn samples(tree: Family, last: Point) -> List<Sample> {
           latest.mark == marks[position - 1]
         }
 
-      found.push(Sample { run: segment.run, mark, work: earlier + hours.work_until(run, mark) })
+      found.push(Sample { run: segment.run, mark, work: earlier + timeline.work_until(run, mark) })
     }
 
-    earlier += hours.work_until(run, segment.through)
+    earlier += timeline.work_until(run, segment.through)
   }
 
   found

@@ -55,10 +55,10 @@ pub fn Launch.label(self) -> Text {
 
 // A run begins in four stages, each no earlier than the one before:
 //
-//   launch.time       Its start, or its load in mid-run. Its hours count from here.
-//   first_load_time   This decides whether it's a retry or a restart.
-//   last_load_time()  It may load one state several times. Its work can begin after the last.
-//   hours.ready_time  Its last row at the step where it began. Its startup ends here.
+//   launch.time          Its start, or its load in mid-run. Its hours count from here.
+//   first_load_time      This decides whether it's a retry or a restart.
+//   last_load_time       It may load one state several times. Its work can begin after the last.
+//   timeline.ready_time  Its last row at the step where it began. Its startup ends here.
 //
 // If it has no load, the two in the middle are the time of its launch. `until` is the time of its
 // latest row, and `saved` is its furthest completed save.

@@ -6,12 +6,14 @@ part hours_rules, proofs/hours
 import ./costs { Cost }
 import ./family { Family, Point, Run, RunId }
 import ./history
+import ./lineage { is_before_a_tip, is_behind, is_within }
 import ./live { Prospects }
 import ./period { Period }
 import ./progress { Mark }
 import ./proofs/counting
 import ./retries { Retry }
 import ./spans { Span, covered, is_in, time_in }
+import ./timeline { is_startup, lifetime }
 
 pub table Share | title: Str {
   kept          | "Kept work"
@@ -57,49 +59,6 @@ pub fn sum(parts: [Hours]) -> Hours {
   }
 }
 
-// Returns when a run that ended had shut down. Any time after that is abandoned.
-fn shutdown_time(run: Run) -> Moment {
-  if run.ends_in_silence() { run.progress.last().time } else { run.until }
-}
-
-// Startup lasts until the last row that shows the run at the step where it began.
-pub fn ready_time(run: Run) -> Moment {
-  proved require run.is_in_order()
-  claim run.last_load_time() <= result <= run.until
-  claim every time in lifetime(run) { is_startup(run, time) == (time < result.micros()) }
-
-  if run.progress.reports.is_empty() { return run.until }
-  if run.ending is :ended and run.last_step() == run.first_step() { return shutdown_time(run) }
-  run.progress.time_at(run.first_step())
-}
-
-// Returns when the work that went into `mark` was over. The time that a job takes to shut down
-// after its last step goes with that step.
-pub fn finish_time(run: Run, mark: Mark) -> Moment {
-  proved require run.is_in_order() and run.progress.passes_through(mark)
-  claim ready_time(run) <= result <= run.until
-  claim every time in lifetime(run) {
-    went_into(run, mark, time) == (ready_time(run).micros() <= time < result.micros())
-  }
-
-  if run.ending is :ended and mark.step == run.last_step() { return shutdown_time(run) }
-  max(mark.time, ready_time(run))
-}
-
-// Returns the work that the run did up to `mark`, without its startup.
-pub fn work_until(run: Run, mark: Mark) -> Cost {
-  proved require run.is_in_order() and run.progress.passes_through(mark)
-  claim result == cost_where(run, time => went_into(run, mark, time))
-
-  proof count_between(
-    run,
-    ready_time(run),
-    finish_time(run, mark),
-    time => went_into(run, mark, time),
-  )
-  costs.of(finish_time(run, mark) - ready_time(run), run.launch.devices)
-}
-
 // No time is lost or counted twice.
 spec fn adds_up(spent: Hours, run: Run, period: Period) -> Bool {
   from = max(run.launch.time, period.from else run.launch.time)
@@ -129,8 +88,8 @@ pub fn divide(tree: Family, period: Period = Period {}, is_live: Bool = false) -
   }
 
   prospects = if is_live { live.find(tree) } else { Prospects {} }
-  kept = furthest_marks(tree, tree.results.values())
-  pending = furthest_marks(tree, prospects.checkpoints)
+  kept = lineage.furthest_marks(tree, tree.results.values())
+  pending = lineage.furthest_marks(tree, prospects.checkpoints)
   retried = retries.find(tree)
   var hours = List<Hours>()
   for id, run in tree.runs {
@@ -147,8 +106,8 @@ pub fn divide(tree: Family, period: Period = Period {}, is_live: Bool = false) -
 
     proof retries_are_on_its_way(tree, id, retried[id])
     needs = Needs { kept: kept[id], pending: pending[id], is_running: prospects.running.has(id) }
-    proof furthest_decides(tree, tree.results.values(), id, kept[id])
-    proof furthest_decides(tree, prospects.checkpoints, id, pending[id])
+    proof lineage.furthest_decides(tree, tree.results.values(), id, kept[id])
+    proof lineage.furthest_decides(tree, prospects.checkpoints, id, pending[id])
     spent = divide_run(run, period, needs, retried[id])
     proof fates_agree(tree, is_live, id, period, needs, retried[id], spent)
     hours.push(spent)
@@ -168,11 +127,16 @@ fn divide_run(run: Run, period: Period, needs: Needs, retried: [Retry]) -> Hours
 
   start = period.clip(run.launch.time)
   end = period.clip(run.until)
-  ready = period.clip(ready_time(run))
-  kept_end = if needs.kept is some(mark) { period.clip(finish_time(run, mark)) } else { ready }
+  ready = period.clip(timeline.ready_time(run))
+  kept_end = if needs.kept is some(mark) {
+    period.clip(timeline.finish_time(run, mark))
+  } else {
+    ready
+  }
+
   pending_end = match needs.pending {
     _ if needs.is_running => end
-    some(mark) => max(period.clip(finish_time(run, mark)), kept_end)
+    some(mark) => max(period.clip(timeline.finish_time(run, mark)), kept_end)
     none => kept_end
   }
 
@@ -218,65 +182,4 @@ fn redone_span(run: Run, retry: Retry) -> Span? {
   }
 
   Span { from: retry.from.time, to }
-}
-
-// Returns the work that went into any of `tips`. What they share counts once.
-pub fn work_behind(tree: Family, tips: [Point]) -> Cost {
-  proved require every point in tips { family.was_reached(tree.runs, point) }
-  claim result == cost_behind(tree, tips)
-
-  var work: Cost = 0
-  for id, furthest in furthest_marks(tree, tips) {
-    invariant work == range_list(0, id).sum(done => run_cost_behind(tree, tips, done))
-
-    proof furthest_decides(tree, tips, id, furthest)
-    if furthest is some(mark) { work += work_until(tree.runs[id], mark) }
-  }
-
-  work
-}
-
-// Returns the furthest mark of each run that's in the history of any of `tips`. Every history takes
-// a run from its beginning, so the longest one covers the others, and shared work counts once.
-fn furthest_marks(tree: Family, tips: [Point]) -> List<Mark?> {
-  proved require every point in tips { family.was_reached(tree.runs, point) }
-  claim result.size == tree.runs.size
-
-  // Whatever a tip needs is covered.
-  claim every point in tips { covers(result, point) }
-  claim every id, run in tree.runs {
-    if result[id] is not none and run.origin.parent() is some(point) { covers(result, point) }
-  }
-
-  // Nothing else is.
-  claim every id, furthest in result {
-    if furthest is some(mark) { is_needed(tree, tips, result, Point { run: id, mark }) }
-  }
-
-  claim every id, furthest in result { is_furthest(tree, tips, id, furthest) }
-
-  var marks = List<Mark?>.filled(tree.runs.size, none)
-  for point in tips { progress.keep_furthest(edit marks[point.run], point.mark) }
-
-  for id, run in reverse tree.runs {
-    if marks[id] is not none and run.origin.parent() is some(point) {
-      progress.keep_furthest(edit marks[point.run], point.mark)
-    }
-  }
-
-  proof marks_are_furthest(tree, tips, marks)
-  marks
-}
-
-spec fn covers(marks: [Mark?], point: Point) -> Bool {
-  point.run < marks.size
-    and marks[point.run] is some(mark)
-    and (mark.step, mark.time) >= (point.mark.step, point.mark.time)
-}
-
-// The point is a tip, or a run that's needed resumed from it.
-spec fn is_needed(tree: Family, tips: [Point], marks: [Mark?], point: Point) -> Bool {
-  tips.has(point) or any id, run in tree.runs {
-    id < marks.size and marks[id] is not none and run.origin.parent() == point
-  }
 }

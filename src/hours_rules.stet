@@ -42,59 +42,6 @@ pub spec fn lab_kept(tree: Family, is_live: Bool) -> Int {
   range_list(0, tree.runs.size).sum(id => due(tree, Period {}, is_live, id, :kept))
 }
 
-// Every microsecond of the run, by the time at which it begins.
-spec fn lifetime(run: Run) -> [Int] { range_list(run.launch.time.micros(), run.until.micros()) }
-
-spec fn cost_where(run: Run, counts: fn(Int) -> Bool) -> Int {
-  lifetime(run).count(counts) * run.launch.devices
-}
-
-// The run ended, and either did so within 15 minutes of its last step's last row, or this time is
-// before that row.
-spec fn is_before_shutdown(run: Run, time: Int) -> Bool {
-  last = run.progress.last().time
-  run.ending is :ended and (run.until - last <= 15m or time < last.micros())
-}
-
-// The run hadn't loaded yet, or a later row still shows it at its first step. It's all startup if
-// it never gave a step, and up to its shutdown if it ended without doing one.
-spec fn is_startup(run: Run, time: Int) -> Bool {
-  time < run.progress.first.time.micros()
-    or run.progress.reports.any(mark => mark.step == run.first_step() and time < mark.time.micros())
-    or run.progress.reports.is_empty()
-    or (is_before_shutdown(run, time) and run.last_step() == run.first_step())
-}
-
-// The run was working towards the mark, or shutting down after it.
-spec fn went_into(run: Run, mark: Mark, time: Int) -> Bool {
-  not is_startup(run, time)
-    and (time < mark.time.micros()
-      or (is_before_shutdown(run, time) and mark.step == run.last_step()))
-}
-
-spec fn is_before_a_tip(tree: Family, tips: [Point], point: Point) -> Bool {
-  any last in tips { history.is_in_history(tree.runs, last, point) }
-}
-
-// It went into at least one of the tips.
-spec fn is_behind(tree: Family, tips: [Point], id: Int, time: Int) -> Bool {
-  0 <= id < tree.runs.size and any point: Point {
-    point.run == id
-      and is_before_a_tip(tree, tips, point)
-      and went_into(tree.runs[id], point.mark, time)
-  }
-}
-
-spec fn run_cost_behind(tree: Family, tips: [Point], id: Int) -> Int {
-  run = tree.runs.get(id) else return 0
-  cost_where(run, time => is_behind(tree, tips, id, time))
-}
-
-// All the lab's time that went into any of the tips, with each microsecond counted once.
-pub spec fn cost_behind(tree: Family, tips: [Point]) -> Int {
-  range_list(0, tree.runs.size).sum(id => run_cost_behind(tree, tips, id))
-}
-
 // The time went on a step that the retry did again, or came after a last step that it caught up
 // with.
 spec fn redoes(run: Run, retry: Retry, time: Int) -> Bool {
@@ -151,7 +98,7 @@ pub proof fn no_discarded_step_is_kept(
       taken.mark.time <= mark.time
     }
   } by {
-    history_was_reached(tree, taken)
+    lineage.history_was_reached(tree, taken)
   }
 }
 
@@ -170,7 +117,7 @@ pub proof fn no_long_silence_is_credited(tree: Family, is_live: Bool, id: RunId,
       taken.mark.time <= tree.runs[id].progress.last().time
     }
   } by {
-    history_was_reached(tree, taken)
+    lineage.history_was_reached(tree, taken)
   }
 }
 
@@ -209,7 +156,7 @@ pub proof fn no_running_work_is_lost(tree: Family, id: RunId, taken: Point, mark
   } by {
     if tree.runs[id].origin.parent() is some(loaded) {
       live.running_job_awaits_its_parent(tree.runs, id, loaded)
-      ancestor_was_reached(tree, loaded, taken)
+      lineage.ancestor_was_reached(tree, loaded, taken)
       progress.later_step_is_no_earlier(tree.runs[taken.run].progress, mark, taken.mark)
     }
   }

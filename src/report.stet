@@ -10,6 +10,7 @@ import ./history { Segment }
 import ./hours { Hours, Share }
 import ./losses { Line, Loss }
 import ./results { Summary }
+import ./timeline
 
 pub fn text(tree: Family, is_live: Bool = false) -> Text {
   if tree.runs.is_empty() { return "The log has no jobs.\n" }
@@ -119,7 +120,7 @@ fn results_section(tree: Family, lab: Hours) -> Text {
 fn work_in(tree: Family, segment: Segment) -> Cost {
   proved require family.was_reached(tree.runs, segment.end())
 
-  hours.work_until(tree.runs[segment.run], segment.through)
+  timeline.work_until(tree.runs[segment.run], segment.through)
 }
 
 fn segment_table(tree: Family, segments: [Segment]) -> Text {

@@ -6,6 +6,8 @@ import ./costs { Cost }
 import ./events { Step }
 import ./family { Family, Point }
 import ./hours
+import ./lineage
+import ./timeline
 
 pub data Summary { name: Text, step: Step, kept: Cost }
 
@@ -31,10 +33,10 @@ pub fn rank(tree: Family, prefix: Str) -> List<Summary> {
 // Returns the lab's kept work for the results whose names begin with `prefix`. That's less than the
 // sum of their own if they share any.
 pub fn total(tree: Family, prefix: Str) -> Cost {
-  claim result == hours.cost_behind(tree, chosen_points(tree, prefix))
+  claim result == lineage.cost_behind(tree, chosen_points(tree, prefix))
 
   chosen = tree.results.filter((name, _) => name.starts_with(prefix))
-  hours.work_behind(tree, chosen.values())
+  lineage.work_behind(tree, chosen.values())
 }
 
 // Returns a summary of each result, in the order in which the log first names them.
@@ -56,7 +58,7 @@ pub fn summarize(tree: Family) -> List<Summary> {
 // would be too slow when many results follow many restarts.
 fn inherited_work(tree: Family) -> List<Cost> {
   claim result.size == tree.runs.size
-  claim every id, work in result { work == hours.loaded_cost(tree, tree.runs[id]) }
+  claim every id, work in result { work == lineage.loaded_cost(tree, tree.runs[id]) }
 
   var inherited = List<Cost>()
   for run in tree.runs {
@@ -70,9 +72,9 @@ fn inherited_work(tree: Family) -> List<Cost> {
 fn work_to(tree: Family, inherited: [Cost], point: Point) -> Cost {
   proved require family.was_reached(tree.runs, point)
   proved require point.run < inherited.size
-    and inherited[point.run] == hours.loaded_cost(tree, tree.runs[point.run])
-  claim result == hours.cost_behind(tree, [point])
+    and inherited[point.run] == lineage.loaded_cost(tree, tree.runs[point.run])
+  claim result == lineage.cost_behind(tree, [point])
 
-  proof hours.cost_builds_on_parent(tree, point)
-  inherited[point.run] + hours.work_until(tree.runs[point.run], point.mark)
+  proof lineage.cost_builds_on_parent(tree, point)
+  inherited[point.run] + timeline.work_until(tree.runs[point.run], point.mark)
 }

@@ -5,7 +5,7 @@ part of results
 spec fn is_true_of(tree: Family, summary: Summary) -> Bool {
   tree.results.get(summary.name) is some(point)
     and summary.step == point.mark.step
-    and summary.kept == hours.cost_behind(tree, [point])
+    and summary.kept == lineage.cost_behind(tree, [point])
 }
 
 spec fn ranks_above(a: Summary, b: Summary) -> Bool {
@@ -26,9 +26,9 @@ pub proof fn total_is_within_bounds(tree: Family, prefix: Str, is_live: Bool) {
   claim total(tree, prefix) <= hours.lab_kept(tree, is_live)
   claim if prefix.is_empty() { total(tree, prefix) == hours.lab_kept(tree, is_live) }
   claim every summary in rank(tree, prefix) { summary.kept <= total(tree, prefix) } by {
-    hours.more_tips_cost_no_less(tree, [tree.results[summary.name]], chosen_points(tree, prefix))
+    lineage.more_tips_cost_no_less(tree, [tree.results[summary.name]], chosen_points(tree, prefix))
   }
 
   hours.results_cost_the_kept_work(tree, is_live)
-  hours.more_tips_cost_no_less(tree, chosen_points(tree, prefix), tree.results.values())
+  lineage.more_tips_cost_no_less(tree, chosen_points(tree, prefix), tree.results.values())
 }
