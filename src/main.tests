@@ -16,9 +16,41 @@ const big_job = """
   2027-01-04T10:30:00Z,big,step,600,,
   """
 
-fn lab_warning(source: Str) -> Text {
-  "hours-lost: warning: {source}:10: pretrain hadn't finished saving last.pt, "
-    + "so this loads the last completed save\n"
+fn warning(place: Str, message: Str) -> Text { "hours-lost: warning: {place}: {message}\n" }
+
+fn no_stop_warning(place: Str, job: Str) -> Text {
+  warning(place, "{job} has no kill or end, so it's counted up to this row")
+}
+
+fn outside_warning(place: Str, file: Str) -> Text {
+  warning(place, "{file} is from outside the log, so the work in it isn't counted")
+}
+
+fn unfinished_save_warning(place: Str, job: Str) -> Text {
+  warning(place, "{job} hadn't finished saving last.pt, so this loads the last completed save")
+}
+
+fn lab_warning(source: Str) -> Text { unfinished_save_warning("{source}:10", "pretrain") }
+
+fn silent_end_warning(place: Str, job: Str) -> Text {
+  warning(
+    place,
+    "{job} ends with no step, over 15 minutes after its last one, so the time between is abandoned",
+  )
+}
+
+fn moved_kill_warning(place: Str, seconds: Int) -> Text {
+  warning(
+    place,
+    "a has rows after this kill, so it's taken to have stopped {seconds} seconds later",
+  )
+}
+
+fn restart_warning(place: Str, run: Str) -> Text {
+  warning(
+    place,
+    "another log restarts a in this second, and this row is taken to be from the {run} run",
+  )
 }
 
 fn with_tool(scene: fn()) {
@@ -88,8 +120,7 @@ test "a warning goes to standard error, and the report is still printed" with sc
   with_tool(() => {
     printed = run_command("", input: log_text(["0 a start", "2 a result 5 r"]))
     expect printed.exit_code == 0 and printed.stdout.contains("no end => r")
-    expect printed.stderr
-      == "hours-lost: warning: standard input:3: a has no kill or end, so it's counted up to this row\n"
+    expect printed.stderr == no_stop_warning("standard input:3", "a")
   })
 }
 
@@ -204,11 +235,8 @@ test "a job may save as it's preempted" with scenarios {
       """
     write_file("scheduler.csv", scheduler)
     write_file("job.csv", job)
-    expect run_command(each("scheduler.csv job.csv", "job.csv scheduler.csv")) == CommandResult {
-      stdout: "{expected}\n",
-      stderr: "hours-lost: warning: scheduler.csv:3: a has rows after this kill, "
-        + "so it's taken to have stopped 60 seconds later\n",
-    }
+    expect run_command(each("scheduler.csv job.csv", "job.csv scheduler.csv"))
+      == CommandResult { stdout: "{expected}\n", stderr: moved_kill_warning("scheduler.csv:3", 60) }
   })
 }
 
@@ -262,11 +290,8 @@ test "the hours between a save and an end with no step aren't kept" with scenari
         101-200  b    best.pt   1.00
       """
     write_file("log.csv", log)
-    expect run_command("log.csv") == CommandResult {
-      stdout: "{expected}\n",
-      stderr: "hours-lost: warning: log.csv:5: a ends with no step, over 15 minutes after its last one, "
-        + "so the time between is abandoned\n",
-    }
+    expect run_command("log.csv")
+      == CommandResult { stdout: "{expected}\n", stderr: silent_end_warning("log.csv:5", "a") }
   })
 }
 
@@ -322,10 +347,7 @@ test "a job has 15 minutes to end with no step, and any time to end with one" wi
     write_file("log.csv", log)
     expect run_command("log.csv") == CommandResult {
       stdout: "{expected}\n",
-      stderr: "hours-lost: warning: log.csv:14: b ends with no step, over 15 minutes after its last one, "
-        + "so the time between is abandoned\n"
-        + "hours-lost: warning: log.csv:16: d ends with no step, over 15 minutes after its last one, "
-        + "so the time between is abandoned\n",
+      stderr: silent_end_warning("log.csv:14", "b") + silent_end_warning("log.csv:16", "d"),
     }
   })
 }
@@ -556,7 +578,7 @@ test "a period between a kill and a restart has no jobs" with scenarios {
     expect run_command("--losses --from 2027-01-04T06:00:00Z --to 2027-01-04T08:00:00Z log.csv")
       == CommandResult {
         stdout: "No job ran in this period.\n",
-        stderr: "hours-lost: warning: log.csv:8: big has no kill or end, so it's counted up to this row\n",
+        stderr: no_stop_warning("log.csv:8", "big"),
       }
   })
 }
@@ -644,10 +666,8 @@ test "a live job that's waiting has its saved work pending" with scenarios {
       Total          1  2.00     -    13.00         -     4.00      11.75  28.75
       """
     write_file("log.csv", log)
-    expect run_command("--losses --live log.csv") == CommandResult {
-      stdout: "{expected}\n",
-      stderr: "hours-lost: warning: log.csv:18: fresh has no kill or end, so it's counted up to this row\n",
-    }
+    expect run_command("--losses --live log.csv")
+      == CommandResult { stdout: "{expected}\n", stderr: no_stop_warning("log.csv:18", "fresh") }
   })
 }
 
@@ -695,10 +715,6 @@ test "--live shows a pending share of zero, and changes no result" with scenario
   })
 }
 
-fn no_stop_warning(line: Int, job: Str) -> Text {
-  "hours-lost: warning: log.csv:{line}: {job} has no kill or end, so it's counted up to this row\n"
-}
-
 test "with --live, loading a running job's save isn't a restart" with scenarios {
   with_tool(() => {
     log = """
@@ -737,7 +753,7 @@ test "with --live, loading a running job's save isn't a restart" with scenarios 
     expect run_command("--losses --live log.csv") == CommandResult { stdout: "{with_live}\n" }
     expect run_command("--losses log.csv") == CommandResult {
       stdout: "{without_live}\n",
-      stderr: no_stop_warning(4, "train") + no_stop_warning(16, "tune"),
+      stderr: no_stop_warning("log.csv:4", "train") + no_stop_warning("log.csv:16", "tune"),
     }
   })
 }
@@ -771,7 +787,7 @@ test "with --live, loading the save of a job that's gone is still a restart" wit
       """
     write_file("log.csv", log)
     expect run_command("--losses --live log.csv")
-      == CommandResult { stdout: "{expected}\n", stderr: no_stop_warning(4, "gone") }
+      == CommandResult { stdout: "{expected}\n", stderr: no_stop_warning("log.csv:4", "gone") }
   })
 }
 
@@ -841,7 +857,7 @@ test "an empty prefix chooses every result, even one with no kept time" with sce
     write_file("log.csv", log)
     expect run_command("--results '' log.csv") == CommandResult {
       stdout: "{expected}\n",
-      stderr: "hours-lost: warning: log.csv:15: vendor.pt is from outside the log, so the work in it isn't counted\n",
+      stderr: outside_warning("log.csv:15", "vendor.pt"),
     }
   })
 }
@@ -864,12 +880,14 @@ test "with --results, --live only leaves out its warnings" with scenarios {
       model    300  6.00  31.6%
       Total         6.00  31.6%
       """
-    replaced = "hours-lost: warning: log.csv:8: this replaces the earlier result model\n"
+    replaced = warning("log.csv:8", "this replaces the earlier result model")
     write_file("log.csv", log)
     expect run_command("--results model --live log.csv")
       == CommandResult { stdout: "{expected}\n", stderr: replaced }
-    expect run_command("--results model log.csv")
-      == CommandResult { stdout: "{expected}\n", stderr: replaced + no_stop_warning(9, "second") }
+    expect run_command("--results model log.csv") == CommandResult {
+      stdout: "{expected}\n",
+      stderr: replaced + no_stop_warning("log.csv:9", "second"),
+    }
   })
 }
 
@@ -1042,11 +1060,8 @@ test "a save is late even at the time of its job's next start" with scenarios {
         101-110  a#2  last.pt   1.00
       """
     write_file("log.csv", log)
-    expect run_command("log.csv") == CommandResult {
-      stdout: "{expected}\n",
-      stderr: "hours-lost: warning: log.csv:3: a has rows after this kill, "
-        + "so it's taken to have stopped 30 seconds later\n",
-    }
+    expect run_command("log.csv")
+      == CommandResult { stdout: "{expected}\n", stderr: moved_kill_warning("log.csv:3", 30) }
   })
 }
 
@@ -1075,10 +1090,7 @@ test "a late save at the time of a start in another log is warned of" with scena
     write_file("job.csv", job)
     expect run_command("--results model scheduler.csv job.csv") == CommandResult {
       stdout: "{expected}\n",
-      stderr: "hours-lost: warning: scheduler.csv:3: a has rows after this kill, "
-        + "so it's taken to have stopped 60 seconds later\n"
-        + "hours-lost: warning: job.csv:3: another log restarts a in this second, "
-        + "and this row is taken to be from the old run\n",
+      stderr: moved_kill_warning("scheduler.csv:3", 60) + restart_warning("job.csv:3", "old"),
     }
   })
 }
@@ -1175,8 +1187,11 @@ test "a load in mid-run that ties with a step in another log is warned of" with 
     write_file("jobs.csv", jobs)
     expect run_command("--losses metrics.csv jobs.csv") == CommandResult {
       stdout: "{expected}\n",
-      stderr: "hours-lost: warning: jobs.csv:4: another log has a step, save or result of a at the time "
-        + "of this load, so the logs are read in the order that they're named\n",
+      stderr: warning(
+        "jobs.csv:4",
+        "another log has a step, save or result of a at the time of this load, "
+          + "so the logs are read in the order that they're named",
+      ),
     }
   })
 }
@@ -1250,7 +1265,7 @@ test "a load reads another job's save of its file, if its own was cut short" wit
       """
     expect run_command("", input: log) == CommandResult {
       stdout: "{expected}\n",
-      stderr: "hours-lost: warning: standard input:12: a hadn't finished saving last.pt, so this loads the last completed save\n",
+      stderr: unfinished_save_warning("standard input:12", "a"),
     }
   })
 }
@@ -1293,7 +1308,10 @@ test "a save that outlasts a rollback holds the steps from before it" with scena
     write_file("log.csv", log)
     expect run_command("log.csv") == CommandResult {
       stdout: "{expected}\n",
-      stderr: "hours-lost: warning: log.csv:8: a began this save before a load, so it holds the earlier run's steps\n",
+      stderr: warning(
+        "log.csv:8",
+        "a began this save before a load, so it holds the earlier run's steps",
+      ),
     }
   })
 }
@@ -1326,8 +1344,8 @@ test "--history can begin with a checkpoint from outside that's loaded in two pa
     write_file("log.csv", log)
     expect run_command("--history model log.csv") == CommandResult {
       stdout: "{expected}\n",
-      stderr: "hours-lost: warning: log.csv:3: weights.pt is from outside the log, so the work in it isn't counted\n"
-        + "hours-lost: warning: log.csv:4: optimizer.pt is from outside the log, so the work in it isn't counted\n",
+      stderr: outside_warning("log.csv:3", "weights.pt")
+        + outside_warning("log.csv:4", "optimizer.pt"),
     }
   })
 }
@@ -1361,8 +1379,7 @@ test "a requeue is placed among the rows of two other logs" with scenarios {
     write_file("scheduler.csv", scheduler)
     expect run_command("--losses metrics.csv job.csv scheduler.csv") == CommandResult {
       stdout: "{expected}\n",
-      stderr: "hours-lost: warning: job.csv:2: another log restarts a in this second, and this row is taken to be from the old run\n"
-        + "hours-lost: warning: job.csv:3: another log restarts a in this second, and this row is taken to be from the new run\n",
+      stderr: restart_warning("job.csv:2", "old") + restart_warning("job.csv:3", "new"),
     }
   })
 }
