@@ -1,9 +1,11 @@
+import ./helpers { line_and_message }
+
 const header = "time,job,event,step,name,devices\n"
 
 fn action_of(cells: Str) -> Action { parse("{header}1970-01-01T00:00:00Z,a,{cells}", 0)[0].action }
 
 fn refusal(text: Str) -> Text {
-  _ = parse(text, 0) catch e { return "{e.place.line}: {e.message}" }
+  _ = parse(text, 0) catch e { return line_and_message(e) }
   "accepted"
 }
 

@@ -1,10 +1,15 @@
 import time
-import ./events { Event }
+import ./costs { Cost }
+import ./events { Event, Problem }
 import ./family { Family }
 import ./order
 import ./replay
 
 pub fn hour(n: Int) -> Moment { Moment.from_seconds(n * 3600) }
+
+pub fn device_hours(count: Int) -> Cost { costs.of(count * 1h, 1) }
+
+pub fn line_and_message(problem: Problem) -> Text { "{problem.place.line}: {problem.message}" }
 
 fn time_text(word: Str) -> Text {
   (hours, rest) = word.cut(':')

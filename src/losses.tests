@@ -1,4 +1,4 @@
-import ./helpers { family_of, hour }
+import ./helpers { device_hours, family_of, hour }
 
 fn restarts_in(rows: [Str], is_live: Bool = false) -> List<Text> {
   tree = family_of(rows)
@@ -52,7 +52,7 @@ test "a job loses its repeated work and its restarts' startup, but not its first
     "6 a start", "8 a load - f", "12 a result 50 r", "12 a end",
   ])
   loss = total(rank(tree, Period {}))
-  expect loss.restarts == 1 and loss.lost == costs.of(8h, 1)
+  expect loss.restarts == 1 and loss.lost == device_hours(8)
   expect loss.spent == hours.sum(hours.divide(tree))
 }
 
@@ -86,17 +86,18 @@ fn loss_between(from: Int, to: Int) -> Loss {
   total(rank(tree, Period { from: hour(from), to: hour(to) }))
 }
 
-fn in_hours(count: Int) -> Cost { costs.of(count * 1h, 1) }
-
 test "a period only chooses which moments count, whatever comes after it" {
-  expect loss_between(1, 4)
-    == Loss { lost: in_hours(2), spent: Hours { kept: in_hours(1), repeated: in_hours(2) } }
-  expect loss_between(9, 11) == Loss { spent: Hours { kept: in_hours(2) } }
+  expect loss_between(1, 4) == Loss {
+    lost: device_hours(2),
+    spent: Hours { kept: device_hours(1), repeated: device_hours(2) },
+  }
+
+  expect loss_between(9, 11) == Loss { spent: Hours { kept: device_hours(2) } }
   expect loss_between(5, 6) == Loss {} and loss_between(12, 99) == Loss {}
 }
 
 test "a restart counts where its run starts, and its startup is lost where it's spent" {
-  an_hour = Hours { startup: in_hours(1) }
-  expect loss_between(6, 7) == Loss { restarts: 1, lost: in_hours(1), spent: an_hour }
-  expect loss_between(7, 8) == Loss { restarts: 0, lost: in_hours(1), spent: an_hour }
+  an_hour = Hours { startup: device_hours(1) }
+  expect loss_between(6, 7) == Loss { restarts: 1, lost: device_hours(1), spent: an_hour }
+  expect loss_between(7, 8) == Loss { restarts: 0, lost: device_hours(1), spent: an_hour }
 }

@@ -1,6 +1,6 @@
 import random
 import ./events { Action, Place, Problem }
-import ./helpers { family_of, hour }
+import ./helpers { family_of, hour, line_and_message }
 import ./order
 
 // Describes each run by where it came from, as in "b<a@100".
@@ -18,7 +18,7 @@ fn descent(rows: [Str]) -> Text {
 }
 
 fn refusal(rows: [Str]) -> Text {
-  _ = family_of(rows) catch Problem(e) { return "{e.place.line}: {e.message}" }
+  _ = family_of(rows) catch Problem(e) { return line_and_message(e) }
   "accepted"
 }
 

@@ -23,8 +23,8 @@ fn random_row(at: Int, edit rng: random.Rng) -> Text {
   "{at} job{rng.below(3)} {cells}"
 }
 
-// Unlike the pretend cluster's, these logs have uneven steps, missing ends and few reports. Rows
-// are drawn blindly, and each stays unless the log would be refused.
+// Rows are drawn blindly, and each stays unless the log would be refused. So these logs needn't be
+// ones that the pretend cluster could write, and their true hours aren't known.
 fn untidy_family(seed: u32) -> Family {
   var rng = random.new(seed), rows = List<Text>(), now = 0, tree = Family.new()
   for _ in 0..50 {

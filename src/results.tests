@@ -1,6 +1,4 @@
-import ./helpers { family_of }
-
-fn in_hours(count: Int) -> Cost { costs.of(count * 1h, 1) }
+import ./helpers { device_hours, family_of }
 
 // Two jobs branch from the saves of a third, which has two devices and was killed once.
 fn branches() -> Family {
@@ -27,9 +25,9 @@ fn branches() -> Family {
 
 test "a result's kept work is that of its whole history" {
   expect summarize(branches()) == [
-    Summary { name: "base", step: 50, kept: in_hours(10) },
-    Summary { name: "paper-small", step: 25, kept: in_hours(5) },
-    Summary { name: "paper-large", step: 70, kept: in_hours(11) },
+    Summary { name: "base", step: 50, kept: device_hours(10) },
+    Summary { name: "paper-small", step: 25, kept: device_hours(5) },
+    Summary { name: "paper-large", step: 70, kept: device_hours(11) },
   ]
 }
 
@@ -59,12 +57,12 @@ test "results are ranked by their exact kept time, and then by the code points o
 }
 
 test "the total has shared work once, and none that only other results need" {
-  expect total(branches(), "paper-") == in_hours(12)
-  expect total(branches(), "paper-small") == in_hours(5)
-  expect total(branches(), "") == in_hours(14)
+  expect total(branches(), "paper-") == device_hours(12)
+  expect total(branches(), "paper-small") == device_hours(5)
+  expect total(branches(), "") == device_hours(14)
 }
 
 test "a result that was replaced adds nothing to the total" {
   tree = family_of(["0 a start", "4 a result 40 r", "5 b start", "6 b result 10 r"])
-  expect total(tree, "r") == in_hours(1)
+  expect total(tree, "r") == device_hours(1)
 }

@@ -1,5 +1,5 @@
 import random
-import ./helpers { log_text }
+import ./helpers { line_and_message, log_text }
 import ./order
 import ./replay
 
@@ -8,8 +8,7 @@ fn row_warnings(ordered: [Event]) -> List<Problem> { find(ordered, Family.new())
 
 fn warnings_for(rows: [Str], other_log: [Str] = []) -> List<Text> {
   logged = events.parse(log_text(rows), 0) + events.parse(log_text(other_log), 1)
-  row_warnings(order.chronological(logged))
-    .map(warning => "{warning.place.line}: {warning.message}")
+  row_warnings(order.chronological(logged)).map(line_and_message)
 }
 
 test "a job with no end is named at its last row" {
@@ -165,8 +164,7 @@ fn warnings_with_fractions(restart: Duration) -> List<Text> {
     }
   }
 
-  row_warnings(order.chronological(logged))
-    .map(warning => "{warning.place.line}: {warning.message}")
+  row_warnings(order.chronological(logged)).map(line_and_message)
 }
 
 test "a restart with no fraction of a second could have been anywhere in that second" {
@@ -334,10 +332,8 @@ test "on a live cluster, only a live job's last run needs no kill or end" {
     "2 again step 5",
     "25 again start",
   ]))
-  expect find(ordered, replay.rebuild(ordered), is_live: true)
-      .map(warning => "{warning.place.line}: {warning.message}")
-    == [
-      "5: stale has no kill or end, so it's counted up to this row",
-      "7: again has no kill or end, so it's counted up to this row",
-    ]
+  expect find(ordered, replay.rebuild(ordered), is_live: true).map(line_and_message) == [
+    "5: stale has no kill or end, so it's counted up to this row",
+    "7: again has no kill or end, so it's counted up to this row",
+  ]
 }

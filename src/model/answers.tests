@@ -96,7 +96,7 @@ test "each job's line has its true losses in the period" (
 }
 
 // Every time here is in whole minutes, so none is halfway between two hundredths of an hour.
-fn in_hours(cost: i128) -> Text { (F64(Int(cost / 60_000_000)) / 60.0).to_fixed(2) }
+fn hours_text(cost: i128) -> Text { (F64(Int(cost / 60_000_000)) / 60.0).to_fixed(2) }
 
 test "the report prints the lab's true hours, and each result's" (seed: u32, layout: Layout) {
   var cluster = simulate_cluster(seed, layout)
@@ -108,18 +108,22 @@ test "the report prints the lab's true hours, and each result's" (seed: u32, lay
     ("Startup", spent.sum(run => run.startup)),
     ("Abandoned branches", spent.sum(run => run.abandoned)),
   ]
-  for at, (name, cost) in shares { expect lines[at + 1].starts_with("{name} {in_hours(cost)} ") }
-  expect lines[5].starts_with("Total {in_hours(shares.sum(((_, cost)) => cost))} ")
+  for at, (name, cost) in shares {
+    expect lines[at + 1].starts_with("{name} {hours_text(cost)} ")
+  }
+
+  expect lines[5].starts_with("Total {hours_text(shares.sum(((_, cost)) => cost))} ")
 
   var separately = i128(0)
   for name, snapshot in cluster.results {
     work = snapshot.work.sum(done => truth.cost_of(cluster, done))
     separately += work
-    expect lines.has("RESULT {name}: step {snapshot.step()}, {in_hours(work)} hours kept")
+    expect lines.has("RESULT {name}: step {snapshot.step()}, {hours_text(work)} hours kept")
   }
 
-  expect lines.any(line => line.starts_with("The results add up to {in_hours(separately)} hours."))
-    == (separately > shares[0].1)
+  expect lines.any(
+    line => line.starts_with("The results add up to {hours_text(separately)} hours.")
+  ) == (separately > shares[0].1)
 }
 
 test "the chosen results have their true hours, and each step is in their total once" (
