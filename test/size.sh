@@ -2,26 +2,39 @@
 # Runs the built program, $PROGRAM, on large logs of nine shapes, and checks their totals.
 set -eu
 
+# Functions for the awk programs below. `t` is in seconds, and every log ends by February.
+rows='
+  function row(t, rest,  day) {
+    day = int(t / 86400)
+    printf "2027-%02d-%02dT%02d:%02d:%02dZ,%s\n", 1 + day / 31, 1 + day % 31,
+      t / 3600 % 24, t / 60 % 60, t % 60, rest
+  }
+
+  # The job base has 100,000 runs of 9 seconds. Each is rolled back to the save that it just made.
+  function rollbacks(with_results,  run) {
+    row(0, "base,start,,")
+    for (run = 0; run < 100000; run++) {
+      row(run * 9, run == 0 ? "base,step,0," : "base,load,,last.pt")
+      row(run * 9 + 9, "base,saved," run + 1 ",last.pt")
+      if (with_results) row(run * 9 + 9, "base,result," run + 1 (run < 50000 ? ",early" : ",late") run)
+    }
+  }'
+
 # Every job runs for 40 seconds: 4 of startup, 18 up to its save, and 18 more until it's stopped.
 # In a chain each job resumes from the one before, and in a fan they all resume from the first.
 write_log() {
-  awk -v shape="$1" -v jobs="$2" '
-    function row(second, rest,  t, day) {
-      t = job * 40 + second
-      day = int(t / 86400)  # The log ends in February.
-      printf "2027-%02d-%02dT%02d:%02d:%02dZ,job%d,%s\n", 1 + day / 31, 1 + day % 31,
-        t / 3600 % 24, t / 60 % 60, t % 60, job, rest
-    }
+  awk -v shape="$1" -v jobs="$2" "$rows"'
     BEGIN {
       print "time,job,event,step,name,devices"
       for (job = 0; job < jobs; job++) {
         first = shape == "chain" ? job * 18 : (job > 0 ? 18 : 0)
-        row(0, "start,,,1")
-        row(4, job == 0 ? "step,0,," : "load,,last.pt,")
-        for (done = 3; done < 18; done += 3) row(4 + done, "step," first + done ",,")
-        if (shape == "chain" || job == 0) row(22, "saved," first + 18 ",last.pt,")
-        if (shape == "results" || job == jobs - 1) row(22, "result," first + 18 ",r" job ",")
-        row(40, "kill," first + 36 ",,")
+        t = job * 40; name = "job" job
+        row(t, name ",start,,,1")
+        row(t + 4, name (job == 0 ? ",step,0,," : ",load,,last.pt,"))
+        for (done = 3; done < 18; done += 3) row(t + 4 + done, name ",step," first + done ",,")
+        if (shape == "chain" || job == 0) row(t + 22, name ",saved," first + 18 ",last.pt,")
+        if (shape == "results" || job == jobs - 1) row(t + 22, name ",result," first + 18 ",r" job ",")
+        row(t + 40, name ",kill," first + 36 ",,")
       }
     }' > log.csv
 }
@@ -71,21 +84,16 @@ expect_hours Total 200000.00
 
 # One job runs 100,000 times, for 36 seconds each. Half of the runs make a chain. The others fall
 # back to ever older checkpoints, and each repeats one link, until the last starts from scratch.
-awk '
-  function row(second, rest,  t, day) {
-    t = run * 40 + second
-    day = int(t / 86400)
-    printf "2027-%02d-%02dT%02d:%02d:%02dZ,job,%s\n", 1 + day / 31, 1 + day % 31,
-      t / 3600 % 24, t / 60 % 60, t % 60, rest
-  }
+awk "$rows"'
   BEGIN {
     print "time,job,event,step,name"
     for (run = 0; run < 100000; run++) {
       link = run < 50000 ? run : 99999 - run
-      row(0, "start,,")
-      row(0, link == 0 ? "step,0," : "load,,f" link - 1)
-      row(36, (run < 99999 ? "saved," : "result,") (link + 1) * 10 ",f" run)
-      row(36, "kill,,")
+      t = run * 40
+      row(t, "job,start,,")
+      row(t, link == 0 ? "job,step,0," : "job,load,,f" link - 1)
+      row(t + 36, (run < 99999 ? "job,saved," : "job,result,") (link + 1) * 10 ",f" run)
+      row(t + 36, "job,kill,,")
     }
   }' > log.csv
 began=$(date +%s)
@@ -110,17 +118,10 @@ expect_hours Total 101000.00
 
 # One job is rolled back 100,000 times, 9 seconds apart, and loses no step. Then 100,000 live jobs
 # each start up for 18 seconds, load its last save and work for 36. Half of them are then killed.
-awk '
-  function row(t, rest) {
-    printf "2027-01-%02dT%02d:%02d:%02dZ,%s\n", 1 + t / 86400, t / 3600 % 24, t / 60 % 60, t % 60, rest
-  }
+awk "$rows"'
   BEGIN {
     print "time,job,event,step,name"
-    row(0, "base,start,,")
-    for (run = 0; run < 100000; run++) {
-      row(run * 9, run == 0 ? "base,step,0," : "base,load,,last.pt")
-      row(run * 9 + 9, "base,saved," run + 1 ",last.pt")
-    }
+    rollbacks(0)
     row(900000, "base,end,,")
     for (job = 0; job < 100000; job++) {
       row(900000, "job" job ",start,,")
@@ -142,18 +143,10 @@ expect_hours 'Abandoned branches' 500.00
 
 # One job is rolled back 100,000 times, 9 seconds apart, with a result each time, so each result's
 # history has all the earlier ones. It's still running when 100,000 jobs load its last save.
-awk '
-  function row(t, rest) {
-    printf "2027-01-%02dT%02d:%02d:%02dZ,%s\n", 1 + t / 86400, t / 3600 % 24, t / 60 % 60, t % 60, rest
-  }
+awk "$rows"'
   BEGIN {
     print "time,job,event,step,name"
-    row(0, "base,start,,")
-    for (run = 0; run < 100000; run++) {
-      row(run * 9, run == 0 ? "base,step,0," : "base,load,,last.pt")
-      row(run * 9 + 9, "base,saved," run + 1 ",last.pt")
-      row(run * 9 + 9, "base,result," run + 1 (run < 50000 ? ",early" : ",late") run)
-    }
+    rollbacks(1)
     for (job = 0; job < 100000; job++) {
       row(900000, "job" job ",start,,")
       row(900009, "job" job ",load,,last.pt")
