@@ -1,16 +1,17 @@
 # Hours Lost to Restarts
 
-Stitches interrupted research jobs into lineages through their checkpoints, and shows which computing hours survived into a result.
+On a lab's shared cluster, jobs are interrupted, resumed and branched from checkpoints, which are saved copies of their progress. That makes it hard to say what a result really cost. This command reads the cluster's logs, works out which job continued which, and shows which computing hours survived into a result and where the rest went.
+
+## A first run
+Build the program, and give it the example log:
 
     stet build
-    tmp/main examples/lab.csv                         # the report
-    tmp/main --history tuned-model examples/lab.csv   # one result's progress, as CSV
-    tmp/main --results tuned- examples/lab.csv        # the hours behind some results
-    tmp/main --losses examples/lab.csv                # the jobs that lost most to restarts
+    tmp/main examples/lab.csv
 
-It merges any number of logs by time, or reads standard input. Warnings go to standard error. It exits with 1 if a log is refused, with 2 for an option that's wrong or given twice or a file that can't be read, and with 3 if output was lost.
+It prints one warning, on standard error, and then the report:
 
 ```
+hours-lost: warning: examples/lab.csv:10: pretrain hadn't finished saving last.pt, so this loads the last completed save
 COMPUTING TIME       hours   share
 Kept work            88.00   67.7%
 Repeated work        18.00   13.8%
@@ -25,6 +26,11 @@ FAMILY TREE    parent      steps         kept  repeated  startup  abandoned  out
 * tune         pretrain#2  4,001-4,450   4.00      2.00     0.50          -  killed
 * tune-again   tune        4,301-4,600   4.00         -     0.50          -  ended => tuned-model
 
+RESULT base-model: step 5,000, 80.00 hours kept
+  steps        job         loaded   hours
+  1-2,000      pretrain    -        32.00
+  2,001-5,000  pretrain#2  last.pt  48.00
+
 RESULT tuned-model: step 4,600, 72.00 hours kept
   steps        job         loaded   hours
   1-2,000      pretrain    -        32.00
@@ -35,50 +41,25 @@ RESULT tuned-model: step 4,600, 72.00 hours kept
 The results add up to 152.00 hours. The work that they share counts once, which leaves 88.00.
 ```
 
-That leaves out base-model's history. The whole report is in examples/lab.txt. `pretrain#2` is the second run of the job `pretrain`.
+The first table divides all the lab's time, where an hour is one device for one hour. Kept work led to a result, and repeated work was lost to an interruption and done again. Startup is the time before a job began to compute, and abandoned branches are the rest.
 
-## The hours behind a paper
-    tmp/main --results '' examples/lab.csv
+The family tree has a line for each run of a job, so `pretrain#2` is the second run of `pretrain`. A run's parent is the run whose checkpoint it loaded. Below the tree, each result has its history, which lists the runs that computed its steps.
 
-```
-RESULT        step   kept  share
-base-model   5,000  80.00  61.5%
-tuned-model  4,600  72.00  55.4%
-Total               88.00  67.7%
-```
-
-**`--results PREFIX`** prints this table in place of the report. It chooses the results whose names begin with PREFIX, exactly as it's spelled, as in `--results paper-`. An empty PREFIX chooses them all. `step` and `kept` are those of the result's section in the report, and `share` is `kept` as a percentage of all the lab's computing time. The result with the most kept time comes first, by exact time, and ties go by name, in code point order.
-
-**`Total` counts shared work once,** so it can be less than the sum of the lines. These two models share 64 hours of pretraining.
-
-It exits with 2 if no result is chosen, or if `--history`, `--losses`, `--from` or `--to` is also given. `--live` only leaves out the warnings about runs that are still going.
-
-## A weekly run
-    tmp/main --losses --live --from 2027-01-04T00:00:00Z --to 2027-01-11T00:00:00Z examples/lab.csv
-
-```
-JOB         restarts   lost   kept  pending  repeated  startup  abandoned   total
-pretrain           1  20.00  80.00        -     16.00     6.00          -  102.00
-tune               0   2.00   4.00        -      2.00     0.50          -    6.50
-tune-again         1   0.50   4.00        -         -     0.50          -    4.50
-high-rate          0      -      -        -         -     1.00      16.00   17.00
-Total              2  22.50  88.00        -     18.00     8.00      16.00  130.00
-```
-
-**`--losses`** prints this table in place of the report, so it can't be used with `--history`. A run is a restart if its job's previous run was interrupted, or if it loads an interrupted run's save, at or after that interruption. `lost` is the job's repeated work plus the startup of its restarts, and isn't another share. The job that lost most comes first, by exact time, and ties go by name, in code point order.
-
-**`--from` and `--to`** limit the table to a period, which includes its start and not its end. Either may be left out, and times are written as in the log. Give it the whole log, and not just the week's: that decides every moment's share, and the period only chooses which moments count. So a week's figures can change as the log grows. A restart counts in the period in which its run starts, and a job with no time and no restart in the period is left out.
-
-**`--live`** says that the cluster is still running, and adds a fifth share, pending, to this table or to the report. Without it, work that hasn't reached a result yet is repeated or abandoned. With it, a live job's last run that has no stop hasn't been interrupted, so loading its save doesn't make a run a restart.
+The warning says that `pretrain` was killed while it was saving step 3,000. Its second run therefore went on from step 2,000, and 16 hours of work were repeated.
 
 ## The log
-A log is CSV, with a header. Other columns are ignored, and times need a zone. Logs that are merged should share a clock, and give times to the same precision. If each run of a job has its own log, name them oldest first.
+To use the program on your own cluster, have your jobs or your scheduler write a log like this one. A log is a CSV file with a header. Every time needs a zone, and any other columns are ignored.
 
 ```
 time,job,event,step,name,devices
-2027-01-04T16:00:00Z,pretrain,start,,,8
-2027-01-04T16:30:00Z,pretrain,load,2000,last.pt,
-2027-01-04T18:30:00Z,pretrain,saved,3000,last.pt,
+2027-01-04T08:00:00Z,train,start,,,8
+2027-01-04T08:15:00Z,train,step,0,,
+2027-01-04T10:15:00Z,train,saved,1000,last.pt,
+2027-01-04T11:15:00Z,train,kill,1500,,
+2027-01-04T12:00:00Z,train,start,,,8
+2027-01-04T12:15:00Z,train,load,,last.pt,
+2027-01-04T14:15:00Z,train,result,2000,model,
+2027-01-04T14:15:00Z,train,end,2000,,
 ```
 
 | event | It means | Its cells |
@@ -92,10 +73,121 @@ time,job,event,step,name,devices
 | `kill` | It was interrupted, as by preemption, a crash or a time limit. | `step`, if it's known |
 | `end` | It finished, or was stopped on purpose. | `step`, if it's known |
 
-Have a job log its step when it's ready to compute, even if that's step 0, since that marks the end of its startup.
+Have a job log its step when it's ready to compute, even if that's step 0, since that marks the end of its startup. **Give each new experiment a new job name,** because under the old name it counts as a retry of that job's interrupted runs.
 
+You can name any number of logs, such as the scheduler's and each job's, and the program merges them by time. They should share a clock, and give times to the same precision. If each run of a job has its own log, name them oldest first. If you name no log, the program reads standard input.
+
+A log that contradicts itself is refused, with the file and the line at fault, and the program exits with 1. It exits with 2 if an option is wrong, an option that takes a value is given twice or a file can't be read, and with 3 if its output was lost.
+
+## How the hours are divided
+A run lasts from a job's `start` to its `kill` or `end`, so time in the queue isn't counted. Each moment of a run goes to one of these shares:
+
+- **Startup** lasts until a run's last row at the step where it began. A run that never reports a step is all startup.
+- **Kept work** is the steps in any result's history. Steps that results share count once.
+- **Pending work** is the other work that a live job may yet turn into a result. It only appears with `--live`, and counts once, however many jobs need it.
+- **Repeated work** is the other steps of an interrupted run that were computed again by a retry, or by the retry's descendants.
+- **Abandoned branches** are all the rest.
+
+A **retry** resumes after the interruption, from one of the interrupted run's saves. If that run saved none of its work, a retry may also begin where the run did. Whether or not it saved, a later run of the same job is also a retry in two more cases:
+
+- It loads a checkpoint from the run's own history, at or before the point where the run began.
+- It begins as that history began, which is from the same outside file and step, or from scratch if this job began the history from scratch.
+
+A retry that doesn't get past the step where the run began repeats none of its time.
+
+The time between a run's last step and its `end` goes with that step. But if an `end` with no step comes more than 15 minutes after the last row that shows the run at its latest step, all the time between them is abandoned, with a warning. The run's earlier time is divided as if it had ended at that row.
+
+## Options
+Each of these examples also prints the warning from the first run.
+
+### One result's progress
+    tmp/main --history tuned-model examples/lab.csv
+
+```
+step,job,time,kept_seconds
+0,pretrain,2027-01-04T08:15:00.000Z,0
+1000,pretrain,2027-01-04T10:15:00.000Z,57600
+2000,pretrain,2027-01-04T12:15:00.000Z,115200
+3000,pretrain#2,2027-01-04T18:30:00.000Z,172800
+4000,pretrain#2,2027-01-04T20:30:00.000Z,230400
+4300,tune,2027-01-04T23:00:00.000Z,244800
+4600,tune-again,2027-01-05T08:15:00.000Z,259200
+```
+
+`--history RESULT` prints that result's progress as CSV in place of the report, as if one run had done it all. `kept_seconds` is the kept work up to each step, in seconds of one device.
+
+### The hours behind a paper
+    tmp/main --results '' examples/lab.csv
+
+```
+RESULT        step   kept  share
+base-model   5,000  80.00  61.5%
+tuned-model  4,600  72.00  55.4%
+Total               88.00  67.7%
+```
+
+`--results PREFIX` prints this table in place of the report. It chooses the results whose names begin with PREFIX, exactly as it's spelled, as in `--results paper-`. An empty PREFIX chooses them all. `step` and `kept` are those of the result's section in the report, and `share` is `kept` as a percentage of all the lab's computing time. The result with the most kept time comes first, by exact time, and ties go by name, in code point order.
+
+`Total` counts shared work once, so it can be less than the sum of the lines. These two models share 64 hours of pretraining.
+
+The program exits with 2 if no result is chosen, or if `--history`, `--losses`, `--from` or `--to` is also given.
+
+### The jobs that lost the most
+    tmp/main --losses --from 2027-01-04T00:00:00Z --to 2027-01-11T00:00:00Z examples/lab.csv
+
+```
+JOB         restarts   lost   kept  repeated  startup  abandoned   total
+pretrain           1  20.00  80.00     16.00     6.00          -  102.00
+tune               0   2.00   4.00      2.00     0.50          -    6.50
+tune-again         1   0.50   4.00         -     0.50          -    4.50
+high-rate          0      -      -         -     1.00      16.00   17.00
+Total              2  22.50  88.00     18.00     8.00      16.00  130.00
+```
+
+`--losses` prints this table in place of the report, so it can't be used with `--history`. A run is a **restart** if its job's previous run was interrupted, or if it loads an interrupted run's save, at or after that interruption. `lost` is the job's repeated work plus the startup of its restarts, and isn't another share. The job that lost most comes first, by exact time, and ties go by name, in code point order.
+
+`--from` and `--to` limit the table to a period, which includes its start and not its end. Either may be left out, and times are written as in the log. Give the program the whole log, and not just the week's. The whole log decides every moment's share, and the period only chooses which moments count, so a week's figures can change as the log grows. A restart counts in the period in which its run starts, and a job with no time and no restart in the period is left out.
+
+### A cluster that's still running
+Work that hasn't reached a result yet normally counts as repeated or abandoned. If jobs are still going, as they will be for a weekly report, add `--live`. The report and `--losses` then have a fifth share, pending work. With `--history` or `--results`, it only leaves out the warnings about runs that are still going.
+
+A job is **live** if its last run has no `end`, and its last row is at most 24 hours before the latest row of all the logs. What's pending depends on that last run:
+
+- If it has no `kill`, it's still going. Its work and the history that it loaded are pending, apart from what is already kept. There's no warning that it hasn't stopped, and loading its save doesn't make a run a restart.
+- If it was killed, the history of its furthest completed save is pending, or that of the checkpoint that it loaded if it saved none. Its unsaved steps aren't pending.
+- If it has no load and no step, it's passed over. The job's run before it is then taken as killed, or gives nothing if it ended.
+
+## Limits
+The program only knows what the log tells it. Most of these cases get no warning.
+
+**Rows that are missing or wrong**
+- A job that logs only its saves, and is killed before its first, is all startup. Have it log a `step` when it's ready, and regularly after that.
+- Unless a later step was reported first, the time up to a `saved` or a `result` goes with that row's step, even if it was spent on later steps that were thrown away. If a job saves in the background or names an older step as its result, have it log its current `step` just before.
+- A missing `load` is only noticed under the old job name. Under a new name, the job seems to begin from scratch, and its result loses the earlier hours. Log every load.
+- A count of devices is ignored unless it's on the `start` row, in a column named `devices`. Check the header, or each job counts as one device.
+- A log that's cut off in its last cell is read as whole, so step 5000 can become step 50. Before you read a log that's still being written, check that your copy ends with a line break.
+- With `--live`, one row that's dated far ahead makes every other job look gone, so their work is no longer pending. Check the latest date in your logs.
+
+**What a log can't say**
+- A run has one parent, so a job that loads two different checkpoints, such as its own and a teacher's, descends only from the second. Log only the load that the job continues from.
+- A copied or renamed checkpoint can't be logged. Log its loads under the name that it was saved with. If that name will be overwritten, have the job log a second `saved` under the copy's name when it saves.
+- If another job makes a backup by loading and saving a checkpoint, resuming from the backup isn't a retry, so the lost work is abandoned and isn't in `lost`. Log the backup as a second `saved` of the first job.
+- A fine-tuning job can't count its steps from zero. Add the step of the checkpoint that it loaded to every step that it logs.
+- A job can't name a step from before it resumed as its result, such as an earlier run's best checkpoint, and the whole log is refused. Log a short job that loads that checkpoint and names the result.
+
+**Figures that may surprise you**
+- A result can be charged for hours after it was made, if the job that saved its checkpoint hangs and then logs an `end` at the same step. Log that stop as a `kill`, or leave out its step.
+- A killed job's late row moves its kill later, as described below. Another job that loaded its save in between is then neither a restart nor a retry, and the only warning is that the kill moved. Have the new job wait for the old one to exit before it loads.
+- Hours can't be grouped by owner or project. Put those in the jobs' names, and add up their lines from `--losses`.
+- Two `Total`s from `--results` can't be added, since they may share work. Give all of a paper's results one prefix.
+
+## Fine points
+NOTES.md has the rules that are finer still.
+
+### A second load
 A job may load one state twice in a row, as when two of its processes each log the load, or it reads its weights and then its optimizer. That's one run if the job has no row between the loads, and both read the same step of the same run, or both read outside files at the same step. The run keeps the first load's file and parent, and the second is refused or warned of as any load is. **Any other second load is a rollback,** which interrupts the run and begins another.
 
+### Rows after a stop
 A `step`, `saving`, `saved` or `result` may come up to 60 seconds after its job's logged `kill` or `end`, in any log, and before the job's next run begins. The stop is then taken to come just after the last such row, with a warning if it moves by a second or more. A later row is refused, and so are a late `load` and a second stop.
 
 Such a late row may have the very time of the next `start`. The new run begins at the first of these at that time: the job's `load`, its `step` 0, or a `start` in a log that also has a step, save or result of the job then. If there's none, those rows are all late.
@@ -110,30 +202,15 @@ These ties can't be settled. The logs go as they're named, with a warning:
 
 Nor can anything say which run a row is from, if another log stops and starts its job at that time, or starts it while the row could still be late. It's placed as above and in NOTES.md, with a warning.
 
-Three more get no warning. If two logs have one job loading different states at once, the one that's named later is a rollback. If they have it at different steps, they go as they're named, and a step that then goes back is refused. And if a running job has a stop in one log and a `start` in another, and no other row at that time, the stop is the old run's.
-
-## How the hours are divided
-An hour is one device for one hour. Time in the queue isn't counted.
-
-- **Startup** lasts until a run's last row at the step where it began. A run that never reports a step is all startup.
-- **Kept work** is the steps in any result's history. Steps that results share count once.
-- **Pending work**, with `--live`, is the other work that a live job may yet turn into a result. It counts once, however many jobs need it.
-- **Repeated work** is the other steps of a killed run that were computed again by a retry, or by the retry's descendants. A retry resumes after the kill, from one of that run's saves. If the run saved none of its work, a retry may also begin where the run did. And whether or not it saved, any later run of the same job is a retry if it loads a checkpoint from the run's own history, at or before the point where the run began, or if it begins as that history began: from the same outside file and step, or from scratch if this job began it from scratch. A retry that doesn't get past the step where the run began repeats none of its time.
-- **Abandoned branches** are all the rest.
-
-The time between a run's last step and its `end` goes with that step. But if an `end` with no step comes more than 15 minutes after the last row that shows the run at its latest step, all the time between them is abandoned, with a warning. The run's earlier time is divided as if it had ended at that row.
-
-A job is **live** if its last run has no `end`, and its last row is at most **24 hours** before the latest row of all the logs. What's pending depends on that run:
-
-- If it has no stop, it's all of the run, and the history that it loaded. There's no warning that it has no `kill` or `end`.
-- If it was killed, it's the history of its furthest completed save, or of the checkpoint that it loaded if it saved none. Its unsaved steps aren't pending.
-- If it has no load and no step, it's passed over. The job's run before it is then taken as killed, or gives nothing if it ended.
-
-So **a new experiment needs a new job name.** Under the old name, it counts as a retry of that job's interrupted runs.
-
-NOTES.md has the finer rules.
+These ties get no warning of their own:
+- If two logs have one job loading different states at once, the one that's named later is a rollback.
+- If two logs have one job at different steps at once, they go as they're named, and a step that then goes back is refused.
+- If a running job has a stop in one log and a `start` in another, and no other row at that time, the stop is the old run's.
+- If two logs both start a job at one time, the order in which they're named can change its hours. Log each `start` only once.
 
 ## What's proved
+Stet's compiler proves the statements below for every possible log. In short, a resumed job descends from the last completed save of its file, a result's history has each step once, and every hour is counted once, in the right share. `stet prove` checks the proofs, and `stet test --scripts` runs the tests.
+
 The proofs begin with the rows that were read, and end with the tree, the histories and the exact figures. Passing the options to the proved code, and putting each figure in its printed place, are only tested.
 
 **Rows**
@@ -154,7 +231,7 @@ The proofs begin with the rows that were read, and end with the tree, the histor
 - The steps for `--history` rise to the result's, and each is within a part of that history. Its times never go back. Their values and its seconds are only tested, and so is its listing every reported step.
 
 **Hours**
-- Each microsecond of a run is in exactly one share, which is the one that "How the hours are divided" and NOTES.md give it. Those rules are stated apart from the code, in src/hours_rules.stet, src/retries_rules.stet and src/live_rules.stet. No share is negative, and the lab's shares are the sums of the runs'.
+- Each microsecond of a run is in exactly one share, which is the one that "How the hours are divided" and NOTES.md give it. Those rules are stated apart from the code, in the files src/*_rules.stet. No share is negative, and the lab's shares are the sums of the runs'.
 - Time is kept just if it was spent on the steps of some result's history, and then counts once, however many results need it.
 - A result's kept hours are the time spent on its history's steps, and likewise for each part of that history. They leave out startup, repeated work and the work in a checkpoint from outside the log.
 - Work before a step that a result takes is never repeated or abandoned, and work after its run has passed all such steps is never kept.
@@ -174,11 +251,11 @@ The proofs begin with the rows that were read, and end with the tree, the histor
 The claims share a few one-line helpers with the code, such as a run's first and last step and its parent, which are only tested. The proofs don't rule out a crash, except in dividing one run's hours.
 
 ## What's only tested
-Reading the CSV and the options, the order of rows with the same time, the warnings, the wording of refusals, the exit codes, the drawing of the tree, rounding and all that's printed.
+Tests, and no proofs, cover reading the CSV and the options, the order of rows with the same time, the warnings, the wording of refusals, the exit codes, the drawing of the tree, rounding and all that's printed.
 
 Histories, hours, pending work, the losses in a period, the chosen results and the printed totals are compared with a pretend cluster that remembers what became of every step. Its jobs work at an uneven pace, die with no row, stop with no step at once or long after their last one, roll back in mid-save, load a state twice and load checkpoints from outside. It writes one log, or splits its rows between a scheduler's and the jobs'. It avoids the ties that it could write and no reader could settle: two logs using one name at once, and a job that begins its work, stops and starts again all at once. Logging its stops up to a minute early, or its first steps in a log of their own, has to give the same hours, and logging its loads twice the same output.
 
 Small drawn ties are read with their logs named in every order. If that decides whether a load comes before its job's step, save or result, each order has to be warned of or refused.
 
 ## Size
-A log of 100,000 jobs and 900,000 rows takes about a second and 230 MB, or 350 MB if it has late rows. 100,000 runs of one job take about as long, and so do 100,000 live jobs that share a history of 100,000 runs. The report lists every result's whole history, so it's long if many results each follow many restarts: 5,000 restarts in a row, with a result in each, print 450 MB in 7 seconds, and take 1 GB of memory. `--results` lists no histories, so 100,000 such restarts take it under a second.
+A log of 100,000 jobs and 900,000 rows takes about a second and 230 MB, or up to 350 MB if it has late rows. 100,000 runs of one job take about as long, and so do 100,000 live jobs that share a history of 100,000 runs. The report lists every result's whole history, so it's long if many results each follow many restarts: 5,000 restarts in a row, with a result in each, print 450 MB in 7 seconds, and take 1 GB of memory. `--results` lists no histories, so 100,000 such restarts take it under a second.
