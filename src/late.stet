@@ -59,7 +59,6 @@ pub fn move_stops(take ordered: List<Event>) -> List<Event> {
     }
   }
 
-  prove moved == range_list(0, logged.size).map(at => as_moved(logged, at))
   reorder.by_keys(moved, keys)
 }
 

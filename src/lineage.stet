@@ -17,6 +17,7 @@ pub fn work_behind(tree: Family, tips: [Point]) -> Cost {
 
   var work: Cost = 0
   for id, furthest in furthest_marks(tree, tips) {
+    // Each run adds its time once, however many tips need it.
     invariant work == range_list(0, id).sum(done => run_cost_behind(tree, tips, done))
 
     proof furthest_decides(tree, tips, id, furthest)

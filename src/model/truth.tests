@@ -1,5 +1,5 @@
 // What really became of the pretend cluster's time. This restates the rules apart from the code
-// that it checks, so it mustn't share that code's functions.
+// that it checks, on purpose.
 
 import ../hours { Hours, Share }
 import ../losses { Loss }

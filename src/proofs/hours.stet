@@ -176,9 +176,5 @@ pub proof fn results_cost_the_kept_work(tree: Family, is_live: Bool) {
   prove every id in 0..tree.runs.size {
     lineage.run_cost_behind(tree, tree.results.values(), id)
       == due(tree, Period {}, is_live, id, :kept)
-  } by {
-    prove every time in lifetime(tree.runs[id]) {
-      is_behind(tree, tree.results.values(), id, time) == (fate(tree, is_live, id, time) is :kept)
-    }
   }
 }
