@@ -258,4 +258,4 @@ Histories, hours, pending work, the losses in a period, the chosen results and t
 Small drawn ties are read with their logs named in every order. If that decides whether a load comes before its job's step, save or result, each order has to be warned of or refused.
 
 ## Size
-A log of 100,000 jobs and 900,000 rows takes about a second and 230 MB, or up to 350 MB if it has late rows. 100,000 runs of one job take about as long, and so do 100,000 live jobs that share a history of 100,000 runs. The report lists every result's whole history, so it's long if many results each follow many restarts: 5,000 restarts in a row, with a result in each, print 450 MB in 7 seconds, and take 1 GB of memory. `--results` lists no histories, so 100,000 such restarts take it under a second.
+A log of 100,000 jobs and 900,000 rows takes about a second and 240 MB, and a log in which most rows have the same time can take 350 MB. 100,000 runs of one job take about as long, and so do 100,000 live jobs that share a history of 100,000 runs. The report lists every result's whole history, so it's long if many results each follow many restarts: 5,000 restarts in a row, with a result in each, print 450 MB in 7 seconds, and take 1 GB of memory. `--results` lists no histories, so 100,000 such restarts take it under a second.
